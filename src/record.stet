@@ -1,0 +1,31 @@
+// A record is a tree of parts, and its outermost part stands for the whole of it.
+
+// One piece of content, such as a table, a row or a run of text. The names of the kinds are up to
+// the user. A part's own text comes before its children.
+//
+// A detail such as a link's address is a child too, so that it can have substitutes of its own.
+pub data Part {
+  kind: Text,
+  text: Text = "",
+  children: List<Part> = [],
+  // An essential part may change its form, but nothing in it is ever dropped or shortened.
+  is_essential: Bool = false,
+}
+
+pub fn Part.leaf(kind: Str, text: Str) -> Part { Part { kind, text } }
+
+pub fn Part.of(kind: Str, take children: List<Part>) -> Part { Part { kind, children } }
+
+// Returns the same part, marked as essential.
+pub fn Part.essential(take self) -> Part { Part { ..self, is_essential: true } }
+
+// Counts the characters (Unicode code points) in this part and all that's inside it.
+pub fn Part.char_count(self) -> Int {
+  claim result == total_chars(self)
+
+  @text.char_count() + @children.sum(child => child.char_count())
+}
+
+pub spec fn total_chars(part: Part) -> Int {
+  part.text.char_count() + part.children.sum(child => total_chars(child))
+}
