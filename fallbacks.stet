@@ -5,7 +5,12 @@ pub module
 
 import ./src/receiver
 import ./src/record
+import ./src/substitute
 
 pub type Part = record.Part
 pub type Receiver = receiver.Receiver
 pub type Support = receiver.Support
+pub type Substitute = substitute.Substitute
+pub type Change = substitute.Change
+pub type Flattening = substitute.Flattening
+pub type Shortening = substitute.Shortening

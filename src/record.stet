@@ -19,6 +19,11 @@ pub fn Part.of(kind: Str, take children: List<Part>) -> Part { Part { kind, chil
 // Returns the same part, marked as essential.
 pub fn Part.essential(take self) -> Part { Part { ..self, is_essential: true } }
 
+// Whether this part, or any that's inside it, is marked as essential.
+pub fn Part.has_essential(self) -> Bool {
+  @is_essential or @children.any(child => child.has_essential())
+}
+
 // Counts the characters (Unicode code points) in this part and all that's inside it.
 pub fn Part.char_count(self) -> Int {
   claim result == total_chars(self)
