@@ -3,6 +3,7 @@
 
 pub module
 
+import ./src/account
 import ./src/receiver
 import ./src/record
 import ./src/substitute
@@ -14,3 +15,4 @@ pub type Substitute = substitute.Substitute
 pub type Change = substitute.Change
 pub type Flattening = substitute.Flattening
 pub type Shortening = substitute.Shortening
+pub type Loss = account.Loss

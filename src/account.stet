@@ -1,0 +1,47 @@
+// The account of losses. An adapted record is built by replaying its account, so no change can be
+// left out of it.
+
+import ./record { Part }
+import ./substitute { Substitute }
+
+// One use of a substitute. The path leads to the part in the original record: [] is the outermost
+// part, and [2, 0] is the first child of its third child.
+pub data Loss { path: List<Size>, substitute: Substitute }
+
+Loss is Shown {
+  fn text(self) -> Text { "{path_text(@path)}: {@substitute}" }
+}
+
+// Writes [] as "/", and [2, 0] as "/2/0".
+pub fn path_text(path: [Size]) -> Text { "/" + path.map(position => "{position}").join("/") }
+
+// Returns the record as the losses leave it. They have to be in order from the inside out: each
+// child's in turn, and then the part's own. Returns none if one is out of order or can't be used,
+// or if they don't leave exactly one outermost part.
+pub fn replay(record: Part, losses: [Loss]) -> Part? {
+  var cursor = Cursor { losses }
+  var parts = try cursor.replay(record, false)
+  if cursor.done == losses.size and parts.size == 1 { parts.pop() } else { none }
+}
+
+type Cursor { losses: [Loss], done: Size = 0, path: List<Size> = [] }
+
+// Returns what takes the place of `part`, which is at the cursor's path.
+fn Cursor.replay(edit self, part: Part, is_covered: Bool) -> List<Part>? {
+  var children = List<Part>()
+  for position, child in part.children {
+    @path.push(position)
+    children.append(try @replay(child, is_covered or part.is_essential))
+    _ = @path.pop()
+  }
+
+  var parts: List<Part> = [Part { ..part, children }]
+  while @losses.get(@done) is some(loss) and loss.path == @path {
+    current = try parts.pop()
+    if not parts.is_empty() { return none }
+    parts = try loss.substitute.apply(current, is_covered)
+    @done += 1
+  }
+
+  parts
+}
