@@ -1,0 +1,91 @@
+// The cheapest way to adapt a part may not be the best, since a dearer one can leave room for its
+// neighbors. So the search keeps a frontier: every outcome that no other beats in both price and
+// size, cheapest first.
+
+import ./plan { Plan }
+
+// Of two prices with the same cost, the one with fewer changes is lower. That keeps a substitute
+// that costs nothing from being used for no reason.
+pub data Price { cost: Int = 0, changes: Int = 0 }
+
+Price is Ordered
+
+pub fn Price.plus(self, other: Price) -> Price {
+  Price { cost: @cost + other.cost, changes: @changes + other.changes }
+}
+
+// The room that something takes: how many parts it puts in its container, and all of their text.
+pub data Extent { parts: Size = 0, chars: Size = 0 }
+
+// Being empty is no better than having parts, since some containers need them.
+fn Extent.is_as_good_as(self, other: Extent) -> Bool {
+  @parts <= other.parts and @chars <= other.chars and (@parts > 0 or other.parts == 0)
+}
+
+// How an amount matters. Where larger ones make no difference they're all counted alike, which is
+// what keeps a frontier small.
+pub type Bound = at_most(Size) | alike_from(Size)
+
+fn Bound.measure(self, amount: Size) -> Size? {
+  match self {
+    :at_most(limit) => if amount <= limit { amount } else { none }
+    :alike_from(ceiling) => min(amount, ceiling)
+  }
+}
+
+pub data Bounds { parts: Bound, chars: Bound }
+
+// Returns the extent as these bounds count it, or none if it's too large for them.
+pub fn Bounds.measure(self, extent: Extent) -> Extent? {
+  Extent { parts: try @parts.measure(extent.parts), chars: try @chars.measure(extent.chars) }
+}
+
+// One way to adapt a part, or several neighboring parts. `how` says how to get it.
+pub data Outcome<How: Owned> { price: Price, extent: Extent, how: How }
+
+pub type Frontier = List<Outcome<Plan>>
+
+// The frontier of no parts at all.
+pub fn of_nothing() -> Frontier {
+  [Outcome { price: Price {}, extent: Extent {}, how: :nothing }]
+}
+
+// Sorts the outcomes, and removes each that's no better than another. The earlier of two equal ones
+// is kept.
+pub fn prune<How: Owned>(edit outcomes: List<Outcome<How>>) {
+  outcomes.sort_by(outcome => (outcome.price, outcome.extent.chars, outcome.extent.parts))
+
+  var smallest = List<Extent>()
+  outcomes.retain(outcome => {
+    if smallest.any(extent => extent.is_as_good_as(outcome.extent)) { return false }
+    smallest.retain(extent => not outcome.extent.is_as_good_as(extent))
+    smallest.push(outcome.extent)
+    true
+  })
+}
+
+// Returns the frontier of some parts together with the ones that follow them.
+pub fn combine(earlier: Frontier, later: Frontier, bounds: Bounds) -> Frontier {
+  var pairs = List<Outcome<(Size, Size)>>(), pruned_size = 0
+
+  // The dearest come first so that, all else being equal, the later parts take the damage.
+  for j, second in reverse later {
+    for i, first in earlier {
+      parts = first.extent.parts + second.extent.parts
+      chars = first.extent.chars + second.extent.chars
+      extent = bounds.measure(Extent { parts, chars }) else continue
+      pairs.push(Outcome { price: first.price.plus(second.price), extent, how: (i, j) })
+    }
+
+    // Pruning along the way saves holding every pair of two long frontiers.
+    if j == 0 or pairs.size > 2 * max(pruned_size, earlier.size) {
+      prune(edit pairs)
+      pruned_size = pairs.size
+    }
+  }
+
+  pairs.map(pair => {
+    how = earlier[pair.how.0].how.then(later[pair.how.1].how)
+    Outcome { price: pair.price, extent: pair.extent, how }
+  })
+}
