@@ -6,6 +6,7 @@ pub module
 import ./src/account
 import ./src/receiver
 import ./src/record
+import ./src/search
 import ./src/substitute
 
 pub type Part = record.Part
@@ -16,3 +17,27 @@ pub type Change = substitute.Change
 pub type Flattening = substitute.Flattening
 pub type Shortening = substitute.Shortening
 pub type Loss = account.Loss
+
+// A record that the receiver supports, and what it took to get there. The losses are in order from
+// the inside out: each child's in turn, and then the part's own chain.
+pub data Adapted { record: Part, losses: List<Loss> }
+
+pub fn Adapted.cost(self) -> Int { @losses.sum(loss => Int(loss.substitute.cost)) }
+
+// The declared substitutes can't make the record fit without losing something essential.
+pub data NoFit {}
+
+// Rewrites the record into one that the receiver supports, at the lowest total cost.
+pub fn adapt(original: Part, target: Receiver, substitutes: [Substitute]) -> Adapted fails NoFit {
+  if target.supports(original) { return Adapted { record: original, losses: [] } }
+
+  plan = search.cheapest_plan(original, target, substitutes) else fail NoFit {}
+  losses = plan.steps().map(step => {
+    Loss { path: step.path, substitute: substitutes[step.substitute] }
+  })
+
+  // The search only proposes. Replaying its plan is what protects the essential parts.
+  adapted = account.replay(original, losses) else panic("the search's plan can't be followed")
+  if not target.supports(adapted) { panic("the search's plan doesn't make the record fit") }
+  Adapted { record: adapted, losses }
+}

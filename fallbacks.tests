@@ -1,0 +1,154 @@
+fn text(words: Str) -> Part { Part.leaf("text", words) }
+
+fn message(take children: List<Part>) -> Part { Part.of("message", children) }
+
+fn row(cells: [Str]) -> Part { Part.of("row", cells.map(cell => Part.leaf("cell", cell))) }
+
+fn scores() -> Part { Part.of("table", [row(["Ann", "3"]), row(["Bo", "5"])]) }
+
+fn receiver_of(take kinds: List<(Text, Support)>) -> Receiver {
+  Receiver { roots: ["message"], kinds: Map.of_pairs(kinds) }
+}
+
+fn plain() -> Receiver {
+  receiver_of([("message", Support { holds: ["text"] }), ("text", Support {})])
+}
+
+fn with_lists() -> Receiver {
+  receiver_of([
+    ("message", Support { holds: ["text", "list"] }),
+    ("list", Support { holds: ["item"], needs_children: true }),
+    ("item", Support {}),
+    ("text", Support {}),
+  ])
+}
+
+fn table_substitutes() -> List<Substitute> {
+  [
+    Substitute.rename("table", to: "list", cost: 3),
+    Substitute.flatten("row", to: "item", cost: 1, between: ": ", pieces: "cell"),
+    Substitute.flatten("list", to: "text", cost: 2, between: "\n"),
+    Substitute.flatten("item", to: "text", cost: 0, before: "- "),
+  ]
+}
+
+fn account_of(adapted: Adapted) -> List<Text> { adapted.losses.map(loss => "{loss}") }
+
+test "a supported record is unchanged, even if substitutes are free" {
+  original = message([text("hi").essential()])
+  free = [Substitute.drop("text", cost: 0), Substitute.flatten("text", "text", 0, before: ">")]
+  expect adapt(original, plain(), free) == Adapted { record: original, losses: [] }
+}
+
+test "a table becomes a list where lists are supported" {
+  adapted = adapt(message([scores()]), with_lists(), table_substitutes())
+  items: List<Part> = [Part.leaf("item", "Ann: 3"), Part.leaf("item", "Bo: 5")]
+  expect adapted.record == message([Part.of("list", items)])
+  expect adapted.cost() == 5
+}
+
+test "a chain takes it on to plain text, and the account goes from the inside out" {
+  adapted = adapt(message([scores()]), plain(), table_substitutes())
+  expect adapted.record == message([text("- Ann: 3\n- Bo: 5")])
+  expect account_of(adapted) == [
+    "/0/0: row flattened to item (cost 1)",
+    "/0/0: item flattened to text (cost 0)",
+    "/0/1: row flattened to item (cost 1)",
+    "/0/1: item flattened to text (cost 0)",
+    "/0: table renamed to list (cost 3)",
+    "/0: list flattened to text (cost 2)",
+  ]
+}
+
+test "a long cheap chain beats a short dear one, and circles do no harm" {
+  substitutes = [
+    Substitute.rename("a", to: "text", cost: 3),
+    Substitute.rename("a", to: "a", cost: 0),
+    Substitute.rename("a", to: "b", cost: 0),
+    Substitute.flatten("b", to: "a", cost: 0, before: "again "),
+    Substitute.rename("b", to: "c", cost: 1),
+    Substitute.rename("c", to: "text", cost: 1),
+  ]
+
+  adapted = adapt(message([Part.leaf("a", "hi")]), plain(), substitutes)
+  expect adapted.record == message([text("hi")])
+  expect adapted.cost() == 2 and adapted.losses.size == 3
+  expect adapt(message([Part.leaf("a", "hi")]), plain(), substitutes[1..5]) fails NoFit { .. }
+}
+
+test "a container's substitute is chosen by what it does to the children too" {
+  substitutes = [
+    Substitute.rename("box", to: "list", cost: 1),
+    Substitute.rename("text", to: "item", cost: 2),
+    Substitute.unwrap("box", cost: 4),
+  ]
+
+  one = adapt(message([Part.of("box", [text("a")])]), with_lists(), substitutes)
+  expect one.record == message([Part.of("list", [Part.leaf("item", "a")])])
+  two = adapt(message([Part.of("box", [text("a"), text("b")])]), with_lists(), substitutes)
+  expect two.record == message([text("a"), text("b")])
+}
+
+test "a container that needs children isn't left empty" {
+  substitutes = [Substitute.drop("image", cost: 1), Substitute.drop("list", cost: 9)]
+  original = message([Part.of("list", [Part.leaf("image", "")])])
+  expect adapt(original, with_lists(), substitutes).record == message([])
+}
+
+test "an essential part takes a dear substitute in place of a cheap drop, or nothing fits" {
+  substitutes = [Substitute.drop("image", cost: 1), Substitute.rename("image", "text", cost: 50)]
+  original = message([Part.leaf("image", "logo"), Part.leaf("image", "map").essential()])
+  expect adapt(original, plain(), substitutes).record == message([text("map").essential()])
+  expect adapt(original, plain(), substitutes[..1]) fails NoFit { .. }
+}
+
+test "the last parts are dropped from a container that's too full, unless they're essential" {
+  two = receiver_of([
+    ("message", Support { holds: ["text"], max_children: 2 }),
+    ("text", Support {}),
+  ])
+  original = message([text("a"), text("b"), text("c"), text("d").essential()])
+  adapted = adapt(original, two, [Substitute.drop("text", cost: 1)])
+  expect adapted.record == message([text("a"), text("d").essential()])
+}
+
+test "a limit on the total is met by the cheapest set of losses, and not greedily" {
+  original = message([Part.leaf("a", "123456"), Part.leaf("b", "1234"), Part.leaf("b", "1234")])
+  substitutes = [
+    Substitute.rename("a", to: "text", cost: 0),
+    Substitute.rename("b", to: "text", cost: 0),
+    Substitute.drop("a", cost: 4),
+    Substitute.drop("b", cost: 3),
+  ]
+
+  costs = [14, 13, 9, 6, 4, 3].map(most => {
+    adapt(original, Receiver { ..plain(), max_total_chars: most }, substitutes).cost()
+  })
+
+  expect costs == [0, 3, 4, 6, 7, 10]
+}
+
+test "flattened text is shortened, unless some of it is essential" {
+  substitutes = [
+    Substitute.flatten("box", to: "text", cost: 0, between: " "),
+    Substitute.shorten("text", keep: 5, cost: 1),
+    Substitute.drop("text", cost: 5),
+  ]
+
+  short = Receiver { ..plain(), max_total_chars: 6 }
+  loose = message([Part.of("box", [text("one"), text("four")])])
+  expect adapt(loose, short, substitutes).record == message([text("one f…")])
+  strict = message([Part.of("box", [text("one"), text("four").essential()])])
+  expect adapt(strict, short, substitutes).record == message([text("four").essential()])
+}
+
+test "nesting that's too deep is undone" {
+  nesting = receiver_of([("message", Support { holds: ["message", "text"] }), ("text", Support {})])
+  original = message([message([message([text("a")])]), text("b")])
+  adapted = adapt(original, Receiver { ..nesting, max_depth: 3 }, [Substitute.unwrap("message", 1)])
+  expect adapted.record == message([message([text("a")]), text("b")])
+}
+
+test "the whole record is never dropped" {
+  expect adapt(Part.leaf("image", ""), plain(), [Substitute.drop("image", 0)]) fails NoFit { .. }
+}

@@ -1,0 +1,290 @@
+// Finds the cheapest plan that makes a record fit.
+//
+// It works from the inside out. A part's *forms* are what chains of substitutes can make of it. A
+// *slot* is a place that it might end up in. The frontier of a part in a slot comes from its forms,
+// and from the frontier of its children in the slot that each form would give them.
+//
+// Only sizes are tracked here, and no text is built. `Substitute.apply` has the last word on what a
+// substitute may do, and the rules here have to agree with it.
+
+import ./frontier { Bound, Bounds, Extent, Frontier, Outcome, Price }
+import ./plan { Plan }
+import ./receiver { Receiver, is_within }
+import ./record { Part }
+import ./substitute { Flattening, Substitute }
+
+// Returns none if no plan makes the record fit.
+pub fn cheapest_plan(record: Part, receiver: Receiver, substitutes: [Substitute]) -> Plan? {
+  var memo = Memo {}, next_id: Size = 0
+  root = Node.new(record, false, edit next_id)
+  outcomes = Search.new(receiver, substitutes).place(edit memo, root, :top)
+  outcomes.first_where(outcome => outcome.extent.parts == 1)?.how
+}
+
+// A part, with what the search needs to know about it.
+type Node {
+  id: Size,
+  kind: Str,
+  chars: Size,
+  children: List<Node>,
+  // It's essential, or inside a part that is.
+  is_protected: Bool,
+  // It's protected, or something inside it is.
+  has_protected: Bool,
+}
+
+fn Node.new(part: Part, is_covered: Bool, edit next_id: Size) -> Node {
+  is_protected = is_covered or part.is_essential
+  var children = List<Node>()
+  for child in part.children { children.push(Node.new(child, is_protected, edit next_id)) }
+
+  id = next_id
+  next_id += 1
+  has_protected = is_protected or children.any(child => child.has_protected)
+  Node { id, kind: part.kind, chars: part.text.char_count(), children, is_protected, has_protected }
+}
+
+type Slot =
+  | top
+  // Among the children of a part of this kind, with this many levels left if depth is limited.
+  | inside(Text, Size?)
+  // Among the pieces of a flattening: their kind, and the length of what goes between them.
+  | pieces(Text, Size)
+  // Among the children of a piece, where nothing may stay.
+  | nowhere
+
+// What a chain makes of a part. Until it's flat, the part still has its children to adapt.
+type Form { kind: Text, is_flat: Bool, chars: Size, price: Price, plan: Plan }
+
+fn Form.comes_before(self, other: Form) -> Bool { (@price, @chars) < (other.price, other.chars) }
+
+// The same form, after its children have been adapted like this.
+fn Form.with_children(self, children: Outcome<Plan>) -> Form {
+  Form { ..self, price: @price.plus(children.price), plan: children.how.then(@plan) }
+}
+
+fn Form.outcome(self, extent: Extent) -> Outcome<Plan> {
+  Outcome { price: @price, extent, how: @plan }
+}
+
+type Search {
+  receiver: read Receiver,
+  substitutes: [Substitute],
+  // The indexes of the substitutes for each kind.
+  by_kind: Map<Text, List<Size>>,
+  // A text this long is over every limit that the receiver has, so longer ones are counted as this.
+  too_long: Size,
+}
+
+// What has been worked out so far, by each node's id.
+type Memo {
+  forms: Map<Size, Frozen<List<Form>>> = Map(),
+  children: Map<(Size, Slot), Frozen<Frontier>> = Map(),
+}
+
+fn Search.new(receiver: Receiver, substitutes: [Substitute]) -> Search {
+  var by_kind = Map<Text, List<Size>>()
+  for index, substitute in substitutes { by_kind.get_or_insert(substitute.from, []).push(index) }
+
+  var longest = receiver.max_total_chars else 0
+  for _, support in receiver.kinds { longest = max(longest, support.max_chars else 0) }
+  Search { receiver, substitutes, by_kind, too_long: longest + 1 }
+}
+
+// Returns the frontier of one part in a slot.
+fn Search.place(self, edit memo: Memo, node: Node, slot: Slot) -> Frontier {
+  var found: Frontier = []
+  forms = @forms(edit memo, node)
+  for form in forms.value {
+    found.append(@keep(edit memo, node, form, slot))
+    for index in @substitutes_for(form.kind) {
+      found.append(@remove(edit memo, node, form, index, slot))
+    }
+  }
+
+  bounds = @bounds(slot)
+  var fitting = found.filter_map(it => Outcome { ..it, extent: try bounds.measure(it.extent) })
+  frontier.prune(edit fitting)
+  fitting
+}
+
+// Returns the outcomes in which the part stays in the slot, in this form.
+fn Search.keep(self, edit memo: Memo, node: Node, form: Form, slot: Slot) -> Frontier {
+  match slot {
+    :top => @deliver(edit memo, node, form, @receiver.roots, @receiver.max_depth)
+    :inside(kind, levels) => @deliver(edit memo, node, form, @receiver.kinds[kind].holds, levels)
+    :pieces(kind, gap) => {
+      if form.kind != kind { return [] }
+      extent = Extent { parts: 1, chars: form.chars + gap }
+      @children_of(edit memo, node, form, :nowhere).value
+        .map(gone => form.with_children(gone).outcome(extent))
+    }
+    :nowhere => []
+  }
+}
+
+// Returns the outcomes in which the receiver gets the part in this form, in a slot that allows
+// these kinds and this many levels.
+fn Search.deliver(
+  self,
+  edit memo: Memo,
+  node: Node,
+  form: Form,
+  kinds: [Text],
+  levels: Size?,
+) -> Frontier {
+  support = @receiver.kinds.get(form.kind) else return []
+  if levels == 0 or not kinds.has(form.kind) { return [] }
+  if not is_within(form.chars, support.max_chars) { return [] }
+
+  inner = Slot.inside(form.kind, levels.map(left => Size(left - 1)))
+  @children_of(edit memo, node, form, inner).value.filter_map(children => {
+    if support.needs_children and children.extent.parts == 0 { return none }
+    chars = form.chars + children.extent.chars
+    form.with_children(children).outcome(Extent { parts: 1, chars })
+  })
+}
+
+// Returns the outcomes in which this substitute ends the chain by taking the part out of the slot.
+fn Search.remove(
+  self,
+  edit memo: Memo,
+  node: Node,
+  form: Form,
+  index: Size,
+  slot: Slot,
+) -> Frontier {
+  match @substitutes[index].change {
+    :drop if not node.has_protected => [@after(form, index).outcome(Extent {})]
+    :unwrap if form.chars == 0 and not (form.is_flat and node.has_protected) => {
+      unwrapped = @after(form, index)
+      @children_of(edit memo, node, form, slot).value
+        .map(children => { unwrapped.with_children(children).outcome(children.extent) })
+    }
+    else => []
+  }
+}
+
+// Returns the frontier, in a slot, of the children that the part has in this form.
+fn Search.children_of(
+  self,
+  edit memo: Memo,
+  node: Node,
+  form: Form,
+  slot: Slot,
+) -> Frozen<Frontier> {
+  var together = frontier.of_nothing()
+  if form.is_flat { return Frozen.of(together) }
+  if memo.children.get((node.id, slot)) is some(known) { return known }
+
+  bounds = @bounds(slot)
+  for position, child in node.children {
+    outcomes =
+      @place(edit memo, child, slot).map(it => Outcome { ..it, how: it.how.for_child(position) })
+    together = frontier.combine(together, outcomes, bounds)
+    if together.is_empty() { break }
+  }
+
+  found = Frozen.of(together)
+  memo.children[(node.id, slot)] = found
+  found
+}
+
+fn Search.bounds(self, slot: Slot) -> Bounds {
+  any_number = Bound.alike_from(1)
+  total: Bound = if @receiver.max_total_chars is some(most) {
+    :at_most(most)
+  } else {
+    :alike_from(0)
+  }
+
+  match slot {
+    :top => Bounds { parts: :at_most(1), chars: total }
+    :inside(kind, _) => {
+      limit = @receiver.kinds[kind].max_children
+      Bounds { parts: if limit is some(most) { :at_most(most) } else { any_number }, chars: total }
+    }
+    // Pieces may add up to any length, since the text that they make can still be shortened.
+    :pieces(_, gap) => Bounds { parts: any_number, chars: :alike_from(@too_long + gap) }
+    :nowhere => Bounds { parts: :at_most(0), chars: :at_most(0) }
+  }
+}
+
+// Returns the forms of a part that are worth having, by Dijkstra's algorithm. They're met cheapest
+// first, so a chain that comes back to a kind only goes on if its text is shorter than before. That
+// can't happen forever, which is why circular substitutes can't cause a loop.
+fn Search.forms(self, edit memo: Memo, node: Node) -> Frozen<List<Form>> {
+  if memo.forms.get(node.id) is some(known) { return known }
+
+  original = Form {
+    kind: node.kind,
+    is_flat: node.children.is_empty(),
+    chars: min(node.chars, @too_long),
+    price: Price {},
+    plan: :nothing,
+  }
+
+  // Each kind that has substitutes has two entries: before flattening, and after.
+  var shortest: List<Size> = List.filled(2 * @by_kind.size, @too_long + 1)
+  var pending = Heap<Form>(), forms = List<Form>()
+  pending.push(original, Form.comes_before)
+  while pending.pop(Form.comes_before) is some(form) {
+    if @by_kind.position(form.kind) is some(position) {
+      entry = 2 * position + if form.is_flat { 1 } else { 0 }
+      if form.chars >= shortest[entry] { continue }
+      shortest[entry] = form.chars
+      for index in @substitutes_for(form.kind) {
+        for next in take @next_forms(edit memo, node, form, index) {
+          pending.push(next, Form.comes_before)
+        }
+      }
+    }
+
+    forms.push(form)
+  }
+
+  found = Frozen.of(forms)
+  memo.forms[node.id] = found
+  found
+}
+
+// Returns what one more substitute makes of a form, unless it would take the part out of its slot.
+fn Search.next_forms(self, edit memo: Memo, node: Node, form: Form, index: Size) -> List<Form> {
+  next = @after(form, index)
+  match @substitutes[index].change {
+    :rename(kind) => [Form { ..next, kind }]
+    :flatten(flattening) => @flatten(edit memo, node, next, flattening)
+    :shorten(shortening) => {
+      is_protected = if form.is_flat { node.has_protected } else { node.is_protected }
+      chars = shortening.char_count()
+      if is_protected or chars >= form.chars { [] } else { [Form { ..next, chars }] }
+    }
+    :unwrap | :drop => []
+  }
+}
+
+fn Search.flatten(
+  self,
+  edit memo: Memo,
+  node: Node,
+  form: Form,
+  flattening: Flattening,
+) -> List<Form> {
+  gap = flattening.between.char_count()
+  frame = flattening.before.char_count() + flattening.after.char_count()
+  too_long = @too_long
+  @children_of(edit memo, node, form, :pieces(flattening.pieces, gap)).value.map(pieces => {
+    // Each piece was counted with a gap before it, which the first doesn't have if it comes first.
+    spare = if form.chars == 0 and pieces.extent.parts > 0 { gap } else { 0 }
+    chars = min(frame + form.chars + pieces.extent.chars - spare, too_long)
+    Form { ..form.with_children(pieces), kind: flattening.to, is_flat: true, chars }
+  })
+}
+
+// The same form, with one more substitute in its price and its plan.
+fn Search.after(self, form: Form, index: Size) -> Form {
+  price = form.price.plus(Price { cost: @substitutes[index].cost, changes: 1 })
+  Form { ..form, price, plan: form.plan.then(:use(index)) }
+}
+
+fn Search.substitutes_for(self, kind: Str) -> [Size] { @by_kind.get(kind) else [] }
