@@ -142,6 +142,13 @@ test "flattened text is shortened, unless some of it is essential" {
   expect adapt(strict, short, substitutes).record == message([text("four").essential()])
 }
 
+test "a part's own text may be shortened, even though it has an essential child" {
+  original = Part { ..message([text("keep").essential()]), text: "heading" }
+  short = Receiver { ..plain(), max_total_chars: 7 }
+  adapted = adapt(original, short, [Substitute.shorten("message", keep: 2, cost: 1)])
+  expect adapted.record == Part { ..original, text: "he…" }
+}
+
 test "nesting that's too deep is undone" {
   nesting = receiver_of([("message", Support { holds: ["message", "text"] }), ("text", Support {})])
   original = message([message([message([text("a")])]), text("b")])
