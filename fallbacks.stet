@@ -17,6 +17,7 @@ pub type Change = substitute.Change
 pub type Flattening = substitute.Flattening
 pub type Shortening = substitute.Shortening
 pub type Loss = account.Loss
+pub type NoFit = search.NoFit
 
 // A record that the receiver supports, and what it took to get there. The losses are in order from
 // the inside out: each child's in turn, and then the part's own chain.
@@ -24,14 +25,11 @@ pub data Adapted { record: Part, losses: List<Loss> }
 
 pub fn Adapted.cost(self) -> Int { @losses.sum(loss => Int(loss.substitute.cost)) }
 
-// The declared substitutes can't make the record fit without losing something essential.
-pub data NoFit {}
-
 // Rewrites the record into one that the receiver supports, at the lowest total cost.
 pub fn adapt(original: Part, target: Receiver, substitutes: [Substitute]) -> Adapted fails NoFit {
   if target.supports(original) { return Adapted { record: original, losses: [] } }
 
-  plan = search.cheapest_plan(original, target, substitutes) else fail NoFit {}
+  plan = search.cheapest_plan(original, target, substitutes)
   losses = plan.steps().map(step => {
     Loss { path: step.path, substitute: substitutes[step.substitute] }
   })

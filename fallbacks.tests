@@ -159,3 +159,26 @@ test "nesting that's too deep is undone" {
 test "the whole record is never dropped" {
   expect adapt(Part.leaf("image", ""), plain(), [Substitute.drop("image", 0)]) fails NoFit { .. }
 }
+
+test "a failure points to the innermost part that has no place" {
+  original = message([text("a"), Part.of("list", [Part.leaf("item", "b"), Part.leaf("video", "")])])
+  expect adapt(original, with_lists(), []) fails NoFit { path: [1, 1], kind: "video" }
+}
+
+test "a failure doesn't blame a part that could be left out with its container" {
+  original = message([Part.of("list", [Part.leaf("video", "")]), Part.leaf("poll", "")])
+  substitutes = [Substitute.drop("list", cost: 1)]
+  expect adapt(original, with_lists(), substitutes) fails NoFit { path: [1], kind: "poll" }
+}
+
+test "a failure points to the container of parts that are only too large together" {
+  original = message([text("abc"), text("def")]).essential()
+  short = Receiver { ..plain(), max_total_chars: 5 }
+  expect adapt(original, short, [Substitute.drop("text", 1)]) fails NoFit {
+    path: [],
+    kind: "message",
+  }
+}
+
+expect "{NoFit { path: [1, 0], kind: "video" }}"
+  == "no declared substitutes make the video at /1/0 fit"

@@ -7,18 +7,30 @@
 // Only sizes are tracked here, and no text is built. `Substitute.apply` has the last word on what a
 // substitute may do, and the rules here have to agree with it.
 
+import ./account { path_text }
 import ./frontier { Bound, Bounds, Extent, Frontier, Outcome, Price }
 import ./plan { Plan }
 import ./receiver { Receiver, is_within }
 import ./record { Part }
 import ./substitute { Flattening, Substitute }
 
-// Returns none if no plan makes the record fit.
-pub fn cheapest_plan(record: Part, receiver: Receiver, substitutes: [Substitute]) -> Plan? {
+// The declared substitutes can't make the record fit without losing something essential. The path
+// leads to the innermost part that no place could be found for. Where parts only fail together, as
+// under a limit, that's a part that contains them.
+pub data NoFit { path: List<Size>, kind: Text }
+
+NoFit is Shown {
+  fn text(self) -> Text {
+    "no declared substitutes make the {@kind} at {path_text(@path)} fit"
+  }
+}
+
+pub fn cheapest_plan(record: Part, receiver: Receiver, substitutes: [Substitute]) -> Plan {
   var memo = Memo {}, next_id: Size = 0
   root = Node.new(record, false, edit next_id)
   outcomes = Search.new(receiver, substitutes).place(edit memo, root, :top)
-  outcomes.first_where(outcome => outcome.extent.parts == 1)?.how
+  best = outcomes.first_where(outcome => outcome.extent.parts == 1) else fail memo.blame(root, [])
+  best.how
 }
 
 // A part, with what the search needs to know about it.
@@ -80,6 +92,17 @@ type Search {
 type Memo {
   forms: Map<Size, Frozen<List<Form>>> = Map(),
   children: Map<(Size, Slot), Frozen<Frontier>> = Map(),
+  // Whether the node had an outcome in any slot. A node that was never tried has no entry.
+  has_place: Map<Size, Bool> = Map(),
+}
+
+// Follows the nodes that had no place inward, from this one.
+fn Memo.blame(self, node: Node, take path: List<Size>) -> NoFit {
+  for position, child in node.children {
+    if @has_place.get(child.id) == false { return @blame(child, path + [position]) }
+  }
+
+  NoFit { path, kind: node.kind }
 }
 
 fn Search.new(receiver: Receiver, substitutes: [Substitute]) -> Search {
@@ -105,6 +128,9 @@ fn Search.place(self, edit memo: Memo, node: Node, slot: Slot) -> Frontier {
   bounds = @bounds(slot)
   var fitting = found.filter_map(it => Outcome { ..it, extent: try bounds.measure(it.extent) })
   frontier.prune(edit fitting)
+
+  edit has_place = memo.has_place.get_or_insert(node.id, false)
+  if not fitting.is_empty() { has_place = true }
   fitting
 }
 
