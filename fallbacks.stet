@@ -29,13 +29,22 @@ pub fn Adapted.cost(self) -> Int { @losses.sum(loss => Int(loss.substitute.cost)
 pub fn adapt(original: Part, target: Receiver, substitutes: [Substitute]) -> Adapted fails NoFit {
   if target.supports(original) { return Adapted { record: original, losses: [] } }
 
-  plan = search.cheapest_plan(original, target, substitutes)
-  losses = plan.steps().map(step => {
+  // Weighing sizes is the slow part of the search, and most records are well within the limits. If
+  // the cheapest answer that ignores them happens to fit, nothing can beat it.
+  hopeful = rewrite(original, receiver.without_size_limits(target), substitutes)
+  if target.supports(hopeful.record) { return hopeful }
+
+  adapted = rewrite(original, target, substitutes)
+  if not target.supports(adapted.record) { panic("the search's plan doesn't make the record fit") }
+  adapted
+}
+
+// The search only proposes a plan. Replaying it is what protects the essential parts.
+fn rewrite(original: Part, target: Receiver, substitutes: [Substitute]) -> Adapted {
+  losses = search.cheapest_plan(original, target, substitutes).steps().map(step => {
     Loss { path: step.path, substitute: substitutes[step.substitute] }
   })
 
-  // The search only proposes. Replaying its plan is what protects the essential parts.
-  adapted = account.replay(original, losses) else panic("the search's plan can't be followed")
-  if not target.supports(adapted) { panic("the search's plan doesn't make the record fit") }
-  Adapted { record: adapted, losses }
+  rewritten = account.replay(original, losses) else panic("the search's plan can't be followed")
+  Adapted { record: rewritten, losses }
 }

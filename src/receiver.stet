@@ -44,6 +44,13 @@ fn Receiver.supports_at(self, part: Part, depth: Int) -> Bool {
     and part.children.all(child => support.holds.has(child.kind) and @supports_at(child, depth + 1))
 }
 
+// The same receiver, but taking any amount of text and any number of children.
+pub fn without_size_limits(receiver: Receiver) -> Receiver {
+  var relaxed = Receiver { ..receiver, max_total_chars: none }
+  for _, edit support in relaxed.kinds { (support.max_children, support.max_chars) = (none, none) }
+  relaxed
+}
+
 pub fn is_within(amount: Int, limit: Size?) -> Bool {
   if limit is some(most) { amount <= most } else { true }
 }
