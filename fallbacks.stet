@@ -27,6 +27,23 @@ pub fn Adapted.cost(self) -> Int { @losses.sum(loss => Int(loss.substitute.cost)
 
 // Rewrites the record into one that the receiver supports, at the lowest total cost.
 pub fn adapt(original: Part, target: Receiver, substitutes: [Substitute]) -> Adapted fails NoFit {
+  // The receiver supports the result.
+  claim if succeeds { target.accepts(result.record) }
+
+  // A record that's already supported is unchanged.
+  claim if target.accepts(original) {
+    succeeds and result.record == original and result.losses.is_empty()
+  }
+
+  // The account has only declared substitutes, and following it gives exactly the result.
+  claim if succeeds {
+    every loss in result.losses { substitutes.has(loss.substitute) }
+  }
+
+  claim if succeeds and not target.accepts(original) {
+    account.replay(original, result.losses) == result.record
+  }
+
   if target.supports(original) { return Adapted { record: original, losses: [] } }
 
   // Weighing sizes is the slow part of the search, and most records are well within the limits. If
