@@ -35,6 +35,13 @@ pub fn adapt(original: Part, target: Receiver, substitutes: [Substitute]) -> Ada
     succeeds and result.record == original and result.losses.is_empty()
   }
 
+  // Whatever an essential part said is still said, and is still essential.
+  claim every words: Text {
+    if succeeds and record.says_essentially(original, false, words) {
+      record.says_essentially(result.record, false, words)
+    }
+  }
+
   // The account has only declared substitutes, and following it gives exactly the result.
   claim if succeeds {
     every loss in result.losses { substitutes.has(loss.substitute) }

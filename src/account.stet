@@ -1,7 +1,7 @@
 // The account of losses. An adapted record is built by replaying its account, so no change can be
 // left out of it.
 
-import ./record { Part }
+import ./record { Part, says_essentially }
 import ./substitute { Substitute }
 
 // One use of a substitute. The path leads to the part in the original record: [] is the outermost
@@ -19,6 +19,12 @@ pub fn path_text(path: [Size]) -> Text { "/" + path.map(position => "{position}"
 // child's in turn, and then the part's own. Returns none if one is out of order or can't be used,
 // or if they don't leave exactly one outermost part.
 pub fn replay(record: Part, losses: [Loss]) -> Part? {
+  claim every words: Text {
+    if result is some(adapted) and says_essentially(record, false, words) {
+      says_essentially(adapted, false, words)
+    }
+  }
+
   var cursor = Cursor { losses }
   var parts = try cursor.replay(record, false)
   if cursor.done == losses.size and parts.size == 1 { parts.pop() } else { none }
@@ -28,8 +34,24 @@ type Cursor { losses: [Loss], done: Size = 0, path: List<Size> = [] }
 
 // Returns what takes the place of `part`, which is at the cursor's path.
 fn Cursor.replay(edit self, part: Part, is_covered: Bool) -> List<Part>? {
+  claim every words: Text {
+    if result is some(parts) and says_essentially(part, is_covered, words) {
+      any kept in parts { says_essentially(kept, is_covered, words) }
+    }
+  }
+
   var children = List<Part>()
   for position, child in part.children {
+    invariant every words: Text {
+      every i in 0..position {
+        if says_essentially(part.children[i], is_covered or part.is_essential, words) {
+          any kept in children {
+            says_essentially(kept, is_covered or part.is_essential, words)
+          }
+        }
+      }
+    }
+
     @path.push(position)
     children.append(try @replay(child, is_covered or part.is_essential))
     _ = @path.pop()
@@ -37,6 +59,12 @@ fn Cursor.replay(edit self, part: Part, is_covered: Bool) -> List<Part>? {
 
   var parts: List<Part> = [Part { ..part, children }]
   while @losses.get(@done) is some(loss) and loss.path == @path {
+    invariant every words: Text {
+      if says_essentially(part, is_covered, words) {
+        any kept in parts { says_essentially(kept, is_covered, words) }
+      }
+    }
+
     current = try parts.pop()
     if not parts.is_empty() { return none }
     parts = try loss.substitute.apply(current, is_covered)

@@ -21,6 +21,10 @@ pub fn Part.essential(take self) -> Part { Part { ..self, is_essential: true } }
 
 // Whether this part, or any that's inside it, is marked as essential.
 pub fn Part.has_essential(self) -> Bool {
+  claim every words: Text {
+    if says_essentially(self, false, words) { result }
+  }
+
   @is_essential or @children.any(child => child.has_essential())
 }
 
@@ -33,4 +37,12 @@ pub fn Part.char_count(self) -> Int {
 
 pub spec fn total_chars(part: Part) -> Int {
   part.text.char_count() + part.children.sum(child => total_chars(child))
+}
+
+// Whether these words stand unbroken in a part that's essential, or that's inside one. `is_covered`
+// says that `part` itself is inside one. With no words, this says that there is an essential part.
+pub spec fn says_essentially(part: Part, is_covered: Bool, words: [u8]) -> Bool {
+  is_protected = is_covered or part.is_essential
+  (is_protected and part.text.bytes.contains(words))
+    or any child in part.children { says_essentially(child, is_protected, words) }
 }

@@ -1,6 +1,6 @@
 // The substitutes that a user declares, and what each does to one part.
 
-import ./record { Part }
+import ./record { Part, says_essentially }
 
 // Permission to change any part of the kind `from`. The cost is paid each time that it's used.
 pub data Substitute { from: Text, change: Change, cost: u32 }
@@ -67,6 +67,12 @@ pub fn Shortening.char_count(self) -> Int { Int(@keep) + @ending.char_count() }
 // Returns what takes the part's place, or none if this substitute can't be used on it.
 // `is_covered` says that the part is inside an essential one.
 internal fn Substitute.apply(self, take part: Part, is_covered: Bool) -> List<Part>? {
+  claim every words: Text {
+    if result is some(parts) and says_essentially(old part, is_covered, words) {
+      any kept in parts { says_essentially(kept, is_covered, words) }
+    }
+  }
+
   if part.kind != @from { return none }
 
   is_protected = is_covered or part.is_essential
@@ -88,6 +94,14 @@ internal fn Substitute.apply(self, take part: Part, is_covered: Bool) -> List<Pa
 }
 
 fn Flattening.apply(self, part: Part) -> Part? {
+  claim every words: Text {
+    every is_covered: Bool {
+      if result is some(flat) and says_essentially(part, is_covered, words) {
+        says_essentially(flat, is_covered, words)
+      }
+    }
+  }
+
   if part.children.any(child => child.kind != @pieces or not child.children.is_empty()) {
     return none
   }
@@ -95,10 +109,20 @@ fn Flattening.apply(self, part: Part) -> Part? {
   var text = copy @before
   text.add(part.text)
   for at, child in part.children {
+    invariant holds_whole(text, part.text)
+    invariant every i in 0..at { holds_whole(text, part.children[i].text) }
+
     if at > 0 or not part.text.is_empty() { text.add(@between) }
     text.add(child.text)
   }
 
   text.add(@after)
   Part { kind: @to, text, is_essential: part.has_essential() }
+}
+
+// Whatever words `piece` has, `text` has too.
+spec fn holds_whole(text: [u8], piece: [u8]) -> Bool {
+  every words: Text {
+    if piece.contains(words) { text.contains(words) }
+  }
 }
