@@ -42,6 +42,9 @@ pub fn adapt(original: Part, target: Receiver, substitutes: [Substitute]) -> Ada
     }
   }
 
+  // Circular substitutes can't cause a loop.
+  claim terminates
+
   // The account has only declared substitutes, and following it gives exactly the result.
   claim if succeeds {
     every loss in result.losses { substitutes.has(loss.substitute) }

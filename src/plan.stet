@@ -26,6 +26,8 @@ pub fn Plan.steps(self) -> List<Step> {
   var steps = List<Step>(), path = List<Size>()
   var pending: List<Pending> = [Pending { plan: self, depth: 0 }]
   while pending.pop() is some(next) {
+    decreases pending.sum(it => weight(it.plan))
+
     path.truncate(next.depth)
     match next.plan {
       :nothing => {}
@@ -45,3 +47,13 @@ pub fn Plan.steps(self) -> List<Step> {
 }
 
 type Pending { plan: Plan, depth: Size }
+
+spec fn weight(plan: Plan) -> Int {
+  claim result >= 1
+
+  match plan {
+    :nothing | :use(_) => 1
+    :inside(_, inner) => 1 + weight(inner)
+    :both(pair) => 1 + weight(pair.0) + weight(pair.1)
+  }
+}

@@ -255,6 +255,8 @@ fn Search.forms(self, edit memo: Memo, node: Node) -> Frozen<List<Form>> {
   var pending = Heap<Form>(), forms = List<Form>()
   pending.push(original, Form.comes_before)
   while pending.pop(Form.comes_before) is some(form) {
+    decreases (shortest.sum(), pending.size)
+
     if @by_kind.position(form.kind) is some(position) {
       entry = 2 * position + if form.is_flat { 1 } else { 0 }
       if form.chars >= shortest[entry] { continue }
