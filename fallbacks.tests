@@ -182,3 +182,31 @@ test "a failure points to the container of parts that are only too large togethe
 
 expect "{NoFit { path: [1, 0], kind: "video" }}"
   == "no declared substitutes make the video at /1/0 fit"
+
+test "the largest limits and costs don't overflow" {
+  most = 1 << 56
+  roomy = Receiver {
+    roots: ["text"],
+    kinds: Map.of_pairs([("text", Support { max_chars: 3, max_children: most })]),
+    max_depth: most,
+    max_total_chars: most,
+  }
+
+  substitutes = [
+    Substitute.flatten("message", to: "text", cost: u32.max_value(), between: ", "),
+    Substitute.shorten("text", keep: u32.max_value(), cost: 0),
+    Substitute.drop("text", cost: u32.max_value()),
+  ]
+
+  adapted = adapt(message([text("ab"), text("long")]), roomy, substitutes)
+  expect adapted.record == text("ab") and adapted.cost() == 2 * Int(u32.max_value())
+}
+
+test "any input gives a supported record or a failure" (
+  original: Part,
+  target: Receiver,
+  substitutes: List<Substitute>,
+) {
+  adapted = adapt(original, target, substitutes) catch _ { return }
+  expect target.supports(adapted.record)
+}

@@ -14,8 +14,11 @@ pub fn Price.plus(self, other: Price) -> Price {
   Price { cost: @cost + other.cost, changes: @changes + other.changes }
 }
 
+// A count of parts or characters. It isn't a Size, since it may be just over the largest limit.
+pub type Amount = Int where it >= 0
+
 // The room that something takes: how many parts it puts in its container, and all of their text.
-pub data Extent { parts: Size = 0, chars: Size = 0 }
+pub data Extent { parts: Amount = 0, chars: Amount = 0 }
 
 // Being empty is no better than having parts, since some containers need them.
 fn Extent.is_as_good_as(self, other: Extent) -> Bool {
@@ -24,9 +27,9 @@ fn Extent.is_as_good_as(self, other: Extent) -> Bool {
 
 // How an amount matters. Where larger ones make no difference they're all counted alike, which is
 // what keeps a frontier small.
-pub type Bound = at_most(Size) | alike_from(Size)
+pub type Bound = at_most(Amount) | alike_from(Amount)
 
-fn Bound.measure(self, amount: Size) -> Size? {
+fn Bound.measure(self, amount: Amount) -> Amount? {
   match self {
     :at_most(limit) => if amount <= limit { amount } else { none }
     :alike_from(ceiling) => min(amount, ceiling)

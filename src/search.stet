@@ -8,7 +8,7 @@
 // substitute may do, and the rules here have to agree with it.
 
 import ./account { path_text }
-import ./frontier { Bound, Bounds, Extent, Frontier, Outcome, Price }
+import ./frontier { Amount, Bound, Bounds, Extent, Frontier, Outcome, Price }
 import ./plan { Plan }
 import ./receiver { Receiver, is_within }
 import ./record { Part }
@@ -66,7 +66,7 @@ type Slot =
   | nowhere
 
 // What a chain makes of a part. Until it's flat, the part still has its children to adapt.
-type Form { kind: Text, is_flat: Bool, chars: Size, price: Price, plan: Plan }
+type Form { kind: Text, is_flat: Bool, chars: Amount, price: Price, plan: Plan }
 
 fn Form.comes_before(self, other: Form) -> Bool { (@price, @chars) < (other.price, other.chars) }
 
@@ -85,7 +85,7 @@ type Search {
   // The indexes of the substitutes for each kind.
   by_kind: Map<Text, List<Size>>,
   // A text this long is over every limit that the receiver has, so longer ones are counted as this.
-  too_long: Size,
+  too_long: Amount,
 }
 
 // What has been worked out so far, by each node's id.
@@ -185,7 +185,7 @@ fn Search.remove(
     :unwrap if form.chars == 0 and not (form.is_flat and node.has_protected) => {
       unwrapped = @after(form, index)
       @children_of(edit memo, node, form, slot).value
-        .map(children => { unwrapped.with_children(children).outcome(children.extent) })
+        .map(children => unwrapped.with_children(children).outcome(children.extent))
     }
     else => []
   }
@@ -251,7 +251,7 @@ fn Search.forms(self, edit memo: Memo, node: Node) -> Frozen<List<Form>> {
   }
 
   // Each kind that has substitutes has two entries: before flattening, and after.
-  var shortest: List<Size> = List.filled(2 * @by_kind.size, @too_long + 1)
+  var shortest: List<Amount> = List.filled(2 * @by_kind.size, @too_long + 1)
   var pending = Heap<Form>(), forms = List<Form>()
   pending.push(original, Form.comes_before)
   while pending.pop(Form.comes_before) is some(form) {
