@@ -20,9 +20,13 @@ pub type Amount = Int where it >= 0
 // The room that something takes: how many parts it puts in its container, and all of their text.
 pub data Extent { parts: Amount = 0, chars: Amount = 0 }
 
-// Being empty is no better than having parts, since some containers need them.
 fn Extent.is_as_good_as(self, other: Extent) -> Bool {
-  @parts <= other.parts and @chars <= other.chars and (@parts > 0 or other.parts == 0)
+  @chars <= other.chars and @has_parts_as_good_as(other)
+}
+
+// Being empty is no better than having parts, since some containers need them.
+fn Extent.has_parts_as_good_as(self, other: Extent) -> Bool {
+  @parts <= other.parts and (@parts > 0 or other.parts == 0)
 }
 
 // How an amount matters. Where larger ones make no difference they're all counted alike, which is
@@ -36,7 +40,18 @@ fn Bound.measure(self, amount: Amount) -> Amount? {
   }
 }
 
-pub data Bounds { parts: Bound, chars: Bound }
+// Puts cost and text on one scale, as a single weight.
+pub data Rate { per_cost: Amount, per_char: Amount }
+
+pub fn Rate.weigh(self, cost: Int, chars: Amount) -> i128 {
+  i128(@per_cost) * cost + i128(@per_char) * chars
+}
+
+// Leaves out each outcome that weighs at least `margin` more than one that could stand in for it.
+// budget.stet says when that's safe.
+pub data Focus { rate: Rate, margin: i128 }
+
+pub data Bounds { parts: Bound, chars: Bound, focus: Focus? = none }
 
 // Returns the extent as these bounds count it, or none if it's too large for them.
 pub fn Bounds.measure(self, extent: Extent) -> Extent? {
@@ -45,6 +60,8 @@ pub fn Bounds.measure(self, extent: Extent) -> Extent? {
 
 // One way to adapt a part, or several neighboring parts. `how` says how to get it.
 pub data Outcome<How: Owned> { price: Price, extent: Extent, how: How }
+
+pub fn Outcome.weight(self, rate: Rate) -> i128 { rate.weigh(@price.cost, @extent.chars) }
 
 pub type Frontier = List<Outcome<Plan>>
 
@@ -55,7 +72,8 @@ pub fn of_nothing() -> Frontier {
 
 // Sorts the outcomes, and removes each that's no better than another. The earlier of two equal ones
 // is kept.
-pub fn prune<How: Owned>(edit outcomes: List<Outcome<How>>) {
+pub fn prune<How: Owned>(edit outcomes: List<Outcome<How>>, focus: Focus? = none) {
+  if focus is some(narrowing) { narrowing.apply(edit outcomes) }
   outcomes.sort_by(outcome => (outcome.price, outcome.extent.chars, outcome.extent.parts))
 
   var smallest = List<Extent>()
@@ -63,6 +81,19 @@ pub fn prune<How: Owned>(edit outcomes: List<Outcome<How>>) {
     if smallest.any(extent => extent.is_as_good_as(outcome.extent)) { return false }
     smallest.retain(extent => not outcome.extent.is_as_good_as(extent))
     smallest.push(outcome.extent)
+    true
+  })
+}
+
+fn Focus.apply<How: Owned>(self, edit outcomes: List<Outcome<How>>) {
+  outcomes.sort_by(outcome => (outcome.weight(@rate), outcome.price))
+
+  var lightest = List<(Extent, i128)>()
+  outcomes.retain(outcome => {
+    weight = outcome.weight(@rate)
+    rival = lightest.first_where(((extent, _)) => extent.has_parts_as_good_as(outcome.extent))
+    if rival is some((_, least)) { return weight - least < @margin }
+    lightest.push((outcome.extent, weight))
     true
   })
 }
@@ -82,7 +113,7 @@ pub fn combine(earlier: Frontier, later: Frontier, bounds: Bounds) -> Frontier {
 
     // Pruning along the way saves holding every pair of two long frontiers.
     if j == 0 or pairs.size > 2 * max(pruned_size, earlier.size) {
-      prune(edit pairs)
+      prune(edit pairs, bounds.focus)
       pruned_size = pairs.size
     }
   }

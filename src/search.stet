@@ -8,7 +8,8 @@
 // substitute may do, and the rules here have to agree with it.
 
 import ./account { path_text }
-import ./frontier { Amount, Bound, Bounds, Extent, Frontier, Outcome, Price }
+import ./budget
+import ./frontier { Amount, Bound, Bounds, Extent, Focus, Frontier, Outcome, Price }
 import ./plan { Plan }
 import ./receiver { Receiver, is_within }
 import ./record { Part }
@@ -28,9 +29,17 @@ NoFit is Shown {
 pub fn cheapest_plan(record: Part, receiver: Receiver, substitutes: [Substitute]) -> Plan {
   var memo = Memo {}, next_id: Size = 0
   root = Node.new(record, false, edit next_id)
-  outcomes = Search.new(receiver, substitutes).place(edit memo, root, :top)
-  best = outcomes.first_where(outcome => outcome.extent.parts == 1) else fail memo.blame(root, [])
-  best.how
+  var search = Search.new(receiver, substitutes)
+  best = if receiver.max_total_chars is some(limit) {
+    budget.cheapest_within(limit, (total, focus) => {
+      (search.total, search.focus) = (total, focus)
+      search.run(edit memo, root)
+    })
+  } else {
+    search.run(edit memo, root)
+  }
+
+  best?.how else fail memo.blame(root, [])
 }
 
 // A part, with what the search needs to know about it.
@@ -86,6 +95,9 @@ type Search {
   by_kind: Map<Text, List<Size>>,
   // A text this long is over every limit that the receiver has, so longer ones are counted as this.
   too_long: Amount,
+  // How this run treats the length of all the text that the receiver gets.
+  total: Bound = :alike_from(0),
+  focus: Focus? = none,
 }
 
 // What has been worked out so far, by each node's id.
@@ -114,6 +126,12 @@ fn Search.new(receiver: Receiver, substitutes: [Substitute]) -> Search {
   Search { receiver, substitutes, by_kind, too_long: longest + 1 }
 }
 
+// Returns the best outcome for the whole record. Forms are the same in every run, so they're kept.
+fn Search.run(self, edit memo: Memo, root: Node) -> Outcome<Plan>? {
+  memo.children.clear()
+  @place(edit memo, root, :top).first_where(outcome => outcome.extent.parts == 1)
+}
+
 // Returns the frontier of one part in a slot.
 fn Search.place(self, edit memo: Memo, node: Node, slot: Slot) -> Frontier {
   var found: Frontier = []
@@ -127,7 +145,7 @@ fn Search.place(self, edit memo: Memo, node: Node, slot: Slot) -> Frontier {
 
   bounds = @bounds(slot)
   var fitting = found.filter_map(it => Outcome { ..it, extent: try bounds.measure(it.extent) })
-  frontier.prune(edit fitting)
+  frontier.prune(edit fitting, bounds.focus)
 
   edit has_place = memo.has_place.get_or_insert(node.id, false)
   if not fitting.is_empty() { has_place = true }
@@ -162,6 +180,7 @@ fn Search.deliver(
   support = @receiver.kinds.get(form.kind) else return []
   if levels == 0 or not kinds.has(form.kind) { return [] }
   if not is_within(form.chars, support.max_chars) { return [] }
+  if not is_within(form.chars, @receiver.max_total_chars) { return [] }
 
   inner = Slot.inside(form.kind, levels.map(left => Size(left - 1)))
   @children_of(edit memo, node, form, inner).value.filter_map(children => {
@@ -218,17 +237,12 @@ fn Search.children_of(
 
 fn Search.bounds(self, slot: Slot) -> Bounds {
   any_number = Bound.alike_from(1)
-  total: Bound = if @receiver.max_total_chars is some(most) {
-    :at_most(most)
-  } else {
-    :alike_from(0)
-  }
-
   match slot {
-    :top => Bounds { parts: :at_most(1), chars: total }
+    :top => Bounds { parts: :at_most(1), chars: @total, focus: @focus }
     :inside(kind, _) => {
       limit = @receiver.kinds[kind].max_children
-      Bounds { parts: if limit is some(most) { :at_most(most) } else { any_number }, chars: total }
+      parts = if limit is some(most) { Bound.at_most(most) } else { any_number }
+      Bounds { parts, chars: @total, focus: @focus }
     }
     // Pieces may add up to any length, since the text that they make can still be shortened.
     :pieces(_, gap) => Bounds { parts: any_number, chars: :alike_from(@too_long + gap) }

@@ -1,6 +1,7 @@
 // Adapts and times a large record of each shape, for which the lowest cost is known.
 
 import fallbacks { Part, Receiver, Substitute, Support, adapt }
+import ../tests/knapsack { Knapsack }
 
 type Shape = unlimited | roomy | tight | flattened | deep
 
@@ -60,6 +61,15 @@ fn is_cheapest(shape: Shape, size: Size) -> Bool {
   cost == work.cost
 }
 
+// Lines of many lengths and costs have to meet two limits at once, which is the hardest case.
+fn is_cheapest_when_crowded(size: Size) -> Bool {
+  crowd = Knapsack(1, size, 100, 1200)
+  start = Clock.monotonic()
+  cost = adapt(crowd.record(), crowd.receiver(), crowd.substitutes()).cost()
+  Console.print("crowded {size}: cost {cost}, in {Clock.monotonic() - start}")
+  cost == crowd.lowest_cost()
+}
+
 fn main() -> u8 {
   passed = [
     is_cheapest(:unlimited, 100_000),
@@ -67,6 +77,7 @@ fn main() -> u8 {
     is_cheapest(:tight, 10_000),
     is_cheapest(:flattened, 10_000),
     is_cheapest(:deep, 2000),
+    is_cheapest_when_crowded(1000),
   ]
 
   if passed.has(false) { 1 } else { 0 }
