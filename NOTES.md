@@ -13,3 +13,14 @@
 4. Circular substitutes never cause a loop.
 5. If the declared substitutes can make the record fit, they do, at the lowest total cost.
 6. The account lists every change that was made, and each is one that the user declared.
+
+## Other rules that a user would notice
+- Of two results with the same cost, the one with fewer losses wins, so a free substitute is never used for no reason.
+- If that's a tie too, the same input always gives the same result. Under a limit on text, the shorter result tends to win. Among parts that are alike, the earlier ones are kept.
+- The result has exactly one outermost part. So the record itself is never dropped, and is only unwrapped if that leaves one part.
+- Text that an essential part was flattened into is marked essential, and so are the children of an essential part that was unwrapped. The mark still protects them if the result is adapted again.
+- A part that isn't essential may have its own text shortened, even if it has an essential child.
+- An empty part may be unwrapped, which removes it, unless it's essential or inside a part that is.
+- A child with no text still gets its separator when it's flattened, so that an empty cell keeps its column.
+- Shortening cuts between code points, so it may split a symbol that's made of several.
+- A kind in `holds` or `roots` that isn't in `kinds` is unsupported, and isn't an error.

@@ -1,2 +1,100 @@
 # fallbacks
-A Stet package that rewrites a rich record into what a particular receiver supports, choosing the least damaging chain of declared substitutes for each part.
+A Stet package that rewrites a rich record into what a particular receiver supports. You declare substitutes with costs, such as a table becoming a list. It picks the cheapest chain for each part, and returns the adapted record with an account of the losses.
+
+Add it to your project with `stet add PATH/TO/THIS/FOLDER local/fallbacks`, and then:
+
+```stet
+import local/fallbacks { Part, Receiver, Substitute, Support, adapt }
+
+fn main() {
+  record = Part.of("message", [
+    Part.leaf("image", "Our logo"),
+    Part.of("list", [Part.leaf("item", "Eggs"), Part.leaf("item", "Milk")]).essential(),
+  ])
+
+  substitutes = [
+    Substitute.flatten("list", to: "text", cost: 2, between: ", ", pieces: "item"),
+    Substitute.rename("image", to: "text", cost: 1),
+    Substitute.drop("image", cost: 5),
+  ]
+
+  pager = Receiver {
+    roots: ["message"],
+    kinds: Map.of_pairs([("message", Support { holds: ["text"] }), ("text", Support {})]),
+    max_total_chars: 12,
+  }
+
+  adapted = adapt(record, pager, substitutes)
+  for part in adapted.record.children { Console.print(part.text) }
+  for loss in adapted.losses { Console.print("{loss}") }
+  Console.print("total cost {adapted.cost()}")
+}
+```
+
+The image's text would be cheaper than dropping it, but there's no room for that beside the essential list:
+
+```text
+Eggs, Milk
+/0: image dropped (cost 5)
+/1: list flattened to text (cost 2)
+total cost 7
+```
+
+demo/main.stet sends a longer message to four different receivers.
+
+## Records
+A record is a tree of `Part`s. Each has a `kind`, whose name is up to you, its own `text`, and `children`. Make a detail such as a link's address a child. `essential()` marks a part, and covers everything inside it: it may change its form, but it's never dropped or shortened, and nor is a part around it dropped.
+
+## Receivers
+Every limit is optional. Text is counted in Unicode code points. `receiver.supports(record)` says whether a record fits as it is.
+
+| Field | What it says |
+|-|-|
+| `kinds` | The kinds that the receiver supports, each with a `Support` |
+| `roots` | The kinds that the outermost part may have |
+| `max_depth` | How deep parts may nest, where the outermost is at depth 1 |
+| `max_total_chars` | How much text there may be in all |
+| `Support.holds` | The kinds that this kind may contain |
+| `Support.max_children`, `needs_children` | How many children it may have, and whether it must have any |
+| `Support.max_chars` | How long its own text may be |
+
+## Substitutes
+A part's children are adapted first, and then the part itself goes through a chain of any length. Each use of a substitute adds its cost.
+
+| `Substitute.` | What happens to a part of the kind `from` |
+|-|-|
+| `rename(from, to, cost)` | It becomes another kind, and keeps its text and children. |
+| `flatten(from, to, cost, before, between, after, pieces)` | It becomes another kind with only text: its own, if any, and then each child's, separated by `between` and enclosed in `before` and `after`. Each child first has to become a childless part of the kind `pieces`, which is `to` by default. |
+| `unwrap(from, cost)` | Its children take its place. It must have no text of its own. |
+| `shorten(from, keep, cost, ending)` | Its text is cut to `keep` characters and then `ending` ("…" by default), if that's shorter. |
+| `drop(from, cost)` | It's left out with all that's inside it, for this one cost. |
+
+Chains can end in a drop: if a table can become text and text can be dropped, then so can a table.
+
+## Results
+`adapt` returns the `record`, its `losses` and their `cost()`. Each loss has the `substitute` that was used, and the `path` to the part in the original record, as in `[2, 0]` for the first child of the third child.
+
+If nothing fits, `adapt` fails with `NoFit`. Its `path` and `kind` name the innermost part that had no place, or a part around those that are only too large together.
+
+## Speed
+These times are from an optimized build of test/large.stet.
+
+| Record | Time |
+|-|-|
+| 100,000 parts, where no limit on size gets in the way | 0.15 s |
+| 10,000 parts, cut down to 4,000 characters | 0.2 s |
+| 1,000 parts of varied lengths and costs, cut down to 100 parts and 1,200 characters | 0.2 s |
+
+Meeting a limit exactly is a knapsack problem, so the time grows with the limit as well as the record. A thousand varied parts that could also be flattened took 5 s to fit into 30,000 characters. Nesting that's tens of thousands of levels deep overflows the stack, which panics, so limit the depth where you parse a record from outside.
+
+## What's proved
+For every record, receiver and list of substitutes:
+- A record that's already supported comes back unchanged, with no losses.
+- `supports` is true exactly when the record meets every rule in the table of receivers.
+- Any text that was in an essential part is still in one, unbroken, and a record that had an essential part still has one. That two essential parts with the same text both survive is only tested.
+- `adapt` always ends, however circular the substitutes are.
+- Every loss is a declared substitute, and a changed record is exactly what replaying its losses on the original gives. That each substitute does what its row above says is only tested.
+
+**Checked on every call:** the receiver supports the result. The search's plan is also checked as it's replayed, which is what the proof about essential parts rests on. If the search were wrong, `adapt` would panic and not return a bad record.
+
+**Only tested:** that the cost is the lowest, that a fit is found whenever there is one, and which part `NoFit` names. The first two are compared with a brute-force model on thousands of small random cases, and with a knapsack table on larger ones.
