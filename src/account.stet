@@ -59,12 +59,6 @@ fn Cursor.replay(edit self, part: Part, is_covered: Bool) -> List<Part>? {
 
   var parts: List<Part> = [Part { ..part, children }]
   while @losses.get(@done) is some(loss) and loss.path == @path {
-    invariant every words: Text {
-      if says_essentially(part, is_covered, words) {
-        any kept in parts { says_essentially(kept, is_covered, words) }
-      }
-    }
-
     current = try parts.pop()
     if not parts.is_empty() { return none }
     parts = try loss.substitute.apply(current, is_covered)

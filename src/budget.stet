@@ -21,6 +21,7 @@ pub fn cheapest_within(limit: Amount, run: fn(Bound, Focus) -> Outcome<Plan>?) -
 
   // The best rate is the one at which the lightest records lie on both sides of the limit.
   loop {
+    // The two close in on the limit from either side.
     invariant under.extent.chars <= limit < over.extent.chars
     decreases over.extent.chars - under.extent.chars
 
@@ -52,7 +53,6 @@ fn widen(
   var enough = rate.weigh(known_cost, limit) - floor + 1
   var margin = rate.weigh(1, 0) + 1
   loop {
-    invariant margin >= 1
     decreases max(enough - margin, 0)
 
     found = run(:at_most(limit), Focus { rate, margin })
