@@ -91,7 +91,7 @@ Meeting a limit exactly is a knapsack problem, so the time grows with the limit 
 For every record, receiver and list of substitutes:
 - A record that's already supported comes back unchanged, with no losses.
 - `supports` is true exactly when the record meets every rule in the table of receivers.
-- Any text that was in an essential part is still in one, unbroken, and a record that had an essential part still has one. That two essential parts with the same text both survive is only tested.
+- Any text that was in an essential part is still in one, unbroken, and a record that had an essential part still has one. Where one essential part's text is empty or also appears in another, it's only tested that both survive.
 - `adapt` always ends, however circular the substitutes are.
 - Every loss is a declared substitute, and a changed record is exactly what replaying its losses on the original gives. That each substitute does what its row above says is only tested.
 
