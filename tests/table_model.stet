@@ -1,0 +1,180 @@
+// A model for records that are too large to list every rewriting of. It builds no text, and keeps
+// the lowest price for each exact count of parts and characters. Unlike the search, it never leaves
+// one out because another looks better. It uses the package's data types and none of its functions.
+
+import fallbacks { Change, Part }
+import ./worlds { World }
+
+// Like the brute-force model, this gives up on a part after this many changes.
+pub const longest_chain = 4
+
+// The cost and then the number of changes.
+pub type Price = (Int, Int)
+
+// The lowest price for each count of parts and of characters.
+type Table = Map<(Int, Int), Price>
+
+// Where a part ends up: in a container of this kind, or in none, and at this depth; in a flattening
+// whose pieces are of this kind; or inside one of those pieces, which has to be childless.
+type Place = delivered(Text?, Int) | piece(Text) | in_piece
+
+// What a part has become. If it's still a container, its children are yet to be priced.
+data State { kind: Text, chars: Int, is_container: Bool }
+
+// A part of the record, with what's known about it so far.
+type Entry {
+  part: Part,
+  may_lose_text: Bool,
+  may_vanish: Bool,
+  children: List<Entry>,
+  states: Map<State, Price>? = none,
+  families: Map<Place, Table> = Map(),
+}
+
+// Returns the lowest price of making the record fit, or none if it can't be done.
+pub fn lowest_price(world: World) -> Price? {
+  var root = Entry.new(world.record, false)
+  root.table(world, :delivered(none, 1))
+    .filter_map(((count, _), price) => if count == 1 { price } else { none })
+    .min()
+}
+
+fn Entry.new(part: Part, is_in_essential: Bool) -> Entry {
+  may_lose_text = not is_in_essential and not part.is_essential
+  children = part.children.map(child => Entry.new(child, not may_lose_text))
+  may_vanish = may_lose_text and children.all(child => child.may_vanish)
+  Entry { part, may_lose_text, may_vanish, children }
+}
+
+// Prices all that can stand for this part in a place.
+fn Entry.table(edit self, world: World, place: Place) -> Table {
+  var found = Table()
+  for state, price in @all_states(world) {
+    for chars, inner in @stay(world, state, place) {
+      offer(edit found, (1, chars), plus(price, inner))
+    }
+
+    for substitute in world.substitutes.filter(it => it.from == state.kind) {
+      dearer = plus(price, (substitute.cost, 1))
+      if substitute.change is :drop and @may_vanish { offer(edit found, (0, 0), dearer) }
+      if substitute.change is :unwrap and state.chars == 0 and (state.is_container or @may_vanish) {
+        for size, inner in @family(world, state, place) {
+          offer(edit found, size, plus(dearer, inner))
+        }
+      }
+    }
+  }
+
+  found.retain((size, _) => has_room(world, place, size))
+  found
+}
+
+// Prices each length that the part can have, with its children, if it stays in this state.
+fn Entry.stay(edit self, world: World, state: State, place: Place) -> Map<Int, Price> {
+  var found = Map<Int, Price>()
+  match place {
+    :delivered(container, depth) => {
+      receiver = world.receiver
+      support = receiver.kinds.get(state.kind) else return found
+      allowed = if container is some(kind) { receiver.kinds[kind].holds } else { receiver.roots }
+      if not allowed.has(state.kind) or exceeds(depth, receiver.max_depth) { return found }
+      if exceeds(state.chars, support.max_chars) { return found }
+
+      for (count, chars), price in @family(world, state, :delivered(state.kind, depth + 1)) {
+        if count > 0 or not support.needs_children { offer(edit found, state.chars + chars, price) }
+      }
+    }
+    :piece(kind) => if kind == state.kind {
+      for _, price in @family(world, state, :in_piece) { offer(edit found, state.chars, price) }
+    }
+    :in_piece => {}
+  }
+
+  found
+}
+
+// Prices all that can stand for the part's children in a place.
+fn Entry.family(edit self, world: World, state: State, place: Place) -> Table {
+  var found = Table.of_pairs([((0, 0), (0, 0))])
+  if not state.is_container { return found }
+  if @families.get(place) is some(known) { return known }
+
+  for edit child in @children {
+    var longer = Table()
+    for (count, chars), price in child.table(world, place) {
+      for (count_so_far, chars_so_far), so_far in found {
+        size = (count_so_far + count, chars_so_far + chars)
+        if has_room(world, place, size) { offer(edit longer, size, plus(so_far, price)) }
+      }
+    }
+
+    found = longer
+  }
+
+  @families[place] = found
+  found
+}
+
+// Prices each state that a chain can bring the part to.
+fn Entry.all_states(edit self, world: World) -> Map<State, Price> {
+  if @states is some(known) { return known }
+
+  chars = @part.text.char_count()
+  start = State { kind: @part.kind, chars, is_container: @children.size > 0 }
+  var found = Map<State, Price>.of_pairs([(start, (0, 0))])
+  for _ in 0..longest_chain {
+    for state, price in copy found {
+      for substitute in world.substitutes.filter(it => it.from == state.kind) {
+        dearer = plus(price, (substitute.cost, 1))
+        for next, inner in @change(world, state, substitute.change) {
+          offer(edit found, next, plus(dearer, inner))
+        }
+      }
+    }
+  }
+
+  @states = found
+  found
+}
+
+// Returns the states that one change leads to, each with the price of the pieces that it took.
+fn Entry.change(edit self, world: World, state: State, change: Change) -> Map<State, Price> {
+  var found = Map<State, Price>()
+  match change {
+    :rename(kind) => found[State { ..state, kind }] = (0, 0)
+    :flatten(how) => for (count, chars), price in @family(world, state, :piece(how.pieces)) {
+      texts = count + if state.chars > 0 { 1 } else { 0 }
+      added = "{how.before}{how.between.repeat(max(texts - 1, 0))}{how.after}".char_count()
+      flat = State { kind: how.to, chars: state.chars + chars + added, is_container: false }
+      offer(edit found, flat, price)
+    }
+    :shorten(cut) => {
+      chars = Int(cut.keep) + cut.ending.char_count()
+      is_allowed = if state.is_container { @may_lose_text } else { @may_vanish }
+      if is_allowed and chars < state.chars { found[State { ..state, chars }] = (0, 0) }
+    }
+    :unwrap | :drop => {}
+  }
+
+  found
+}
+
+fn has_room(world: World, place: Place, size: (Int, Int)) -> Bool {
+  :delivered(container, _) = place else return true
+  most_parts: Size? = if container is some(kind) {
+    world.receiver.kinds[kind].max_children
+  } else {
+    1
+  }
+
+  not exceeds(size.0, most_parts) and not exceeds(size.1, world.receiver.max_total_chars)
+}
+
+fn exceeds(amount: Int, limit: Size?) -> Bool { limit is some(most) and amount > most }
+
+fn plus(a: Price, b: Price) -> Price { (a.0 + b.0, a.1 + b.1) }
+
+fn offer<K: Key + Owned + Copy>(edit prices: Map<K, Price>, take key: K, price: Price) {
+  if prices.get(key) is some(known) and known <= price { return }
+  prices.put(key, price)
+}

@@ -1,0 +1,110 @@
+// Random records, receivers and substitutes. There are only three kinds, so chains and circles are
+// common.
+
+import fallbacks { Part, Receiver, Substitute, Support }
+import random { Rng }
+
+pub data World { record: Part, receiver: Receiver, substitutes: List<Substitute> }
+
+// A world that's small enough to list everything that its substitutes can make.
+pub fn World.small(seed: Int) -> World {
+  var rng = random.new(seed)
+  record = any_part(edit rng, 1 + rng.below(5), 0.15)
+  receiver = any_receiver(edit rng)
+  substitutes = List.filled_by(2 + rng.below(7), _ => any_substitute(edit rng))
+  World { record, receiver, substitutes }
+}
+
+// A world whose record has this many parts, and more text than the receiver takes. It has more
+// substitutes and looser limits than a small one, or a large record would seldom fit at all.
+pub fn World.crowded(seed: Int, size: Int) -> World {
+  var rng = random.new(seed)
+  record = any_part(edit rng, size, 0.04)
+  supported = Map.of(kinds, kind => {
+    support = Support {
+      holds: some_kinds(edit rng),
+      max_children: any_limit(edit rng, 4).map(most => Size(most + 1)),
+      needs_children: rng.chance(0.3),
+      max_chars: any_limit(edit rng, 12),
+    }
+
+    (copy kind, support)
+  })
+
+  receiver = Receiver {
+    kinds: supported,
+    roots: kinds,
+    max_depth: any_limit(edit rng, 4).map(most => Size(most + 2)),
+    max_total_chars: record.char_count() * (20 + rng.below(70)) / 100,
+  }
+
+  // Dropping a part near the top would make most of these fit, so only one kind is cheap to drop.
+  var substitutes = List.filled_by(8 + rng.below(8), _ => any_substitute(edit rng))
+  substitutes.retain(substitute => substitute.change is not :drop)
+  for at, kind in kinds {
+    substitutes.push(Substitute.drop(kind, u32(rng.below(if at == 0 { 10 } else { 60 }))))
+  }
+
+  World { record, receiver, substitutes }
+}
+
+const kinds: List<Text> = ["a", "b", "c"]
+
+fn any_kind(edit rng: Rng) -> Text { kinds[rng.below(kinds.size)] }
+
+fn some_kinds(edit rng: Rng) -> List<Text> { kinds.filter(_ => rng.chance(0.7)) }
+
+fn any_text(edit rng: Rng, longest: Int) -> Text { "xéyzw".first_chars(rng.below(longest + 1)) }
+
+fn any_limit(edit rng: Rng, largest: Int) -> Size? {
+  if rng.chance(0.35) { Size(rng.below(largest + 1)) } else { none }
+}
+
+// Returns a tree that has exactly this many parts.
+fn any_part(edit rng: Rng, size: Int, essential_share: F64) -> Part {
+  var children = List<Part>(), left = size - 1
+  while left > 0 {
+    share = 1 + rng.below(left)
+    children.push(any_part(edit rng, share, essential_share))
+    left -= share
+  }
+
+  text = if size > 1 and rng.chance(0.7) { "" } else { any_text(edit rng, 5) }
+  Part { kind: any_kind(edit rng), text, children, is_essential: rng.chance(essential_share) }
+}
+
+fn any_receiver(edit rng: Rng) -> Receiver {
+  supported = some_kinds(edit rng).map(kind => {
+    support = Support {
+      holds: some_kinds(edit rng),
+      max_children: any_limit(edit rng, 2),
+      needs_children: rng.chance(0.15),
+      max_chars: any_limit(edit rng, 8),
+    }
+
+    (kind, support)
+  })
+
+  Receiver {
+    kinds: Map.of_pairs(supported),
+    roots: some_kinds(edit rng),
+    max_depth: any_limit(edit rng, 4),
+    max_total_chars: any_limit(edit rng, 12),
+  }
+}
+
+fn any_substitute(edit rng: Rng) -> Substitute {
+  from = any_kind(edit rng)
+  to = any_kind(edit rng)
+  cost = u32(rng.below(5))
+  match rng.below(7) {
+    0 | 1 => Substitute.rename(from, to, cost)
+    2 | 3 => {
+      (before, between) = (any_text(edit rng, 1), any_text(edit rng, 2))
+      Substitute.flatten(from, to, cost, before, between, any_text(edit rng, 1), any_kind(edit rng))
+    }
+    4 => Substitute.unwrap(from, cost)
+    5 => Substitute.shorten(from, u32(rng.below(4)), cost, any_text(edit rng, 1))
+    else => Substitute.drop(from, cost)
+  }
+}
