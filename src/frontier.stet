@@ -99,11 +99,13 @@ fn Focus.apply<How: Owned>(self, edit outcomes: List<Outcome<How>>) {
 }
 
 // Returns the frontier of some parts together with the ones that follow them.
-pub fn combine(earlier: Frontier, later: Frontier, bounds: Bounds) -> Frontier {
+pub fn combine(earlier: Frontier, take later: Frontier, bounds: Bounds) -> Frontier {
   var pairs = List<Outcome<(Size, Size)>>(), pruned_size = 0
 
-  // The dearest come first so that, all else being equal, the later parts take the damage.
-  for j, second in reverse later {
+  // The smallest come first so that, all else being equal, the later parts give way. Those needn't
+  // be the dearest, since it may cost more to keep a part than to drop it.
+  later.sort_by(outcome => (outcome.extent.chars, outcome.extent.parts))
+  for j, second in later {
     for i, first in earlier {
       parts = first.extent.parts + second.extent.parts
       chars = first.extent.chars + second.extent.chars
@@ -112,7 +114,7 @@ pub fn combine(earlier: Frontier, later: Frontier, bounds: Bounds) -> Frontier {
     }
 
     // Pruning along the way saves holding every pair of two long frontiers.
-    if j == 0 or pairs.size > 2 * max(pruned_size, earlier.size) {
+    if j == later.size - 1 or pairs.size > 2 * max(pruned_size, earlier.size) {
       prune(edit pairs, bounds.focus)
       pruned_size = pairs.size
     }
