@@ -180,6 +180,27 @@ test "a failure points to the container of parts that are only too large togethe
   }
 }
 
+test "a failure points to the innermost container that's too large by itself" {
+  original = message([text("a"), message([text("abc"), text("def")])])
+  nesting = receiver_of([("message", Support { holds: ["message", "text"] }), ("text", Support {})])
+  expect adapt(original, Receiver { ..nesting, max_total_chars: 5 }, []) fails NoFit {
+    path: [1],
+    kind: "message",
+  }
+}
+
+test "a failure doesn't blame a child for a substitute that couldn't have helped its parent" {
+  captions = receiver_of([
+    ("message", Support { holds: ["para"] }),
+    ("para", Support { holds: ["image"], max_chars: 5 }),
+    ("image", Support {}),
+  ])
+
+  para = Part { kind: "para", text: "too long a caption", children: [Part.leaf("image", "cat")] }
+  substitutes = [Substitute.flatten("para", to: "text", cost: 1)]
+  expect adapt(message([para]), captions, substitutes) fails NoFit { path: [0], kind: "para" }
+}
+
 expect "{NoFit { path: [1, 0], kind: "video" }}"
   == "no declared substitutes make the video at /1/0 fit"
 

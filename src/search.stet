@@ -7,24 +7,14 @@
 // Only sizes are tracked here, and no text is built. `Substitute.apply` has the last word on what a
 // substitute may do, and the rules here have to agree with it.
 
-import ./account { path_text }
+part blame
+
 import ./budget
 import ./frontier { Amount, Bound, Bounds, Extent, Focus, Frontier, Outcome, Price }
 import ./plan { Plan }
 import ./receiver { Receiver, is_within }
 import ./record { Part }
 import ./substitute { Flattening, Substitute }
-
-// The declared substitutes can't make the record fit without losing something essential. The path
-// leads to the innermost part that no place could be found for. Where parts only fail together, as
-// under a limit, that's a part that contains them.
-pub data NoFit { path: List<Size>, kind: Text }
-
-NoFit is Shown {
-  fn text(self) -> Text {
-    "no declared substitutes make the {@kind} at {path_text(@path)} fit"
-  }
-}
 
 pub fn cheapest_plan(record: Part, receiver: Receiver, substitutes: [Substitute]) -> Plan {
   var memo = Memo {}, next_id: Size = 0
@@ -39,14 +29,14 @@ pub fn cheapest_plan(record: Part, receiver: Receiver, substitutes: [Substitute]
     search.run(edit memo, root)
   }
 
-  best?.how else fail memo.blame(root, [])
+  best?.how else fail search.blame(edit memo, root)
 }
 
 // A part, with what the search needs to know about it.
 type Node {
   id: Size,
   kind: Str,
-  chars: Size,
+  chars: Amount,
   children: List<Node>,
   // It's essential, or inside a part that is.
   is_protected: Bool,
@@ -104,17 +94,6 @@ type Search {
 type Memo {
   forms: Map<Size, Frozen<List<Form>>> = Map(),
   children: Map<(Size, Slot), Frozen<Frontier>> = Map(),
-  // Whether the node had an outcome in any slot. A node that was never tried has no entry.
-  has_place: Map<Size, Bool> = Map(),
-}
-
-// Follows the nodes that had no place inward, from this one.
-fn Memo.blame(self, node: Node, take path: List<Size>) -> NoFit {
-  for position, child in node.children {
-    if @has_place.get(child.id) == false { return @blame(child, path + [position]) }
-  }
-
-  NoFit { path, kind: node.kind }
 }
 
 fn Search.new(receiver: Receiver, substitutes: [Substitute]) -> Search {
@@ -146,48 +125,40 @@ fn Search.place(self, edit memo: Memo, node: Node, slot: Slot) -> Frontier {
   bounds = @bounds(slot)
   var fitting = found.filter_map(it => Outcome { ..it, extent: try bounds.measure(it.extent) })
   frontier.prune(edit fitting, bounds.focus)
-
-  edit has_place = memo.has_place.get_or_insert(node.id, false)
-  if not fitting.is_empty() { has_place = true }
   fitting
 }
 
 // Returns the outcomes in which the part stays in the slot, in this form.
 fn Search.keep(self, edit memo: Memo, node: Node, form: Form, slot: Slot) -> Frontier {
+  inner = @slot_within(form, slot) else return []
+  gap = if slot is :pieces(_, between) { between } else { 0 }
+  needs_children = inner is :inside(kind, _) and @receiver.kinds[kind].needs_children
+  @children_of(edit memo, node, form, inner).value.filter_map(children => {
+    if needs_children and children.extent.parts == 0 { return none }
+    chars = form.chars + gap + children.extent.chars
+    form.with_children(children).outcome(Extent { parts: 1, chars })
+  })
+}
+
+// Returns the slot that a part gives its children if it stays in `slot` in this form, or none if it
+// can't stay there.
+fn Search.slot_within(self, form: Form, slot: Slot) -> Slot? {
   match slot {
-    :top => @deliver(edit memo, node, form, @receiver.roots, @receiver.max_depth)
-    :inside(kind, levels) => @deliver(edit memo, node, form, @receiver.kinds[kind].holds, levels)
-    :pieces(kind, gap) => {
-      if form.kind != kind { return [] }
-      extent = Extent { parts: 1, chars: form.chars + gap }
-      @children_of(edit memo, node, form, :nowhere).value
-        .map(gone => form.with_children(gone).outcome(extent))
-    }
-    :nowhere => []
+    :top => @deliver(form, @receiver.roots, @receiver.max_depth)
+    :inside(kind, levels) => @deliver(form, @receiver.kinds[kind].holds, levels)
+    :pieces(kind, _) => if form.kind == kind { :nowhere } else { none }
+    :nowhere => none
   }
 }
 
-// Returns the outcomes in which the receiver gets the part in this form, in a slot that allows
-// these kinds and this many levels.
-fn Search.deliver(
-  self,
-  edit memo: Memo,
-  node: Node,
-  form: Form,
-  kinds: [Text],
-  levels: Size?,
-) -> Frontier {
-  support = @receiver.kinds.get(form.kind) else return []
-  if levels == 0 or not kinds.has(form.kind) { return [] }
-  if not is_within(form.chars, support.max_chars) { return [] }
-  if not is_within(form.chars, @receiver.max_total_chars) { return [] }
-
-  inner = Slot.inside(form.kind, levels.map(left => Size(left - 1)))
-  @children_of(edit memo, node, form, inner).value.filter_map(children => {
-    if support.needs_children and children.extent.parts == 0 { return none }
-    chars = form.chars + children.extent.chars
-    form.with_children(children).outcome(Extent { parts: 1, chars })
-  })
+// The same, for a part that the receiver gets, in a slot that allows these kinds and this many
+// levels.
+fn Search.deliver(self, form: Form, kinds: [Text], levels: Size?) -> Slot? {
+  support = try @receiver.kinds.get(form.kind)
+  if levels == 0 or not kinds.has(form.kind) { return none }
+  if not is_within(form.chars, support.max_chars) { return none }
+  if not is_within(form.chars, @receiver.max_total_chars) { return none }
+  :inside(form.kind, levels.map(left => Size(left - 1)))
 }
 
 // Returns the outcomes in which this substitute ends the chain by taking the part out of the slot.

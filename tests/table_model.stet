@@ -8,6 +8,10 @@ import ./worlds { World }
 // Like the brute-force model, this gives up on a part after this many changes.
 pub const longest_chain = 4
 
+// To say that a part has no place at all, it has to look further: through all three kinds, to a
+// change of text, and through them again.
+pub const patient_chain = 7
+
 // The cost and then the number of changes.
 pub type Price = (Int, Int)
 
@@ -27,23 +31,75 @@ type Entry {
   may_lose_text: Bool,
   may_vanish: Bool,
   children: List<Entry>,
+  most_changes: Int,
   states: Map<State, Price>? = none,
   families: Map<Place, Table> = Map(),
 }
 
 // Returns the lowest price of making the record fit, or none if it can't be done.
-pub fn lowest_price(world: World) -> Price? {
-  var root = Entry.new(world.record, false)
+pub fn lowest_price(world: World, most_changes: Int = longest_chain) -> Price? {
+  var root = Entry.new(world.record, false, most_changes)
   root.table(world, :delivered(none, 1))
     .filter_map(((count, _), price) => if count == 1 { price } else { none })
     .min()
 }
 
-fn Entry.new(part: Part, is_in_essential: Bool) -> Entry {
+// Returns the path of the part that's at fault in a record that can't be made to fit.
+pub fn fault(world: World) -> List<Size> {
+  var entry = Entry.new(world.record, false, patient_chain), path = List<Size>()
+  var places: List<Place> = [:delivered(none, 1)]
+  loop {
+    places = Set.of(places.flat_map(place => entry.offers(world, place, path.is_empty()))).keys()
+    var homeless = List<Size>()
+    for position, edit child in entry.children {
+      if places.all(place => child.table(world, place).is_empty()) { homeless.push(position) }
+    }
+
+    if places.is_empty() or homeless.is_empty() { return path }
+    path.push(homeless[0])
+    entry = copy entry.children[homeless[0]]
+  }
+}
+
+// Returns the places that this part could give its children, if they took no room.
+fn Entry.offers(self, world: World, place: Place, is_root: Bool) -> List<Place> {
+  var lenient = world, alone = Entry { ..self, children: [], states: none }
+  for _, edit support in lenient.receiver.kinds { support.needs_children = false }
+  var unflattened = copy lenient
+  unflattened.substitutes.retain(substitute => substitute.change is not :flatten(_))
+
+  // Until it's flat, its own text may be shortened even if a child is essential.
+  alone.may_vanish = @may_lose_text
+  var offers = List<Place>()
+  for state, _ in alone.all_states(unflattened) {
+    if not alone.stay(lenient, state, place).is_empty() {
+      is_small = has_room(world, place, (0, state.chars))
+      if place is :delivered(_, depth) and is_small {
+        offers.push(:delivered(state.kind, depth + 1))
+      }
+
+      if place is :piece(_) { offers.push(:in_piece) }
+    }
+
+    for substitute in world.substitutes.filter(it => it.from == state.kind) {
+      if substitute.change is :unwrap and state.chars == 0 { offers.push(place) }
+      :flatten(how) = substitute.change else continue
+      text = how.before + "x".repeat(state.chars) + how.after
+      var flat = Entry.new(Part.leaf(how.to, text), not @may_vanish, @most_changes)
+      if flat.table(world, place).any(((count, _), _) => count == 1 or not is_root) {
+        offers.push(:piece(how.pieces))
+      }
+    }
+  }
+
+  offers
+}
+
+fn Entry.new(part: Part, is_in_essential: Bool, most_changes: Int) -> Entry {
   may_lose_text = not is_in_essential and not part.is_essential
-  children = part.children.map(child => Entry.new(child, not may_lose_text))
+  children = part.children.map(child => Entry.new(child, not may_lose_text, most_changes))
   may_vanish = may_lose_text and children.all(child => child.may_vanish)
-  Entry { part, may_lose_text, may_vanish, children }
+  Entry { part, may_lose_text, may_vanish, children, most_changes }
 }
 
 // Prices all that can stand for this part in a place.
@@ -122,7 +178,7 @@ fn Entry.all_states(edit self, world: World) -> Map<State, Price> {
   chars = @part.text.char_count()
   start = State { kind: @part.kind, chars, is_container: @children.size > 0 }
   var found = Map<State, Price>.of_pairs([(start, (0, 0))])
-  for _ in 0..longest_chain {
+  for _ in 0..@most_changes {
     for state, price in copy found {
       for substitute in world.substitutes.filter(it => it.from == state.kind) {
         dearer = plus(price, (substitute.cost, 1))

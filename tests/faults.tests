@@ -1,0 +1,100 @@
+// Checks which part NoFit names: exactly, against the table model, and then against what a user
+// would make of it, with the brute-force model.
+
+import fallbacks { NoFit, Part, Receiver, adapt }
+import ./model
+import ./table_model
+import ./worlds { World }
+
+fn failure(world: World) -> NoFit? {
+  _ = adapt(world.record, world.receiver, world.substitutes) catch e { return e }
+  none
+}
+
+fn without_sizes(world: World) -> World {
+  var receiver = Receiver { ..world.receiver, max_total_chars: none }
+  for _, edit support in receiver.kinds { (support.max_children, support.max_chars) = (none, none) }
+  World { ..world, receiver }
+}
+
+fn part_at(part: Part, path: [Size]) -> Part {
+  if path.is_empty() { part } else { part_at(part.children[path[0]], path[1..]) }
+}
+
+// A world that has few ways to drop a part, so that it often fails somewhere deep.
+fn unforgiving(seed: Int) -> World {
+  var world = World.crowded(seed, 3 + seed % 8)
+  world.substitutes.retain(substitute => substitute.change is not :drop or substitute.cost < 3)
+  if seed % 2 == 0 { world.receiver.max_total_chars = none }
+  world
+}
+
+test "NoFit names the part that the model does" {
+  set_time_limit(120s)
+  var depths = List<Int>()
+  for seed in 0..3000 {
+    world = if seed < 2000 { World.small(seed) } else { unforgiving(seed) }
+    named = failure(world) else continue
+
+    // A limit on size is only blamed if the record would fit without those.
+    is_about_size =
+      table_model.lowest_price(without_sizes(world), table_model.patient_chain) is not none
+    expect named.path == table_model.fault(if is_about_size { world } else { without_sizes(world) })
+    expect named.kind == part_at(world.record, named.path).kind
+    depths.push(named.path.size)
+  }
+
+  expect depths.count(depth => depth == 1) > 100 and depths.count(depth => depth >= 2) > 50
+}
+
+fn has_fit(world: World) -> Bool {
+  not model.fitting(world.record, world.receiver, world.substitutes).is_empty()
+}
+
+// Keeps only the parts that lead to this path, and what's essential. The part there is replaced.
+fn stripped(part: Part, path: [Size], stand_in: [Part]) -> List<Part> {
+  if path.is_empty() { return stand_in }
+
+  var children = List<Part>()
+  for position, child in part.children {
+    if position == path[0] {
+      children.append(stripped(child, path[1..], stand_in))
+    } else if child.has_essential() {
+      children.push(child)
+    }
+  }
+
+  [Part { ..part, children }]
+}
+
+test "taking out other parts doesn't help while the named one stays" {
+  set_time_limit(120s)
+  for seed in 0..2000 {
+    world = World.small(seed)
+    path = (failure(world) else continue).path
+    if path.is_empty() { continue }
+    record = stripped(world.record, path, [part_at(world.record, path)])[0]
+    expect not has_fit(World { ..world, record })
+  }
+}
+
+// The parts around this path, with no others and no essential marks.
+fn surroundings(part: Part, path: [Size]) -> List<Part> {
+  if path.is_empty() { return [] }
+  children = surroundings(part.children[path[0]], path[1..])
+  [Part { kind: part.kind, text: part.text, children }]
+}
+
+// Sizes add up across parts, an emptied container may be refused, and an unwrapped root would leave
+// nothing. Any of those could stop the surroundings from fitting, so these worlds don't have them.
+test "the parts around the named one fit without it" {
+  set_time_limit(120s)
+  for seed in 0..2000 {
+    var world = without_sizes(World.small(seed))
+    for _, edit support in world.receiver.kinds { support.needs_children = false }
+    world.substitutes.retain(substitute => substitute.change is not :unwrap)
+    path = (failure(world) else continue).path
+    if path.is_empty() { continue }
+    expect has_fit(World { ..world, record: surroundings(world.record, path)[0] })
+  }
+}
