@@ -4,6 +4,7 @@
 pub module
 
 import ./src/account
+import ./src/meaning { outcome, tree_of }
 import ./src/receiver
 import ./src/record
 import ./src/search
@@ -52,6 +53,11 @@ pub fn adapt(original: Part, target: Receiver, substitutes: [Substitute]) -> Ada
 
   claim if succeeds and not target.accepts(original) {
     account.replay(original, result.losses) == result.record
+  }
+
+  // That holds by the README's definition of each substitute too, and not just by the code's.
+  claim if succeeds and not target.accepts(original) {
+    outcome(original, result.losses) == tree_of(result.record, false)
   }
 
   if target.supports(original) { return Adapted { record: original, losses: [] } }

@@ -1,6 +1,9 @@
 // The account of losses. An adapted record is built by replaying its account, so no change can be
 // left out of it.
 
+import ./meaning {
+  Progress, Tree, outcome, replayed, replayed_chain, replayed_children, tree_of, trees_of,
+}
 import ./record { Part, says_essentially }
 import ./substitute { Substitute }
 
@@ -25,6 +28,10 @@ pub fn replay(record: Part, losses: [Loss]) -> Part? {
     }
   }
 
+  spec meant = outcome(record, losses)
+
+  claim if result is some(adapted) { meant == tree_of(adapted, false) } else { meant is none }
+
   var cursor = Cursor { losses }
   var parts = try cursor.replay(record, false)
   if cursor.done == losses.size and parts.size == 1 { parts.pop() } else { none }
@@ -40,6 +47,17 @@ fn Cursor.replay(edit self, part: Part, is_covered: Bool) -> List<Part>? {
     }
   }
 
+  spec tree = tree_of(part, is_covered)
+  spec meant = replayed(tree, old @path, old @losses, old @done)
+
+  claim if result is some(parts) {
+    meant == Progress { trees: trees_of(parts, is_covered), done: @done }
+      and @path == old @path
+      and identical(@losses, old @losses)
+  } else {
+    meant is none
+  }
+
   var children = List<Part>()
   for position, child in part.children {
     invariant every words: Text {
@@ -52,6 +70,11 @@ fn Cursor.replay(edit self, part: Part, is_covered: Bool) -> List<Part>? {
       }
     }
 
+    invariant @path == old @path and identical(@losses, old @losses)
+    invariant replayed_children(tree, position, @path, @losses, old @done)
+      == Progress { trees: trees_of(children, tree.is_protected), done: @done }
+
+    proof failure_spreads(tree, position + 1, tree.children.size, @path, @losses, old @done)
     @path.push(position)
     children.append(try @replay(child, is_covered or part.is_essential))
     _ = @path.pop()
@@ -59,6 +82,8 @@ fn Cursor.replay(edit self, part: Part, is_covered: Bool) -> List<Part>? {
 
   var parts: List<Part> = [Part { ..part, children }]
   while @losses.get(@done) is some(loss) and loss.path == @path {
+    invariant meant == replayed_chain(trees_of(parts, is_covered), @path, @losses, @done)
+
     current = try parts.pop()
     if not parts.is_empty() { return none }
     parts = try loss.substitute.apply(current, is_covered)
@@ -66,4 +91,15 @@ fn Cursor.replay(edit self, part: Part, is_covered: Bool) -> List<Part>? {
   }
 
   parts
+}
+
+// If the losses can't be followed for some of a part's children, they can't be for more of them.
+proof fn failure_spreads(tree: Tree, few: Int, more: Int, path: [Int], losses: [Loss], from: Int) {
+  require 0 <= few <= more <= tree.children.size
+  decreases more
+  claim if replayed_children(tree, few, path, losses, from) is none {
+    replayed_children(tree, more, path, losses, from) is none
+  }
+
+  if few < more { failure_spreads(tree, few, more - 1, path, losses, from) }
 }

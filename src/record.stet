@@ -1,5 +1,7 @@
 // A record is a tree of parts, and its outermost part stands for the whole of it.
 
+import ./meaning { has_protected, tree_of }
+
 // One piece of content, such as a table, a row or a run of text. The names of the kinds are up to
 // the user. A part's own text comes before its children.
 //
@@ -24,6 +26,8 @@ pub fn Part.has_essential(self) -> Bool {
   claim every words: Text {
     if says_essentially(self, false, words) { result }
   }
+
+  claim result == has_protected(tree_of(self, false))
 
   @is_essential or @children.any(child => child.has_essential())
 }

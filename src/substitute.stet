@@ -1,5 +1,6 @@
 // The substitutes that a user declares, and what each does to one part.
 
+import ./meaning { effect, flat_text, has_protected, are_pieces, joined, tree_of, trees_of }
 import ./record { Part, says_essentially }
 
 // Permission to change any part of the kind `from`. The cost is paid each time that it's used.
@@ -73,6 +74,11 @@ internal fn Substitute.apply(self, take part: Part, is_covered: Bool) -> List<Pa
     }
   }
 
+  // It does just what the README says, whenever the README says that it can.
+  spec meant = effect(self, tree_of(old part, is_covered))
+
+  claim if result is some(parts) { meant == trees_of(parts, is_covered) } else { meant is none }
+
   if part.kind != @from { return none }
 
   is_protected = is_covered or part.is_essential
@@ -86,6 +92,7 @@ internal fn Substitute.apply(self, take part: Part, is_covered: Bool) -> List<Pa
     }
     :shorten(shortening) => {
       if is_protected or part.text.char_count() <= shortening.char_count() { return none }
+      proof first_chars_are(part.text, shortening.keep, shortening.ending)
       text = part.text.first_chars(shortening.keep) + shortening.ending
       [Part { ..part, text }]
     }
@@ -102,6 +109,18 @@ fn Flattening.apply(self, part: Part) -> Part? {
     }
   }
 
+  claim every is_covered: Bool {
+    tree = tree_of(part, is_covered)
+    (result is not none) == are_pieces(tree.children, @pieces)
+      and if result is some(flat) { utf8_chars(flat.text) == flat_text(tree, self) }
+  }
+
+  claim if result is some(flat) {
+    flat.kind == @to
+      and flat.children.is_empty()
+      and flat.is_essential == has_protected(tree_of(part, false))
+  }
+
   if part.children.any(child => child.kind != @pieces or not child.children.is_empty()) {
     return none
   }
@@ -111,6 +130,11 @@ fn Flattening.apply(self, part: Part) -> Part? {
   for at, child in part.children {
     invariant holds_whole(text, part.text)
     invariant every i in 0..at { holds_whole(text, part.children[i].text) }
+    invariant every is_covered: Bool {
+      pieces = tree_of(part, is_covered).children[..at]
+      utf8_chars(text)
+        == utf8_chars(@before) + joined(utf8_chars(part.text), pieces, utf8_chars(@between))
+    }
 
     if at > 0 or not part.text.is_empty() { text.add(@between) }
     text.add(child.text)
@@ -125,4 +149,16 @@ spec fn holds_whole(text: [u8], piece: [u8]) -> Bool {
   every words: Text {
     if piece.contains(words) { text.contains(words) }
   }
+}
+
+proof fn first_chars_are(text: Str, count: u32, ending: Str) {
+  require count <= text.char_count()
+  claim utf8_chars(text.first_chars(count) + ending)
+    == utf8_chars(text)[..count] + utf8_chars(ending)
+
+  start = text.first_chars(count)
+  utf8_chars_size(text)
+  utf8_chars_size(start)
+  utf8_chars_cut(text, start.size)
+  utf8_chars_join(start, ending)
 }

@@ -103,6 +103,7 @@ fn Entry.new(part: Part, is_in_essential: Bool, most_changes: Int) -> Entry {
 }
 
 // Prices all that can stand for this part in a place.
+// allow(may-not-terminate): each round of calls goes one level down a record of at most 45 parts
 fn Entry.table(edit self, world: World, place: Place) -> Table {
   var found = Table()
   for state, price in @all_states(world) {

@@ -61,6 +61,7 @@ fn any_limit(edit rng: Rng, largest: Int) -> Size? {
 }
 
 // Returns a tree that has exactly this many parts.
+// allow(may-not-terminate): each child's share is less than `size`
 fn any_part(edit rng: Rng, size: Int, essential_share: F64) -> Part {
   var children = List<Part>(), left = size - 1
   while left > 0 {

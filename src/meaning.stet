@@ -1,0 +1,120 @@
+// What substitutes and accounts mean, in the words of the README. Only claims use this file, and it
+// shares no function with the code that they're about.
+
+import ./account { Loss }
+import ./record { Part }
+import ./substitute { Flattening, Substitute }
+
+// A part as a proof sees it. Its text is a list of code points, and it's protected if it's
+// essential or inside a part that is.
+pub spec data Tree { kind: Text, text: List<Int>, is_protected: Bool, children: List<Tree> }
+
+pub spec fn tree_of(part: Part, is_covered: Bool) -> Tree {
+  is_protected = is_covered or part.is_essential
+  children = part.children.map(child => tree_of(child, is_protected))
+  Tree { kind: part.kind, text: utf8_chars(part.text), is_protected, children }
+}
+
+pub spec fn trees_of(parts: [Part], is_covered: Bool) -> List<Tree> {
+  parts.map(part => tree_of(part, is_covered))
+}
+
+pub spec fn has_protected(tree: Tree) -> Bool {
+  tree.is_protected or any child in tree.children { has_protected(child) }
+}
+
+pub spec fn any_protected(trees: [Tree]) -> Bool {
+  any tree in trees { has_protected(tree) }
+}
+
+// What takes a part's place when a substitute is used on it, or none if it can't be.
+pub spec fn effect(substitute: Substitute, tree: Tree) -> List<Tree>? {
+  if tree.kind != substitute.from { return none }
+
+  match substitute.change {
+    :rename(kind) => [Tree { ..tree, kind }]
+    :flatten(how) => {
+      if not are_pieces(tree.children, how.pieces) { return none }
+      [
+        Tree {
+          kind: how.to,
+          text: flat_text(tree, how),
+          is_protected: has_protected(tree),
+          children: [],
+        },
+      ]
+    }
+    :unwrap => {
+      if tree.text.size > 0 or (tree.is_protected and not any_protected(tree.children)) {
+        return none
+      }
+
+      tree.children
+    }
+    :shorten(how) => {
+      ending = utf8_chars(how.ending)
+      if tree.is_protected or tree.text.size <= how.keep + ending.size { return none }
+      [Tree { ..tree, text: tree.text[..how.keep] + ending }]
+    }
+    :drop => if has_protected(tree) { none } else { [] }
+  }
+}
+
+pub spec fn are_pieces(trees: [Tree], kind: Text) -> Bool {
+  every tree in trees { tree.kind == kind and tree.children.size == 0 }
+}
+
+pub spec fn flat_text(tree: Tree, how: Flattening) -> List<Int> {
+  middle = joined(tree.text, tree.children, utf8_chars(how.between))
+  utf8_chars(how.before) + middle + utf8_chars(how.after)
+}
+
+// A part's own text, if it has any, and then each piece's, with `between` separating them.
+pub spec fn joined(own: [Int], pieces: [Tree], between: [Int]) -> List<Int> {
+  last = pieces.last() else return own
+  if own.size == 0 and pieces.size == 1 { return last.text }
+  joined(own, pieces[..pieces.size - 1], between) + between + last.text
+}
+
+// What stands in the place of some parts, and how many of an account's losses have been used.
+pub spec data Progress { trees: List<Tree>, done: Int }
+
+// What an account makes of a whole record, or none if it can't be followed to a single part.
+pub spec fn outcome(record: Part, losses: [Loss]) -> Tree? {
+  end = try replayed(tree_of(record, false), [], losses, 0)
+  if end.done == losses.size and end.trees.size == 1 { end.trees[0] } else { none }
+}
+
+// Follows the losses, from this one on, for the part at this path: its children's, and then its
+// own.
+pub spec fn replayed(tree: Tree, path: [Int], losses: [Loss], from: Int) -> Progress? {
+  inner = try replayed_children(tree, tree.children.size, path, losses, from)
+  replayed_chain([Tree { ..tree, children: inner.trees }], path, losses, inner.done)
+}
+
+// The same, for just the first `count` of its children.
+pub spec fn replayed_children(
+  tree: Tree,
+  count: Int,
+  path: [Int],
+  losses: [Loss],
+  from: Int,
+) -> Progress? {
+  if count <= 0 or count > tree.children.size { return Progress { trees: [], done: from } }
+
+  earlier = try replayed_children(tree, count - 1, path, losses, from)
+  last = try replayed(tree.children[count - 1], path + [count - 1], losses, earlier.done)
+  Progress { trees: earlier.trees + last.trees, done: last.done }
+}
+
+// The same, for just the part's own chain.
+pub spec fn replayed_chain(trees: [Tree], path: [Int], losses: [Loss], from: Int) -> Progress? {
+  decreases losses.size - from
+
+  if from < 0 or from >= losses.size or losses[from].path != path {
+    return Progress { trees, done: from }
+  }
+
+  if trees.size != 1 { return none }
+  replayed_chain(try effect(losses[from].substitute, trees[0]), path, losses, from + 1)
+}
