@@ -4,6 +4,9 @@
 pub module
 
 import ./src/account
+import ./src/essentials {
+  is_subsequence, protected_count, protected_text, removes_nothing_essential, separate_count,
+}
 import ./src/meaning { outcome, tree_of }
 import ./src/receiver
 import ./src/record
@@ -43,6 +46,26 @@ pub fn adapt(original: Part, target: Receiver, substitutes: [Substitute]) -> Ada
     }
   }
 
+  spec before = tree_of(original, false)
+
+  // All the essential text is there in the same order, as many times as it was said.
+  claim if succeeds {
+    is_subsequence(protected_text(before), protected_text(tree_of(result.record, false)))
+  }
+
+  // Each essential part, with or without text, is still a part, unless it was flattened with
+  // others.
+  claim if succeeds {
+    protected_count(tree_of(result.record, false)) >= separate_count(before, [], result.losses)
+  }
+
+  // Even where it's flattened, neither it nor a part around it is dropped.
+  claim if succeeds {
+    every loss in result.losses {
+      removes_nothing_essential(before, loss.path, loss.substitute.change)
+    }
+  }
+
   // Circular substitutes can't cause a loop.
   claim terminates
 
@@ -56,10 +79,12 @@ pub fn adapt(original: Part, target: Receiver, substitutes: [Substitute]) -> Ada
   }
 
   // That holds by the README's definition of each substitute too, and not just by the code's.
-  claim if succeeds and not target.accepts(original) {
+  claim if succeeds {
     outcome(original, result.losses) == tree_of(result.record, false)
   }
 
+  proof essentials.nothing_is_lost(original, [])
+  proof meaning.no_losses_change_nothing(before, [])
   if target.supports(original) { return Adapted { record: original, losses: [] } }
 
   // Weighing sizes is the slow part of the search, and most records are well within the limits. If
@@ -79,5 +104,6 @@ fn rewrite(original: Part, target: Receiver, substitutes: [Substitute]) -> Adapt
   })
 
   rewritten = account.replay(original, losses) else panic("the search's plan can't be followed")
+  proof essentials.nothing_is_lost(original, losses)
   Adapted { record: rewritten, losses }
 }

@@ -118,3 +118,20 @@ pub spec fn replayed_chain(trees: [Tree], path: [Int], losses: [Loss], from: Int
   if trees.size != 1 { return none }
   replayed_chain(try effect(losses[from].substitute, trees[0]), path, losses, from + 1)
 }
+
+pub proof fn no_losses_change_nothing(tree: Tree, path: [Int]) {
+  claim replayed(tree, path, [], 0) == Progress { trees: [tree], done: 0 }
+
+  no_losses_change_no_child(tree, tree.children.size, path)
+}
+
+proof fn no_losses_change_no_child(tree: Tree, count: Int, path: [Int]) {
+  require 0 <= count <= tree.children.size
+  claim replayed_children(tree, count, path, [], 0)
+    == Progress { trees: tree.children[..count], done: 0 }
+
+  if count > 0 {
+    no_losses_change_no_child(tree, count - 1, path)
+    no_losses_change_nothing(tree.children[count - 1], path + [count - 1])
+  }
+}
