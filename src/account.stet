@@ -88,6 +88,9 @@ fn Cursor.replay(edit self, part: Part, is_covered: Bool) -> List<Part>? {
     if not parts.is_empty() { return none }
     parts = try loss.substitute.apply(current, is_covered)
     @done += 1
+
+    // What's left is the part's children, and their losses have their own paths.
+    if loss.substitute.change is :unwrap { break }
   }
 
   parts

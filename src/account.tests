@@ -34,6 +34,13 @@ test "a loss that's out of order or can't be used is refused, and not skipped" {
   expect replay(list(), [Loss { ..drop_image(), path: [7] }]) is none
 }
 
+test "a loss can't reach a child by its unwrapped parent's path" {
+  unwrap = Loss { path: [], substitute: Substitute.unwrap("list", cost: 1) }
+  only_bold = Part.of("list", [Part.leaf("bold", "b")])
+  expect replay(only_bold, [Loss { ..plain_bold(), path: [0] }, unwrap]) == text("b")
+  expect replay(only_bold, [unwrap, Loss { ..plain_bold(), path: [] }]) is none
+}
+
 test "what's inside an essential part can't be dropped" {
   expect replay(list().essential(), [drop_image()]) is none
 }

@@ -107,7 +107,7 @@ pub spec fn replayed_children(
   Progress { trees: earlier.trees + last.trees, done: last.done }
 }
 
-// The same, for just the part's own chain.
+// The same, for just the part's own chain, which ends if the part is unwrapped.
 pub spec fn replayed_chain(trees: [Tree], path: [Int], losses: [Loss], from: Int) -> Progress? {
   decreases losses.size - from
 
@@ -116,7 +116,9 @@ pub spec fn replayed_chain(trees: [Tree], path: [Int], losses: [Loss], from: Int
   }
 
   if trees.size != 1 { return none }
-  replayed_chain(try effect(losses[from].substitute, trees[0]), path, losses, from + 1)
+  next = try effect(losses[from].substitute, trees[0])
+  if losses[from].substitute.change is :unwrap { return Progress { trees: next, done: from + 1 } }
+  replayed_chain(next, path, losses, from + 1)
 }
 
 pub proof fn no_losses_change_nothing(tree: Tree, path: [Int]) {
