@@ -76,6 +76,8 @@ pub spec fn joined(own: [Int], pieces: [Tree], between: [Int]) -> List<Int> {
   joined(own, pieces[..pieces.size - 1], between) + between + last.text
 }
 
+pub spec fn total_cost(losses: [Loss]) -> Int { losses.sum(loss => Int(loss.substitute.cost)) }
+
 // What stands in the place of some parts, and how many of an account's losses have been used.
 pub spec data Progress { trees: List<Tree>, done: Int }
 
