@@ -6,7 +6,6 @@
 part of search
 
 import ./account { path_text }
-import ./frontier { Rate }
 
 // The declared substitutes can't make the record fit without losing something essential. The path
 // leads to the innermost part that has no place, though each part around it would have one. Where
@@ -19,15 +18,13 @@ NoFit is Shown {
   }
 }
 
-fn Search.blame(edit self, edit memo: Memo, root: Node) -> NoFit {
-  // Cost no longer matters, so only the shortest outcomes are followed.
-  if @receiver.max_total_chars is some(limit) {
-    @total = :at_most(limit)
-    @focus = Focus { rate: Rate { per_cost: 0, per_char: 1 }, margin: 0 }
-    memo.children.clear()
-  }
+fn Search.blame(self, edit memo: Memo, root: Node) -> NoFit {
+  limit = @receiver.max_total_chars else return @blame_within(edit memo, root, [:top], [])
 
-  @blame_within(edit memo, root, [:top], [])
+  // Cost no longer matters, so only the shortest outcomes are followed.
+  focus = Focus { rate: Rate { per_cost: 0, per_char: 1 }, margin: 0 }
+  memo.children.clear()
+  @focused(:at_most(limit), focus).blame_within(edit memo, root, [:top], [])
 }
 
 // The node is at this path, and has no place in any of these slots.

@@ -7,16 +7,16 @@
 // lightest. So a search that leaves such pieces out is still exact, once its margin covers every
 // record that's within the limit and as cheap as its answer. The rate only affects the speed.
 
-import ./frontier { Amount, Bound, Focus, Outcome, Rate }
-import ./plan { Plan }
+part of search
 
-// Returns the cheapest outcome whose text is within the limit. `run` searches once, with this bound
-// on the text and this focus.
-pub fn cheapest_within(limit: Amount, run: fn(Bound, Focus) -> Outcome<Plan>?) -> Outcome<Plan>? {
-  var over = try lightest(Rate { per_cost: 1, per_char: 0 }, run)
+import ./frontier { Rate }
+
+// Returns the cheapest outcome whose text is within the limit.
+fn Search.cheapest_within(self, edit memo: Memo, root: Node, limit: Size) -> Outcome<Plan>? {
+  var over = try @lightest(edit memo, root, Rate { per_cost: 1, per_char: 0 })
   if over.extent.chars <= limit { return over }
 
-  var under = try lightest(Rate { per_cost: 0, per_char: 1 }, run)
+  var under = try @lightest(edit memo, root, Rate { per_cost: 0, per_char: 1 })
   if under.extent.chars > limit { return none }
 
   // The best rate is the one at which the lightest records lie on both sides of the limit.
@@ -27,35 +27,40 @@ pub fn cheapest_within(limit: Amount, run: fn(Bound, Focus) -> Outcome<Plan>?) -
 
     per_cost = over.extent.chars - under.extent.chars
     rate = Rate { per_cost, per_char: under.price.cost - over.price.cost }
-    found = lightest(rate, run) else panic("a rate doesn't change what's possible")
+    found = @lightest(edit memo, root, rate) else panic("a rate doesn't change what's possible")
     if not under.extent.chars < found.extent.chars < over.extent.chars {
-      return widen(rate, found.weight(rate), under.price.cost, limit, run)
+      return @widen(edit memo, root, rate, found.weight(rate), under.price.cost, limit)
     }
 
     if found.extent.chars <= limit { under = found } else { over = found }
   }
 }
 
+// The same search, but with this bound on the text and this focus.
+fn Search.focused(self, total: Bound, focus: Focus) -> Search { Search { ..self, total, focus } }
+
 // Returns the lightest outcome at this rate, however long its text is.
-fn lightest(rate: Rate, run: fn(Bound, Focus) -> Outcome<Plan>?) -> Outcome<Plan>? {
-  run(:alike_from(Int.max_value()), Focus { rate, margin: 0 })
+fn Search.lightest(self, edit memo: Memo, root: Node, rate: Rate) -> Outcome<Plan>? {
+  @focused(:alike_from(Int.max_value()), Focus { rate, margin: 0 }).run(edit memo, root)
 }
 
 // Searches with wider and wider margins until the answer is certain. No record weighs less than
 // `floor`, and one that's within the limit is known to cost `known_cost`.
-fn widen(
+fn Search.widen(
+  self,
+  edit memo: Memo,
+  root: Node,
   rate: Rate,
   floor: i128,
   known_cost: Int,
-  limit: Amount,
-  run: fn(Bound, Focus) -> Outcome<Plan>?,
+  limit: Size,
 ) -> Outcome<Plan>? {
   var enough = rate.weigh(known_cost, limit) - floor + 1
   var margin = rate.weigh(1, 0) + 1
   loop {
     decreases max(enough - margin, 0)
 
-    found = run(:at_most(limit), Focus { rate, margin })
+    found = @focused(:at_most(limit), Focus { rate, margin }).run(edit memo, root)
     if found is some(best) {
       enough = min(enough, rate.weigh(best.price.cost, limit) - floor + 1)
     }

@@ -7,9 +7,8 @@
 // Only sizes are tracked here, and no text is built. `Substitute.apply` has the last word on what a
 // substitute may do, and the rules here have to agree with it.
 
-part blame
+part blame, budget
 
-import ./budget
 import ./frontier { Amount, Bound, Bounds, Extent, Focus, Frontier, Outcome, Price }
 import ./plan { Plan }
 import ./receiver { Receiver, is_within }
@@ -19,12 +18,9 @@ import ./substitute { Flattening, Substitute }
 pub fn cheapest_plan(record: Part, receiver: Receiver, substitutes: [Substitute]) -> Plan {
   var memo = Memo {}, next_id: Size = 0
   root = Node.new(record, false, edit next_id)
-  var search = Search.new(receiver, substitutes)
+  search = Search.new(receiver, substitutes)
   best = if receiver.max_total_chars is some(limit) {
-    budget.cheapest_within(limit, (total, focus) => {
-      (search.total, search.focus) = (total, focus)
-      search.run(edit memo, root)
-    })
+    search.cheapest_within(edit memo, root, limit)
   } else {
     search.run(edit memo, root)
   }
