@@ -8,6 +8,7 @@ import ./src/essentials {
   is_subsequence, protected_count, protected_text, removes_nothing_essential, separate_count,
 }
 import ./src/meaning { outcome, tree_of }
+import ./src/moves
 import ./src/receiver
 import ./src/record
 import ./src/search
@@ -92,18 +93,32 @@ pub fn adapt(original: Part, target: Receiver, substitutes: [Substitute]) -> Ada
   hopeful = rewrite(original, receiver.without_size_limits(target), substitutes)
   if target.supports(hopeful.record) { return hopeful }
 
-  adapted = rewrite(original, target, substitutes)
-  if not target.supports(adapted.record) { panic("the search's plan doesn't make the record fit") }
-  adapted
+  rewrite(original, target, substitutes)
 }
 
-// The search only proposes a plan. Replaying it is what protects the essential parts.
+// The search only makes a plan. The record is built by replaying that plan's account.
 fn rewrite(original: Part, target: Receiver, substitutes: [Substitute]) -> Adapted {
-  losses = search.cheapest_plan(original, target, substitutes).steps().map(step => {
+  claim if succeeds { target.accepts(result.record) }
+
+  plan = search.cheapest_plan(original, target, substitutes)
+  losses = plan.steps().map(step => {
     Loss { path: step.path, substitute: substitutes[step.substitute] }
   })
 
-  rewritten = account.replay(original, losses) else panic("the search's plan can't be followed")
+  proof moves.account_follows_moves(
+    moves.moves_of(plan),
+    tree_of(original, false),
+    substitutes,
+    losses,
+  )
+  rewritten = account.replay(original, losses) else account_is_broken()
+  proof search.supported_is_accepted(target, rewritten)
   proof essentials.nothing_is_lost(original, losses)
   Adapted { record: rewritten, losses }
+}
+
+fn account_is_broken() -> never {
+  proved require false  // So each call has to be proved unreachable.
+
+  panic("the search's plan can't be followed")
 }

@@ -19,6 +19,9 @@ NoFit is Shown {
 }
 
 fn Search.blame(self, edit memo: Memo, root: Node) -> NoFit {
+  proved require knows_forms(@rules(), memo, root)
+  proved require @receiver.max_total_chars is not none or @can_use(memo, root)
+
   limit = @receiver.max_total_chars else return @blame_within(edit memo, root, [:top], [])
 
   // Cost no longer matters, so only the shortest outcomes are followed.
@@ -35,16 +38,33 @@ fn Search.blame_within(
   slots: [Slot],
   take path: List<Size>,
 ) -> NoFit {
+  proved require @can_use(memo, node)
+
   offered = @slots_for_children(edit memo, node, slots, path.is_empty())
   if not offered.is_empty() {
     for position, child in node.children {
-      if offered.all(slot => @place(edit memo, child, slot).is_empty()) {
+      invariant @can_use(memo, node) and memo.trees == old memo.trees
+
+      if not @has_place(edit memo, child, offered) {
         return @blame_within(edit memo, child, offered, path + [position])
       }
     }
   }
 
   NoFit { path, kind: node.kind }
+}
+
+fn Search.has_place(self, edit memo: Memo, node: Node, slots: [Slot]) -> Bool {
+  proved require @can_use(memo, node)
+  claim @can_use(memo, node) and memo.trees == old memo.trees
+
+  for slot in slots {
+    invariant @can_use(memo, node) and memo.trees == old memo.trees
+
+    if not @place(edit memo, node, slot).is_empty() { return true }
+  }
+
+  false
 }
 
 // Returns each slot that the part could give its children while it has a place in one of these,
@@ -56,6 +76,9 @@ fn Search.slots_for_children(
   slots: [Slot],
   is_root: Bool,
 ) -> List<Slot> {
+  proved require @can_use(memo, node)
+  claim @can_use(memo, node) and memo.trees == old memo.trees
+
   var offered = Set<Slot>()
   forms = @forms(edit memo, node)
   for form in forms.value {
@@ -86,16 +109,25 @@ fn Search.has_place_when_flat(
   slot: Slot,
   is_root: Bool,
 ) -> Bool {
+  chars = how.before.char_count() + form.chars + how.after.char_count()
   flat = Node {
     id: 0,
     kind: how.to,
-    chars: how.before.char_count() + form.chars + how.after.char_count(),
+    chars,
     children: [],
     is_protected: node.has_protected,
     has_protected: node.has_protected,
+    tree: proof_only(
+      Tree {
+        kind: how.to,
+        text: range_list(0, chars),
+        is_protected: node.has_protected,
+        children: [],
+      }
+    ),
   }
 
   // The record itself can't be dropped.
-  var memo = Memo {}
+  var memo = Memo { trees: proof_only([flat.tree]) }
   @place(edit memo, flat, slot).any(outcome => outcome.extent.parts == 1 or not is_root)
 }

@@ -13,6 +13,12 @@ import ./frontier { Rate }
 
 // Returns the cheapest outcome whose text is within the limit.
 fn Search.cheapest_within(self, edit memo: Memo, root: Node, limit: Size) -> Outcome<Plan>? {
+  proved require knows_forms(@rules(), memo, root) and @receiver.max_total_chars == limit
+  claim knows_forms(@rules(), memo, root)
+  claim if result is some(best) {
+    is_answer(@rules(), root.tree, moves_of(best.how), best.price.cost)
+  }
+
   var over = try @lightest(edit memo, root, Rate { per_cost: 1, per_char: 0 })
   if over.extent.chars <= limit { return over }
 
@@ -22,6 +28,7 @@ fn Search.cheapest_within(self, edit memo: Memo, root: Node, limit: Size) -> Out
   // The best rate is the one at which the lightest records lie on both sides of the limit.
   loop {
     // The two close in on the limit from either side.
+    invariant knows_forms(@rules(), memo, root)
     invariant under.extent.chars <= limit < over.extent.chars
     decreases over.extent.chars - under.extent.chars
 
@@ -37,10 +44,20 @@ fn Search.cheapest_within(self, edit memo: Memo, root: Node, limit: Size) -> Out
 }
 
 // The same search, but with this bound on the text and this focus.
-fn Search.focused(self, total: Bound, focus: Focus) -> Search { Search { ..self, total, focus } }
+fn Search.focused(self, total: Bound, focus: Focus) -> Search {
+  proved require @receiver.max_total_chars is not none
+
+  Search { ..self, total, focus }
+}
 
 // Returns the lightest outcome at this rate, however long its text is.
 fn Search.lightest(self, edit memo: Memo, root: Node, rate: Rate) -> Outcome<Plan>? {
+  proved require knows_forms(@rules(), memo, root) and @receiver.max_total_chars is not none
+  claim knows_forms(@rules(), memo, root)
+  claim if result is some(best) and is_under(best.extent.chars, @receiver.max_total_chars) {
+    is_answer(@rules(), root.tree, moves_of(best.how), best.price.cost)
+  }
+
   @focused(:alike_from(Int.max_value()), Focus { rate, margin: 0 }).run(edit memo, root)
 }
 
@@ -55,9 +72,16 @@ fn Search.widen(
   known_cost: Int,
   limit: Size,
 ) -> Outcome<Plan>? {
+  proved require knows_forms(@rules(), memo, root) and @receiver.max_total_chars == limit
+  claim knows_forms(@rules(), memo, root)
+  claim if result is some(best) {
+    is_answer(@rules(), root.tree, moves_of(best.how), best.price.cost)
+  }
+
   var enough = rate.weigh(known_cost, limit) - floor + 1
   var margin = rate.weigh(1, 0) + 1
   loop {
+    invariant knows_forms(@rules(), memo, root)
     decreases max(enough - margin, 0)
 
     found = @focused(:at_most(limit), Focus { rate, margin }).run(edit memo, root)

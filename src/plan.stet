@@ -22,6 +22,9 @@ pub fn Plan.then(take self, take next: Plan) -> Plan {
 }
 
 pub fn Plan.for_child(take self, position: Size) -> Plan {
+  claim moves_of(result)
+    == if old self is :nothing { [] } else { [:visit(position, moves_of(old self))] }
+
   if self is :nothing { :nothing } else { :inside(position, Frozen.of(self)) }
 }
 

@@ -7,7 +7,7 @@
 // Only sizes are tracked here, and no text is built. `Substitute.apply` has the last word on what a
 // substitute may do, and the rules here have to agree with it.
 
-part blame, budget
+part blame, budget, ways, proofs/real
 
 import ./frontier { Amount, Bound, Bounds, Extent, Focus, Frontier, Outcome, Price }
 import ./plan { Plan }
@@ -16,8 +16,12 @@ import ./record { Part }
 import ./substitute { Flattening, Substitute }
 
 pub fn cheapest_plan(record: Part, receiver: Receiver, substitutes: [Substitute]) -> Plan {
+  claim if succeeds {
+    makes_fit(moves_of(result), tree_of(record, false), receiver, substitutes)
+  }
+
   var memo = Memo {}, next_id: Size = 0
-  root = Node.new(record, false, edit next_id)
+  root = Node.new(record, false, edit next_id, edit memo.trees)
   search = Search.new(receiver, substitutes)
   best = if receiver.max_total_chars is some(limit) {
     search.cheapest_within(edit memo, root, limit)
@@ -38,17 +42,57 @@ type Node {
   is_protected: Bool,
   // It's protected, or something inside it is.
   has_protected: Bool,
+  tree: ProofOnly<Tree>,
 }
+  claim @kind == @tree.kind and @chars == @tree.text.size
+  claim @children.size == @tree.children.size
+  claim every at, child in @children { child.tree == @tree.children[at] }
+  claim @is_protected == @tree.is_protected and @has_protected == has_protected(@tree)
+  claim passes_protection_on(@tree)
 
-fn Node.new(part: Part, is_covered: Bool, edit next_id: Size) -> Node {
+fn Node.new(
+  part: Part,
+  is_covered: Bool,
+  edit next_id: Size,
+  edit trees: ProofOnly<List<Tree>>,
+) -> Node {
+  proved require trees.size == next_id
+  claim trees.size == next_id and (old trees).is_prefix_of(trees)
+  claim result.tree == tree_of(part, is_covered) and is_listed(result, trees)
+
   is_protected = is_covered or part.is_essential
   var children = List<Node>()
-  for child in part.children { children.push(Node.new(child, is_protected, edit next_id)) }
+  for at, child in part.children {
+    invariant trees.size == next_id and (old trees).is_prefix_of(trees) and children.size == at
+    invariant every i, it in children {
+      it.tree == tree_of(part.children[i], is_protected) and is_listed(it, trees)
+    }
+
+    spec before = trees
+    node = Node.new(child, is_protected, edit next_id, edit trees)
+    prove every it in children { is_listed(it, trees) } by { stays_listed(it, before, trees) }
+    children.push(node)
+  }
 
   id = next_id
   next_id += 1
+  tree: ProofOnly<Tree> = proof_only(tree_of(part, is_covered))
+  prove every it in children { is_listed(it, trees + [tree]) } by {
+    stays_listed(it, trees, trees + [tree])
+  }
+
+  trees = proof_only(trees + [tree])
+  proof utf8_chars_size(part.text)
   has_protected = is_protected or children.any(child => child.has_protected)
-  Node { id, kind: part.kind, chars: part.text.char_count(), children, is_protected, has_protected }
+  Node {
+    id,
+    kind: part.kind,
+    chars: part.text.char_count(),
+    children,
+    is_protected,
+    has_protected,
+    tree,
+  }
 }
 
 type Slot =
@@ -74,27 +118,43 @@ fn Form.outcome(self, extent: Extent) -> Outcome<Plan> {
   Outcome { price: @price, extent, how: @plan }
 }
 
+type TooLong = Int where 1 <= it <= (1 << 56) + 1
+
 type Search {
   receiver: read Receiver,
   substitutes: [Substitute],
   // The indexes of the substitutes for each kind.
   by_kind: Map<Text, List<Size>>,
   // A text this long is over every limit that the receiver has, so longer ones are counted as this.
-  too_long: Amount,
+  too_long: TooLong,
   // How this run treats the length of all the text that the receiver gets.
   total: Bound = :alike_from(0),
   focus: Focus? = none,
 }
+  claim is_index(@by_kind, @substitutes, @substitutes.size)
+  claim if @receiver.max_total_chars is some(most) {
+    most < @too_long
+  } else {
+    @total == :alike_from(0)
+  }
+  claim every _, support in @receiver.kinds {
+    if support.max_chars is some(most) { most < @too_long }
+  }
 
 // What has been worked out so far, by each node's id.
 type Memo {
   forms: Map<Size, Frozen<List<Form>>> = Map(),
   children: Map<(Size, Slot), Frozen<Frontier>> = Map(),
+  trees: ProofOnly<List<Tree>> = proof_only([]),
 }
 
 fn Search.new(receiver: Receiver, substitutes: [Substitute]) -> Search {
   var by_kind = Map<Text, List<Size>>()
-  for index, substitute in substitutes { by_kind.get_or_insert(substitute.from, []).push(index) }
+  for index, substitute in substitutes {
+    invariant is_index(by_kind, substitutes, index)
+
+    by_kind.get_or_insert(substitute.from, []).push(index)
+  }
 
   var longest = receiver.max_total_chars else 0
   for _, support in receiver.kinds { longest = max(longest, support.max_chars else 0) }
@@ -103,17 +163,33 @@ fn Search.new(receiver: Receiver, substitutes: [Substitute]) -> Search {
 
 // Returns the best outcome for the whole record. Forms are the same in every run, so they're kept.
 fn Search.run(self, edit memo: Memo, root: Node) -> Outcome<Plan>? {
+  proved require knows_forms(@rules(), memo, root)
+  claim @can_use(memo, root)
+  claim if result is some(best) {
+    best.extent.parts == 1 and is_real(@task(root.tree, :top), @bounds_in(:top), best)
+  }
+
   memo.children.clear()
   @place(edit memo, root, :top).first_where(outcome => outcome.extent.parts == 1)
 }
 
 // Returns the frontier of one part in a slot.
 fn Search.place(self, edit memo: Memo, node: Node, slot: Slot) -> Frontier {
+  proved require @can_use(memo, node)
+  claim @can_use(memo, node) and memo.trees == old memo.trees
+  claim is_frontier(@task(node.tree, slot), @bounds_in(slot), result)
+
   var found: Frontier = []
   forms = @forms(edit memo, node)
   for form in forms.value {
+    invariant @can_use(memo, node) and memo.trees == old memo.trees
+    invariant every it in found { is_candidate(@task(node.tree, slot), @bounds_in(slot), it) }
+
     found.append(@keep(edit memo, node, form, slot))
     for index in @substitutes_for(form.kind) {
+      invariant @can_use(memo, node) and memo.trees == old memo.trees
+      invariant every it in found { is_candidate(@task(node.tree, slot), @bounds_in(slot), it) }
+
       found.append(@remove(edit memo, node, form, index, slot))
     }
   }
@@ -126,19 +202,28 @@ fn Search.place(self, edit memo: Memo, node: Node, slot: Slot) -> Frontier {
 
 // Returns the outcomes in which the part stays in the slot, in this form.
 fn Search.keep(self, edit memo: Memo, node: Node, form: Form, slot: Slot) -> Frontier {
+  proved require is_real_form(@rules(), node.tree, form)
+  proved require @can_use(memo, node)
+  claim @can_use(memo, node) and memo.trees == old memo.trees
+  claim every it in result { is_candidate(@task(node.tree, slot), @bounds_in(slot), it) }
+
   inner = @slot_within(form, slot) else return []
   gap = if slot is :pieces(_, between) { between } else { 0 }
   needs_children = inner is :inside(kind, _) and @receiver.kinds[kind].needs_children
   @children_of(edit memo, node, form, inner).value.filter_map(children => {
     if needs_children and children.extent.parts == 0 { return none }
     chars = form.chars + gap + children.extent.chars
-    form.with_children(children).outcome(Extent { parts: 1, chars })
+    kept = form.with_children(children).outcome(Extent { parts: 1, chars })
+    proof kept_is_real(self, node.tree, form, slot, inner, children, kept)
+    kept
   })
 }
 
 // Returns the slot that a part gives its children if it stays in `slot` in this form, or none if it
 // can't stay there.
 fn Search.slot_within(self, form: Form, slot: Slot) -> Slot? {
+  claim result == slot_inside(@receiver, slot, form.kind, form.chars)
+
   match slot {
     :top => @deliver(form, @receiver.roots, @receiver.max_depth)
     :inside(kind, levels) => @deliver(form, @receiver.kinds[kind].holds, levels)
@@ -166,12 +251,21 @@ fn Search.remove(
   index: Size,
   slot: Slot,
 ) -> Frontier {
+  proved require is_real_form(@rules(), node.tree, form)
+  proved require index < @substitutes.size and @substitutes[index].from == form.kind
+  proved require @can_use(memo, node)
+  claim @can_use(memo, node) and memo.trees == old memo.trees
+  claim every it in result { is_candidate(@task(node.tree, slot), @bounds_in(slot), it) }
+
+  proof dropping_is_a_way(@rules(), node.tree, form, index, slot)
   match @substitutes[index].change {
     :drop if not node.has_protected => [@after(form, index).outcome(Extent {})]
     :unwrap if form.chars == 0 and not (form.is_flat and node.has_protected) => {
       unwrapped = @after(form, index)
-      @children_of(edit memo, node, form, slot).value
-        .map(children => unwrapped.with_children(children).outcome(children.extent))
+      @children_of(edit memo, node, form, slot).value.map(children => {
+        proof unwrapping_is_a_way(self, node.tree, form, index, slot, moves_of(children.how))
+        unwrapped.with_children(children).outcome(children.extent)
+      })
     }
     else => []
   }
@@ -185,15 +279,37 @@ fn Search.children_of(
   form: Form,
   slot: Slot,
 ) -> Frozen<Frontier> {
+  proved require @can_use(memo, node)
+  claim @can_use(memo, node) and memo.trees == old memo.trees
+  claim is_frontier(
+    @children_task(node.tree, child_count(node.tree, form), slot),
+    @bounds_in(slot),
+    result,
+  )
+
   var together = frontier.of_nothing()
   if form.is_flat { return Frozen.of(together) }
   if memo.children.get((node.id, slot)) is some(known) { return known }
 
   bounds = @bounds(slot)
   for position, child in node.children {
-    outcomes =
-      @place(edit memo, child, slot).map(it => Outcome { ..it, how: it.how.for_child(position) })
+    invariant @can_use(memo, node) and memo.trees == old memo.trees
+    invariant is_frontier(@children_task(node.tree, position, slot), bounds, together)
+
+    spec earlier = together
+    placed = @place(edit memo, child, slot)
+    outcomes = placed.map(it => Outcome { ..it, how: it.how.for_child(position) })
+    spec later = outcomes
     together = frontier.combine(together, outcomes, bounds)
+    proof combined_is_real(
+      @children_task(node.tree, position, slot),
+      position,
+      bounds,
+      earlier,
+      placed,
+      later,
+      together,
+    )
     if together.is_empty() { break }
   }
 
@@ -203,6 +319,8 @@ fn Search.children_of(
 }
 
 fn Search.bounds(self, slot: Slot) -> Bounds {
+  claim result == @bounds_in(slot)
+
   any_number = Bound.alike_from(1)
   match slot {
     :top => Bounds { parts: :at_most(1), chars: @total, focus: @focus }
@@ -221,6 +339,10 @@ fn Search.bounds(self, slot: Slot) -> Bounds {
 // first, so a chain that comes back to a kind only goes on if its text is shorter than before. That
 // can't happen forever, which is why circular substitutes can't cause a loop.
 fn Search.forms(self, edit memo: Memo, node: Node) -> Frozen<List<Form>> {
+  proved require @can_use(memo, node)
+  claim @can_use(memo, node) and memo.trees == old memo.trees
+  claim are_forms(@rules(), node.tree, result)
+
   if memo.forms.get(node.id) is some(known) { return known }
 
   original = Form {
@@ -231,11 +353,16 @@ fn Search.forms(self, edit memo: Memo, node: Node) -> Frozen<List<Form>> {
     plan: :nothing,
   }
 
+  proof original_is_real(@rules(), node.tree, original)
+
   // Each kind that has substitutes has two entries: before flattening, and after.
   var shortest: List<Amount> = List.filled(2 * @by_kind.size, @too_long + 1)
   var pending = Heap<Form>(), forms = List<Form>()
   pending.push(original, Form.comes_before)
   while pending.pop(Form.comes_before) is some(form) {
+    invariant @can_use(memo, node) and memo.trees == old memo.trees
+    invariant every it in pending.items() { is_real_form(@rules(), node.tree, it) }
+    invariant every it in forms { is_real_form(@rules(), node.tree, it) }
     decreases (shortest.sum(), pending.size)
 
     if @by_kind.position(form.kind) is some(position) {
@@ -243,7 +370,12 @@ fn Search.forms(self, edit memo: Memo, node: Node) -> Frozen<List<Form>> {
       if form.chars >= shortest[entry] { continue }
       shortest[entry] = form.chars
       for index in @substitutes_for(form.kind) {
+        invariant @can_use(memo, node) and memo.trees == old memo.trees
+        invariant every it in pending.items() { is_real_form(@rules(), node.tree, it) }
+
         for next in take @next_forms(edit memo, node, form, index) {
+          invariant every it in pending.items() { is_real_form(@rules(), node.tree, it) }
+
           pending.push(next, Form.comes_before)
         }
       }
@@ -259,13 +391,24 @@ fn Search.forms(self, edit memo: Memo, node: Node) -> Frozen<List<Form>> {
 
 // Returns what one more substitute makes of a form, unless it would take the part out of its slot.
 fn Search.next_forms(self, edit memo: Memo, node: Node, form: Form, index: Size) -> List<Form> {
+  proved require is_real_form(@rules(), node.tree, form)
+  proved require index < @substitutes.size and @substitutes[index].from == form.kind
+  proved require @can_use(memo, node)
+  claim @can_use(memo, node) and memo.trees == old memo.trees
+  claim every it in result { is_real_form(@rules(), node.tree, it) }
+
   next = @after(form, index)
   match @substitutes[index].change {
-    :rename(kind) => [Form { ..next, kind }]
-    :flatten(flattening) => @flatten(edit memo, node, next, flattening)
+    :rename(kind) => {
+      proof restyled_is_real(@rules(), node.tree, form, index, Form { ..next, kind })
+      [Form { ..next, kind }]
+    }
+    :flatten(flattening) => @flatten(edit memo, node, form, index, flattening)
     :shorten(shortening) => {
       is_protected = if form.is_flat { node.has_protected } else { node.is_protected }
       chars = shortening.char_count()
+      proof utf8_chars_size(shortening.ending)
+      proof restyled_is_real(@rules(), node.tree, form, index, Form { ..next, chars })
       if is_protected or chars >= form.chars { [] } else { [Form { ..next, chars }] }
     }
     :unwrap | :drop => []
@@ -277,16 +420,32 @@ fn Search.flatten(
   edit memo: Memo,
   node: Node,
   form: Form,
+  index: Size,
   flattening: Flattening,
 ) -> List<Form> {
+  proved require is_real_form(@rules(), node.tree, form)
+  proved require index < @substitutes.size and @substitutes[index].from == form.kind
+  proved require @substitutes[index].change == :flatten(flattening)
+  proved require @can_use(memo, node)
+  claim @can_use(memo, node) and memo.trees == old memo.trees
+  claim every it in result { is_real_form(@rules(), node.tree, it) }
+
   gap = flattening.between.char_count()
   frame = flattening.before.char_count() + flattening.after.char_count()
-  too_long = @too_long
+  next = @after(form, index)
+  proof {
+    utf8_chars_size(flattening.before)
+    utf8_chars_size(flattening.between)
+    utf8_chars_size(flattening.after)
+  }
+
   @children_of(edit memo, node, form, :pieces(flattening.pieces, gap)).value.map(pieces => {
     // Each piece was counted with a gap before it, which the first doesn't have if it comes first.
     spare = if form.chars == 0 and pieces.extent.parts > 0 { gap } else { 0 }
-    chars = min(frame + form.chars + pieces.extent.chars - spare, too_long)
-    Form { ..form.with_children(pieces), kind: flattening.to, is_flat: true, chars }
+    chars = min(frame + form.chars + pieces.extent.chars - spare, @too_long)
+    flat = Form { ..next.with_children(pieces), kind: flattening.to, is_flat: true, chars }
+    proof flattened_is_real(self, node.tree, form, index, gap, pieces, flat)
+    flat
   })
 }
 
