@@ -76,6 +76,12 @@ pub spec fn joined(own: [Int], pieces: [Tree], between: [Int]) -> List<Int> {
   joined(own, pieces[..pieces.size - 1], between) + between + last.text
 }
 
+pub spec fn are_declared(losses: [Loss], substitutes: [Substitute]) -> Bool {
+  every loss in losses {
+    any substitute in substitutes { substitute == loss.substitute }
+  }
+}
+
 pub spec fn total_cost(losses: [Loss]) -> Int { losses.sum(loss => Int(loss.substitute.cost)) }
 
 // What stands in the place of some parts, and how many of an account's losses have been used.

@@ -1,7 +1,9 @@
 part of moves
 
 import ../account { Loss }
-import ../meaning { Progress, replayed, replayed_chain, replayed_children, total_cost }
+import ../meaning {
+  Progress, are_declared, replayed, replayed_chain, replayed_children, total_cost,
+}
 
 // Whether the account has these uses, starting at `from`.
 pub spec fn lists(losses: [Loss], from: Int, uses: [Use], substitutes: [Substitute]) -> Bool {
@@ -144,5 +146,160 @@ proof fn replay_follows_children(
     replay_follows(inner, tree.children[count - 1], substitutes, inner_path, losses, middle)
     prove total_cost(losses[from..done])
       == total_cost(losses[from..middle]) + total_cost(losses[middle..done])
+  }
+}
+
+// The other way round: an account of declared substitutes can be written as moves.
+pub spec fn moves_in(losses: [Loss], tree: Tree, substitutes: [Substitute]) -> List<Move> {
+  moves_from(tree, [], losses, 0, substitutes)
+}
+
+pub proof fn moves_follow_account(losses: [Loss], tree: Tree, substitutes: [Substitute]) {
+  require are_declared(losses, substitutes)
+  claim if replayed(tree, [], losses, 0) is some(end) and end.done == losses.size {
+    follow(moves_in(losses, tree, substitutes), tree, substitutes)
+      == Made { trees: end.trees, cost: total_cost(losses) }
+  }
+
+  moves_replay(tree, [], losses, 0, substitutes)
+}
+
+spec fn moves_from(
+  tree: Tree,
+  path: [Int],
+  losses: [Loss],
+  from: Int,
+  substitutes: [Substitute],
+) -> List<Move> {
+  inner = replayed_children(tree, tree.children.size, path, losses, from) else return []
+  end = replayed(tree, path, losses, from) else return []
+  visits_from(tree, tree.children.size, path, losses, from, substitutes)
+    + uses_between(losses, inner.done, end.done, substitutes)
+}
+
+spec fn visits_from(
+  tree: Tree,
+  count: Int,
+  path: [Int],
+  losses: [Loss],
+  from: Int,
+  substitutes: [Substitute],
+) -> List<Move> {
+  if count <= 0 or count > tree.children.size { return [] }
+
+  earlier = replayed_children(tree, count - 1, path, losses, from) else return []
+  inner =
+    moves_from(tree.children[count - 1], path + [count - 1], losses, earlier.done, substitutes)
+  visits_from(tree, count - 1, path, losses, from, substitutes) + [:visit(count - 1, inner)]
+}
+
+spec fn uses_between(losses: [Loss], from: Int, to: Int, substitutes: [Substitute]) -> List<Move> {
+  decreases to - from
+
+  if from < 0 or from >= to or to > losses.size { return [] }
+  [use_of(losses[from], substitutes)] + uses_between(losses, from + 1, to, substitutes)
+}
+
+spec fn use_of(loss: Loss, substitutes: [Substitute]) -> Move {
+  :use(substitutes.find_where(it => it == loss.substitute) else -1)
+}
+
+proof fn moves_replay(
+  tree: Tree,
+  path: [Int],
+  losses: [Loss],
+  from: Int,
+  substitutes: [Substitute],
+) {
+  require are_declared(losses, substitutes), 0 <= from <= losses.size
+  claim if replayed(tree, path, losses, from) is some(end) {
+    from <= end.done <= losses.size
+      and follow(moves_from(tree, path, losses, from, substitutes), tree, substitutes)
+        == Made { trees: end.trees, cost: total_cost(losses[from..end.done]) }
+  }
+
+  visits_replay(tree, tree.children.size, path, losses, from, substitutes)
+  if replayed_children(tree, tree.children.size, path, losses, from) is some(inner) {
+    visits = visits_from(tree, tree.children.size, path, losses, from, substitutes)
+    prove visits.size == 0 or visits[visits.size - 1] is :visit(_, _)
+    uses_replay(
+      visits,
+      tree,
+      [Tree { ..tree, children: inner.trees }],
+      inner.done,
+      from,
+      path,
+      losses,
+      substitutes,
+    )
+  }
+}
+
+proof fn visits_replay(
+  tree: Tree,
+  count: Int,
+  path: [Int],
+  losses: [Loss],
+  from: Int,
+  substitutes: [Substitute],
+) {
+  require are_declared(losses, substitutes),
+    0 <= from <= losses.size,
+    0 <= count <= tree.children.size
+  claim if replayed_children(tree, count, path, losses, from) is some(end) {
+    from <= end.done <= losses.size
+      and follow_children(
+        visits_from(tree, count, path, losses, from, substitutes),
+        tree,
+        count,
+        substitutes,
+      ) == Made { trees: end.trees, cost: total_cost(losses[from..end.done]) }
+  }
+
+  if count > 0 and replayed_children(tree, count - 1, path, losses, from) is some(earlier) {
+    visits_replay(tree, count - 1, path, losses, from, substitutes)
+    moves_replay(tree.children[count - 1], path + [count - 1], losses, earlier.done, substitutes)
+    prove before_visit(visits_from(tree, count, path, losses, from, substitutes), count - 1)
+      == visits_from(tree, count - 1, path, losses, from, substitutes)
+  }
+}
+
+// The moves so far have used the losses from `from` up to `at`, and left these trees.
+proof fn uses_replay(
+  moves: [Move],
+  tree: Tree,
+  trees: [Tree],
+  at: Int,
+  from: Int,
+  path: [Int],
+  losses: [Loss],
+  substitutes: [Substitute],
+) {
+  require are_declared(losses, substitutes), 0 <= from <= at <= losses.size
+  require follow(moves, tree, substitutes) == Made { trees, cost: total_cost(losses[from..at]) }
+  require trees.size != 1 or not ends_in_removal(moves, substitutes)
+  decreases losses.size - at
+  claim if replayed_chain(trees, path, losses, at) is some(end) {
+    at <= end.done <= losses.size
+      and follow(moves + uses_between(losses, at, end.done, substitutes), tree, substitutes)
+        == Made { trees: end.trees, cost: total_cost(losses[from..end.done]) }
+  }
+
+  if at < losses.size
+      and losses[at].path == path
+      and trees.size == 1
+      and effect(losses[at].substitute, trees[0]) is some(next) {
+    longer = moves + [use_of(losses[at], substitutes)]
+    prove longer[..longer.size - 1] == moves
+    prove follow(longer, tree, substitutes)
+      == Made { trees: next, cost: total_cost(losses[from..at + 1]) }
+    if losses[at].substitute.change is not :unwrap {
+      uses_replay(longer, tree, next, at + 1, from, path, losses, substitutes)
+    }
+
+    if replayed_chain(trees, path, losses, at) is some(end) {
+      prove moves + uses_between(losses, at, end.done, substitutes)
+        == longer + uses_between(losses, at + 1, end.done, substitutes)
+    }
   }
 }
