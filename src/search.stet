@@ -7,9 +7,9 @@
 // Only sizes are tracked here, and no text is built. `Substitute.apply` has the last word on what a
 // substitute may do, and the rules here have to agree with it.
 
-part blame, budget, ways, proofs/real
+part blame, budget, ways, proofs/real, proofs/forms, proofs/complete
 
-import ./frontier { Amount, Bound, Bounds, Extent, Focus, Frontier, Outcome, Price }
+import ./frontier { Amount, Bound, Bounds, Extent, Focus, Frontier, Outcome, Price, is_in_order }
 import ./plan { Plan }
 import ./receiver { Receiver, is_within }
 import ./record { Part }
@@ -178,25 +178,37 @@ fn Search.place(self, edit memo: Memo, node: Node, slot: Slot) -> Frontier {
   proved require @can_use(memo, node)
   claim @can_use(memo, node) and memo.trees == old memo.trees
   claim is_frontier(@task(node.tree, slot), @bounds_in(slot), result)
+  claim is_in_order(result, @bounds_in(slot).focus)
 
+  spec task = @task(node.tree, slot)
+  bounds = @bounds(slot)
   var found: Frontier = []
   forms = @forms(edit memo, node)
-  for form in forms.value {
+  for done, form in forms.value {
     invariant @can_use(memo, node) and memo.trees == old memo.trees
-    invariant every it in found { is_candidate(@task(node.tree, slot), @bounds_in(slot), it) }
+    invariant every it in found { is_candidate(task, bounds, it) }
+    invariant every it in forms.value[..done] { is_exhausted(task, bounds, found, it) }
 
-    found.append(@keep(edit memo, node, form, slot))
-    for index in @substitutes_for(form.kind) {
+    kept = @keep(edit memo, node, form, slot)
+    proof more_are_found(task, bounds, found, kept, forms.value[..done], form)
+    found.append(kept)
+    indexes = @substitutes_for(form.kind)
+    for at, index in indexes {
       invariant @can_use(memo, node) and memo.trees == old memo.trees
-      invariant every it in found { is_candidate(@task(node.tree, slot), @bounds_in(slot), it) }
+      invariant every it in found { is_candidate(task, bounds, it) }
+      invariant every it in forms.value[..done] { is_exhausted(task, bounds, found, it) }
+      invariant finishes(task, bounds, found, form, [])
+      invariant every it in indexes[..at] { finishes_with(task, bounds, found, form, it) }
 
-      found.append(@remove(edit memo, node, form, index, slot))
+      removed = @remove(edit memo, node, form, index, slot)
+      proof more_are_found(task, bounds, found, removed, forms.value[..done], form)
+      found.append(removed)
     }
   }
 
-  bounds = @bounds(slot)
   var fitting = found.filter_map(it => Outcome { ..it, extent: try bounds.measure(it.extent) })
   frontier.prune(edit fitting, bounds.focus)
+  proof placed_is_complete(task, bounds, forms.value, found, fitting)
   fitting
 }
 
@@ -206,17 +218,23 @@ fn Search.keep(self, edit memo: Memo, node: Node, form: Form, slot: Slot) -> Fro
   proved require @can_use(memo, node)
   claim @can_use(memo, node) and memo.trees == old memo.trees
   claim every it in result { is_candidate(@task(node.tree, slot), @bounds_in(slot), it) }
+  claim finishes(@task(node.tree, slot), @bounds_in(slot), result, form, [])
 
+  proof cannot_stay(self, node.tree, form, slot)
   inner = @slot_within(form, slot) else return []
   gap = if slot is :pieces(_, between) { between } else { 0 }
   needs_children = inner is :inside(kind, _) and @receiver.kinds[kind].needs_children
-  @children_of(edit memo, node, form, inner).value.filter_map(children => {
+  families = @children_of(edit memo, node, form, inner)
+  outcomes = families.value.filter_map(children => {
     if needs_children and children.extent.parts == 0 { return none }
     chars = form.chars + gap + children.extent.chars
     kept = form.with_children(children).outcome(Extent { parts: 1, chars })
     proof kept_is_real(self, node.tree, form, slot, inner, children, kept)
     kept
   })
+
+  proof keeping_finishes(self, node.tree, form, slot, inner, families.value, outcomes)
+  outcomes
 }
 
 // Returns the slot that a part gives its children if it stays in `slot` in this form, or none if it
@@ -256,19 +274,26 @@ fn Search.remove(
   proved require @can_use(memo, node)
   claim @can_use(memo, node) and memo.trees == old memo.trees
   claim every it in result { is_candidate(@task(node.tree, slot), @bounds_in(slot), it) }
+  claim finishes_with(@task(node.tree, slot), @bounds_in(slot), result, form, index)
 
-  proof dropping_is_a_way(@rules(), node.tree, form, index, slot)
-  match @substitutes[index].change {
-    :drop if not node.has_protected => [@after(form, index).outcome(Extent {})]
-    :unwrap if form.chars == 0 and not (form.is_flat and node.has_protected) => {
-      unwrapped = @after(form, index)
-      @children_of(edit memo, node, form, slot).value.map(children => {
-        proof unwrapping_is_a_way(self, node.tree, form, index, slot, moves_of(children.how))
-        unwrapped.with_children(children).outcome(children.extent)
-      })
-    }
-    else => []
+  change = @substitutes[index].change
+  if change is :unwrap and form.chars == 0 and not (form.is_flat and node.has_protected) {
+    unwrapped = @after(form, index)
+    families = @children_of(edit memo, node, form, slot)
+    outcomes = families.value.map(children => {
+      proof unwrapping_is_a_way(self, node.tree, form, index, slot, moves_of(children.how))
+      unwrapped.with_children(children).outcome(children.extent)
+    })
+
+    proof unwrapping_finishes(self, node.tree, form, index, slot, families.value, outcomes)
+    return outcomes
   }
+
+  can_drop = change is :drop and not node.has_protected
+  dropped: Frontier = if can_drop { [@after(form, index).outcome(Extent {})] } else { [] }
+  proof dropping_is_a_way(@rules(), node.tree, form, index, slot)
+  proof dropping_finishes(@task(node.tree, slot), @bounds_in(slot), form, index, dropped)
+  dropped
 }
 
 // Returns the frontier, in a slot, of the children that the part has in this form.
@@ -288,28 +313,28 @@ fn Search.children_of(
   )
 
   var together = frontier.of_nothing()
+  proof nothing_is_complete(@children_task(node.tree, 0, slot), @bounds_in(slot), together)
   if form.is_flat { return Frozen.of(together) }
   if memo.children.get((node.id, slot)) is some(known) { return known }
 
   bounds = @bounds(slot)
   for position, child in node.children {
+    spec task = @children_task(node.tree, position, slot)
+
     invariant @can_use(memo, node) and memo.trees == old memo.trees
-    invariant is_frontier(@children_task(node.tree, position, slot), bounds, together)
+    invariant is_frontier(task, bounds, together)
 
     spec earlier = together
     placed = @place(edit memo, child, slot)
     outcomes = placed.map(it => Outcome { ..it, how: it.how.for_child(position) })
     spec later = outcomes
     together = frontier.combine(together, outcomes, bounds)
-    proof combined_is_real(
-      @children_task(node.tree, position, slot),
-      position,
-      bounds,
-      earlier,
-      placed,
-      later,
-      together,
-    )
+    proof {
+      combined_is_real(task, position, bounds, earlier, placed, later, together)
+      combined_is_complete(task, position, bounds, earlier, placed, later, together)
+      empty_stays_complete(up_to(task, position + 1), position + 1, bounds, together)
+    }
+
     if together.is_empty() { break }
   }
 
@@ -358,35 +383,66 @@ fn Search.forms(self, edit memo: Memo, node: Node) -> Frozen<List<Form>> {
   // Each kind that has substitutes has two entries: before flattening, and after.
   var shortest: List<Amount> = List.filled(2 * @by_kind.size, @too_long + 1)
   var pending = Heap<Form>(), forms = List<Form>()
+  spec var met: List<Form> = [original]
   pending.push(original, Form.comes_before)
   while pending.pop(Form.comes_before) is some(form) {
     invariant @can_use(memo, node) and memo.trees == old memo.trees
-    invariant every it in pending.items() { is_real_form(@rules(), node.tree, it) }
-    invariant every it in forms { is_real_form(@rules(), node.tree, it) }
+    invariant is_queue(@rules(), node.tree, pending.items(), forms)
+    invariant every it in forms {
+      is_real_form(@rules(), node.tree, it) and is_expanded(@rules(), node.tree, it, met)
+    }
+
+    invariant met.size > 0 and is_original(node.tree, met[0])
+    invariant every it in met {
+      is_covered_by(forms, it) or is_covered_by(pending.items(), it)
+    }
+
+    invariant records_lengths(self, shortest, forms)
     decreases (shortest.sum(), pending.size)
 
     if @by_kind.position(form.kind) is some(position) {
       entry = 2 * position + if form.is_flat { 1 } else { 0 }
       if form.chars >= shortest[entry] { continue }
       shortest[entry] = form.chars
-      for index in @substitutes_for(form.kind) {
+      indexes = @substitutes_for(form.kind)
+      for at, index in indexes {
         invariant @can_use(memo, node) and memo.trees == old memo.trees
-        invariant every it in pending.items() { is_real_form(@rules(), node.tree, it) }
-
-        for next in take @next_forms(edit memo, node, form, index) {
-          invariant every it in pending.items() { is_real_form(@rules(), node.tree, it) }
-
-          pending.push(next, Form.comes_before)
+        invariant is_queue(@rules(), node.tree, pending.items(), forms + [form])
+        invariant every it in forms { is_expanded(@rules(), node.tree, it, met) }
+        invariant met.size > 0 and is_original(node.tree, met[0])
+        invariant every it in met {
+          is_covered_by(forms + [form], it) or is_covered_by(pending.items(), it)
         }
+
+        invariant every it in indexes[..at] { leads_on(@rules(), node.tree, form, it, met) }
+
+        next = @next_forms(edit memo, node, form, index)
+        proof more_are_met(@rules(), node.tree, forms, form, met, next)
+        spec met = met + next
+        push_all(edit pending, next)
       }
     }
 
     forms.push(form)
   }
 
+  proof closed_has_all_forms(@rules(), node.tree, forms, met)
   found = Frozen.of(forms)
   memo.forms[node.id] = found
   found
+}
+
+fn push_all(edit pending: Heap<Form>, take forms: List<Form>) {
+  proved require is_heap(pending.items(), Form.comes_before)
+  claim is_heap(pending.items(), Form.comes_before)
+  claim is_permutation(pending.items(), old pending.items() + old forms)
+
+  for at, form in take forms {
+    invariant is_heap(pending.items(), Form.comes_before)
+    invariant is_permutation(pending.items(), old pending.items() + (old forms)[..at])
+
+    pending.push(form, Form.comes_before)
+  }
 }
 
 // Returns what one more substitute makes of a form, unless it would take the part out of its slot.
@@ -395,24 +451,31 @@ fn Search.next_forms(self, edit memo: Memo, node: Node, form: Form, index: Size)
   proved require index < @substitutes.size and @substitutes[index].from == form.kind
   proved require @can_use(memo, node)
   claim @can_use(memo, node) and memo.trees == old memo.trees
-  claim every it in result { is_real_form(@rules(), node.tree, it) }
+  claim every it in result {
+    is_real_form(@rules(), node.tree, it) and it.price.cost >= form.price.cost
+  }
+
+  claim leads_on(@rules(), node.tree, form, index, result)
 
   next = @after(form, index)
-  match @substitutes[index].change {
-    :rename(kind) => {
-      proof restyled_is_real(@rules(), node.tree, form, index, Form { ..next, kind })
-      [Form { ..next, kind }]
-    }
-    :flatten(flattening) => @flatten(edit memo, node, form, index, flattening)
+  restyled: List<Form> = match @substitutes[index].change {
+    :rename(kind) => [Form { ..next, kind }]
+    :flatten(flattening) => return @flatten(edit memo, node, form, index, flattening)
     :shorten(shortening) => {
       is_protected = if form.is_flat { node.has_protected } else { node.is_protected }
       chars = shortening.char_count()
       proof utf8_chars_size(shortening.ending)
-      proof restyled_is_real(@rules(), node.tree, form, index, Form { ..next, chars })
       if is_protected or chars >= form.chars { [] } else { [Form { ..next, chars }] }
     }
     :unwrap | :drop => []
   }
+
+  proof if restyled.size > 0 {
+    restyled_is_real(@rules(), node.tree, form, index, restyled[0])
+  }
+
+  proof restyling_leads_on(@rules(), node.tree, form, index, restyled)
+  restyled
 }
 
 fn Search.flatten(
@@ -428,7 +491,11 @@ fn Search.flatten(
   proved require @substitutes[index].change == :flatten(flattening)
   proved require @can_use(memo, node)
   claim @can_use(memo, node) and memo.trees == old memo.trees
-  claim every it in result { is_real_form(@rules(), node.tree, it) }
+  claim every it in result {
+    is_real_form(@rules(), node.tree, it) and it.price.cost >= form.price.cost
+  }
+
+  claim leads_on(@rules(), node.tree, form, index, result)
 
   gap = flattening.between.char_count()
   frame = flattening.before.char_count() + flattening.after.char_count()
@@ -439,7 +506,8 @@ fn Search.flatten(
     utf8_chars_size(flattening.after)
   }
 
-  @children_of(edit memo, node, form, :pieces(flattening.pieces, gap)).value.map(pieces => {
+  families = @children_of(edit memo, node, form, :pieces(flattening.pieces, gap))
+  flats = families.value.map(pieces => {
     // Each piece was counted with a gap before it, which the first doesn't have if it comes first.
     spare = if form.chars == 0 and pieces.extent.parts > 0 { gap } else { 0 }
     chars = min(frame + form.chars + pieces.extent.chars - spare, @too_long)
@@ -447,6 +515,9 @@ fn Search.flatten(
     proof flattened_is_real(self, node.tree, form, index, gap, pieces, flat)
     flat
   })
+
+  proof flattening_leads_on(self, node.tree, form, index, flattening, gap, families.value, flats)
+  flats
 }
 
 // The same form, with one more substitute in its price and its plan.

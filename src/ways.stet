@@ -3,7 +3,7 @@
 
 part of search
 
-import ./frontier { counted }
+import ./frontier { counted, has_parts_for, weight_of }
 import ./meaning { Tree, has_protected, tree_of }
 import ./moves { Made, Move, ends_in_removal, follow, follow_children, moves_of }
 
@@ -103,7 +103,8 @@ spec fn is_candidate(task: Task, bounds: Bounds, outcome: Outcome<Plan>) -> Bool
 }
 
 spec fn is_frontier(task: Task, bounds: Bounds, outcomes: [Outcome<Plan>]) -> Bool {
-  every outcome in outcomes { is_real(task, bounds, outcome) }
+  (every outcome in outcomes { is_real(task, bounds, outcome) })
+    and is_complete(task, bounds, outcomes)
 }
 
 // How many of the part's children are still to be adapted, in this form.
@@ -137,7 +138,7 @@ spec fn is_real_after(rules: Rules, tree: Tree, form: Form, first: [Move]) -> Bo
 }
 
 spec fn are_forms(rules: Rules, tree: Tree, forms: [Form]) -> Bool {
-  every form in forms { is_real_form(rules, tree, form) }
+  (every form in forms { is_real_form(rules, tree, form) }) and has_all_forms(rules, tree, forms)
 }
 
 // The map lists each of the first `count` substitutes under its kind, and nothing else.
@@ -228,4 +229,155 @@ pub spec fn makes_fit(
 
 pub spec fn is_supported(receiver: Receiver, tree: Tree) -> Bool {
   suits(receiver, :top, tree) and is_under(all_chars(tree), receiver.max_total_chars)
+}
+
+// The rest says that the search overlooks nothing. Under a focus it does leave ways out, so there
+// it says why each was safe to leave.
+
+// The budget first runs with no limit on text, and then only an outcome's weight matters.
+spec fn is_relaxed(bounds: Bounds) -> Bool {
+  bounds.focus is not none and bounds.chars is :alike_from(_)
+}
+
+spec fn allows(bounds: Bounds, way: Way) -> Bool {
+  counted(bounds.parts, way.parts) is not none and counted(bounds.chars, way.chars) is not none
+}
+
+// Whether an outcome of this cost and size is at least as good as the way.
+spec fn matches(bounds: Bounds, cost: Int, parts: Int, chars: Int, way: Way) -> Bool {
+  has_parts_for(parts, way.parts)
+    and if is_relaxed(bounds) and bounds.focus is some(focus) {
+      weight_of(focus.rate, cost, chars) <= weight_of(focus.rate, way.cost, way.chars)
+    } else {
+      cost <= way.cost and chars <= way.chars
+    }
+}
+
+spec fn has_match(bounds: Bounds, outcomes: [Outcome<Plan>], way: Way) -> Bool {
+  any it in outcomes {
+    matches(bounds, it.price.cost, it.extent.parts, it.extent.chars, way)
+  }
+}
+
+// Whether `rival` could stand in for `way`, but for the limit on text, and is a whole margin
+// lighter.
+spec fn beats(bounds: Bounds, rival: Way, way: Way) -> Bool {
+  bounds.focus is some(focus)
+    and not is_relaxed(bounds)
+    and (rival.parts > 0 or way.parts == 0)
+    and (rival.parts <= way.parts or bounds.parts is :alike_from(_))
+    and weight_of(focus.rate, rival.cost, rival.chars) + focus.margin
+      <= weight_of(focus.rate, way.cost, way.chars)
+}
+
+spec fn is_beaten(task: Task, bounds: Bounds, way: Way) -> Bool {
+  any other: Script {
+    task.way(other.moves) is some(rival) and beats(bounds, rival, way)
+  }
+}
+
+// If the moves are a way to do the task within the bounds, it's matched or else beaten.
+spec fn settles(task: Task, bounds: Bounds, outcomes: [Outcome<Plan>], moves: [Move]) -> Bool {
+  if task.way(moves) is some(way) and allows(bounds, way) {
+    has_match(bounds, outcomes, way) or is_beaten(task, bounds, way)
+  }
+}
+
+spec fn is_complete(task: Task, bounds: Bounds, outcomes: [Outcome<Plan>]) -> Bool {
+  opaque
+  every script: Script { settles(task, bounds, outcomes, script.moves) }
+}
+
+// The moves can be followed, and they leave the part in its slot.
+spec fn is_chain(rules: Rules, tree: Tree, moves: [Move]) -> Bool {
+  follow(moves, tree, rules.substitutes) is not none
+    and not ends_in_removal(moves, rules.substitutes)
+}
+
+// The moves that adapt the children which the part still has in this form.
+spec fn child_moves(moves: [Move], is_flat: Bool) -> List<Move> {
+  decreases moves.size
+
+  if is_flat { return [] }
+  if moves.last() is some(:use(_)) { child_moves(moves[..moves.size - 1], false) } else { moves }
+}
+
+// The form is like what the moves make, and is no dearer and no longer.
+spec fn stands_for(rules: Rules, tree: Tree, form: Form, moves: [Move]) -> Bool {
+  follow(moves, tree, rules.substitutes) is some(made)
+    and follow_children(
+      child_moves(moves, form.is_flat),
+      tree,
+      child_count(tree, form),
+      rules.substitutes,
+    ) is some(inner)
+    and not ends_in_removal(moves, rules.substitutes)
+    and form.price.cost + inner.cost <= made.cost
+    and made.trees.size == 1
+    and made.trees[0].kind == form.kind
+    and form.chars <= made.trees[0].text.size
+    and made.trees[0].is_protected == is_protected_as(tree, form)
+    and made.trees[0].children == inner.trees
+}
+
+spec fn has_form_for(rules: Rules, tree: Tree, forms: [Form], moves: [Move]) -> Bool {
+  any form in forms { stands_for(rules, tree, form, moves) }
+}
+
+spec fn has_all_forms(rules: Rules, tree: Tree, forms: [Form]) -> Bool {
+  opaque
+  every script: Script {
+    if is_chain(rules, tree, script.moves) { has_form_for(rules, tree, forms, script.moves) }
+  }
+}
+
+// Whatever the form stands for, it or one of `next` stands for that with this substitute added.
+spec fn leads_on(rules: Rules, tree: Tree, form: Form, index: Int, next: [Form]) -> Bool {
+  opaque
+  every script: Script { leads_on_from(rules, tree, form, index, next, script.moves) }
+}
+
+spec fn leads_on_from(
+  rules: Rules,
+  tree: Tree,
+  form: Form,
+  index: Int,
+  next: [Form],
+  moves: [Move],
+) -> Bool {
+  longer: List<Move> = moves + [:use(index)]
+  if stands_for(rules, tree, form, moves) and is_chain(rules, tree, longer) {
+    stands_for(rules, tree, form, longer) or has_form_for(rules, tree, next, longer)
+  }
+}
+
+// The outcomes settle all that the form stands for, and then has these last moves added.
+spec fn finishes(
+  task: Task,
+  bounds: Bounds,
+  outcomes: [Outcome<Plan>],
+  form: Form,
+  last: [Move],
+) -> Bool {
+  opaque
+  every script: Script {
+    if stands_for(task.rules, task.tree, form, script.moves) {
+      settles(task, bounds, outcomes, script.moves + last)
+    }
+  }
+}
+
+// The same, where the last move is this substitute, if that's one that takes the part out.
+spec fn finishes_with(
+  task: Task,
+  bounds: Bounds,
+  outcomes: [Outcome<Plan>],
+  form: Form,
+  index: Int,
+) -> Bool {
+  if task.rules.substitutes.get(index) is some(substitute)
+      and substitute.from == form.kind
+      and substitute.change is :unwrap | :drop {
+    finishes(task, bounds, outcomes, form, [:use(index)])
+  }
 }

@@ -325,11 +325,12 @@ proof fn flattened_is_real(
       pieces,
     )
 
-  claim is_real_form(rules, tree, flat)
+  claim is_real_form(rules, tree, flat) and pieces.price.cost >= 0
 
   moves = moves_of(pieces.how) + moves_of(form.plan)
   form_is_real_after(rules, tree, form, moves_of(pieces.how))
   one_more_move(moves, index, tree, rules.substitutes)
+  protection_stays_inside(moves_of(pieces.how), tree, child_count(tree, form), rules.substitutes)
   protection_stays(moves, tree, rules.substitutes)
   if rules.substitutes[index].change is :flatten(how)
       and follow(moves, tree, rules.substitutes) is some(made) {
