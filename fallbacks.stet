@@ -7,12 +7,13 @@ import ./src/account
 import ./src/essentials {
   is_subsequence, protected_count, protected_text, removes_nothing_essential, separate_count,
 }
-import ./src/meaning { outcome, tree_of }
+import ./src/meaning { is_rewriting, outcome, total_cost, tree_of }
 import ./src/moves
 import ./src/receiver
 import ./src/record
 import ./src/search
 import ./src/substitute
+import ./src/unreachable { unreachable }
 
 pub type Part = record.Part
 pub type Receiver = receiver.Receiver
@@ -28,7 +29,11 @@ pub type NoFit = search.NoFit
 // the inside out: each child's in turn, and then the part's own chain.
 pub data Adapted { record: Part, losses: List<Loss> }
 
-pub fn Adapted.cost(self) -> Int { @losses.sum(loss => Int(loss.substitute.cost)) }
+pub fn Adapted.cost(self) -> Int {
+  claim result == total_cost(@losses)
+
+  @losses.sum(loss => Int(loss.substitute.cost))
+}
 
 // Rewrites the record into one that the receiver supports, at the lowest total cost.
 pub fn adapt(original: Part, target: Receiver, substitutes: [Substitute]) -> Adapted fails NoFit {
@@ -70,6 +75,15 @@ pub fn adapt(original: Part, target: Receiver, substitutes: [Substitute]) -> Ada
   // Circular substitutes can't cause a loop.
   claim terminates
 
+  // If any use of the declared substitutes makes the record fit, this succeeds, and costs no more.
+  claim every losses: List<Loss> {
+    every other: Part {
+      if is_rewriting(original, substitutes, losses, other) and target.accepts(other) {
+        succeeds and total_cost(result.losses) <= total_cost(losses)
+      }
+    }
+  }
+
   // The account has only declared substitutes, and following it gives exactly the result.
   claim if succeeds {
     every loss in result.losses { substitutes.has(loss.substitute) }
@@ -99,6 +113,13 @@ pub fn adapt(original: Part, target: Receiver, substitutes: [Substitute]) -> Ada
 // The search only makes a plan. The record is built by replaying that plan's account.
 fn rewrite(original: Part, target: Receiver, substitutes: [Substitute]) -> Adapted {
   claim if succeeds { target.accepts(result.record) }
+  claim every losses: List<Loss> {
+    every other: Part {
+      if is_rewriting(original, substitutes, losses, other) and target.accepts(other) {
+        succeeds and total_cost(result.losses) <= total_cost(losses)
+      }
+    }
+  }
 
   plan = search.cheapest_plan(original, target, substitutes)
   losses = plan.steps().map(step => {
@@ -111,14 +132,8 @@ fn rewrite(original: Part, target: Receiver, substitutes: [Substitute]) -> Adapt
     substitutes,
     losses,
   )
-  rewritten = account.replay(original, losses) else account_is_broken()
+  rewritten = account.replay(original, losses) else unreachable("the search's plan can be followed")
   proof search.supported_is_accepted(target, rewritten)
   proof essentials.nothing_is_lost(original, losses)
   Adapted { record: rewritten, losses }
-}
-
-fn account_is_broken() -> never {
-  proved require false  // So each call has to be proved unreachable.
-
-  panic("the search's plan can't be followed")
 }

@@ -10,6 +10,7 @@
 part of search
 
 import ./frontier { Rate }
+import ./unreachable { unreachable }
 
 // Returns the cheapest outcome whose text is within the limit.
 fn Search.cheapest_within(self, edit memo: Memo, root: Node, limit: Size) -> Outcome<Plan>? {
@@ -18,6 +19,8 @@ fn Search.cheapest_within(self, edit memo: Memo, root: Node, limit: Size) -> Out
   claim if result is some(best) {
     is_answer(@rules(), root.tree, moves_of(best.how), best.price.cost)
   }
+
+  claim is_cheapest(@rules(), root.tree, result)
 
   var over = try @lightest(edit memo, root, Rate { per_cost: 1, per_char: 0 })
   if over.extent.chars <= limit { return over }
@@ -29,14 +32,17 @@ fn Search.cheapest_within(self, edit memo: Memo, root: Node, limit: Size) -> Out
   loop {
     // The two close in on the limit from either side.
     invariant knows_forms(@rules(), memo, root)
+    invariant is_answer(@rules(), root.tree, moves_of(under.how), under.price.cost)
     invariant under.extent.chars <= limit < over.extent.chars
     decreases over.extent.chars - under.extent.chars
 
     per_cost = over.extent.chars - under.extent.chars
     rate = Rate { per_cost, per_char: under.price.cost - over.price.cost }
-    found = @lightest(edit memo, root, rate) else panic("a rate doesn't change what's possible")
+    proof answer_is_hope(@rules(), root.tree, moves_of(under.how), under.price.cost)
+    found =
+      @lightest(edit memo, root, rate) else unreachable("a rate doesn't change what's possible")
     if not under.extent.chars < found.extent.chars < over.extent.chars {
-      return @widen(edit memo, root, rate, found.weight(rate), under.price.cost, limit)
+      return @widen(edit memo, root, rate, found.weight(rate), under, limit)
     }
 
     if found.extent.chars <= limit { under = found } else { over = found }
@@ -58,37 +64,57 @@ fn Search.lightest(self, edit memo: Memo, root: Node, rate: Rate) -> Outcome<Pla
     is_answer(@rules(), root.tree, moves_of(best.how), best.price.cost)
   }
 
+  claim if result is some(best) {
+    is_floor(@rules(), root.tree, rate, weight_of(rate, best.price.cost, best.extent.chars))
+  } else {
+    is_hopeless(@rules(), root.tree)
+  }
+
   @focused(:alike_from(Int.max_value()), Focus { rate, margin: 0 }).run(edit memo, root)
 }
 
 // Searches with wider and wider margins until the answer is certain. No record weighs less than
-// `floor`, and one that's within the limit is known to cost `known_cost`.
+// `floor`, and `known` is within the limit.
 fn Search.widen(
   self,
   edit memo: Memo,
   root: Node,
   rate: Rate,
   floor: i128,
-  known_cost: Int,
+  known: Outcome<Plan>,
   limit: Size,
 ) -> Outcome<Plan>? {
+  proved require is_floor(@rules(), root.tree, rate, floor)
+  proved require is_answer(@rules(), root.tree, moves_of(known.how), known.price.cost)
   proved require knows_forms(@rules(), memo, root) and @receiver.max_total_chars == limit
   claim knows_forms(@rules(), memo, root)
   claim if result is some(best) {
     is_answer(@rules(), root.tree, moves_of(best.how), best.price.cost)
   }
 
-  var enough = rate.weigh(known_cost, limit) - floor + 1
+  claim is_cheapest(@rules(), root.tree, result)
+
+  spec var cheapest = known
+  var enough = rate.weigh(known.price.cost, limit) - floor + 1
   var margin = rate.weigh(1, 0) + 1
   loop {
     invariant knows_forms(@rules(), memo, root)
+    invariant is_answer(@rules(), root.tree, moves_of(cheapest.how), cheapest.price.cost)
+    invariant enough == weight_of(rate, cheapest.price.cost, limit) - floor + 1
     decreases max(enough - margin, 0)
 
     found = @focused(:at_most(limit), Focus { rate, margin }).run(edit memo, root)
     if found is some(best) {
+      spec cheapest = if weight_of(rate, best.price.cost, limit) - floor + 1 < enough {
+        best
+      } else {
+        cheapest
+      }
+
       enough = min(enough, rate.weigh(best.price.cost, limit) - floor + 1)
     }
 
+    proof margin_is_enough(self, root.tree, limit, Focus { rate, margin }, floor, cheapest, found)
     if margin >= enough { return found }
     margin = min(2 * margin, enough)
   }

@@ -93,6 +93,16 @@ pub spec fn outcome(record: Part, losses: [Loss]) -> Tree? {
   if end.done == losses.size and end.trees.size == 1 { end.trees[0] } else { none }
 }
 
+// Whether these losses are all declared, and turn the record into `rewritten`.
+pub spec fn is_rewriting(
+  record: Part,
+  substitutes: [Substitute],
+  losses: [Loss],
+  rewritten: Part,
+) -> Bool {
+  are_declared(losses, substitutes) and outcome(record, losses) == tree_of(rewritten, false)
+}
+
 // Follows the losses, from this one on, for the part at this path: its children's, and then its
 // own.
 pub spec fn replayed(tree: Tree, path: [Int], losses: [Loss], from: Int) -> Progress? {

@@ -7,9 +7,11 @@
 // Only sizes are tracked here, and no text is built. `Substitute.apply` has the last word on what a
 // substitute may do, and the rules here have to agree with it.
 
-part blame, budget, ways, proofs/real, proofs/forms, proofs/complete
+part blame, budget, ways, proofs/real, proofs/forms, proofs/complete, proofs/cheapest
 
+import ./account { Loss }
 import ./frontier { Amount, Bound, Bounds, Extent, Focus, Frontier, Outcome, Price, is_in_order }
+import ./meaning { is_rewriting, total_cost }
 import ./plan { Plan }
 import ./receiver { Receiver, is_within }
 import ./record { Part }
@@ -18,6 +20,17 @@ import ./substitute { Flattening, Substitute }
 pub fn cheapest_plan(record: Part, receiver: Receiver, substitutes: [Substitute]) -> Plan {
   claim if succeeds {
     makes_fit(moves_of(result), tree_of(record, false), receiver, substitutes)
+  }
+
+  // If any account makes the record fit, a plan is found, and costs no more.
+  claim every losses: List<Loss> {
+    every rewritten: Part {
+      if is_rewriting(record, substitutes, losses, rewritten) and receiver.accepts(rewritten) {
+        succeeds
+          and follow(moves_of(result), tree_of(record, false), substitutes) is some(made)
+          and made.cost <= total_cost(losses)
+      }
+    }
   }
 
   var memo = Memo {}, next_id: Size = 0
@@ -29,6 +42,7 @@ pub fn cheapest_plan(record: Part, receiver: Receiver, substitutes: [Substitute]
     search.run(edit memo, root)
   }
 
+  proof cheapest_beats_accounts(search.rules(), record, best)
   best?.how else fail search.blame(edit memo, root)
 }
 
@@ -169,8 +183,12 @@ fn Search.run(self, edit memo: Memo, root: Node) -> Outcome<Plan>? {
     best.extent.parts == 1 and is_real(@task(root.tree, :top), @bounds_in(:top), best)
   }
 
+  claim is_best_of_run(@task(root.tree, :top), @bounds_in(:top), result)
+
   memo.children.clear()
-  @place(edit memo, root, :top).first_where(outcome => outcome.extent.parts == 1)
+  outcomes = @place(edit memo, root, :top)
+  proof first_is_best(@task(root.tree, :top), @bounds_in(:top), outcomes)
+  outcomes.first_where(outcome => outcome.extent.parts == 1)
 }
 
 // Returns the frontier of one part in a slot.

@@ -1,0 +1,163 @@
+// What one run of the search shows about the whole record, and how the budget's runs add up to the
+// lowest cost.
+
+part of search
+
+import ../moves { moves_follow_account, moves_in }
+
+// A way to make the whole record into one part that the receiver supports, but for its total text.
+spec fn whole_way(rules: Rules, tree: Tree, moves: [Move]) -> Way? {
+  way = try Task { rules, tree, scope: :whole, slot: :top }.way(moves)
+  if way.parts == 1 { way } else { none }
+}
+
+// What a run that found this shows about every way to adapt the whole record.
+spec fn is_best_of_run(task: Task, bounds: Bounds, found: Outcome<Plan>?) -> Bool {
+  every script: Script { loses_to(task, bounds, found, script.moves) }
+}
+
+spec fn loses_to(task: Task, bounds: Bounds, found: Outcome<Plan>?, moves: [Move]) -> Bool {
+  way = whole_way(task.rules, task.tree, moves) else return true
+  if not allows(bounds, way) or is_beaten(task, bounds, way) { return true }
+
+  best = found else return false
+  if is_relaxed(bounds) and bounds.focus is some(focus) {
+    focus.margin > 0
+      or weight_of(focus.rate, best.price.cost, best.extent.chars)
+        <= weight_of(focus.rate, way.cost, way.chars)
+  } else {
+    best.price.cost <= way.cost
+  }
+}
+
+proof fn first_is_best(task: Task, bounds: Bounds, outcomes: [Outcome<Plan>]) {
+  spec found = outcomes.first_where(it => it.extent.parts == 1)
+
+  require task.scope == :whole,
+    task.slot == :top,
+    is_complete(task, bounds, outcomes),
+    is_in_order(outcomes, bounds.focus)
+
+  claim is_best_of_run(task, bounds, found)
+
+  prove every script: Script { loses_to(task, bounds, found, script.moves) } by {
+    complete_settles(task, bounds, outcomes, script.moves)
+    if whole_way(task.rules, task.tree, script.moves) is some(way)
+        and outcomes.find_where(
+          it => matches(bounds, it.price.cost, it.extent.parts, it.extent.chars, way)
+        ) is some(at) {
+      prove outcomes.find_where(it => it.extent.parts == 1) is some(first) and first <= at
+    }
+  }
+}
+
+// If any moves make the record fit, something was found, and it costs no more than they do.
+spec fn is_cheapest(rules: Rules, tree: Tree, found: Outcome<Plan>?) -> Bool {
+  every script: Script {
+    if whole_way(rules, tree, script.moves) is some(way)
+        and is_under(way.chars, rules.receiver.max_total_chars) {
+      found is some(best) and best.price.cost <= way.cost
+    }
+  }
+}
+
+// No way to adapt the whole record weighs less than this, whatever its total text.
+spec fn is_floor(rules: Rules, tree: Tree, rate: Rate, floor: Int) -> Bool {
+  every script: Script {
+    if whole_way(rules, tree, script.moves) is some(way) {
+      floor <= weight_of(rate, way.cost, way.chars)
+    }
+  }
+}
+
+spec fn is_hopeless(rules: Rules, tree: Tree) -> Bool {
+  every script: Script { whole_way(rules, tree, script.moves) is none }
+}
+
+proof fn answer_is_hope(rules: Rules, tree: Tree, moves: [Move], cost: Int) {
+  require is_answer(rules, tree, moves, cost)
+  claim not is_hopeless(rules, tree)
+
+  prove whole_way(rules, tree, Script { moves }.moves) is not none
+}
+
+// The margin covers every way that's within the limit and as cheap as `known`. None of those can be
+// beaten, since its rival would weigh less than the floor.
+proof fn margin_is_enough(
+  search: Search,
+  tree: Tree,
+  limit: Size,
+  focus: Focus,
+  floor: Int,
+  known: Outcome<Plan>,
+  found: Outcome<Plan>?,
+) {
+  spec rules = search.rules()
+  spec task = search.task(tree, :top)
+  spec bounds = Bounds { parts: :at_most(1), chars: :at_most(limit), focus }
+
+  require search.receiver.max_total_chars == limit, is_floor(rules, tree, focus.rate, floor)
+  require is_answer(rules, tree, moves_of(known.how), known.price.cost),
+    is_best_of_run(task, bounds, found)
+
+  claim if focus.margin > weight_of(focus.rate, known.price.cost, limit) - floor {
+    is_cheapest(rules, tree, found)
+  }
+
+  if focus.margin > weight_of(focus.rate, known.price.cost, limit) - floor {
+    prove every script: Script {
+      if whole_way(rules, tree, script.moves) is some(way)
+          and way.chars <= limit
+          and way.cost <= known.price.cost {
+        found is some(best) and best.price.cost <= way.cost
+      }
+    } by {
+      if whole_way(rules, tree, script.moves) is some(way) {
+        weight_rises(focus.rate, way.cost, way.chars, known.price.cost, limit)
+        prove every other: Script {
+          if task.way(other.moves) is some(rival) { not beats(bounds, rival, way) }
+        } by {
+          prove task.way(other.moves) is not some(Way { parts: 1, .. })
+            or whole_way(rules, tree, other.moves) is not none
+        }
+
+        prove loses_to(task, bounds, found, script.moves)
+      }
+    }
+
+    prove whole_way(rules, tree, Script { moves: moves_of(known.how) }.moves) is not none
+  }
+}
+
+// Turns a rival account into moves, for the claims about the search to speak of.
+proof fn rival_is_a_way(rules: Rules, record: Part, losses: [Loss], rewritten: Part) {
+  spec tree = tree_of(record, false)
+  spec script = Script { moves: moves_in(losses, tree, rules.substitutes) }
+
+  require is_rewriting(record, rules.substitutes, losses, rewritten),
+    rules.receiver.accepts(rewritten)
+
+  claim whole_way(rules, tree, script.moves) is some(way)
+    and way.cost == total_cost(losses)
+    and is_under(way.chars, rules.receiver.max_total_chars)
+
+  moves_follow_account(losses, tree, rules.substitutes)
+  supported_is_accepted(rules.receiver, rewritten)
+  if follow(script.moves, tree, rules.substitutes) is some(made) {
+    prove made.trees == [tree_of(rewritten, false)]
+  }
+}
+
+proof fn cheapest_beats_accounts(rules: Rules, record: Part, found: Outcome<Plan>?) {
+  require is_cheapest(rules, tree_of(record, false), found)
+  claim every losses: List<Loss> {
+    every rewritten: Part {
+      if is_rewriting(record, rules.substitutes, losses, rewritten)
+          and rules.receiver.accepts(rewritten) {
+        found is some(best) and best.price.cost <= total_cost(losses)
+      }
+    }
+  } by {
+    rival_is_a_way(rules, record, losses, rewritten)
+  }
+}
