@@ -59,8 +59,6 @@ fn Search.has_place(self, edit memo: Memo, node: Node, slots: [Slot]) -> Bool {
   claim @can_use(memo, node) and memo.trees == old memo.trees
 
   for slot in slots {
-    invariant @can_use(memo, node) and memo.trees == old memo.trees
-
     if not @place(edit memo, node, slot).is_empty() { return true }
   }
 

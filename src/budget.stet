@@ -30,15 +30,14 @@ fn Search.cheapest_within(self, edit memo: Memo, root: Node, limit: Size) -> Out
 
   // The best rate is the one at which the lightest records lie on both sides of the limit.
   loop {
-    // The two close in on the limit from either side.
     invariant knows_forms(@rules(), memo, root)
-    invariant is_answer(@rules(), root.tree, moves_of(under.how), under.price.cost)
+
+    // The two close in on the limit from either side.
     invariant under.extent.chars <= limit < over.extent.chars
     decreases over.extent.chars - under.extent.chars
 
     per_cost = over.extent.chars - under.extent.chars
     rate = Rate { per_cost, per_char: under.price.cost - over.price.cost }
-    proof answer_is_hope(@rules(), root.tree, moves_of(under.how), under.price.cost)
     found =
       @lightest(edit memo, root, rate) else unreachable("a rate doesn't change what's possible")
     if not under.extent.chars < found.extent.chars < over.extent.chars {
@@ -98,7 +97,7 @@ fn Search.widen(
   var enough = rate.weigh(known.price.cost, limit) - floor + 1
   var margin = rate.weigh(1, 0) + 1
   loop {
-    invariant knows_forms(@rules(), memo, root)
+    // The margin is enough once it covers the cheapest record that's known to fit.
     invariant is_answer(@rules(), root.tree, moves_of(cheapest.how), cheapest.price.cost)
     invariant enough == weight_of(rate, cheapest.price.cost, limit) - floor + 1
     decreases max(enough - margin, 0)

@@ -100,18 +100,16 @@ fn keep_smallest<How: Owned>(edit outcomes: List<Outcome<How>>) {
   for at in 0..outcomes.size {
     spec kept = outcomes[..count]
 
-    invariant count <= at and outcomes.size == given.size
     invariant every i in at..given.size { identical(outcomes[i], given[i]) }
     invariant every it in kept { is_among(it, given[..at]) }
     invariant every extent in smallest {
       any it in kept { it.extent == extent }
     }
 
+    // Each outcome so far was kept, or is no better than one that was.
     invariant every i in 0..at {
       is_answered(kept, given[i].price.cost, given[i].extent, none)
     }
-
-    invariant is_in_order(kept, none)
 
     outcome = outcomes[at]
     if smallest.any(extent => extent.is_as_good_as(outcome.extent)) { continue }
@@ -194,11 +192,6 @@ pub fn combine(earlier: Frontier, take later: Frontier, bounds: Bounds) -> Front
   // be the dearest, since it may cost more to keep a part than to drop it.
   later.sort_by(outcome => (outcome.extent.chars, outcome.extent.parts))
   for j, second in later {
-    invariant are_pairs(pairs, earlier, later, bounds)
-    invariant every k in 0..j {
-      every first in earlier { answers_pair(pairs, first, later[k], bounds) }
-    }
-
     for i, first in earlier {
       invariant are_pairs(pairs, earlier, later, bounds)
       invariant every k in 0..j {

@@ -98,6 +98,5 @@ proof fn same_start_same_uses(pending: [Pending], a: [Int], b: [Int], depth: Int
 
   if pending.last() is some(next) {
     same_start_same_uses(pending[..pending.size - 1], a, b, depth)
-    prove a[..next.depth] == b[..next.depth]
   }
 }

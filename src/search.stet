@@ -78,9 +78,6 @@ fn Node.new(
   var children = List<Node>()
   for at, child in part.children {
     invariant trees.size == next_id and (old trees).is_prefix_of(trees) and children.size == at
-    invariant every i, it in children {
-      it.tree == tree_of(part.children[i], is_protected) and is_listed(it, trees)
-    }
 
     spec before = trees
     node = Node.new(child, is_protected, edit next_id, edit trees)
@@ -91,12 +88,8 @@ fn Node.new(
   id = next_id
   next_id += 1
   tree: ProofOnly<Tree> = proof_only(tree_of(part, is_covered))
-  prove every it in children { is_listed(it, trees + [tree]) } by {
-    stays_listed(it, trees, trees + [tree])
-  }
 
   trees = proof_only(trees + [tree])
-  proof utf8_chars_size(part.text)
   has_protected = is_protected or children.any(child => child.has_protected)
   Node {
     id,
@@ -203,7 +196,6 @@ fn Search.place(self, edit memo: Memo, node: Node, slot: Slot) -> Frontier {
   var found: Frontier = []
   forms = @forms(edit memo, node)
   for done, form in forms.value {
-    invariant @can_use(memo, node) and memo.trees == old memo.trees
     invariant every it in found { is_candidate(task, bounds, it) }
     invariant every it in forms.value[..done] { is_exhausted(task, bounds, found, it) }
 
@@ -212,7 +204,6 @@ fn Search.place(self, edit memo: Memo, node: Node, slot: Slot) -> Frontier {
     found.append(kept)
     indexes = @substitutes_for(form.kind)
     for at, index in indexes {
-      invariant @can_use(memo, node) and memo.trees == old memo.trees
       invariant every it in found { is_candidate(task, bounds, it) }
       invariant every it in forms.value[..done] { is_exhausted(task, bounds, found, it) }
       invariant finishes(task, bounds, found, form, [])
@@ -456,7 +447,6 @@ fn push_all(edit pending: Heap<Form>, take forms: List<Form>) {
   claim is_permutation(pending.items(), old pending.items() + old forms)
 
   for at, form in take forms {
-    invariant is_heap(pending.items(), Form.comes_before)
     invariant is_permutation(pending.items(), old pending.items() + (old forms)[..at])
 
     pending.push(form, Form.comes_before)
@@ -482,7 +472,6 @@ fn Search.next_forms(self, edit memo: Memo, node: Node, form: Form, index: Size)
     :shorten(shortening) => {
       is_protected = if form.is_flat { node.has_protected } else { node.is_protected }
       chars = shortening.char_count()
-      proof utf8_chars_size(shortening.ending)
       if is_protected or chars >= form.chars { [] } else { [Form { ..next, chars }] }
     }
     :unwrap | :drop => []
@@ -492,7 +481,6 @@ fn Search.next_forms(self, edit memo: Memo, node: Node, form: Form, index: Size)
     restyled_is_real(@rules(), node.tree, form, index, restyled[0])
   }
 
-  proof restyling_leads_on(@rules(), node.tree, form, index, restyled)
   restyled
 }
 

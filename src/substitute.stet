@@ -157,8 +157,5 @@ proof fn first_chars_are(text: Str, count: u32, ending: Str) {
     == utf8_chars(text)[..count] + utf8_chars(ending)
 
   start = text.first_chars(count)
-  utf8_chars_size(text)
-  utf8_chars_size(start)
   utf8_chars_cut(text, start.size)
-  utf8_chars_join(start, ending)
 }

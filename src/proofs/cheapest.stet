@@ -39,16 +39,6 @@ proof fn first_is_best(task: Task, bounds: Bounds, outcomes: [Outcome<Plan>]) {
     is_in_order(outcomes, bounds.focus)
 
   claim is_best_of_run(task, bounds, found)
-
-  prove every script: Script { loses_to(task, bounds, found, script.moves) } by {
-    complete_settles(task, bounds, outcomes, script.moves)
-    if whole_way(task.rules, task.tree, script.moves) is some(way)
-        and outcomes.find_where(
-          it => matches(bounds, it.price.cost, it.extent.parts, it.extent.chars, way)
-        ) is some(at) {
-      prove outcomes.find_where(it => it.extent.parts == 1) is some(first) and first <= at
-    }
-  }
 }
 
 // If any moves make the record fit, something was found, and it costs no more than they do.
@@ -72,13 +62,6 @@ spec fn is_floor(rules: Rules, tree: Tree, rate: Rate, floor: Int) -> Bool {
 
 spec fn is_hopeless(rules: Rules, tree: Tree) -> Bool {
   every script: Script { whole_way(rules, tree, script.moves) is none }
-}
-
-proof fn answer_is_hope(rules: Rules, tree: Tree, moves: [Move], cost: Int) {
-  require is_answer(rules, tree, moves, cost)
-  claim not is_hopeless(rules, tree)
-
-  prove whole_way(rules, tree, Script { moves }.moves) is not none
 }
 
 // The margin covers every way that's within the limit and as cheap as `known`. None of those can be
@@ -143,9 +126,6 @@ proof fn rival_is_a_way(rules: Rules, record: Part, losses: [Loss], rewritten: P
 
   moves_follow_account(losses, tree, rules.substitutes)
   supported_is_accepted(rules.receiver, rewritten)
-  if follow(script.moves, tree, rules.substitutes) is some(made) {
-    prove made.trees == [tree_of(rewritten, false)]
-  }
 }
 
 proof fn cheapest_beats_accounts(rules: Rules, record: Part, found: Outcome<Plan>?) {

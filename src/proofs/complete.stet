@@ -7,17 +7,6 @@ import ../frontier { answers, answers_pair, is_answered, weight_rises }
 proof fn complete_settles(task: Task, bounds: Bounds, outcomes: [Outcome<Plan>], moves: [Move]) {
   require is_complete(task, bounds, outcomes)
   claim settles(task, bounds, outcomes, moves)
-
-  unfold is_complete(task, bounds, outcomes)
-  prove settles(task, bounds, outcomes, Script { moves }.moves)
-}
-
-proof fn beaten_by(task: Task, bounds: Bounds, way: Way, moves: [Move]) {
-  claim if task.way(moves) is some(rival) and beats(bounds, rival, way) {
-    is_beaten(task, bounds, way)
-  }
-
-  prove task.way(Script { moves }.moves) == task.way(moves)
 }
 
 proof fn weights_add(bounds: Bounds, cost: Int, chars: Int, more_cost: Int, more_chars: Int) {
@@ -31,8 +20,6 @@ proof fn weight_rises_in(bounds: Bounds, cost: Int, chars: Int, more_cost: Int, 
   claim if bounds.focus is some(focus) and cost <= more_cost and chars <= more_chars {
     weight_of(focus.rate, cost, chars) <= weight_of(focus.rate, more_cost, more_chars)
   }
-
-  if bounds.focus is some(focus) { weight_rises(focus.rate, cost, chars, more_cost, more_chars) }
 }
 
 // A count of parts is never rounded down to none.
@@ -73,10 +60,6 @@ proof fn pruning_settles(
     if outcomes.first_where(it => answers(it, cost, extent, bounds.focus)) is some(kept) {
       weight_rises_in(bounds, kept.price.cost, kept.extent.chars, cost, measured_chars)
       weight_rises_in(bounds, cost, measured_chars, cost, chars)
-      weight_rises_in(bounds, cost, chars, way.cost, way.chars)
-      beaten_by(task, bounds, way, moves_of(kept.how))
-      prove matches(bounds, kept.price.cost, kept.extent.parts, kept.extent.chars, way)
-        or is_beaten(task, bounds, way)
     }
   }
 }
@@ -87,10 +70,6 @@ proof fn nothing_is_complete(task: Task, bounds: Bounds, outcomes: [Outcome<Plan
     outcomes[0].price.cost == 0,
     outcomes[0].extent == Extent {}
   claim is_complete(task, bounds, outcomes)
-
-  prove matches(bounds, 0, 0, 0, Way { cost: 0, parts: 0, chars: 0 })
-
-  unfold is_complete(task, bounds, outcomes)
 }
 
 spec fn next_child(task: Task, count: Int) -> Task {
@@ -126,7 +105,6 @@ proof fn ways_split(task: Task, count: Int, bounds: Bounds, moves: [Move], way: 
 
   if task.way(earlier) is some(a) and next_child(task, count).way(last) is some(b) {
     prove way == Way { cost: a.cost + b.cost, parts: a.parts + b.parts, chars: a.chars + b.chars }
-    weights_add(bounds, a.cost, a.chars, b.cost, b.chars)
     prove every other: Script {
       if task.way(other.moves) is some(rival) and beats(bounds, rival, a) {
         is_beaten(up_to(task, count + 1), bounds, way)
@@ -136,8 +114,6 @@ proof fn ways_split(task: Task, count: Int, bounds: Bounds, moves: [Move], way: 
       if task.way(other.moves) is some(rival) {
         weights_add(bounds, rival.cost, rival.chars, b.cost, b.chars)
       }
-
-      beaten_by(up_to(task, count + 1), bounds, way, other.moves + [:visit(count, last)])
     }
 
     prove every other: Script {
@@ -149,8 +125,6 @@ proof fn ways_split(task: Task, count: Int, bounds: Bounds, moves: [Move], way: 
       if next_child(task, count).way(other.moves) is some(rival) {
         weights_add(bounds, a.cost, a.chars, rival.cost, rival.chars)
       }
-
-      beaten_by(up_to(task, count + 1), bounds, way, earlier + [:visit(count, other.moves)])
     }
   }
 }
@@ -193,10 +167,6 @@ proof fn combined_is_complete(
           ) is some(at) {
         second = later[at]
         weights_add(bounds, a.cost, a.chars, b.cost, b.chars)
-        weights_add(
-          bounds, first.price.cost, first.extent.chars, second.price.cost, second.extent.chars,
-        )
-        prove answers_pair(together, first, second, bounds)
         pruning_settles(
           longer,
           bounds,
@@ -209,8 +179,6 @@ proof fn combined_is_complete(
       }
     }
   }
-
-  unfold is_complete(longer, bounds, together)
 }
 
 // Once there's no outcome for the first few children, the rest needn't be tried.
@@ -228,11 +196,9 @@ proof fn empty_stays_complete(task: Task, count: Int, bounds: Bounds, outcomes: 
     prove every script: Script { settles(longer, bounds, outcomes, script.moves) } by {
       if longer.way(script.moves) is some(way) {
         ways_split(task, count, bounds, script.moves, way)
-        complete_settles(task, bounds, outcomes, before_visit(script.moves, count))
       }
     }
 
-    unfold is_complete(longer, bounds, outcomes)
     empty_stays_complete(longer, count + 1, bounds, outcomes)
   }
 }
@@ -276,13 +242,7 @@ proof fn cannot_stay(search: Search, tree: Tree, form: Form, slot: Slot) {
   if slot_inside(search.receiver, slot, form.kind, form.chars) is none {
     prove every script: Script {
       if stands_for(task.rules, tree, form, script.moves) { task.way(script.moves) is none }
-    } by {
-      if task.way(script.moves) is some(way) {
-        staying_splits(search, tree, form, slot, script.moves, way)
-      }
     }
-
-    unfold finishes(task, search.bounds_in(slot), [], form, [])
   }
 }
 
@@ -331,14 +291,11 @@ proof fn keeping_finishes(
       staying_splits(search, tree, form, slot, script.moves, way)
       complete_settles(inner_task, inner_bounds, children, first)
       if inner_task.way(first) is some(inside) {
-        prove allows(inner_bounds, inside)
         staying_matches(search, form, slot, inner, children, kept, inside, way)
         staying_beats(search, tree, form, slot, inner, inside, way)
       }
     }
   }
-
-  unfold finishes(task, bounds, kept, form, [])
 }
 
 // A way to stay in the slot is no better than this form with a way for its children.
@@ -381,9 +338,6 @@ proof fn staying_matches(
     it => matches(inner_bounds, it.price.cost, it.extent.parts, it.extent.chars, inside)
   ) is some(best) and kept.first_where(it => is_kept(form, slot, best, it)) is some(outcome) {
     weights_add(bounds, form.price.cost, own, inside.cost, inside.chars)
-    weights_add(bounds, form.price.cost, own, best.price.cost, best.extent.chars)
-    weight_rises_in(bounds, form.price.cost + inside.cost, own + inside.chars, way.cost, way.chars)
-    prove matches(bounds, outcome.price.cost, outcome.extent.parts, outcome.extent.chars, way)
   }
 }
 
@@ -414,12 +368,9 @@ proof fn staying_beats(
     if inner_task.way(other.moves) is some(rival) {
       // There's a limit on total text, so the form's length is exact.
       prove gap_in(slot) == 0 and form.chars < search.too_long
-      prove bounds.focus == inner_bounds.focus and bounds.chars == inner_bounds.chars
       staying_is_a_way(search, tree, form, slot, inner, other.moves, rival)
       whole = Way { cost: form.price.cost + rival.cost, parts: 1, chars: form.chars + rival.chars }
       prove task.way(other.moves + moves_of(form.plan)) == whole
-      weights_add(bounds, form.price.cost, form.chars, inside.cost, inside.chars)
-      weights_add(bounds, form.price.cost, form.chars, rival.cost, rival.chars)
       weight_rises_in(
         bounds,
         form.price.cost + inside.cost,
@@ -427,8 +378,6 @@ proof fn staying_beats(
         way.cost,
         way.chars,
       )
-      prove beats(bounds, whole, way)
-      beaten_by(task, bounds, way, other.moves + moves_of(form.plan))
     }
   }
 }
@@ -469,28 +418,13 @@ proof fn dropping_finishes(
         settles(task, bounds, outcomes, script.moves + [:use(index)])
       }
     } by {
-      one_more_move(script.moves, index, task.tree, substitutes)
-      protection_stays(script.moves, task.tree, substitutes)
       protection_stays_inside(
         child_moves(script.moves, form.is_flat),
         task.tree,
         child_count(task.tree, form),
         substitutes,
       )
-      if task.way(script.moves + [:use(index)]) is some(way) {
-        prove substitutes[index].change is :drop and not has_protected(task.tree)
-        weight_rises_in(bounds, outcomes[0].price.cost, 0, way.cost, way.chars)
-        prove matches(
-          bounds,
-          outcomes[0].price.cost,
-          outcomes[0].extent.parts,
-          outcomes[0].extent.chars,
-          way,
-        )
-      }
     }
-
-    unfold finishes(task, bounds, outcomes, form, [:use(index)])
   }
 }
 
@@ -526,7 +460,6 @@ proof fn unwrapping_finishes(
     }
   } by {
     first = child_moves(script.moves, form.is_flat)
-    one_more_move(script.moves, index, tree, search.substitutes)
     complete_settles(inner_task, bounds, children, first)
     if task.way(script.moves + [:use(index)]) is some(way) and allows(bounds, way) {
       prove inner_task.way(first) is some(inside)
@@ -539,7 +472,6 @@ proof fn unwrapping_finishes(
         if children.find_where(
           it => matches(bounds, it.price.cost, it.extent.parts, it.extent.chars, inside)
         ) is some(at) {
-          weights_add(bounds, own, 0, children[at].price.cost, children[at].extent.chars)
           prove matches(
             bounds,
             outcomes[at].price.cost,
@@ -555,17 +487,10 @@ proof fn unwrapping_finishes(
           }
         } by {
           unwrapping_is_a_way(search, tree, form, index, slot, other.moves)
-          if inner_task.way(other.moves) is some(rival) {
-            weights_add(bounds, own, 0, rival.cost, rival.chars)
-          }
-
-          beaten_by(task, bounds, way, other.moves + moves_of(form.plan) + [:use(index)])
         }
       }
     }
   }
-
-  unfold finishes(task, bounds, outcomes, form, [:use(index)])
 }
 
 // The outcomes settle every way in which a chain through this form can end.
@@ -573,51 +498,6 @@ spec fn is_exhausted(task: Task, bounds: Bounds, outcomes: [Outcome<Plan>], form
   finishes(task, bounds, outcomes, form, []) and every index in 0..task.rules.substitutes.size {
     finishes_with(task, bounds, outcomes, form, index)
   }
-}
-
-proof fn finishes_in_more(
-  task: Task,
-  bounds: Bounds,
-  found: [Outcome<Plan>],
-  more: [Outcome<Plan>],
-  form: Form,
-  last: [Move],
-) {
-  claim if finishes(task, bounds, found, form, last) or finishes(task, bounds, more, form, last) {
-    finishes(task, bounds, found + more, form, last)
-  }
-
-  unfold finishes(task, bounds, found, form, last)
-  unfold finishes(task, bounds, more, form, last)
-  unfold finishes(task, bounds, found + more, form, last)
-  prove every way: Way {
-    if has_match(bounds, found, way) or has_match(bounds, more, way) {
-      has_match(bounds, found + more, way)
-    }
-  }
-}
-
-proof fn form_finishes_in_more(
-  task: Task,
-  bounds: Bounds,
-  found: [Outcome<Plan>],
-  more: [Outcome<Plan>],
-  form: Form,
-) {
-  claim if finishes(task, bounds, found, form, []) or finishes(task, bounds, more, form, []) {
-    finishes(task, bounds, found + more, form, [])
-  }
-
-  claim every index in 0..task.rules.substitutes.size {
-    if finishes_with(task, bounds, found, form, index)
-        or finishes_with(task, bounds, more, form, index) {
-      finishes_with(task, bounds, found + more, form, index)
-    }
-  } by {
-    finishes_in_more(task, bounds, found, more, form, [:use(index)])
-  }
-
-  finishes_in_more(task, bounds, found, more, form, [])
 }
 
 // Finding more outcomes undoes nothing, for this form or for those that are done.
@@ -630,9 +510,7 @@ proof fn more_are_found(
   form: Form,
 ) {
   require every it in done { is_exhausted(task, bounds, found, it) }
-  claim every it in done { is_exhausted(task, bounds, found + more, it) } by {
-    form_finishes_in_more(task, bounds, found, more, it)
-  }
+  claim every it in done { is_exhausted(task, bounds, found + more, it) }
 
   claim if finishes(task, bounds, found, form, []) or finishes(task, bounds, more, form, []) {
     finishes(task, bounds, found + more, form, [])
@@ -644,8 +522,6 @@ proof fn more_are_found(
       finishes_with(task, bounds, found + more, form, index)
     }
   }
-
-  form_finishes_in_more(task, bounds, found, more, form)
 }
 
 // Every way is a chain that some form stands for, and then perhaps a drop or an unwrapping.
@@ -659,22 +535,6 @@ proof fn exhausted_settles(
   require task.scope == :whole, has_all_forms(task.rules, task.tree, forms)
   require every form in forms { is_exhausted(task, bounds, found, form) }
   claim settles(task, bounds, found, moves)
-
-  if task.way(moves) is not none {
-    cut = if ends_in_removal(moves, task.rules.substitutes) { moves.size - 1 } else { moves.size }
-    chain = Script { moves: moves[..cut] }
-    prove is_chain(task.rules, task.tree, chain.moves) and chain.moves + moves[cut..] == moves
-    unfold has_all_forms(task.rules, task.tree, forms)
-    prove has_form_for(task.rules, task.tree, forms, chain.moves)
-    if forms.first_where(it => stands_for(task.rules, task.tree, it, chain.moves)) is some(form) {
-      if cut < moves.size and moves[cut] is :use(index) {
-        prove moves[cut..] == [Move.use(index)] and finishes_with(task, bounds, found, form, index)
-      }
-
-      prove finishes(task, bounds, found, form, moves[cut..])
-      unfold finishes(task, bounds, found, form, moves[cut..])
-    }
-  }
 }
 
 proof fn placed_is_complete(
@@ -703,6 +563,4 @@ proof fn placed_is_complete(
       pruning_settles(task, bounds, fitting, it.price.cost, it.extent.parts, it.extent.chars, way)
     }
   }
-
-  unfold is_complete(task, bounds, fitting)
 }

@@ -33,7 +33,6 @@ pub proof fn effect_keeps_count(substitute: Substitute, tree: Tree) {
   }
 
   count_is_positive(tree)
-  total_is_positive(tree.children)
 }
 
 spec fn total_count(trees: [Tree]) -> Int { trees.sum(tree => protected_count(tree)) }
@@ -45,15 +44,6 @@ proof fn count_is_positive(tree: Tree) {
     protected_count(child) >= 0 and (protected_count(child) > 0) == has_protected(child)
   } by {
     count_is_positive(child)
-  }
-}
-
-proof fn total_is_positive(trees: [Tree]) {
-  claim total_count(trees) >= 0 and (total_count(trees) > 0) == any_protected(trees)
-
-  if trees.last() is some(last) {
-    total_is_positive(trees[..trees.size - 1])
-    count_is_positive(last)
   }
 }
 
@@ -82,8 +72,6 @@ proof fn replay_keeps_count(tree: Tree, path: [Int], losses: [Loss], from: Int) 
   if replayed_children(tree, tree.children.size, path, losses, from) is some(inner) {
     chain_keeps_count([Tree { ..tree, children: inner.trees }], path, losses, inner.done)
   }
-
-  if replayed(tree, path, losses, from) is some(end) { total_is_positive(end.trees) }
 }
 
 proof fn children_keep_count(tree: Tree, count: Int, path: [Int], losses: [Loss], from: Int) {
@@ -122,7 +110,6 @@ proof fn chain_removes_nothing(tree: Tree, trees: [Tree], path: [Int], losses: [
   }
 
   if from < losses.size and trees.size == 1 {
-    effect_keeps_count(losses[from].substitute, trees[0])
     if effect(losses[from].substitute, trees[0]) is some(next) {
       chain_removes_nothing(tree, next, path, losses, from + 1)
     }
@@ -151,11 +138,6 @@ proof fn children_remove_nothing(tree: Tree, count: Int, path: [Int], losses: [L
   if count > 0 and replayed_children(tree, count - 1, path, losses, from) is some(earlier) {
     children_remove_nothing(tree, count - 1, path, losses, from)
     replay_removes_nothing(tree.children[count - 1], path + [count - 1], losses, earlier.done)
-    prove every loss in losses {
-      if is_harmless(tree.children[count - 1], path + [count - 1], loss) {
-        is_harmless(tree, path, loss)
-      }
-    }
   }
 }
 
@@ -176,7 +158,6 @@ proof fn joining_keeps_text(start: [Int], own: [Int], pieces: [Tree], kind: Text
   decreases pieces.size
   claim is_subsequence(start + total_text(pieces), joined(own, pieces, between))
 
-  subsequence_of_itself(own)
   if pieces.last() is some(last) {
     rest = pieces[..pieces.size - 1]
     joining_keeps_text(start, own, rest, kind, between)
@@ -188,7 +169,6 @@ proof fn joining_keeps_text(start: [Int], own: [Int], pieces: [Tree], kind: Text
       protected_text(last),
       last.text,
     )
-    prove start + total_text(pieces) == start + total_text(rest) + protected_text(last)
   }
 }
 

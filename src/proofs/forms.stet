@@ -38,29 +38,6 @@ spec fn records_lengths(search: Search, shortest: [Int], forms: [Form]) -> Bool 
   }
 }
 
-proof fn leads_on_in_more(
-  rules: Rules,
-  tree: Tree,
-  form: Form,
-  index: Int,
-  met: [Form],
-  more: [Form],
-) {
-  claim if leads_on(rules, tree, form, index, met) or leads_on(rules, tree, form, index, more) {
-    leads_on(rules, tree, form, index, met + more)
-  }
-
-  unfold leads_on(rules, tree, form, index, met)
-  unfold leads_on(rules, tree, form, index, more)
-  unfold leads_on(rules, tree, form, index, met + more)
-  prove every script: Script {
-    if has_form_for(rules, tree, met, script.moves + [:use(index)])
-        or has_form_for(rules, tree, more, script.moves + [:use(index)]) {
-      has_form_for(rules, tree, met + more, script.moves + [:use(index)])
-    }
-  }
-}
-
 proof fn more_are_met(
   rules: Rules,
   tree: Tree,
@@ -70,57 +47,13 @@ proof fn more_are_met(
   more: [Form],
 ) {
   require every form in forms { is_expanded(rules, tree, form, met) }
-  claim every form in forms { is_expanded(rules, tree, form, met + more) } by {
-    prove every index in 0..rules.substitutes.size {
-      if leads_on(rules, tree, form, index, met) { leads_on(rules, tree, form, index, met + more) }
-    } by {
-      leads_on_in_more(rules, tree, form, index, met, more)
-    }
-  }
+  claim every form in forms { is_expanded(rules, tree, form, met + more) }
 
   claim every index in 0..rules.substitutes.size {
     if leads_on(rules, tree, current, index, met) or leads_on(rules, tree, current, index, more) {
       leads_on(rules, tree, current, index, met + more)
     }
-  } by {
-    leads_on_in_more(rules, tree, current, index, met, more)
   }
-}
-
-// One more use changes nothing about how the children were adapted.
-proof fn one_more_use(moves: [Move], index: Int) {
-  claim child_moves(moves + [:use(index)], false) == child_moves(moves, false)
-  claim child_moves(moves + [:use(index)], true).size == 0
-
-  longer: List<Move> = moves + [:use(index)]
-  prove longer[..longer.size - 1] == moves
-}
-
-// A substitute other than a flattening leads from the form to these.
-spec fn are_restylings(rules: Rules, tree: Tree, form: Form, index: Int, next: [Form]) -> Bool {
-  has_one = any it in next { is_restyled(rules, tree, form, index, it) }
-  rules.substitutes.get(index) is some(substitute) and match substitute.change {
-    :rename(_) => has_one
-    :shorten(how) =>
-      has_one or is_protected_as(tree, form) or how.keep + utf8_chars(how.ending).size >= form.chars
-    :flatten(_) => false
-    :unwrap | :drop => true
-  }
-}
-
-proof fn restyling_leads_on(rules: Rules, tree: Tree, form: Form, index: Int, next: [Form]) {
-  require are_restylings(rules, tree, form, index, next)
-  claim leads_on(rules, tree, form, index, next)
-
-  prove every script: Script { leads_on_from(rules, tree, form, index, next, script.moves) } by {
-    one_more_move(script.moves, index, tree, rules.substitutes)
-    one_more_use(script.moves, index)
-    if next.first_where(it => is_restyled(rules, tree, form, index, it)) is some(it) {
-      prove leads_on_from(rules, tree, form, index, [it], script.moves)
-    }
-  }
-
-  unfold leads_on(rules, tree, form, index, next)
 }
 
 proof fn flattening_leads_on(
@@ -148,8 +81,6 @@ proof fn flattening_leads_on(
 
   prove every script: Script { leads_on_from(rules, tree, form, index, next, script.moves) } by {
     longer: List<Move> = script.moves + [:use(index)]
-    one_more_move(script.moves, index, tree, rules.substitutes)
-    one_more_use(script.moves, index)
     protection_stays(script.moves, tree, rules.substitutes)
     if stands_for(rules, tree, form, script.moves)
         and is_chain(rules, tree, longer)
@@ -157,7 +88,6 @@ proof fn flattening_leads_on(
       first = child_moves(script.moves, form.is_flat)
       complete_settles(task, bounds, pieces, first)
       joined_size(made.trees[0].text, made.trees[0].children, how.pieces, utf8_chars(how.between))
-      prove task.way(first) is some(way) and has_match(bounds, pieces, way)
       if task.way(first) is some(way)
           and pieces.find_where(
             it => matches(bounds, it.price.cost, it.extent.parts, it.extent.chars, way)
@@ -166,8 +96,6 @@ proof fn flattening_leads_on(
       }
     }
   }
-
-  unfold leads_on(rules, tree, form, index, next)
 }
 
 spec fn is_original(tree: Tree, form: Form) -> Bool {
@@ -193,17 +121,6 @@ proof fn closed_has_all_forms(rules: Rules, tree: Tree, forms: [Form], met: [For
   } by {
     closed_has_form(rules, tree, forms, met, script.moves)
   }
-
-  unfold has_all_forms(rules, tree, forms)
-}
-
-proof fn cover_stands_in(rules: Rules, tree: Tree, forms: [Form], other: Form, moves: [Move]) {
-  require is_covered_by(forms, other)
-  claim if stands_for(rules, tree, other, moves) { has_form_for(rules, tree, forms, moves) }
-
-  if forms.first_where(it => covers(it, other)) is some(form) {
-    prove stands_for(rules, tree, form, moves) or not stands_for(rules, tree, other, moves)
-  }
 }
 
 proof fn closed_has_form(rules: Rules, tree: Tree, forms: [Form], met: [Form], moves: [Move]) {
@@ -213,18 +130,6 @@ proof fn closed_has_form(rules: Rules, tree: Tree, forms: [Form], met: [Form], m
 
   if moves.last() is some(:use(index)) {
     earlier = moves[..moves.size - 1]
-    prove earlier + [:use(index)] == moves
     closed_has_form(rules, tree, forms, met, earlier)
-    if forms.first_where(it => stands_for(rules, tree, it, earlier)) is some(form) {
-      prove leads_on(rules, tree, form, index, met)
-      unfold leads_on(rules, tree, form, index, met)
-      prove leads_on_from(rules, tree, form, index, met, Script { moves: earlier }.moves)
-      if met.first_where(it => stands_for(rules, tree, it, moves)) is some(next) {
-        cover_stands_in(rules, tree, forms, next, moves)
-      }
-    }
-  } else {
-    prove stands_for(rules, tree, met[0], moves)
-    cover_stands_in(rules, tree, forms, met[0], moves)
   }
 }

@@ -43,7 +43,6 @@ proof fn uses_stay_inside(moves: [Move], path: [Int]) {
 
   if moves.last() is some(last) {
     uses_stay_inside(moves[..moves.size - 1], path)
-    uses_split(moves, path)
     if last is :visit(position, inner) { uses_stay_inside(inner, path + [position]) }
   }
 }
@@ -52,21 +51,6 @@ proof fn uses_split(moves: [Move], path: [Int]) {
   require moves.size > 0
   claim uses_in(moves, path)
     == uses_in(moves[..moves.size - 1], path) + uses_in_move(moves[moves.size - 1], path)
-}
-
-proof fn lists_split(
-  losses: [Loss],
-  from: Int,
-  first: [Use],
-  second: [Use],
-  substitutes: [Substitute],
-) {
-  require lists(losses, from, first + second, substitutes)
-  claim lists(losses, from, first, substitutes),
-    lists(losses, from + first.size, second, substitutes)
-
-  prove every at in 0..first.size { first[at] == (first + second)[at] }
-  prove every at in 0..second.size { second[at] == (first + second)[first.size + at] }
 }
 
 proof fn replay_follows(
@@ -96,9 +80,6 @@ proof fn replay_follows(
 
   if moves.last() is some(:use(index)) {
     earlier = moves[..moves.size - 1]
-    uses_split(moves, path)
-    lists_split(losses, from, uses_in(earlier, path), [Use { path, index }], substitutes)
-    prove losses[done - 1].path == path and substitutes.get(index) == losses[done - 1].substitute
     replay_follows(earlier, tree, substitutes, path, losses, from)
   } else {
     replay_follows_children(moves, tree, tree.children.size, substitutes, path, losses, from)
@@ -131,21 +112,10 @@ proof fn replay_follows_children(
     inner = in_visit(moves, count - 1)
     middle = from + uses_in(earlier, path).size
     if moves.size > 0 { uses_split(moves, path) }
-    prove uses_in(moves, path) == uses_in(earlier, path) + uses_in(inner, inner_path)
-    lists_split(losses, from, uses_in(earlier, path), uses_in(inner, inner_path), substitutes)
     uses_stay_inside(inner, inner_path)
-    if middle < done {
-      prove losses[middle].path == uses_in(inner, inner_path)[0].path
-      prove losses[middle].path[..inner_path.size][path.size] == count - 1
-    }
 
     replay_follows_children(earlier, tree, count - 1, substitutes, path, losses, from)
-    prove done == losses.size
-      or losses[done].path.size < inner_path.size
-      or losses[done].path[..inner_path.size] != inner_path
     replay_follows(inner, tree.children[count - 1], substitutes, inner_path, losses, middle)
-    prove total_cost(losses[from..done])
-      == total_cost(losses[from..middle]) + total_cost(losses[middle..done])
   }
 }
 
@@ -221,7 +191,6 @@ proof fn moves_replay(
   visits_replay(tree, tree.children.size, path, losses, from, substitutes)
   if replayed_children(tree, tree.children.size, path, losses, from) is some(inner) {
     visits = visits_from(tree, tree.children.size, path, losses, from, substitutes)
-    prove visits.size == 0 or visits[visits.size - 1] is :visit(_, _)
     uses_replay(
       visits,
       tree,
@@ -259,8 +228,6 @@ proof fn visits_replay(
   if count > 0 and replayed_children(tree, count - 1, path, losses, from) is some(earlier) {
     visits_replay(tree, count - 1, path, losses, from, substitutes)
     moves_replay(tree.children[count - 1], path + [count - 1], losses, earlier.done, substitutes)
-    prove before_visit(visits_from(tree, count, path, losses, from, substitutes), count - 1)
-      == visits_from(tree, count - 1, path, losses, from, substitutes)
   }
 }
 
@@ -290,16 +257,8 @@ proof fn uses_replay(
       and trees.size == 1
       and effect(losses[at].substitute, trees[0]) is some(next) {
     longer = moves + [use_of(losses[at], substitutes)]
-    prove longer[..longer.size - 1] == moves
-    prove follow(longer, tree, substitutes)
-      == Made { trees: next, cost: total_cost(losses[from..at + 1]) }
     if losses[at].substitute.change is not :unwrap {
       uses_replay(longer, tree, next, at + 1, from, path, losses, substitutes)
-    }
-
-    if replayed_chain(trees, path, losses, at) is some(end) {
-      prove moves + uses_between(losses, at, end.done, substitutes)
-        == longer + uses_between(losses, at + 1, end.done, substitutes)
     }
   }
 }

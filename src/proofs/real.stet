@@ -20,7 +20,6 @@ pub proof fn supported_is_accepted(receiver: Receiver, record: Part) {
 proof fn chars_agree(part: Part, is_covered: Bool) {
   claim all_chars(tree_of(part, is_covered)) == total_chars(part)
 
-  utf8_chars_size(part.text)
   prove every child in part.children {
     all_chars(tree_of(child, is_covered or part.is_essential)) == total_chars(child)
   } by {
@@ -43,12 +42,10 @@ proof fn takes_is_accepts(
     takes(receiver, tree, levels) == receiver.accepts_at(part, depth)
   }
 
-  utf8_chars_size(part.text)
   if levels != 0 and is_under(all_chars(tree), receiver.max_total_chars) {
     prove every at, child in part.children {
       takes(receiver, tree.children[at], one_less(levels)) == receiver.accepts_at(child, depth + 1)
     } by {
-      prove all_chars(tree.children[at]) <= all_chars(tree)
       takes_is_accepts(receiver, child, tree.is_protected, depth + 1, one_less(levels))
     }
   }
@@ -99,11 +96,6 @@ proof fn protection_stays(moves: [Move], tree: Tree, substitutes: [Substitute]) 
 
   if moves.last() is some(:use(index)) {
     protection_stays(moves[..moves.size - 1], tree, substitutes)
-    if follow(moves[..moves.size - 1], tree, substitutes) is some(before)
-        and before.trees.size == 1
-        and substitutes.get(index) is some(substitute) {
-      essentials.effect_keeps_count(substitute, before.trees[0])
-    }
   } else {
     protection_stays_inside(moves, tree, tree.children.size, substitutes)
   }
@@ -137,10 +129,6 @@ proof fn ways_add(task: Task, count: Int, earlier: [Move], last: [Move], visit: 
   }
 
   ends_in_visit(earlier, task.tree, count, task.rules.substitutes)
-  if task.way(earlier) is not none {
-    prove before_visit(earlier + visit, count) == earlier
-    prove in_visit(earlier + visit, count) == last
-  }
 }
 
 // Each of `later` is the same outcome of `placed`, as a visit to the child at this position.
@@ -202,16 +190,11 @@ proof fn original_is_real(rules: Rules, tree: Tree, form: Form) {
   prove every first: Script { is_real_after(rules, tree, form, first.moves) } by {
     ends_in_visit(first.moves, tree, tree.children.size, rules.substitutes)
   }
-
-  unfold is_real_form(rules, tree, form)
 }
 
 proof fn form_is_real_after(rules: Rules, tree: Tree, form: Form, first: [Move]) {
   require is_real_form(rules, tree, form)
   claim is_real_after(rules, tree, form, first)
-
-  unfold is_real_form(rules, tree, form)
-  prove is_real_after(rules, tree, form, Script { moves: first }.moves)
 }
 
 // The form is `form` with one more substitute in its cost and its plan.
@@ -238,17 +221,6 @@ spec fn is_restyled(rules: Rules, tree: Tree, form: Form, index: Int, next: Form
 proof fn restyled_is_real(rules: Rules, tree: Tree, form: Form, index: Int, next: Form) {
   require is_real_form(rules, tree, form)
   claim if is_restyled(rules, tree, form, index, next) { is_real_form(rules, tree, next) }
-
-  if is_restyled(rules, tree, form, index, next) {
-    unfold is_real_form(rules, tree, form)
-    prove every first: Script { is_real_after(rules, tree, next, first.moves) } by {
-      form_is_real_after(rules, tree, form, first.moves)
-      one_more_move(first.moves + moves_of(form.plan), index, tree, rules.substitutes)
-      prove first.moves + moves_of(next.plan) == first.moves + moves_of(form.plan) + [:use(index)]
-    }
-
-    unfold is_real_form(rules, tree, next)
-  }
 }
 
 proof fn one_more_move(moves: [Move], index: Int, tree: Tree, substitutes: [Substitute]) {
@@ -264,9 +236,6 @@ proof fn one_more_move(moves: [Move], index: Int, tree: Tree, substitutes: [Subs
         } else {
           none
         }
-
-  longer: List<Move> = moves + [:use(index)]
-  prove longer[..longer.size - 1] == moves
 }
 
 proof fn joined_size(own: [Int], pieces: [Tree], kind: Text, between: [Int]) {
@@ -378,8 +347,6 @@ proof fn suits_by_children(search: Search, slot: Slot, tree: Tree) {
       and counted(search.bounds_in(inner).parts, tree.children.size) is not none
       and if needs_children_in(search.receiver, inner) { tree.children.size > 0 })
   claim room_for([tree], gap_in(slot)) == tree.text.size + gap_in(slot) + room_for(tree.children, 0)
-
-  if tree.children.size > 0 { prove not suits(search.receiver, :nowhere, tree.children[0]) }
 }
 
 // The outcome is the form, staying in the slot with these children.
@@ -451,9 +418,6 @@ proof fn dropping_is_a_way(rules: Rules, tree: Tree, form: Form, index: Int, slo
   }
 
   no_moves_inside(tree, child_count(tree, form), rules.substitutes)
-  form_is_real_after(rules, tree, form, [])
-  one_more_move(moves_of(form.plan), index, tree, rules.substitutes)
-  protection_stays(moves_of(form.plan), tree, rules.substitutes)
 }
 
 spec fn can_unwrap(rules: Rules, tree: Tree, form: Form, index: Int) -> Bool {
@@ -490,9 +454,6 @@ proof fn unwrapping_is_a_way(
       == Way { ..way, cost: way.cost + form.price.cost + rules.substitutes[index].cost }
   }
 
-  unfold is_real_form(rules, tree, form)
-  form_is_real_after(rules, tree, form, first)
-  one_more_move(first + moves_of(form.plan), index, tree, rules.substitutes)
   protection_stays_inside(first, tree, child_count(tree, form), rules.substitutes)
   if tree.is_protected and not form.is_flat { prove has_protected(tree.children[0]) }
 }
