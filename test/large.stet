@@ -1,4 +1,4 @@
-// Adapts and times a large record of each shape, for which the lowest cost is known.
+// Adapts and times a large record of each shape, for which the lowest cost or the fault is known.
 
 import fallbacks { Part, Receiver, Substitute, Support, adapt }
 import ../tests/knapsack { Knapsack }
@@ -70,6 +70,28 @@ fn is_cheapest_when_crowded(size: Size) -> Bool {
   cost == crowd.lowest_cost()
 }
 
+// A video at the very end has no place, and finding that out has to be as quick as finding a fit.
+fn blames_last_part(shape: Shape, size: Size) -> Bool {
+  work = job(shape, size)
+  (record, path) = with_video_last(work.record)
+  start = Clock.monotonic()
+  _ = adapt(record, receiver(work.limit), substitutes()) catch e {
+    Console.print("{shape.name} {size}: no fit, in {Clock.monotonic() - start}")
+    return e.path == path
+  }
+
+  false
+}
+
+// Puts an essential video in place of the last line, and returns its path too.
+fn with_video_last(take part: Part) -> (Part, List<Size>) {
+  last = part.children.pop() else return (Part.leaf("video", "").essential(), [])
+  (child, path) = with_video_last(last)
+  position = part.children.size
+  part.children.push(child)
+  (part, [position] + path)
+}
+
 fn main() -> u8 {
   passed = [
     is_cheapest(:unlimited, 100_000),
@@ -78,6 +100,9 @@ fn main() -> u8 {
     is_cheapest(:flattened, 10_000),
     is_cheapest(:deep, 2000),
     is_cheapest_when_crowded(1000),
+    blames_last_part(:roomy, 100_000),
+    blames_last_part(:flattened, 10_000),
+    blames_last_part(:deep, 2000),
   ]
 
   if passed.has(false) { 1 } else { 0 }
