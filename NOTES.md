@@ -16,7 +16,8 @@
 
 ## Other rules that a user would notice
 - Of two results with the same cost, the one with fewer losses wins, so a free substitute is never used for no reason.
-- If that's a tie too, the same input always gives the same result. Under a limit on text, the shorter result tends to win. Among parts that are alike, the earlier ones are kept.
+- If that's a tie too, the same input always gives the same result. Under a limit on text, the shorter result tends to win. Among parts that are alike, the earlier ones are kept, even where keeping one costs more than dropping it.
+- If several parts are at fault, `NoFit` names the first. It only blames a limit on text or on children if the record would fit without those limits.
 - The result has exactly one outermost part. So the record itself is never dropped, and is only unwrapped if that leaves one part.
 - Text that an essential part was flattened into is marked essential, and so are the children of an essential part that was unwrapped. The mark still protects them if the result is adapted again.
 - A part that isn't essential may have its own text shortened, even if it has an essential child.

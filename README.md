@@ -74,7 +74,7 @@ Chains can end in a drop: if a table can become text and text can be dropped, th
 ## Results
 `adapt` returns the `record`, its `losses` and their `cost()`. Each loss has the `substitute` that was used, and the `path` to the part in the original record, as in `[2, 0]` for the first child of the third child.
 
-If nothing fits, `adapt` fails with `NoFit`. Its `path` and `kind` name the innermost part that had no place, or a part around those that are only too large together.
+If nothing fits, `adapt` fails with `NoFit`. Its `path` and `kind` name the innermost part that has no place, though each part around it would have one, or else the container of parts that only fail together.
 
 ## Speed
 These times are from an optimized build of test/large.stet.
@@ -89,12 +89,21 @@ Meeting a limit exactly is a knapsack problem, so the time grows with the limit 
 
 ## What's proved
 For every record, receiver and list of substitutes:
+- The receiver supports the result. `supports` is true exactly when a record meets every rule in the table of receivers.
 - A record that's already supported comes back unchanged, with no losses.
-- `supports` is true exactly when the record meets every rule in the table of receivers.
-- Any text that was in an essential part is still in one, unbroken, and a record that had an essential part still has one. Where one essential part's text is empty or also appears in another, it's only tested that both survive.
+- If the declared substitutes can make the record fit, `adapt` doesn't fail with `NoFit`, and no other way to make it fit costs less. That's among all the ways to adapt each part's children and then give it a chain, however long.
+- Nothing essential is lost:
+  - No loss drops an essential part, a part inside one or a part around one.
+  - Each innermost essential part, even one with no text, is still an essential part of its own, unless it was flattened with others. Then the text that they became is essential.
+  - All the essential text is still essential, in the same order, and as many times as it was said. Each part's text is unbroken.
 - `adapt` always ends, however circular the substitutes are.
-- Every loss is a declared substitute, and a changed record is exactly what replaying its losses on the original gives. That each substitute does what its row above says is only tested.
+- Every loss is a declared substitute, and the result is exactly what those losses make of the original, with each doing what its row above says. `cost()` is the sum of their costs.
 
-**Checked on every call:** the receiver supports the result. The search's plan is also checked as it's replayed, which is what the proof about essential parts rests on. If the search were wrong, `adapt` would panic and not return a bad record.
+**Where the proofs stop.** They're about calls that don't panic. The search's own mistakes can't reach a `panic`, which is proved, but the compiler's guards on overflow, lookups and the depth of recursion remain, and are checked at run time. Deep nesting is the one way that we know to fail a guard. The proofs say nothing about time or memory. They take the table of substitutes as src/meaning.stet writes it, where a part inside an essential one counts as essential whether or not it's marked too.
 
-**Only tested:** that the cost is the lowest, that a fit is found whenever there is one, and which part `NoFit` names. The first two are compared with a brute-force model on thousands of small random cases, and with a knapsack table on larger ones.
+**Only tested:**
+- Which part `NoFit` names. It's compared with a model on thousands of random cases, and a brute-force search checks that removing other parts doesn't help, and that the parts around it fit without it where sizes play no part.
+- How ties in cost are settled. That fewer losses win is compared with a brute-force model on records of up to 5 parts, and with a table on up to 45. That the earlier of like parts are kept is tested on random whole records, with and without a limit on total text.
+- That `Substitute.rename` and the other constructors build the substitute that you asked for, and how a loss or a failure is printed.
+
+Those models also check the lowest cost, as does a knapsack table on up to 1,000 parts. They share no code with the proofs, so they'd notice if src/meaning.stet misread this page.

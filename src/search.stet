@@ -4,8 +4,9 @@
 // *slot* is a place that it might end up in. The frontier of a part in a slot comes from its forms,
 // and from the frontier of its children in the slot that each form would give them.
 //
-// Only sizes are tracked here, and no text is built. `Substitute.apply` has the last word on what a
-// substitute may do, and the rules here have to agree with it.
+// Only sizes are tracked here, and no text is built. The claims say that each form and outcome is
+// real, and that none is overlooked. ways.stet defines their words, and `stet doc src/search.stet
+// --code` prints this file without them.
 
 part blame, budget, ways, proofs/real, proofs/forms, proofs/complete, proofs/cheapest
 
@@ -56,6 +57,7 @@ type Node {
   is_protected: Bool,
   // It's protected, or something inside it is.
   has_protected: Bool,
+  // The part that this stands for.
   tree: ProofOnly<Tree>,
 }
   claim @kind == @tree.kind and @chars == @tree.text.size
@@ -125,6 +127,7 @@ fn Form.outcome(self, extent: Extent) -> Outcome<Plan> {
   Outcome { price: @price, extent, how: @plan }
 }
 
+// At most one more than the largest Size.
 type TooLong = Int where 1 <= it <= (1 << 56) + 1
 
 type Search {
@@ -152,6 +155,7 @@ type Search {
 type Memo {
   forms: Map<Size, Frozen<List<Form>>> = Map(),
   children: Map<(Size, Slot), Frozen<Frontier>> = Map(),
+  // The part that each id stands for.
   trees: ProofOnly<List<Tree>> = proof_only([]),
 }
 
@@ -392,6 +396,8 @@ fn Search.forms(self, edit memo: Memo, node: Node) -> Frozen<List<Form>> {
   // Each kind that has substitutes has two entries: before flattening, and after.
   var shortest: List<Amount> = List.filled(2 * @by_kind.size, @too_long + 1)
   var pending = Heap<Form>(), forms = List<Form>()
+
+  // Every form that has been pending.
   spec var met: List<Form> = [original]
   pending.push(original, Form.comes_before)
   while pending.pop(Form.comes_before) is some(form) {
