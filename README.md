@@ -94,12 +94,12 @@ For every record, receiver and list of substitutes:
 - If the declared substitutes can make the record fit, `adapt` doesn't fail with `NoFit`, and no other way to make it fit costs less. That's among all the ways to adapt each part's children and then give it a chain, however long.
 - Nothing essential is lost:
   - No loss drops an essential part, a part inside one or a part around one.
-  - Each innermost essential part, even one with no text, is still an essential part of its own, unless it was flattened with others. Then the text that they became is essential.
+  - The result has at least as many innermost essential parts, even if they have no text, where those that were flattened together count as one.
   - All the essential text is still essential, in the same order, and as many times as it was said. Each part's text is unbroken.
 - `adapt` always ends, however circular the substitutes are.
 - Every loss is a declared substitute, and the result is exactly what those losses make of the original, with each doing what its row above says. `cost()` is the sum of their costs.
 
-**Where the proofs stop.** They're about calls that don't panic. The search's own mistakes can't reach a `panic`, which is proved, but the compiler's guards on overflow, lookups and the depth of recursion remain, and are checked at run time. Deep nesting is the one way that we know to fail a guard. The proofs say nothing about time or memory. They take the table of substitutes as src/meaning.stet writes it, where a part inside an essential one counts as essential whether or not it's marked too.
+**Where the proofs stop.** They're about calls that don't panic. The package's two calls of `panic` are proved unreachable, but the compiler's guards on overflow, lookups and the depth of recursion remain, and are checked at run time. Deep nesting is the one way that we know to fail a guard. The proofs say nothing about time or memory. They take the table of substitutes as src/meaning.stet writes it, where a part inside an essential one counts as essential whether or not it's marked too.
 
 **Only tested:**
 - Which part `NoFit` names. It's compared with a model on thousands of random cases, and a brute-force search checks that removing other parts doesn't help, and that the parts around it fit without it where sizes play no part.

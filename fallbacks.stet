@@ -13,7 +13,6 @@ import ./src/receiver
 import ./src/record
 import ./src/search
 import ./src/substitute
-import ./src/unreachable { unreachable }
 
 pub type Part = record.Part
 pub type Receiver = receiver.Receiver
@@ -132,8 +131,16 @@ fn rewrite(original: Part, target: Receiver, substitutes: [Substitute]) -> Adapt
     substitutes,
     losses,
   )
-  rewritten = account.replay(original, losses) else unreachable("the search's plan can be followed")
+  rewritten = account.replay(original, losses) else plan_is_broken()
   proof search.supported_is_accepted(target, rewritten)
   proof essentials.nothing_is_lost(original, losses)
   Adapted { record: rewritten, losses }
+}
+
+// Each call has to be proved unreachable. This isn't shared with budget.stet, since every program
+// that imports the package would have to prove a `pub` function's `proved require` again.
+fn plan_is_broken() -> never {
+  proved require false
+
+  panic("the search's plan can't be followed")
 }

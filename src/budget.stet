@@ -10,7 +10,6 @@
 part of search
 
 import ./frontier { Rate }
-import ./unreachable { unreachable }
 
 // Returns the cheapest outcome whose text is within the limit.
 fn Search.cheapest_within(self, edit memo: Memo, root: Node, limit: Size) -> Outcome<Plan>? {
@@ -38,14 +37,20 @@ fn Search.cheapest_within(self, edit memo: Memo, root: Node, limit: Size) -> Out
 
     per_cost = over.extent.chars - under.extent.chars
     rate = Rate { per_cost, per_char: under.price.cost - over.price.cost }
-    found =
-      @lightest(edit memo, root, rate) else unreachable("a rate doesn't change what's possible")
+    found = @lightest(edit memo, root, rate) else rate_lost_every_way()
     if not under.extent.chars < found.extent.chars < over.extent.chars {
       return @widen(edit memo, root, rate, found.weight(rate), under, limit)
     }
 
     if found.extent.chars <= limit { under = found } else { over = found }
   }
+}
+
+// Each call has to be proved unreachable.
+fn rate_lost_every_way() -> never {
+  proved require false
+
+  panic("a rate doesn't change what's possible")
 }
 
 // The same search, but with this bound on the text and this focus.

@@ -152,7 +152,7 @@ spec fn holds_whole(text: [u8], piece: [u8]) -> Bool {
 }
 
 proof fn first_chars_are(text: Str, count: u32, ending: Str) {
-  require count <= text.char_count()
+  require text.size <= Size.max_items(), count <= text.char_count()
   claim utf8_chars(text.first_chars(count) + ending)
     == utf8_chars(text)[..count] + utf8_chars(ending)
 
