@@ -29,8 +29,6 @@ fn Search.cheapest_within(self, edit memo: Memo, root: Node, limit: Size) -> Out
 
   // The best rate is the one at which the lightest records lie on both sides of the limit.
   loop {
-    invariant knows_forms(@rules(), memo, root)
-
     // The two close in on the limit from either side.
     invariant under.extent.chars <= limit < over.extent.chars
     decreases over.extent.chars - under.extent.chars

@@ -208,7 +208,6 @@ fn Search.place(self, edit memo: Memo, node: Node, slot: Slot) -> Frontier {
     found.append(kept)
     indexes = @substitutes_for(form.kind)
     for at, index in indexes {
-      invariant every it in found { is_candidate(task, bounds, it) }
       invariant every it in forms.value[..done] { is_exhausted(task, bounds, found, it) }
       invariant finishes(task, bounds, found, form, [])
       invariant every it in indexes[..at] { finishes_with(task, bounds, found, form, it) }

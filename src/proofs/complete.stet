@@ -59,7 +59,6 @@ proof fn pruning_settles(
     extent = Extent { parts: measured_parts, chars: measured_chars }
     if outcomes.first_where(it => answers(it, cost, extent, bounds.focus)) is some(kept) {
       weight_rises_in(bounds, kept.price.cost, kept.extent.chars, cost, measured_chars)
-      weight_rises_in(bounds, cost, measured_chars, cost, chars)
     }
   }
 }
@@ -467,7 +466,6 @@ proof fn unwrapping_finishes(
         and inside.chars == way.chars
         and own + inside.cost <= way.cost
       if inner_task.way(first) is some(inside) {
-        weights_add(bounds, own, 0, inside.cost, inside.chars)
         weight_rises_in(bounds, own + inside.cost, inside.chars, way.cost, way.chars)
         if children.find_where(
           it => matches(bounds, it.price.cost, it.extent.parts, it.extent.chars, inside)

@@ -86,7 +86,6 @@ proof fn flattening_leads_on(
         and is_chain(rules, tree, longer)
         and follow(script.moves, tree, rules.substitutes) is some(made) {
       first = child_moves(script.moves, form.is_flat)
-      complete_settles(task, bounds, pieces, first)
       joined_size(made.trees[0].text, made.trees[0].children, how.pieces, utf8_chars(how.between))
       if task.way(first) is some(way)
           and pieces.find_where(
