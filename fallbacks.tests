@@ -201,6 +201,23 @@ test "a failure doesn't blame a child for a substitute that couldn't have helped
   expect adapt(message([para]), captions, substitutes) fails NoFit { path: [0], kind: "para" }
 }
 
+test "a failure points to the one part that's too long, even if its container could be flattened" {
+  phone = Receiver { roots: ["text"], kinds: Map.of_pairs([("text", Support { max_chars: 8 })]) }
+  substitutes = [Substitute.flatten("message", to: "text", cost: 1, before: ">", between: ", ")]
+  alone = message([text("hi"), text("12345678")])
+  expect adapt(alone, phone, substitutes) fails NoFit { path: [1], kind: "text" }
+  together = message([text("hi"), text("1234567")])
+  expect adapt(together, phone, substitutes) fails NoFit { path: [], kind: "message" }
+}
+
+test "a failure doesn't point inside a part that has no room itself" {
+  original = message([Part.of("list", [Part.leaf("item", "too long")])])
+  var childless = with_lists()
+  childless.kinds["message"].max_children = 0
+  childless.kinds["item"].max_chars = 3
+  expect adapt(original, childless, []) fails NoFit { path: [0], kind: "list" }
+}
+
 expect "{NoFit { path: [1, 0], kind: "video" }}"
   == "no declared substitutes make the video at /1/0 fit"
 
