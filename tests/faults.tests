@@ -29,6 +29,19 @@ fn unforgiving(seed: Int) -> World {
   world
 }
 
+// A small world that often fails for lack of room, since its innermost parts are essential.
+fn cramped(seed: Int) -> World {
+  var world = World.crowded(seed, 3 + seed % 3)
+  world.record = with_essential_leaves(world.record)
+  if seed % 2 == 0 { world.receiver.max_total_chars = none }
+  world
+}
+
+fn with_essential_leaves(part: Part) -> Part {
+  if part.children.is_empty() { return part.essential() }
+  Part { ..part, children: part.children.map(child => with_essential_leaves(child)) }
+}
+
 test "NoFit names the part that the model does" {
   set_time_limit(120s)
   var depths = List<Int>()
@@ -85,16 +98,45 @@ fn surroundings(part: Part, path: [Size]) -> List<Part> {
   [Part { kind: part.kind, text: part.text, children }]
 }
 
-// Sizes add up across parts, an emptied container may be refused, and an unwrapped root would leave
-// nothing. Any of those could stop the surroundings from fitting, so these worlds don't have them.
+// An emptied container may be refused, and an unwrapped root would leave nothing. Either could stop
+// the surroundings from fitting, so these worlds don't have them.
 test "the parts around the named one fit without it" {
   set_time_limit(120s)
+  has_sizes = each(false, true)
   for seed in 0..2000 {
-    var world = without_sizes(World.small(seed))
+    var world = if has_sizes { cramped(seed) } else { without_sizes(World.small(seed)) }
     for _, edit support in world.receiver.kinds { support.needs_children = false }
     world.substitutes.retain(substitute => substitute.change is not :unwrap)
     path = (failure(world) else continue).path
     if path.is_empty() { continue }
     expect has_fit(World { ..world, record: surroundings(world.record, path)[0] })
   }
+}
+
+// Keeps only the part at this path, and those around it.
+fn isolated(part: Part, path: [Size]) -> Part {
+  if path.is_empty() { return part }
+  Part { ..part, children: [isolated(part.children[path[0]], path[1..])] }
+}
+
+fn without_text(part: Part) -> Part {
+  Part { ..part, text: "", children: part.children.map(child => without_text(child)) }
+}
+
+test "a container isn't named if one essential child has too much text by itself" {
+  set_time_limit(120s)
+  var suspects = 0
+  for seed in 0..2000 {
+    world = cramped(seed)
+    named = (failure(world) else continue).path
+    for position, child in part_at(world.record, named).children {
+      path = named + [position]
+      blanked = stripped(world.record, path, [without_text(child)])[0]
+      if not child.has_essential() or not has_fit(World { ..world, record: blanked }) { continue }
+      expect has_fit(World { ..world, record: isolated(world.record, path) })
+      suspects += 1
+    }
+  }
+
+  expect suspects > 100
 }
