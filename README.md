@@ -74,7 +74,7 @@ Chains can end in a drop: if a table can become text and text can be dropped, th
 ## Results
 `adapt` returns the `record`, its `losses` and their `cost()`. Each loss has the `substitute` that was used, and the `path` to the part in the original record, as in `[2, 0]` for the first child of the third child.
 
-If nothing fits, `adapt` fails with `NoFit`. Its `path` and `kind` name the innermost part that has no place, though each part around it would have one, or else the container of parts that only fail together.
+If nothing fits, `adapt` fails with `NoFit`. Its `path` and `kind` name the innermost part that has no place, though each part around it would have one, or else the container of parts that only fail together. A part has no place if it's too long for the room that the parts around it leave, whether or not they're flattened. Kinds and nesting are judged first, and limits on text and children only if the record would fit without them.
 
 ## Speed
 These times are from an optimized build of test/large.stet.
@@ -102,7 +102,7 @@ For every record, receiver and list of substitutes:
 **Where the proofs stop.** They're about calls that don't panic. The package's two calls of `panic` are proved unreachable, but the compiler's guards on overflow, lookups and the depth of recursion remain, and are checked at run time. Deep nesting is the one way that we know to fail a guard. The proofs say nothing about time or memory. They take the table of substitutes as src/meaning.stet writes it, where a part inside an essential one counts as essential whether or not it's marked too.
 
 **Only tested:**
-- Which part `NoFit` names. It's compared with a model on thousands of random cases, and a brute-force search checks that removing other parts doesn't help, and that the parts around it fit without it where sizes play no part.
+- Which part `NoFit` names. It's compared with a model on thousands of random cases, and the models check that removing other parts doesn't help, that the parts around it fit without it, and that a container isn't named when one essential child is too long by itself.
 - How ties in cost are settled. That fewer losses win is compared with a brute-force model on records of up to 5 parts, and with a table on up to 45. That the earlier of like parts are kept is tested on random whole records, with and without a limit on total text.
 - That `Substitute.rename` and the other constructors build the substitute that you asked for, and how a loss or a failure is printed.
 

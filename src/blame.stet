@@ -1,7 +1,7 @@
 // Says which part is at fault when nothing fits.
 //
 // It works from the outside in. A child is only at fault if its parent could fit but for its
-// children, and the child has no place in any slot that the parent could then give it.
+// children, and the child has no place in any of the room that the parent could then leave it.
 
 part of search
 
@@ -18,29 +18,40 @@ NoFit is Shown {
   }
 }
 
+// The slots that a part could be given, and how much text each has room for. A piece's text is
+// counted with the gap before it, as it is in the search.
+type Rooms = Map<Slot, Int>
+
+const unlimited = Int.max_value()
+
+fn offer(edit rooms: Rooms, take slot: Slot, room: Int) {
+  rooms[slot] = max(room, rooms.get(slot) else 0)
+}
+
 fn Search.blame(self, edit memo: Memo, root: Node) -> NoFit {
   proved require knows_forms(@rules(), memo, root)
   proved require @receiver.max_total_chars is not none or @can_use(memo, root)
 
-  limit = @receiver.max_total_chars else return @blame_within(edit memo, root, [:top], [])
+  rooms = Rooms.of_pairs([(:top, @receiver.max_total_chars else unlimited)])
+  limit = @receiver.max_total_chars else return @blame_within(edit memo, root, rooms, [])
 
   // Cost no longer matters, so only the shortest outcomes are followed.
   focus = Focus { rate: Rate { per_cost: 0, per_char: 1 }, margin: 0 }
   memo.children.clear()
-  @focused(:at_most(limit), focus).blame_within(edit memo, root, [:top], [])
+  @focused(:at_most(limit), focus).blame_within(edit memo, root, rooms, [])
 }
 
-// The node is at this path, and has no place in any of these slots.
+// The node is at this path, and has no place in any of these rooms.
 fn Search.blame_within(
   self,
   edit memo: Memo,
   node: Node,
-  slots: [Slot],
+  rooms: Rooms,
   take path: List<Size>,
 ) -> NoFit {
   proved require @can_use(memo, node)
 
-  offered = @slots_for_children(edit memo, node, slots, path.is_empty())
+  offered = @rooms_for_children(edit memo, node, rooms, path.is_empty())
   if not offered.is_empty() {
     for position, child in node.children {
       invariant @can_use(memo, node) and memo.trees == old memo.trees
@@ -54,78 +65,104 @@ fn Search.blame_within(
   NoFit { path, kind: node.kind }
 }
 
-fn Search.has_place(self, edit memo: Memo, node: Node, slots: [Slot]) -> Bool {
+// To be left out is to have a place, except for the record itself.
+fn Search.has_place(
+  self,
+  edit memo: Memo,
+  node: Node,
+  rooms: Rooms,
+  is_root: Bool = false,
+) -> Bool {
   proved require @can_use(memo, node)
   claim @can_use(memo, node) and memo.trees == old memo.trees
 
-  for slot in slots {
-    if not @place(edit memo, node, slot).is_empty() { return true }
+  for slot, room in rooms {
+    outcomes = @place(edit memo, node, slot)
+    if outcomes.any(it => it.extent.chars <= room and (it.extent.parts == 1 or not is_root)) {
+      return true
+    }
   }
 
   false
 }
 
-// Returns each slot that the part could give its children while it has a place in one of these,
-// supposing that the children take no room.
-fn Search.slots_for_children(
+// Returns the room that the part could leave its children, while it has a place in one of these.
+fn Search.rooms_for_children(
   self,
   edit memo: Memo,
   node: Node,
-  slots: [Slot],
+  rooms: Rooms,
   is_root: Bool,
-) -> List<Slot> {
+) -> Rooms {
   proved require @can_use(memo, node)
   claim @can_use(memo, node) and memo.trees == old memo.trees
 
-  var offered = Set<Slot>()
+  var offered = Rooms()
   forms = @forms(edit memo, node)
   for form in forms.value {
     if form.is_flat { continue }
-    for slot in slots {
-      if @slot_within(form, slot) is some(inner) { offered.add(inner) }
-      for index in @substitutes_for(form.kind) {
-        match @substitutes[index].change {
-          :unwrap if form.chars == 0 => offered.add(slot)
-          :flatten(how) if @has_place_when_flat(node, form, how, slot, is_root) => {
-            offered.add(:pieces(how.pieces, how.between.char_count()))
-          }
-          else => {}
+    for slot, room in rooms {
+      left = room - form.chars - slot.gap()
+      has_room = left >= 0 and @bounds(slot).measure(Extent { parts: 1 }) is not none
+      if has_room and @slot_within(form, slot) is some(inner) { offer(edit offered, inner, left) }
+    }
+
+    for index in @substitutes_for(form.kind) {
+      match @substitutes[index].change {
+        :unwrap if form.chars == 0 => for slot, room in rooms { offer(edit offered, slot, room) }
+        :flatten(how) if @room_for_pieces(node, form, how, rooms, is_root) is some(room) => {
+          offer(edit offered, :pieces(how.pieces, how.between.char_count()), room)
         }
+        else => {}
       }
     }
   }
 
-  offered.keys()
+  offered
 }
 
-// Whether the part would have a place in the slot after it's flattened with no pieces.
-fn Search.has_place_when_flat(
+// Returns none if the part would have no place after it's flattened, even with no pieces.
+fn Search.room_for_pieces(
   self,
   node: Node,
   form: Form,
   how: Flattening,
-  slot: Slot,
+  rooms: Rooms,
+  is_root: Bool,
+) -> Int? {
+  // A text has a place wherever a longer one does.
+  refused = (@too_long + 1).partition_point(chars => {
+    @has_place_when_flat(node, how.to, chars, rooms, is_root)
+  })
+
+  if refused > @too_long { return unlimited }
+  left = refused - 1 - how.before.char_count() - form.chars - how.after.char_count()
+  if left < 0 { return none }
+
+  // No gap comes before the first piece, if the part has no text of its own.
+  if form.chars == 0 { left + how.between.char_count() } else { left }
+}
+
+// Whether the part would have a place, if it were flattened to this kind and this length.
+fn Search.has_place_when_flat(
+  self,
+  node: Node,
+  kind: Str,
+  chars: Amount,
+  rooms: Rooms,
   is_root: Bool,
 ) -> Bool {
-  chars = how.before.char_count() + form.chars + how.after.char_count()
+  is_protected = node.has_protected
   flat = Node {
     id: 0,
-    kind: how.to,
+    kind,
     chars,
     children: [],
-    is_protected: node.has_protected,
-    has_protected: node.has_protected,
-    tree: proof_only(
-      Tree {
-        kind: how.to,
-        text: range_list(0, chars),
-        is_protected: node.has_protected,
-        children: [],
-      }
-    ),
+    is_protected,
+    has_protected: is_protected,
+    tree: proof_only(Tree { kind, text: range_list(0, chars), is_protected, children: [] }),
   }
 
-  // The record itself can't be dropped.
   var memo = Memo { trees: proof_only([flat.tree]) }
-  @place(edit memo, flat, slot).any(outcome => outcome.extent.parts == 1 or not is_root)
+  @has_place(edit memo, flat, rooms, is_root)
 }

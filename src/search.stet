@@ -113,6 +113,11 @@ type Slot =
   // Among the children of a piece, where nothing may stay.
   | nowhere
 
+// The length of what goes before each part in this slot.
+fn Slot.gap(self) -> Size {
+  if self is :pieces(_, between) { between } else { 0 }
+}
+
 // What a chain makes of a part. Until it's flat, the part still has its children to adapt.
 type Form { kind: Text, is_flat: Bool, chars: Amount, price: Price, plan: Plan }
 
@@ -234,12 +239,11 @@ fn Search.keep(self, edit memo: Memo, node: Node, form: Form, slot: Slot) -> Fro
 
   proof cannot_stay(self, node.tree, form, slot)
   inner = @slot_within(form, slot) else return []
-  gap = if slot is :pieces(_, between) { between } else { 0 }
   needs_children = inner is :inside(kind, _) and @receiver.kinds[kind].needs_children
   families = @children_of(edit memo, node, form, inner)
   outcomes = families.value.filter_map(children => {
     if needs_children and children.extent.parts == 0 { return none }
-    chars = form.chars + gap + children.extent.chars
+    chars = form.chars + slot.gap() + children.extent.chars
     kept = form.with_children(children).outcome(Extent { parts: 1, chars })
     proof kept_is_real(self, node.tree, form, slot, inner, children, kept)
     kept

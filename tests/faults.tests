@@ -1,5 +1,5 @@
 // Checks which part NoFit names: exactly, against the table model, and then against what a user
-// would make of it, with the brute-force model.
+// would make of it, by asking the models what fits once some parts are taken out.
 
 import fallbacks { NoFit, Part, Receiver, adapt }
 import ./model
@@ -17,6 +17,16 @@ fn without_sizes(world: World) -> World {
   World { ..world, receiver }
 }
 
+// Listing every rewriting is too slow where there are many substitutes.
+fn has_price(world: World) -> Bool {
+  table_model.lowest_price(world, table_model.patient_chain) is not none
+}
+
+// A limit on size is only blamed if the record would fit without those.
+fn as_blamed(world: World) -> World {
+  if has_price(without_sizes(world)) { world } else { without_sizes(world) }
+}
+
 fn part_at(part: Part, path: [Size]) -> Part {
   if path.is_empty() { part } else { part_at(part.children[path[0]], path[1..]) }
 }
@@ -29,10 +39,12 @@ fn unforgiving(seed: Int) -> World {
   world
 }
 
-// A small world that often fails for lack of room, since its innermost parts are essential.
+// A small world that often fails for lack of room, since no part can be left out.
 fn cramped(seed: Int) -> World {
   var world = World.crowded(seed, 3 + seed % 3)
   world.record = with_essential_leaves(world.record)
+  world.substitutes.retain(substitute => substitute.change is not :drop)
+  if seed % 5 == 0 { world.receiver.kinds[world.record.kind].max_children = 0 }
   if seed % 2 == 0 { world.receiver.max_total_chars = none }
   world
 }
@@ -45,14 +57,15 @@ fn with_essential_leaves(part: Part) -> Part {
 test "NoFit names the part that the model does" {
   set_time_limit(120s)
   var depths = List<Int>()
-  for seed in 0..3000 {
-    world = if seed < 2000 { World.small(seed) } else { unforgiving(seed) }
-    named = failure(world) else continue
+  for seed in 0..4000 {
+    world = match seed {
+      0..2000 => World.small(seed)
+      2000..3000 => unforgiving(seed)
+      else => cramped(seed)
+    }
 
-    // A limit on size is only blamed if the record would fit without those.
-    is_about_size =
-      table_model.lowest_price(without_sizes(world), table_model.patient_chain) is not none
-    expect named.path == table_model.fault(if is_about_size { world } else { without_sizes(world) })
+    named = failure(world) else continue
+    expect named.path == table_model.fault(as_blamed(world))
     expect named.kind == part_at(world.record, named.path).kind
     depths.push(named.path.size)
   }
@@ -109,7 +122,8 @@ test "the parts around the named one fit without it" {
     world.substitutes.retain(substitute => substitute.change is not :unwrap)
     path = (failure(world) else continue).path
     if path.is_empty() { continue }
-    expect has_fit(World { ..world, record: surroundings(world.record, path)[0] })
+    around = World { ..as_blamed(world), record: surroundings(world.record, path)[0] }
+    expect if has_sizes { has_price(around) } else { has_fit(around) }
   }
 }
 
@@ -127,13 +141,13 @@ test "a container isn't named if one essential child has too much text by itself
   set_time_limit(120s)
   var suspects = 0
   for seed in 0..2000 {
-    world = cramped(seed)
+    world = as_blamed(cramped(seed))
     named = (failure(world) else continue).path
     for position, child in part_at(world.record, named).children {
       path = named + [position]
       blanked = stripped(world.record, path, [without_text(child)])[0]
-      if not child.has_essential() or not has_fit(World { ..world, record: blanked }) { continue }
-      expect has_fit(World { ..world, record: isolated(world.record, path) })
+      if not child.has_essential() or not has_price(World { ..world, record: blanked }) { continue }
+      expect has_price(World { ..world, record: isolated(world.record, path) })
       suspects += 1
     }
   }

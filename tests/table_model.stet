@@ -44,25 +44,38 @@ pub fn lowest_price(world: World, most_changes: Int = longest_chain) -> Price? {
     .min()
 }
 
+// A place, and how much text may be put there, counting `gap` characters more for each part.
+data Offer { place: Place, gap: Int, room: Int }
+
+// No text in these worlds is this long, and neither is any limit.
+const endless = 1000
+
 // Returns the path of the part that's at fault in a record that can't be made to fit.
 pub fn fault(world: World) -> List<Size> {
   var entry = Entry.new(world.record, false, patient_chain), path = List<Size>()
-  var places: List<Place> = [:delivered(none, 1)]
+  room = world.receiver.max_total_chars else endless
+  var offers: List<Offer> = [Offer { place: :delivered(none, 1), gap: 0, room }]
   loop {
-    places = Set.of(places.flat_map(place => entry.offers(world, place, path.is_empty()))).keys()
+    offers = Set.of(offers.flat_map(given => entry.offers(world, given, path.is_empty()))).keys()
     var homeless = List<Size>()
     for position, edit child in entry.children {
-      if places.all(place => child.table(world, place).is_empty()) { homeless.push(position) }
+      if not offers.any(given => child.can_take(world, given, false)) { homeless.push(position) }
     }
 
-    if places.is_empty() or homeless.is_empty() { return path }
+    if offers.is_empty() or homeless.is_empty() { return path }
     path.push(homeless[0])
     entry = copy entry.children[homeless[0]]
   }
 }
 
-// Returns the places that this part could give its children, if they took no room.
-fn Entry.offers(self, world: World, place: Place, is_root: Bool) -> List<Place> {
+fn Entry.can_take(edit self, world: World, given: Offer, is_root: Bool) -> Bool {
+  @table(world, given.place).any(((count, chars), _) => {
+    chars + count * given.gap <= given.room and (count == 1 or not is_root)
+  })
+}
+
+// Returns what this part could offer its children, out of what it was given.
+fn Entry.offers(self, world: World, given: Offer, is_root: Bool) -> List<Offer> {
   var lenient = world, alone = Entry { ..self, children: [], states: none }
   for _, edit support in lenient.receiver.kinds { support.needs_children = false }
   var unflattened = copy lenient
@@ -70,29 +83,46 @@ fn Entry.offers(self, world: World, place: Place, is_root: Bool) -> List<Place> 
 
   // Until it's flat, its own text may be shortened even if a child is essential.
   alone.may_vanish = @may_lose_text
-  var offers = List<Place>()
+  var offers = List<Offer>()
   for state, _ in alone.all_states(unflattened) {
-    if not alone.stay(lenient, state, place).is_empty() {
-      is_small = has_room(world, place, (0, state.chars))
-      if place is :delivered(_, depth) and is_small {
-        offers.push(:delivered(state.kind, depth + 1))
+    room = given.room - given.gap - state.chars
+    is_small = room >= 0 and has_room(world, given.place, (1, state.chars))
+    if is_small and not alone.stay(lenient, state, given.place).is_empty() {
+      place: Place = match given.place {
+        :delivered(_, depth) => :delivered(state.kind, depth + 1)
+        else => :in_piece
       }
 
-      if place is :piece(_) { offers.push(:in_piece) }
+      offers.push(Offer { place, gap: 0, room })
     }
 
     for substitute in world.substitutes.filter(it => it.from == state.kind) {
-      if substitute.change is :unwrap and state.chars == 0 { offers.push(place) }
+      if substitute.change is :unwrap and state.chars == 0 { offers.push(given) }
       :flatten(how) = substitute.change else continue
-      text = how.before + "x".repeat(state.chars) + how.after
-      var flat = Entry.new(Part.leaf(how.to, text), not @may_vanish, @most_changes)
-      if flat.table(world, place).any(((count, _), _) => count == 1 or not is_root) {
-        offers.push(:piece(how.pieces))
+      longest = @longest_flat(world, how.to, given, is_root) else continue
+      left = longest - state.chars - "{how.before}{how.after}".char_count()
+      gap = how.between.char_count()
+      if left >= 0 {
+        offers.push(Offer {
+          place: :piece(how.pieces),
+          gap,
+          room: left + if state.chars == 0 { gap } else { 0 },
+        })
       }
     }
   }
 
   offers
+}
+
+// Returns the length of the longest text that this part could be flattened to.
+fn Entry.longest_flat(self, world: World, kind: Str, given: Offer, is_root: Bool) -> Int? {
+  refused = endless.partition_point(chars => {
+    var flat = Entry.new(Part.leaf(kind, "x".repeat(chars)), not @may_vanish, @most_changes)
+    flat.can_take(world, given, is_root)
+  })
+
+  if refused > 0 { refused - 1 } else { none }
 }
 
 fn Entry.new(part: Part, is_in_essential: Bool, most_changes: Int) -> Entry {
