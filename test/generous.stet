@@ -1,31 +1,104 @@
-// A limit that a record never reaches shouldn't slow it down, even where another gets in the way.
+// A limit that a record never reaches shouldn't change its answer or slow it down, whatever else is
+// in its way. This tries each sort of limit beside each sort of obstacle.
 
 import fallbacks { Part, Receiver, Substitute, Support, adapt }
 import random
 import tasks
 
 // Each job takes less than a tenth of this.
-const patience = 5s
+const patience = 10s
 
-// Only its heading is too long for the receiver.
-fn report() -> Part {
+const plenty = 100_000_000
+
+type Limit = chars | children | depth | total_chars
+
+// The record breaks a limit, or else it can't be made to fit.
+type Obstacle = over(Limit) | unknown_kind | essential_too_long
+
+fn report(obstacle: Obstacle) -> Part {
   var rng = random.new(1)
-  lines = List.filled_by(10_000, _ => Part.leaf("text", "x".repeat(1 + rng.below(80))))
-  Part.of("message", [Part.leaf("heading", "x".repeat(200))] + lines)
+  var body = List.filled_by(20_000, _ => Part.leaf("text", "x".repeat(1 + rng.below(80))))
+  if obstacle is :unknown_kind { body.push(Part.leaf("video", "")) }
+  for _ in 0..2000 { body = [Part.of("quote", body)] }
+
+  heading = Part { kind: "heading", text: "A long heading", is_essential: true }
+  list = Part.of("list", List.filled(3, Part.leaf("text", "item").essential()))
+  Part.of("message", [heading, list] + body)
+}
+
+fn substitutes(obstacle: Obstacle) -> List<Substitute> {
+  var declared: List<Substitute> = [
+    Substitute.flatten("message", to: "text", cost: 5, between: "\n"),
+    Substitute.unwrap("quote", cost: 1),
+    Substitute.unwrap("list", cost: 2),
+    Substitute.shorten("text", keep: 20, cost: 7),
+    Substitute.drop("text", cost: 20),
+  ]
+
+  if obstacle is not :essential_too_long { declared.push(Substitute.rename("heading", "text", 3)) }
+  declared
+}
+
+// A receiver whose only limit is the one that's in the way.
+fn strict(obstacle: Obstacle) -> Receiver {
+  kinds: List<Text> = ["message", "heading", "list", "quote", "text"]
+  var receiver = Receiver {
+    roots: ["message", "text"],
+    kinds: Map.of(kinds, kind => (copy kind, Support { holds: kinds })),
+  }
+
+  match obstacle {
+    :over(:chars) | :essential_too_long => receiver.kinds["heading"].max_chars = 10
+    :over(:children) => receiver.kinds["list"].max_children = 2
+    :over(:depth) => receiver.max_depth = 5
+    :over(:total_chars) => receiver.max_total_chars = 30
+    :unknown_kind => {}
+  }
+
+  receiver
+}
+
+fn with_plenty(take receiver: Receiver, limit: Limit) -> Receiver {
+  match limit {
+    :chars => for _, edit it in receiver.kinds { it.max_chars = it.max_chars else plenty }
+    :children => for _, edit it in receiver.kinds { it.max_children = it.max_children else plenty }
+    :depth => receiver.max_depth = receiver.max_depth else plenty
+    :total_chars => receiver.max_total_chars = receiver.max_total_chars else plenty
+  }
+
+  receiver
+}
+
+// Returns none if it takes too long.
+fn answer(obstacle: Obstacle, receiver: Receiver) -> Text? {
+  tasks.isolated(tasks.Limits { cpu: :total(patience) }, () => {
+    adapted = adapt(report(obstacle), receiver, substitutes(obstacle)) catch e { return "{e}" }
+    "cost {adapted.cost()}"
+  }) catch _ {
+    none
+  }
 }
 
 fn main() -> u8 {
-  receiver = Receiver {
-    roots: ["message"],
-    kinds: Map.of_pairs([
-      ("message", Support { holds: ["heading", "text"], max_children: 1_000_000 }),
-      ("heading", Support { max_chars: 150 }),
-      ("text", Support {}),
-    ]),
+  var obstacles: List<Obstacle> = [:unknown_kind, :essential_too_long], failures = 0
+  for limit in Limit.all { obstacles.push(:over(limit)) }
+  for obstacle in obstacles {
+    expected = answer(obstacle, strict(obstacle))
+    for limit in Limit.all {
+      start = Clock.monotonic()
+      found = answer(obstacle, with_plenty(strict(obstacle), limit))
+      verdict = if found is none {
+        "too slow"
+      } else if found != expected {
+        "differs"
+      } else {
+        "ok"
+      }
+
+      Console.print("{obstacle}, with plenty of {limit}: {verdict} in {Clock.monotonic() - start}")
+      if found is none or found != expected { failures += 1 }
+    }
   }
 
-  substitutes = [Substitute.shorten("heading", keep: 149, cost: 3), Substitute.drop("text", 20)]
-  limits = tasks.Limits { cpu: :total(patience) }
-  cost = tasks.isolated(limits, () => adapt(report(), receiver, substitutes).cost())
-  if cost == 3 { 0 } else { 1 }
+  if failures == 0 { 0 } else { 1 }
 }
