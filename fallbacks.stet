@@ -121,6 +121,8 @@ fn rewrite(original: Part, target: Receiver, substitutes: [Substitute]) -> Adapt
   }
 
   plan = search.cheapest_plan(original, target, substitutes)
+    else fail search.blame(original, target, substitutes)
+
   losses = plan.steps().map(step => {
     Loss { path: step.path, substitute: substitutes[step.substitute] }
   })

@@ -28,17 +28,22 @@ fn offer(edit rooms: Rooms, take slot: Slot, room: Int) {
   rooms[slot] = max(room, rooms.get(slot) else 0)
 }
 
-fn Search.blame(self, edit memo: Memo, root: Node) -> NoFit {
-  proved require knows_forms(@rules(), memo, root)
-  proved require @receiver.max_total_chars is not none or @can_use(memo, root)
+// This is for a record that can't be made to fit.
+pub fn blame(record: Part, receiver: Receiver, substitutes: [Substitute]) -> NoFit {
+  // When every outcome has the same price, only the smallest are followed.
+  free = substitutes.map(substitute => Substitute { ..substitute, cost: 0 })
+  total: Bound = if receiver.max_total_chars is some(most) {
+    :at_most(most)
+  } else {
+    :alike_from(0)
+  }
 
-  rooms = Rooms.of_pairs([(:top, @receiver.max_total_chars else unlimited)])
-  limit = @receiver.max_total_chars else return @blame_within(edit memo, root, rooms, [])
+  search = Search { ..Search.new(receiver, free), total, counts_changes: false }
 
-  // Cost no longer matters, so only the shortest outcomes are followed.
-  focus = Focus { rate: Rate { per_cost: 0, per_char: 1 }, margin: 0 }
-  memo.children.clear()
-  @focused(:at_most(limit), focus).blame_within(edit memo, root, rooms, [])
+  var memo = Memo {}, next_id: Size = 0
+  root = Node.new(record, false, edit next_id, edit memo.trees)
+  rooms = Rooms.of_pairs([(:top, receiver.max_total_chars else unlimited)])
+  search.blame_within(edit memo, root, rooms, [])
 }
 
 // The node is at this path, and has no place in any of these rooms.

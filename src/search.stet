@@ -18,17 +18,17 @@ import ./receiver { Receiver, is_within }
 import ./record { Part }
 import ./substitute { Flattening, Substitute }
 
-pub fn cheapest_plan(record: Part, receiver: Receiver, substitutes: [Substitute]) -> Plan {
-  claim if succeeds {
-    makes_fit(moves_of(result), tree_of(record, false), receiver, substitutes)
+pub fn cheapest_plan(record: Part, receiver: Receiver, substitutes: [Substitute]) -> Plan? {
+  claim if result is some(plan) {
+    makes_fit(moves_of(plan), tree_of(record, false), receiver, substitutes)
   }
 
   // If any account makes the record fit, a plan is found, and costs no more.
   claim every losses: List<Loss> {
     every rewritten: Part {
       if is_rewriting(record, substitutes, losses, rewritten) and receiver.accepts(rewritten) {
-        succeeds
-          and follow(moves_of(result), tree_of(record, false), substitutes) is some(made)
+        result is some(plan)
+          and follow(moves_of(plan), tree_of(record, false), substitutes) is some(made)
           and made.cost <= total_cost(losses)
       }
     }
@@ -44,7 +44,7 @@ pub fn cheapest_plan(record: Part, receiver: Receiver, substitutes: [Substitute]
   }
 
   proof cheapest_beats_accounts(search.rules(), record, best)
-  best?.how else fail search.blame(edit memo, root)
+  best?.how
 }
 
 // A part, with what the search needs to know about it.
@@ -145,6 +145,8 @@ type Search {
   // How this run treats the length of all the text that the receiver gets.
   total: Bound = :alike_from(0),
   focus: Focus? = none,
+  // Whether fewer changes win where costs are the same.
+  counts_changes: Bool = true,
 }
   claim is_index(@by_kind, @substitutes, @substitutes.size)
   claim if @receiver.max_total_chars is some(most) {
@@ -537,7 +539,7 @@ fn Search.flatten(
 
 // The same form, with one more substitute in its price and its plan.
 fn Search.after(self, form: Form, index: Size) -> Form {
-  price = form.price.plus(Price { cost: @substitutes[index].cost, changes: 1 })
+  price = form.price.plus(Price { cost: @substitutes[index].cost, changes: Int(@counts_changes) })
   Form { ..form, price, plan: form.plan.then(:use(index)) }
 }
 

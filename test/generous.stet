@@ -23,7 +23,9 @@ fn report(obstacle: Obstacle) -> Part {
 
   heading = Part { kind: "heading", text: "A long heading", is_essential: true }
   list = Part.of("list", List.filled(3, Part.leaf("text", "item").essential()))
-  Part.of("message", [heading, list] + body)
+
+  // These come last, so that a search can't give up before it has been through the body.
+  Part.of("message", body + [list, heading])
 }
 
 fn substitutes(obstacle: Obstacle) -> List<Substitute> {
