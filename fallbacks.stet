@@ -7,6 +7,7 @@ import ./src/account
 import ./src/essentials {
   is_subsequence, protected_count, protected_text, removes_nothing_essential, separate_count,
 }
+import ./src/limits
 import ./src/meaning { is_rewriting, outcome, total_cost, tree_of }
 import ./src/moves
 import ./src/receiver
@@ -101,28 +102,33 @@ pub fn adapt(original: Part, target: Receiver, substitutes: [Substitute]) -> Ada
   proof meaning.no_losses_change_nothing(before, [])
   if target.supports(original) { return Adapted { record: original, losses: [] } }
 
-  // Weighing sizes is the slow part of the search, and most records are well within the limits. If
-  // the cheapest answer that ignores them happens to fit, nothing can beat it.
-  hopeful = rewrite(original, receiver.without_size_limits(target), substitutes)
-  if target.supports(hopeful.record) { return hopeful }
+  // Weighing sizes is the slow part of the search, and a limit slows it even if it's never reached.
+  // So each is ignored until an answer breaks it. Once an answer fits, nothing can beat it.
+  var ignored = limits.all_of(target)
+  loop {
+    decreases ignored.size
 
-  rewrite(original, target, substitutes)
+    lenient = limits.without(target, ignored)
+    adapted =
+      rewrite(original, lenient, substitutes) else fail search.blame(original, target, substitutes)
+
+    if target.supports(adapted.record) { return adapted }
+    limits.remove_broken(edit ignored, target, adapted.record)
+  }
 }
 
 // The search only makes a plan. The record is built by replaying that plan's account.
-fn rewrite(original: Part, target: Receiver, substitutes: [Substitute]) -> Adapted {
-  claim if succeeds { target.accepts(result.record) }
+fn rewrite(original: Part, target: Receiver, substitutes: [Substitute]) -> Adapted? {
+  claim if result is some(adapted) { target.accepts(adapted.record) }
   claim every losses: List<Loss> {
     every other: Part {
       if is_rewriting(original, substitutes, losses, other) and target.accepts(other) {
-        succeeds and total_cost(result.losses) <= total_cost(losses)
+        result is some(adapted) and total_cost(adapted.losses) <= total_cost(losses)
       }
     }
   }
 
-  plan = search.cheapest_plan(original, target, substitutes)
-    else fail search.blame(original, target, substitutes)
-
+  plan = try search.cheapest_plan(original, target, substitutes)
   losses = plan.steps().map(step => {
     Loss { path: step.path, substitute: substitutes[step.substitute] }
   })

@@ -156,6 +156,19 @@ test "nesting that's too deep is undone" {
   expect adapted.record == message([message([text("a")]), text("b")])
 }
 
+test "a limit is met even if it's only broken by meeting another" {
+  var target = with_lists()
+  target.kinds["list"].max_children = 1
+  target.kinds["text"].max_chars = 3
+  substitutes = [
+    Substitute.flatten("list", to: "text", cost: 1, pieces: "item"),
+    Substitute.shorten("text", keep: 2, cost: 1),
+  ]
+
+  original = message([Part.of("list", [Part.leaf("item", "ab"), Part.leaf("item", "cd")])])
+  expect adapt(original, target, substitutes).record == message([text("ab…")])
+}
+
 test "the whole record is never dropped" {
   expect adapt(Part.leaf("image", ""), plain(), [Substitute.drop("image", 0)]) fails NoFit { .. }
 }

@@ -6,6 +6,7 @@
 part of search
 
 import ./account { path_text }
+import ./limits
 
 // The declared substitutes can't make the record fit without losing something essential. The path
 // leads to the innermost part that has no place, though each part around it would have one. Where
@@ -30,6 +31,22 @@ fn offer(edit rooms: Rooms, take slot: Slot, room: Int) {
 
 // This is for a record that can't be made to fit.
 pub fn blame(record: Part, receiver: Receiver, substitutes: [Substitute]) -> NoFit {
+  // No substitute makes a record deeper, so a depth that it's within would only slow this down.
+  var target = receiver, unbroken = limits.all_of(receiver)
+  limits.remove_broken(edit unbroken, receiver, record)
+  if unbroken.has(:depth) { target.max_depth = none }
+
+  // A limit on text or on children is only blamed if the record would fit without those.
+  unsized = Receiver {
+    ..limits.without(target, limits.all_of(target)),
+    max_depth: target.max_depth,
+  }
+
+  is_about_size = cheapest_plan(record, unsized, substitutes) is not none
+  find_fault(record, if is_about_size { target } else { unsized }, substitutes)
+}
+
+fn find_fault(record: Part, receiver: Receiver, substitutes: [Substitute]) -> NoFit {
   // When every outcome has the same price, only the smallest are followed.
   free = substitutes.map(substitute => Substitute { ..substitute, cost: 0 })
   total: Bound = if receiver.max_total_chars is some(most) {

@@ -44,23 +44,6 @@ fn Receiver.supports_at(self, part: Part, depth: Int) -> Bool {
     and part.children.all(child => support.holds.has(child.kind) and @supports_at(child, depth + 1))
 }
 
-// The same receiver, but taking any amount of text and any number of children.
-pub fn without_size_limits(receiver: Receiver) -> Receiver {
-  claim every record: Part {
-    if receiver.accepts(record) { result.accepts(record) }
-  }
-
-  var relaxed = Receiver { ..receiver, max_total_chars: none }
-  for _, edit support in relaxed.kinds { (support.max_children, support.max_chars) = (none, none) }
-  prove every record: Part {
-    if receiver.accepts_at(record, 1) { relaxed.accepts_at(record, 1) }
-  } by {
-    looser_accepts(receiver, relaxed, record, 1)
-  }
-
-  relaxed
-}
-
 pub fn is_within(amount: Int, limit: Size?) -> Bool {
   if limit is some(most) { amount <= most } else { true }
 }
@@ -82,19 +65,4 @@ pub spec fn Receiver.accepts_at(self, part: Part, depth: Int) -> Bool {
     and every child in part.children {
       support.holds.has(child.kind) and @accepts_at(child, depth + 1)
     }
-}
-
-proof fn looser_accepts(strict: Receiver, loose: Receiver, part: Part, depth: Int) {
-  require loose.max_depth == strict.max_depth
-  require every kind, support in strict.kinds {
-    loose.kinds.get(kind) == Support { ..support, max_children: none, max_chars: none }
-  }
-
-  claim if strict.accepts_at(part, depth) { loose.accepts_at(part, depth) }
-
-  prove every child in part.children {
-    if strict.accepts_at(child, depth + 1) { loose.accepts_at(child, depth + 1) }
-  } by {
-    looser_accepts(strict, loose, child, depth + 1)
-  }
 }

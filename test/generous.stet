@@ -5,7 +5,7 @@ import fallbacks { Part, Receiver, Substitute, Support, adapt }
 import random
 import tasks
 
-// Each job takes less than a tenth of this.
+// Most jobs take half a second, and the slowest take less than 2 s.
 const patience = 10s
 
 const plenty = 100_000_000

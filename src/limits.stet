@@ -1,0 +1,119 @@
+// A receiver's limits one by one, so that the search can ignore those that aren't in its way.
+
+import ./receiver { Receiver, Support, is_within }
+import ./record { Part }
+
+// The last two are limits on parts of the kind that they name.
+pub type Limit = depth | total_chars | children(Text) | chars(Text)
+
+// Every limit that the receiver could set.
+pub fn all_of(target: Receiver) -> Set<Limit> {
+  var all = Set<Limit>.of([:depth, :total_chars])
+  for kind, _ in target.kinds { all.extend([:children(kind), :chars(kind)]) }
+  all
+}
+
+// The same receiver, but for these limits.
+pub fn without(target: Receiver, ignored: Set<Limit>) -> Receiver {
+  claim is_without(result, target, ignored)
+  claim every record: Part {
+    if target.accepts(record) { result.accepts(record) }
+  }
+
+  var lenient = target
+  if ignored.has(:depth) { lenient.max_depth = none }
+  if ignored.has(:total_chars) { lenient.max_total_chars = none }
+  for kind, edit support in lenient.kinds {
+    if ignored.has(:children(kind)) { support.max_children = none }
+    if ignored.has(:chars(kind)) { support.max_chars = none }
+  }
+
+  prove every record: Part {
+    if target.accepts_at(record, 1) { lenient.accepts_at(record, 1) }
+  } by {
+    lenient_accepts(lenient, target, ignored, record, 1)
+  }
+
+  lenient
+}
+
+// Takes out each limit that the record breaks.
+pub fn remove_broken(edit limits: Set<Limit>, target: Receiver, record: Part) {
+  // If the record only fits without these limits, at least one goes.
+  claim every lenient: Receiver {
+    if is_without(lenient, target, old limits) and lenient.accepts(record) {
+      target.accepts(record) or limits.size < old limits.size
+    }
+  }
+
+  if not is_within(record.char_count(), target.max_total_chars) { limits.swap_remove(:total_chars) }
+  remove_broken_at(edit limits, target, record, 1)
+}
+
+fn remove_broken_at(edit limits: Set<Limit>, target: Receiver, part: Part, depth: Int) {
+  claim identical(limits, old limits) or limits.size < old limits.size
+  claim every lenient: Receiver {
+    if is_without(lenient, target, old limits) and lenient.accepts_at(part, depth) {
+      target.accepts_at(part, depth) or limits.size < old limits.size
+    }
+  }
+
+  if not is_within(depth, target.max_depth) { limits.swap_remove(:depth) }
+  if target.kinds.get(part.kind) is some(support) {
+    if not is_within(part.children.size, support.max_children) {
+      limits.swap_remove(:children(part.kind))
+    }
+
+    if not is_within(part.text.char_count(), support.max_chars) {
+      limits.swap_remove(:chars(part.kind))
+    }
+  }
+
+  for at, child in part.children {
+    invariant identical(limits, old limits) or limits.size < old limits.size
+    invariant every lenient: Receiver {
+      every it in part.children[..at] {
+        if is_without(lenient, target, old limits) and lenient.accepts_at(it, depth + 1) {
+          target.accepts_at(it, depth + 1) or limits.size < old limits.size
+        }
+      }
+    }
+
+    remove_broken_at(edit limits, target, child, depth + 1)
+  }
+}
+
+pub spec fn is_without(lenient: Receiver, target: Receiver, ignored: Set<Limit>) -> Bool {
+  lenient.roots == target.roots
+    and lenient.max_depth == unless(ignored.has(:depth), target.max_depth)
+    and lenient.max_total_chars == unless(ignored.has(:total_chars), target.max_total_chars)
+    and (every kind, _ in lenient.kinds { target.kinds.has(kind) })
+    and every kind, support in target.kinds {
+      lenient.kinds.get(kind) == Support {
+        ..support,
+        max_children: unless(ignored.has(:children(kind)), support.max_children),
+        max_chars: unless(ignored.has(:chars(kind)), support.max_chars),
+      }
+    }
+}
+
+spec fn unless(is_ignored: Bool, most: Size?) -> Size? {
+  if is_ignored { none } else { most }
+}
+
+proof fn lenient_accepts(
+  lenient: Receiver,
+  target: Receiver,
+  ignored: Set<Limit>,
+  part: Part,
+  depth: Int,
+) {
+  require is_without(lenient, target, ignored)
+  claim if target.accepts_at(part, depth) { lenient.accepts_at(part, depth) }
+
+  prove every child in part.children {
+    if target.accepts_at(child, depth + 1) { lenient.accepts_at(child, depth + 1) }
+  } by {
+    lenient_accepts(lenient, target, ignored, child, depth + 1)
+  }
+}
