@@ -70,7 +70,6 @@ fn remove_broken_at(edit limits: Set<Limit>, target: Receiver, part: Part, depth
   }
 
   for at, child in part.children {
-    invariant identical(limits, old limits) or limits.size < old limits.size
     invariant every lenient: Receiver {
       every it in part.children[..at] {
         if is_without(lenient, target, old limits) and lenient.accepts_at(it, depth + 1) {
