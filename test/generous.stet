@@ -1,5 +1,5 @@
 // A limit that a record never reaches shouldn't change its answer or slow it down, whatever else is
-// in its way. This tries each sort of limit beside each sort of obstacle.
+// in its way. This tries each sort of limit, and all together, beside each sort of obstacle.
 
 import fallbacks { Part, Receiver, Substitute, Support, adapt }
 import random
@@ -19,6 +19,11 @@ fn report(obstacle: Obstacle) -> Part {
   var rng = random.new(1)
   var body = List.filled_by(20_000, _ => Part.leaf("text", "x".repeat(1 + rng.below(80))))
   if obstacle is :unknown_kind { body.push(Part.leaf("video", "")) }
+  if obstacle is :essential_too_long {
+    // Each of these can have fewer parts or less text, but not both.
+    body = body.chunks(2).map(lines => Part.of("pair", lines).essential())
+  }
+
   for _ in 0..2000 { body = [Part.of("quote", body)] }
 
   heading = Part { kind: "heading", text: "A long heading", is_essential: true }
@@ -31,6 +36,8 @@ fn report(obstacle: Obstacle) -> Part {
 fn substitutes(obstacle: Obstacle) -> List<Substitute> {
   var declared: List<Substitute> = [
     Substitute.flatten("message", to: "text", cost: 5, between: "\n"),
+    Substitute.flatten("pair", to: "text", cost: 1, between: " "),
+    Substitute.unwrap("pair", cost: 1),
     Substitute.unwrap("quote", cost: 1),
     Substitute.unwrap("list", cost: 2),
     Substitute.shorten("text", keep: 20, cost: 7),
@@ -83,12 +90,19 @@ fn answer(obstacle: Obstacle, receiver: Receiver) -> Text? {
 
 fn main() -> u8 {
   var obstacles: List<Obstacle> = [:unknown_kind, :essential_too_long], failures = 0
-  for limit in Limit.all { obstacles.push(:over(limit)) }
+  var choices: List<List<Limit>> = [Limit.all]
+  for limit in Limit.all {
+    obstacles.push(:over(limit))
+    choices.push([limit])
+  }
+
   for obstacle in obstacles {
     expected = answer(obstacle, strict(obstacle))
-    for limit in Limit.all {
+    for limits in choices {
+      var receiver = strict(obstacle)
+      for limit in limits { receiver = with_plenty(receiver, limit) }
       start = Clock.monotonic()
-      found = answer(obstacle, with_plenty(strict(obstacle), limit))
+      found = answer(obstacle, receiver)
       verdict = if found is none {
         "too slow"
       } else if found != expected {
@@ -97,7 +111,7 @@ fn main() -> u8 {
         "ok"
       }
 
-      Console.print("{obstacle}, with plenty of {limit}: {verdict} in {Clock.monotonic() - start}")
+      Console.print("{obstacle}, with plenty of {limits}: {verdict} in {Clock.monotonic() - start}")
       if found is none or found != expected { failures += 1 }
     }
   }
