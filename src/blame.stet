@@ -31,10 +31,7 @@ fn offer(edit rooms: Rooms, take slot: Slot, room: Int) {
 
 // This is for a record that can't be made to fit.
 pub fn blame(record: Part, receiver: Receiver, substitutes: [Substitute]) -> NoFit {
-  // No substitute makes a record deeper, so a depth that it's within would only slow this down.
-  var target = receiver, unbroken = limits.all_of(receiver)
-  limits.remove_broken(edit unbroken, receiver, record)
-  if unbroken.has(:depth) { target.max_depth = none }
+  target = limits.without(receiver, limits.out_of_reach(receiver, record))
 
   // A limit on text or on children is only blamed if the record would fit without those.
   unsized = Receiver {

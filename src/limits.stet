@@ -13,6 +13,22 @@ pub fn all_of(target: Receiver) -> Set<Limit> {
   all
 }
 
+// Limits that no rewriting of the record can break, since no substitute adds a part or a level.
+pub fn out_of_reach(target: Receiver, record: Part) -> Set<Limit> {
+  var found = Set<Limit>()
+  if is_within(height(record), target.max_depth) { found.add(:depth) }
+  parts = part_count(record)
+  for kind, support in target.kinds {
+    if is_within(parts, support.max_children) { found.add(:children(kind)) }
+  }
+
+  found
+}
+
+fn height(part: Part) -> Int { 1 + (part.children.map(child => height(child)).max() else 0) }
+
+fn part_count(part: Part) -> Int { 1 + part.children.sum(child => part_count(child)) }
+
 // The same receiver, but for these limits.
 pub fn without(target: Receiver, ignored: Set<Limit>) -> Receiver {
   claim is_without(result, target, ignored)

@@ -27,3 +27,9 @@ test "a limit is broken by going over it, and not by reaching it" {
 test "depth is counted inside kinds that aren't supported too" {
   expect broken_by(Part.of("box", [Part.of("box", [Part.leaf("box", "")])])) == [:depth]
 }
+
+test "a limit on children is within reach of parts that could be unwrapped into one container" {
+  nested = Part.of("list", [list(["a", "b"]), list(["c"])])
+  expect out_of_reach(reader(), nested).is_empty()
+  expect out_of_reach(reader(), list(["a"])).keys() == [:depth, :children("list")]
+}
