@@ -85,7 +85,19 @@ These times are from an optimized build of test/large.stet.
 | 10,000 parts, cut down to 4,000 characters | 0.2 s |
 | 1,000 parts of varied lengths and costs, cut down to 100 parts and 1,200 characters | 0.2 s |
 
-Meeting a limit exactly is a knapsack problem, so the time grows with the limit as well as the record. A thousand varied parts that could also be flattened took 5 s to fit into 30,000 characters. Nesting that's tens of thousands of levels deep overflows the stack, which panics, so limit the depth where you parse a record from outside.
+The search ignores each limit until an answer breaks it, and then starts again. So a limit that's never reached doesn't slow it, which test/generous.stet checks, and each limit that's only broken by meeting another costs one more search.
+
+Meeting a limit exactly is a knapsack problem, so a large limit that is in the way can take far longer. These were measured by hand.
+
+| Record | Time | Memory |
+|-|-|-|
+| The same 1,000 varied parts, cut down to 250 parts and 3,000 characters | 50 s | under 0.1 GB |
+| 10,000 parts, cut down to 9,999 | 12 s | 2.3 GB |
+| 10,000 varied parts that could also be flattened, cut down to 4,000 characters | 3 s | 0.2 GB |
+| 3,000 of those, cut down to 90,000 characters | 9 s | 1.3 GB |
+| 10,000 levels of nesting, all unwrapped, where each loss holds its whole path | 1 s | 0.8 GB |
+
+Somewhere between 50,000 and 100,000 levels of nesting, the stack overflows, which panics. So for a record from outside, limit its size and depth where you parse it, or call `adapt` inside `tasks.isolated` with limits on time and memory.
 
 ## What's proved
 For every record, receiver and list of substitutes:
