@@ -61,6 +61,14 @@ fn main() -> u8 {
     }
   }
 
+  for seed in 0..world_count {
+    world = World.crowded(seed, 3 + seed % 20).with_wordless(seed, 0.3)
+    if not agrees_with_model(world, adapted_in(world)) {
+      Console.print("world {seed} disagrees with the table model once it has wordless parts")
+      return 1
+    }
+  }
+
   Console.print("worlds in which each of these mattered, as well as the total: {mattered}")
   if mattered.size == 5 and mattered.all((_, count) => count >= 100) { 0 } else { 1 }
 }

@@ -73,6 +73,20 @@ test "NoFit names the part that the model does" {
   expect depths.count(depth => depth == 1) > 100 and depths.count(depth => depth >= 2) > 50
 }
 
+test "it names the same part as the model where many are wordless" {
+  set_time_limit(120s)
+  var wordless_named = 0
+  for seed in 0..1000 {
+    world = unforgiving(seed).with_wordless(seed, 0.5)
+    path = (failure(world) else continue).path
+    expect path == table_model.fault(as_blamed(world))
+    named = part_at(world.record, path)
+    if named == Part.leaf(named.kind, "").essential() { wordless_named += 1 }
+  }
+
+  expect wordless_named > 50
+}
+
 fn has_fit(world: World) -> Bool {
   not model.fitting(world.record, world.receiver, world.substitutes).is_empty()
 }

@@ -9,14 +9,18 @@ pub const longest_chain = 4
 // The cost and then the number of changes.
 pub type Price = (Int, Int)
 
+// What stands in a part's place. It can't be flattened if it holds a wordless part that has no
+// text.
+data Rewritten { parts: List<Part> = [], can_flatten: Bool = true }
+
 // Everything that can stand in a part's place, each with its lowest price.
-type Results = Map<List<Part>, Price>
+type Results = Map<Rewritten, Price>
 
 // Returns every rewriting of the record that the receiver supports, with its lowest price.
 pub fn fitting(record: Part, receiver: Receiver, substitutes: [Substitute]) -> Map<Part, Price> {
   var found = Map<Part, Price>()
-  for parts, price in rewrite(record, false, substitutes) {
-    if parts is [root] and fits(root, receiver) { found[root] = price }
+  for made, price in rewrite(record, false, substitutes) {
+    if made.parts is [root] and fits(root, receiver) { offer(edit found, root, price) }
   }
 
   found
@@ -24,12 +28,14 @@ pub fn fitting(record: Part, receiver: Receiver, substitutes: [Substitute]) -> M
 
 fn rewrite(part: Part, is_in_essential: Bool, substitutes: [Substitute]) -> Results {
   var families = Results()
-  offer(edit families, [], (0, 0))
+  offer(edit families, Rewritten {}, (0, 0))
   for child in part.children {
     var longer = Results()
-    for parts, price in rewrite(child, is_in_essential or part.is_essential, substitutes) {
+    for made, price in rewrite(child, is_in_essential or part.is_essential, substitutes) {
       for family, so_far in families {
-        offer(edit longer, family + parts, (so_far.0 + price.0, so_far.1 + price.1))
+        can_flatten = family.can_flatten and made.can_flatten
+        both = Rewritten { parts: family.parts + made.parts, can_flatten }
+        offer(edit longer, both, (so_far.0 + price.0, so_far.1 + price.1))
       }
     }
 
@@ -37,13 +43,19 @@ fn rewrite(part: Part, is_in_essential: Bool, substitutes: [Substitute]) -> Resu
   }
 
   var results = Results(), newest = Results()
-  for children, price in families { offer(edit newest, [Part { ..part, children }], price) }
+  for family, price in families {
+    rebuilt = Part { ..part, children: family.parts }
+    offer(edit newest, Rewritten { ..family, parts: [rebuilt] }, price)
+  }
+
   for _ in 0..=longest_chain {
     var next = Results()
-    for parts, price in newest {
-      offer(edit results, parts, price)
+    for made, price in newest {
+      offer(edit results, made, price)
       for substitute in substitutes {
-        changed = change(parts[0], is_in_essential, substitute) else continue
+        if substitute.change is :flatten(_) and not made.can_flatten { continue }
+        parts = change(made.parts[0], is_in_essential, substitute) else continue
+        changed = Rewritten { ..made, parts }
         dearer = (price.0 + substitute.cost, price.1 + 1)
         if substitute.change is :unwrap | :drop {
           offer(edit results, changed, dearer)
@@ -56,12 +68,26 @@ fn rewrite(part: Part, is_in_essential: Bool, substitutes: [Substitute]) -> Resu
     newest = next
   }
 
-  results
+  is_wordless = part.is_essential and part.text == "" and part.children.size == 0
+  if is_wordless { recognizable(results, part.kind) } else { results }
 }
 
-fn offer(edit results: Results, take parts: List<Part>, price: Price) {
-  if results.get(parts) is some(known) and known <= price { return }
-  results[parts] = price
+// A wordless part's chain either gives it text, or leaves it as its own kind, to stay that way.
+fn recognizable(results: Results, kind: Str) -> Results {
+  var kept = Results()
+  for made, price in results {
+    has_text = made.parts[0].text != ""
+    if has_text or made.parts[0].kind == kind {
+      offer(edit kept, Rewritten { ..made, can_flatten: has_text }, price)
+    }
+  }
+
+  kept
+}
+
+fn offer<K: Key + Owned + Copy>(edit prices: Map<K, Price>, take key: K, price: Price) {
+  if prices.get(key) is some(known) and known <= price { return }
+  prices.put(key, price)
 }
 
 fn change(part: Part, is_in_essential: Bool, substitute: Substitute) -> List<Part>? {

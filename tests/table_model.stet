@@ -159,6 +159,12 @@ fn Entry.table(edit self, world: World, place: Place) -> Table {
 // Prices each length that the part can have, with its children, if it stays in this state.
 fn Entry.stay(edit self, world: World, state: State, place: Place) -> Map<Int, Price> {
   var found = Map<Int, Price>()
+
+  // A wordless part that has gained no text has to be delivered, and as its own kind.
+  is_wordless = @part.is_essential and @part.text == "" and @part.children.size == 0
+  is_as_it_was = place is :delivered(_, _) and state.kind == @part.kind
+  if is_wordless and state.chars == 0 and not is_as_it_was { return found }
+
   match place {
     :delivered(container, depth) => {
       receiver = world.receiver

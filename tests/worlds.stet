@@ -48,6 +48,17 @@ pub fn World.crowded(seed: Int, size: Int) -> World {
   World { record, receiver, substitutes }
 }
 
+// The same world, but about this share of its innermost parts are essential and have no text.
+pub fn World.with_wordless(take self, seed: Int, share: F64) -> World {
+  var rng = random.new(~seed)
+  World { ..self, record: with_wordless(edit rng, @record, share) }
+}
+
+fn with_wordless(edit rng: Rng, part: Part, share: F64) -> Part {
+  if part.children.is_empty() and rng.chance(share) { return Part.leaf(part.kind, "").essential() }
+  Part { ..part, children: part.children.map(child => with_wordless(edit rng, child, share)) }
+}
+
 const kinds: List<Text> = ["a", "b", "c"]
 
 fn any_kind(edit rng: Rng) -> Text { kinds[rng.below(kinds.size)] }
