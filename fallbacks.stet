@@ -14,6 +14,7 @@ import ./src/receiver
 import ./src/record
 import ./src/search
 import ./src/substitute
+import ./src/wordless { empty_count, unlabeled_count }
 
 pub type Part = record.Part
 pub type Receiver = receiver.Receiver
@@ -69,6 +70,15 @@ pub fn adapt(original: Part, target: Receiver, substitutes: [Substitute]) -> Ada
   claim if succeeds {
     every loss in result.losses {
       removes_nothing_essential(before, loss.path, loss.substitute.change)
+    }
+  }
+
+  // No essential part vanishes for having no text. For each that wasn't given some by a loss of its
+  // own, the result has an essential part of the same kind.
+  claim every kind: Text {
+    if succeeds {
+      empty_count(tree_of(result.record, false), kind)
+        >= unlabeled_count(original, kind, [], result.losses)
     }
   }
 
