@@ -57,6 +57,8 @@ type Node {
   is_protected: Bool,
   // It's protected, or something inside it is.
   has_protected: Bool,
+  // It's marked essential itself, and has no text and no children.
+  is_wordless: Bool = false,
   // The part that this stands for.
   tree: ProofOnly<Tree>,
 }
@@ -100,8 +102,17 @@ fn Node.new(
     children,
     is_protected,
     has_protected,
+    is_wordless: part.is_essential and part.text.is_empty() and part.children.is_empty(),
     tree,
   }
+}
+
+// Whether this is a wordless part to which its chain has given no text.
+fn Node.is_blank_as(self, form: Form) -> Bool { @is_wordless and form.chars == 0 }
+
+// A blank part's kind is all that it says, so it's lost if that changes, or if it's flattened.
+fn Node.is_lost_as(self, form: Form, slot: Slot) -> Bool {
+  @is_blank_as(form) and (form.kind != @kind or slot is :pieces(_, _))
 }
 
 type Slot =
@@ -240,6 +251,7 @@ fn Search.keep(self, edit memo: Memo, node: Node, form: Form, slot: Slot) -> Fro
   claim finishes(@task(node.tree, slot), @bounds_in(slot), result, form, [])
 
   proof cannot_stay(self, node.tree, form, slot)
+  if node.is_lost_as(form, slot) { return [] }
   inner = @slot_within(form, slot) else return []
   needs_children = inner is :inside(kind, _) and @receiver.kinds[kind].needs_children
   families = @children_of(edit memo, node, form, inner)
@@ -379,8 +391,9 @@ fn Search.bounds(self, slot: Slot) -> Bounds {
 }
 
 // Returns the forms of a part that are worth having, by Dijkstra's algorithm. They're met cheapest
-// first, so a chain that comes back to a kind only goes on if its text is shorter than before. That
-// can't happen forever, which is why circular substitutes can't cause a loop.
+// first, so a chain that comes back to a kind only goes on if its text is shorter than before, or
+// if it has since been flattened or stopped being blank. That can't happen forever, which is why
+// circular substitutes can't cause a loop.
 fn Search.forms(self, edit memo: Memo, node: Node) -> Frozen<List<Form>> {
   proved require @can_use(memo, node)
   claim @can_use(memo, node) and memo.trees == old memo.trees
@@ -398,7 +411,8 @@ fn Search.forms(self, edit memo: Memo, node: Node) -> Frozen<List<Form>> {
 
   proof original_is_real(@rules(), node.tree, original)
 
-  // Each kind that has substitutes has two entries: before flattening, and after.
+  // Each kind that has substitutes has two entries: before flattening, and after. A wordless part
+  // is flat from the start, and uses the first while it's blank, since it may need the longer text.
   var shortest: List<Amount> = List.filled(2 * @by_kind.size, @too_long + 1)
   var pending = Heap<Form>(), forms = List<Form>()
 
@@ -421,7 +435,7 @@ fn Search.forms(self, edit memo: Memo, node: Node) -> Frozen<List<Form>> {
     decreases (shortest.sum(), pending.size)
 
     if @by_kind.position(form.kind) is some(position) {
-      entry = 2 * position + if form.is_flat { 1 } else { 0 }
+      entry = 2 * position + if form.is_flat and not node.is_blank_as(form) { 1 } else { 0 }
       if form.chars >= shortest[entry] { continue }
       shortest[entry] = form.chars
       indexes = @substitutes_for(form.kind)
