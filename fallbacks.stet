@@ -8,7 +8,7 @@ import ./src/essentials {
   is_subsequence, protected_count, protected_text, removes_nothing_essential, separate_count,
 }
 import ./src/limits
-import ./src/meaning { is_rewriting, outcome, total_cost, tree_of }
+import ./src/meaning { given_tree, is_rewriting, keeps_wordless, outcome, total_cost, tree_of }
 import ./src/moves
 import ./src/receiver
 import ./src/record
@@ -73,6 +73,9 @@ pub fn adapt(original: Part, target: Receiver, substitutes: [Substitute]) -> Ada
     }
   }
 
+  // Each wordless part arrives as a part of its own kind, or with text that its own chain gave it.
+  claim if succeeds { keeps_wordless(original, result.losses) }
+
   // No essential part vanishes for having no text. For each that wasn't given some by a loss of its
   // own, the result has an essential part of the same kind.
   claim every kind: Text {
@@ -85,10 +88,13 @@ pub fn adapt(original: Part, target: Receiver, substitutes: [Substitute]) -> Ada
   // Circular substitutes can't cause a loop.
   claim terminates
 
-  // If any use of the declared substitutes makes the record fit, this succeeds, and costs no more.
+  // If any use of the declared substitutes keeps the wordless parts and makes the record fit, this
+  // succeeds, and costs no more.
   claim every losses: List<Loss> {
     every other: Part {
-      if is_rewriting(original, substitutes, losses, other) and target.accepts(other) {
+      if is_rewriting(original, substitutes, losses, other)
+          and keeps_wordless(original, losses)
+          and target.accepts(other) {
         succeeds and total_cost(result.losses) <= total_cost(losses)
       }
     }
@@ -110,6 +116,7 @@ pub fn adapt(original: Part, target: Receiver, substitutes: [Substitute]) -> Ada
 
   proof essentials.nothing_is_lost(original, [])
   proof meaning.no_losses_change_nothing(before, [])
+  proof wordless.no_losses_keep_wordless(original)
   if target.supports(original) { return Adapted { record: original, losses: [] } }
 
   // Weighing sizes is the slow part of the search, and a limit slows it even if it's never reached.
@@ -129,10 +136,15 @@ pub fn adapt(original: Part, target: Receiver, substitutes: [Substitute]) -> Ada
 
 // The search only makes a plan. The record is built by replaying that plan's account.
 fn rewrite(original: Part, target: Receiver, substitutes: [Substitute]) -> Adapted? {
-  claim if result is some(adapted) { target.accepts(adapted.record) }
+  claim if result is some(adapted) {
+    target.accepts(adapted.record) and keeps_wordless(original, adapted.losses)
+  }
+
   claim every losses: List<Loss> {
     every other: Part {
-      if is_rewriting(original, substitutes, losses, other) and target.accepts(other) {
+      if is_rewriting(original, substitutes, losses, other)
+          and keeps_wordless(original, losses)
+          and target.accepts(other) {
         result is some(adapted) and total_cost(adapted.losses) <= total_cost(losses)
       }
     }
@@ -143,14 +155,15 @@ fn rewrite(original: Part, target: Receiver, substitutes: [Substitute]) -> Adapt
     Loss { path: step.path, substitute: substitutes[step.substitute] }
   })
 
-  proof moves.account_follows_moves(
-    moves.moves_of(plan),
-    tree_of(original, false),
-    substitutes,
-    losses,
-  )
+  spec given = given_tree(original, false)
+  proof moves.account_follows_moves(moves.moves_of(plan), given, substitutes, losses)
+  proof wordless.given_replays_alike(original, losses)
   rewritten = account.replay(original, losses) else plan_is_broken()
-  proof search.supported_is_accepted(target, rewritten)
+  proof if meaning.replayed(given, [], losses, 0) is some(end) {
+    search.supported_is_accepted(target, rewritten, end.trees[0])
+  }
+
+  proof wordless.nothing_vanishes(original, losses)
   proof essentials.nothing_is_lost(original, losses)
   Adapted { record: rewritten, losses }
 }

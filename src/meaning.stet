@@ -7,7 +7,15 @@ import ./substitute { Flattening, Substitute }
 
 // A part as a proof sees it. Its text is a list of code points, and it's protected if it's
 // essential or inside a part that is.
-pub spec data Tree { kind: Text, text: List<Int>, is_protected: Bool, children: List<Tree> }
+pub spec data Tree {
+  kind: Text,
+  text: List<Int>,
+  is_protected: Bool,
+  children: List<Tree>,
+  // The kind that it had in the record that was given, if it was wordless there. A part doesn't
+  // show that once it has been changed, so only `given_tree` sets this.
+  wordless_kind: Text? = none,
+}
 
 pub spec fn tree_of(part: Part, is_covered: Bool) -> Tree {
   is_protected = is_covered or part.is_essential
@@ -18,6 +26,22 @@ pub spec fn tree_of(part: Part, is_covered: Bool) -> Tree {
 pub spec fn trees_of(parts: [Part], is_covered: Bool) -> List<Tree> {
   parts.map(part => tree_of(part, is_covered))
 }
+
+// The same as `tree_of`, for a part of the record that's given.
+pub spec fn given_tree(part: Part, is_covered: Bool) -> Tree {
+  is_protected = is_covered or part.is_essential
+  is_wordless = part.is_essential and part.text.size == 0 and part.children.size == 0
+  Tree {
+    kind: part.kind,
+    text: utf8_chars(part.text),
+    is_protected,
+    children: part.children.map(child => given_tree(child, is_protected)),
+    wordless_kind: if is_wordless { part.kind } else { none },
+  }
+}
+
+// It was wordless, and its own chain has given it no text.
+pub spec fn is_blank(tree: Tree) -> Bool { tree.wordless_kind is not none and tree.text.size == 0 }
 
 pub spec fn has_protected(tree: Tree) -> Bool {
   tree.is_protected or any child in tree.children { has_protected(child) }
@@ -41,6 +65,7 @@ pub spec fn effect(substitute: Substitute, tree: Tree) -> List<Tree>? {
           text: flat_text(tree, how),
           is_protected: has_protected(tree),
           children: [],
+          wordless_kind: tree.wordless_kind,
         },
       ]
     }
@@ -60,8 +85,11 @@ pub spec fn effect(substitute: Substitute, tree: Tree) -> List<Tree>? {
   }
 }
 
+// Flattening would leave nothing of a blank part, so it can't be a piece.
 pub spec fn are_pieces(trees: [Tree], kind: Text) -> Bool {
-  every tree in trees { tree.kind == kind and tree.children.size == 0 }
+  every tree in trees {
+    tree.kind == kind and tree.children.size == 0 and not is_blank(tree)
+  }
 }
 
 pub spec fn flat_text(tree: Tree, how: Flattening) -> List<Int> {
@@ -101,6 +129,18 @@ pub spec fn is_rewriting(
   rewritten: Part,
 ) -> Bool {
   are_declared(losses, substitutes) and outcome(record, losses) == tree_of(rewritten, false)
+}
+
+// Whether each wordless part gets text from its own chain, or else ends up as a part of its own, of
+// its original kind. The losses can't be followed if they flatten a blank part with others.
+pub spec fn keeps_wordless(record: Part, losses: [Loss]) -> Bool {
+  end = replayed(given_tree(record, false), [], losses, 0) else return false
+  every tree in end.trees { blanks_keep_their_kinds(tree) }
+}
+
+pub spec fn blanks_keep_their_kinds(tree: Tree) -> Bool {
+  (if is_blank(tree) { tree.wordless_kind == tree.kind })
+    and every child in tree.children { blanks_keep_their_kinds(child) }
 }
 
 // Follows the losses, from this one on, for the part at this path: its children's, and then its

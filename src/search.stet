@@ -12,7 +12,7 @@ part blame, budget, ways, proofs/real, proofs/forms, proofs/complete, proofs/che
 
 import ./account { Loss }
 import ./frontier { Amount, Bound, Bounds, Extent, Focus, Frontier, Outcome, Price, is_in_order }
-import ./meaning { is_rewriting, total_cost }
+import ./meaning { is_rewriting, keeps_wordless, total_cost }
 import ./plan { Plan }
 import ./receiver { Receiver, is_within }
 import ./record { Part }
@@ -20,15 +20,17 @@ import ./substitute { Flattening, Substitute }
 
 pub fn cheapest_plan(record: Part, receiver: Receiver, substitutes: [Substitute]) -> Plan? {
   claim if result is some(plan) {
-    makes_fit(moves_of(plan), tree_of(record, false), receiver, substitutes)
+    makes_fit(moves_of(plan), given_tree(record, false), receiver, substitutes)
   }
 
   // If any account makes the record fit, a plan is found, and costs no more.
   claim every losses: List<Loss> {
     every rewritten: Part {
-      if is_rewriting(record, substitutes, losses, rewritten) and receiver.accepts(rewritten) {
+      if is_rewriting(record, substitutes, losses, rewritten)
+          and keeps_wordless(record, losses)
+          and receiver.accepts(rewritten) {
         result is some(plan)
-          and follow(moves_of(plan), tree_of(record, false), substitutes) is some(made)
+          and follow(moves_of(plan), given_tree(record, false), substitutes) is some(made)
           and made.cost <= total_cost(losses)
       }
     }
@@ -67,6 +69,11 @@ type Node {
   claim every at, child in @children { child.tree == @tree.children[at] }
   claim @is_protected == @tree.is_protected and @has_protected == has_protected(@tree)
   claim passes_protection_on(@tree)
+  claim if @is_wordless {
+    @tree.wordless_kind == @tree.kind and @children.size == 0
+  } else {
+    @tree.wordless_kind is none
+  }
 
 fn Node.new(
   part: Part,
@@ -76,7 +83,7 @@ fn Node.new(
 ) -> Node {
   proved require trees.size == next_id
   claim trees.size == next_id and (old trees).is_prefix_of(trees)
-  claim result.tree == tree_of(part, is_covered) and is_listed(result, trees)
+  claim result.tree == given_tree(part, is_covered) and is_listed(result, trees)
 
   is_protected = is_covered or part.is_essential
   var children = List<Node>()
@@ -91,7 +98,7 @@ fn Node.new(
 
   id = next_id
   next_id += 1
-  tree: ProofOnly<Tree> = proof_only(tree_of(part, is_covered))
+  tree: ProofOnly<Tree> = proof_only(given_tree(part, is_covered))
 
   trees = proof_only(trees + [tree])
   has_protected = is_protected or children.any(child => child.has_protected)
@@ -428,10 +435,10 @@ fn Search.forms(self, edit memo: Memo, node: Node) -> Frozen<List<Form>> {
 
     invariant met.size > 0 and is_original(node.tree, met[0])
     invariant every it in met {
-      is_covered_by(forms, it) or is_covered_by(pending.items(), it)
+      is_covered_by(node.tree, forms, it) or is_covered_by(node.tree, pending.items(), it)
     }
 
-    invariant records_lengths(self, shortest, forms)
+    invariant records_lengths(self, node.tree, shortest, forms)
     decreases (shortest.sum(), pending.size)
 
     if @by_kind.position(form.kind) is some(position) {
@@ -445,7 +452,8 @@ fn Search.forms(self, edit memo: Memo, node: Node) -> Frozen<List<Form>> {
         invariant every it in forms { is_expanded(@rules(), node.tree, it, met) }
         invariant met.size > 0 and is_original(node.tree, met[0])
         invariant every it in met {
-          is_covered_by(forms + [form], it) or is_covered_by(pending.items(), it)
+          is_covered_by(node.tree, forms + [form], it)
+            or is_covered_by(node.tree, pending.items(), it)
         }
 
         invariant every it in indexes[..at] { leads_on(@rules(), node.tree, form, it, met) }

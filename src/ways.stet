@@ -4,7 +4,7 @@
 part of search
 
 import ./frontier { counted, has_parts_for, weight_of }
-import ./meaning { Tree, has_protected, tree_of }
+import ./meaning { Tree, given_tree, has_protected, is_blank, tree_of }
 import ./moves { Made, Move, ends_in_removal, follow, follow_children, moves_of }
 
 // What stays the same through every run of a search.
@@ -43,15 +43,17 @@ spec fn suits(receiver: Receiver, slot: Slot, tree: Tree) -> Bool {
     :inside(kind, levels) => receiver.kinds.get(kind) is some(support)
       and support.holds.has(tree.kind)
       and takes(receiver, tree, levels)
-    :pieces(kind, _) => tree.kind == kind and tree.children.size == 0
+    :pieces(kind, _) => tree.kind == kind and tree.children.size == 0 and not is_blank(tree)
     :nowhere => false
   }
 }
 
-// Whether the receiver takes this part with this many levels left, if no text counts but its own.
+// Whether the receiver takes this part with this many levels left, if no text counts but its own,
+// and no blank part in it has changed its kind.
 spec fn takes(receiver: Receiver, tree: Tree, levels: Size?) -> Bool {
   support = receiver.kinds.get(tree.kind) else return false
   levels != 0
+    and (if is_blank(tree) { tree.wordless_kind == tree.kind })
     and is_under(tree.text.size, support.max_chars)
     and is_under(tree.text.size, receiver.max_total_chars)
     and is_under(tree.children.size, support.max_children)
@@ -116,6 +118,14 @@ spec fn is_protected_as(tree: Tree, form: Form) -> Bool {
   if form.is_flat { has_protected(tree) } else { tree.is_protected }
 }
 
+spec fn is_blank_in(tree: Tree, form: Form) -> Bool {
+  tree.wordless_kind is not none and form.chars == 0
+}
+
+spec fn is_lost_in(tree: Tree, form: Form, slot: Slot) -> Bool {
+  is_blank_in(tree, form) and (tree.wordless_kind != form.kind or slot is :pieces(_, _))
+}
+
 // However the children are adapted first, the form's plan then makes just what the form says.
 spec fn is_real_form(rules: Rules, tree: Tree, form: Form) -> Bool {
   opaque
@@ -133,6 +143,7 @@ spec fn is_real_after(rules: Rules, tree: Tree, form: Form, first: [Move]) -> Bo
     and made.trees.size == 1
     and made.trees[0].kind == form.kind
     and min(made.trees[0].text.size, rules.too_long) == form.chars
+    and made.trees[0].wordless_kind == tree.wordless_kind
     and made.trees[0].is_protected == is_protected_as(tree, form)
     and made.trees[0].children == inner.trees
 }
@@ -316,6 +327,8 @@ spec fn stands_for(rules: Rules, tree: Tree, form: Form, moves: [Move]) -> Bool 
     and made.trees.size == 1
     and made.trees[0].kind == form.kind
     and form.chars <= made.trees[0].text.size
+    and made.trees[0].wordless_kind == tree.wordless_kind
+    and is_blank(made.trees[0]) == is_blank_in(tree, form)
     and made.trees[0].is_protected == is_protected_as(tree, form)
     and made.trees[0].children == inner.trees
 }

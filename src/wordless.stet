@@ -1,6 +1,8 @@
 // What it means that no wordless part vanishes. This looks only at the record, the account and the
 // result, and not at how meaning.stet states the rule. Only claims use this file.
 
+part proofs/wordless
+
 import ./account { Loss }
 import ./meaning { Tree }
 import ./record { Part }

@@ -3,6 +3,7 @@
 
 part of search
 
+import ../meaning { replayed }
 import ../moves { moves_follow_account, moves_in }
 
 // A way to make the whole record into one part that the receiver supports, but for its total text.
@@ -114,10 +115,11 @@ proof fn margin_is_enough(
 
 // Turns a rival account into moves, for the claims about the search to speak of.
 proof fn rival_is_a_way(rules: Rules, record: Part, losses: [Loss], rewritten: Part) {
-  spec tree = tree_of(record, false)
+  spec tree = given_tree(record, false)
   spec script = Script { moves: moves_in(losses, tree, rules.substitutes) }
 
   require is_rewriting(record, rules.substitutes, losses, rewritten),
+    keeps_wordless(record, losses),
     rules.receiver.accepts(rewritten)
 
   claim whole_way(rules, tree, script.moves) is some(way)
@@ -125,14 +127,18 @@ proof fn rival_is_a_way(rules: Rules, record: Part, losses: [Loss], rewritten: P
     and is_under(way.chars, rules.receiver.max_total_chars)
 
   moves_follow_account(losses, tree, rules.substitutes)
-  supported_is_accepted(rules.receiver, rewritten)
+  given_replays_alike(record, losses)
+  if replayed(tree, [], losses, 0) is some(end) {
+    supported_is_accepted(rules.receiver, rewritten, end.trees[0])
+  }
 }
 
 proof fn cheapest_beats_accounts(rules: Rules, record: Part, found: Outcome<Plan>?) {
-  require is_cheapest(rules, tree_of(record, false), found)
+  require is_cheapest(rules, given_tree(record, false), found)
   claim every losses: List<Loss> {
     every rewritten: Part {
       if is_rewriting(record, rules.substitutes, losses, rewritten)
+          and keeps_wordless(record, losses)
           and rules.receiver.accepts(rewritten) {
         found is some(best) and best.price.cost <= total_cost(losses)
       }

@@ -216,6 +216,7 @@ proof fn staying_splits(
     and search.children_task(tree, child_count(tree, form), inner)
         .way(child_moves(moves, form.is_flat))
       is some(children)
+    and not is_lost_in(tree, form, slot)
     and way.parts == 1
     and form.price.cost + children.cost <= way.cost
     and form.chars + gap_in(slot) + children.chars <= way.chars
@@ -233,12 +234,12 @@ proof fn staying_splits(
 
 proof fn cannot_stay(search: Search, tree: Tree, form: Form, slot: Slot) {
   spec task = search.task(tree, slot)
+  spec is_refused = is_lost_in(tree, form, slot)
+    or slot_inside(search.receiver, slot, form.kind, form.chars) is none
 
-  claim if slot_inside(search.receiver, slot, form.kind, form.chars) is none {
-    finishes(task, search.bounds_in(slot), [], form, [])
-  }
+  claim if is_refused { finishes(task, search.bounds_in(slot), [], form, []) }
 
-  if slot_inside(search.receiver, slot, form.kind, form.chars) is none {
+  if is_refused {
     prove every script: Script {
       if stands_for(task.rules, tree, form, script.moves) { task.way(script.moves) is none }
     }
@@ -275,6 +276,7 @@ proof fn keeping_finishes(
 
   require is_real_form(search.rules(), tree, form),
     slot_inside(search.receiver, slot, form.kind, form.chars) == inner
+  require not is_lost_in(tree, form, slot)
   require is_complete(inner_task, inner_bounds, children),
     are_kept(search.receiver, form, slot, inner, children, kept)
 
@@ -356,6 +358,7 @@ proof fn staying_beats(
 
   require is_real_form(search.rules(), tree, form),
     is_around(search, form, slot, inner, inside, way)
+  require not is_lost_in(tree, form, slot)
 
   claim if is_beaten(inner_task, inner_bounds, inside) { is_beaten(task, bounds, way) }
 

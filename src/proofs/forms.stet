@@ -2,15 +2,16 @@
 
 part of search
 
-spec fn covers(form: Form, other: Form) -> Bool {
+spec fn covers(tree: Tree, form: Form, other: Form) -> Bool {
   form.kind == other.kind
     and form.is_flat == other.is_flat
+    and is_blank_in(tree, form) == is_blank_in(tree, other)
     and form.chars <= other.chars
     and form.price.cost <= other.price.cost
 }
 
-spec fn is_covered_by(forms: [Form], other: Form) -> Bool {
-  any form in forms { covers(form, other) }
+spec fn is_covered_by(tree: Tree, forms: [Form], other: Form) -> Bool {
+  any form in forms { covers(tree, form, other) }
 }
 
 // Every substitute for this form's kind leads to forms that have been met.
@@ -27,13 +28,13 @@ spec fn is_queue(rules: Rules, tree: Tree, pending: [Form], done: [Form]) -> Boo
   }
 }
 
-// Each entry that has been set is the length of a form that was kept, of that kind and flatness.
-spec fn records_lengths(search: Search, shortest: [Int], forms: [Form]) -> Bool {
+// Each entry that has been set is the length of a form that was kept, of that kind and stage.
+spec fn records_lengths(search: Search, tree: Tree, shortest: [Int], forms: [Form]) -> Bool {
   every entry, chars in shortest {
     chars > search.too_long or any form in forms {
       form.chars == chars
         and search.by_kind.position(form.kind) is some(position)
-        and entry == 2 * position + Int(form.is_flat)
+        and entry == 2 * position + Int(form.is_flat and not is_blank_in(tree, form))
     }
   }
 }
@@ -73,7 +74,7 @@ proof fn flattening_leads_on(
   require 0 <= index < rules.substitutes.size,
     rules.substitutes[index].change == :flatten(how),
     gap == utf8_chars(how.between).size
-  require is_complete(task, bounds, pieces)
+  require is_complete(task, bounds, pieces), tree.wordless_kind is none or tree.children.size == 0
   require next.size == pieces.size,
     every at, it in pieces { is_flattened(rules, form, index, it, next[at]) }
 
@@ -101,6 +102,7 @@ spec fn is_original(tree: Tree, form: Form) -> Bool {
   form.kind == tree.kind
     and form.is_flat == (tree.children.size == 0)
     and form.chars <= tree.text.size
+    and is_blank_in(tree, form) == is_blank(tree)
     and form.price.cost == 0
 }
 
@@ -108,7 +110,7 @@ spec fn is_closed(rules: Rules, tree: Tree, forms: [Form], met: [Form]) -> Bool 
   met.size > 0
     and is_original(tree, met[0])
     and (every form in forms { is_expanded(rules, tree, form, met) })
-    and every form in met { is_covered_by(forms, form) }
+    and every form in met { is_covered_by(tree, forms, form) }
 }
 
 proof fn closed_has_all_forms(rules: Rules, tree: Tree, forms: [Form], met: [Form]) {

@@ -4,26 +4,28 @@
 part of search
 
 import ../frontier { is_sum }
-import ../meaning { any_protected, are_pieces, effect, flat_text, joined }
+import ../meaning { any_protected, are_pieces, blanks_keep_their_kinds, effect, flat_text, joined }
 import ../moves { before_visit, in_visit }
 import ../record { total_chars }
 import ../essentials
+import ../wordless { given_replays_alike, plain }
 
-// What the search means by a supported record is what the receiver does.
-pub proof fn supported_is_accepted(receiver: Receiver, record: Part) {
-  claim is_supported(receiver, tree_of(record, false)) == receiver.accepts(record)
+// What the search means by a supported record is what the receiver does, if no blank part in it has
+// changed its kind.
+pub proof fn supported_is_accepted(receiver: Receiver, record: Part, tree: Tree) {
+  require plain(tree) == tree_of(record, false)
+  claim is_supported(receiver, tree) == (receiver.accepts(record) and blanks_keep_their_kinds(tree))
 
-  chars_agree(record, false)
-  takes_is_accepts(receiver, record, false, 1, receiver.max_depth)
+  chars_agree(record, false, tree)
+  takes_is_accepts(receiver, record, false, tree, 1, receiver.max_depth)
 }
 
-proof fn chars_agree(part: Part, is_covered: Bool) {
-  claim all_chars(tree_of(part, is_covered)) == total_chars(part)
+proof fn chars_agree(part: Part, is_covered: Bool, tree: Tree) {
+  require plain(tree) == tree_of(part, is_covered)
+  claim all_chars(tree) == total_chars(part)
 
-  prove every child in part.children {
-    all_chars(tree_of(child, is_covered or part.is_essential)) == total_chars(child)
-  } by {
-    chars_agree(child, is_covered or part.is_essential)
+  prove every at, child in part.children { all_chars(tree.children[at]) == total_chars(child) } by {
+    chars_agree(child, tree.is_protected, tree.children[at])
   }
 }
 
@@ -31,22 +33,31 @@ proof fn takes_is_accepts(
   receiver: Receiver,
   part: Part,
   is_covered: Bool,
+  tree: Tree,
   depth: Int,
   levels: Size?,
 ) {
-  spec tree = tree_of(part, is_covered)
-
+  require plain(tree) == tree_of(part, is_covered)
   require if receiver.max_depth is some(most) { levels == most - depth + 1 } else { levels is none }
 
   claim if is_under(all_chars(tree), receiver.max_total_chars) {
-    takes(receiver, tree, levels) == receiver.accepts_at(part, depth)
+    takes(receiver, tree, levels)
+      == (receiver.accepts_at(part, depth) and blanks_keep_their_kinds(tree))
   }
 
   if levels != 0 and is_under(all_chars(tree), receiver.max_total_chars) {
     prove every at, child in part.children {
-      takes(receiver, tree.children[at], one_less(levels)) == receiver.accepts_at(child, depth + 1)
+      takes(receiver, tree.children[at], one_less(levels))
+        == (receiver.accepts_at(child, depth + 1) and blanks_keep_their_kinds(tree.children[at]))
     } by {
-      takes_is_accepts(receiver, child, tree.is_protected, depth + 1, one_less(levels))
+      takes_is_accepts(
+        receiver,
+        child,
+        tree.is_protected,
+        tree.children[at],
+        depth + 1,
+        one_less(levels),
+      )
     }
   }
 }
@@ -340,9 +351,13 @@ spec fn needs_children_in(receiver: Receiver, slot: Slot) -> Bool {
 }
 
 // A part suits a slot exactly when it can stay there, and its children suit the slot that it gives.
+// A blank one also has to be of its own kind, and not a piece.
 proof fn suits_by_children(search: Search, slot: Slot, tree: Tree) {
   claim suits(search.receiver, slot, tree)
     == (slot_inside(search.receiver, slot, tree.kind, tree.text.size) is some(inner)
+      and (if is_blank(tree) {
+        tree.wordless_kind == tree.kind and slot is not :pieces(_, _)
+      })
       and all_suit(search.receiver, inner, tree.children)
       and counted(search.bounds_in(inner).parts, tree.children.size) is not none
       and if needs_children_in(search.receiver, inner) { tree.children.size > 0 })
@@ -369,6 +384,7 @@ proof fn staying_is_a_way(
 ) {
   require is_real_form(search.rules(), tree, form),
     slot_inside(search.receiver, slot, form.kind, form.chars) == inner
+  require not is_lost_in(tree, form, slot)
   require search.children_task(tree, child_count(tree, form), inner).way(first) == children
   require counted(search.bounds_in(inner).parts, children.parts) is not none
   require if needs_children_in(search.receiver, inner) { children.parts > 0 }
@@ -398,6 +414,7 @@ proof fn kept_is_real(
 
   require is_real_form(search.rules(), tree, form),
     slot_inside(search.receiver, slot, form.kind, form.chars) == inner
+  require not is_lost_in(tree, form, slot)
   require is_real(task, search.bounds_in(inner), children), is_kept(form, slot, children, kept)
   require if needs_children_in(search.receiver, inner) { children.extent.parts > 0 }
 
