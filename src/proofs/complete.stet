@@ -155,6 +155,8 @@ proof fn combined_is_complete(
     if longer.way(script.moves) is some(way) and allows(bounds, way) {
       ways_split(task, count, bounds, script.moves, way)
       complete_settles(task, bounds, earlier, before_visit(script.moves, count))
+
+      // The way for the last child is settled too, so the pair of their matches settles the whole.
       complete_settles(next_child(task, count), bounds, placed, in_visit(script.moves, count))
       if task.way(before_visit(script.moves, count)) is some(a)
           and next_child(task, count).way(in_visit(script.moves, count)) is some(b)

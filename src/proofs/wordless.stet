@@ -90,9 +90,7 @@ proof fn replay_is_alike(tree: Tree, path: [Int], losses: [Loss], from: Int) {
 
   children_are_alike(tree, tree.children.size, path, losses, from)
   if replayed_children(tree, tree.children.size, path, losses, from) is some(inner) {
-    rebuilt = Tree { ..tree, children: inner.trees }
-    chain_is_alike([rebuilt], path, losses, inner.done)
-    prove all_plain([rebuilt]) == [Tree { ..plain(tree), children: all_plain(inner.trees) }]
+    chain_is_alike([Tree { ..tree, children: inner.trees }], path, losses, inner.done)
   }
 }
 
@@ -120,7 +118,6 @@ pub proof fn no_losses_keep_wordless(record: Part) {
   claim keeps_wordless(record, []) and has_every_unlabeled(record, [], tree_of(record, false))
 
   given_is_alike(record, false)
-  no_losses_change_nothing(given_tree(record, false), [])
   no_losses_change_nothing(tree_of(record, false), [])
   nothing_vanishes(record, [])
 }
