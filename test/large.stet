@@ -3,7 +3,7 @@
 import fallbacks { Part, Receiver, Substitute, Support, adapt }
 import ../tests/knapsack { Knapsack }
 
-type Shape = unlimited | roomy | tight | flattened | deep
+type Shape = unlimited | roomy | tight | flattened | deep | wordless
 
 const line = "ten chars."
 
@@ -14,6 +14,8 @@ fn substitutes() -> List<Substitute> {
     Substitute.drop("bold", cost: 3),
     Substitute.unwrap("section", cost: 1),
     Substitute.flatten("page", to: "text", cost: 1),
+    Substitute.rename("image", to: "text", cost: 1),
+    Substitute.flatten("image", to: "text", cost: 4, before: "[image]"),
   ]
 }
 
@@ -48,6 +50,10 @@ fn job(shape: Shape, size: Size) -> Job {
       var nested = Part.leaf("text", line)
       for _ in 0..size { nested = Part.of("section", [nested]) }
       Job { record: Part.of("message", [nested]), cost: size }
+    }
+    :wordless => {
+      page = Part.of("page", List.filled(size, Part.leaf("image", "").essential()))
+      Job { record: Part.of("message", [page]), cost: 4 * size + 1 }
     }
   }
 }
@@ -99,10 +105,12 @@ fn main() -> u8 {
     is_cheapest(:tight, 10_000),
     is_cheapest(:flattened, 10_000),
     is_cheapest(:deep, 2000),
+    is_cheapest(:wordless, 100_000),
     is_cheapest_when_crowded(1000),
     blames_last_part(:roomy, 100_000),
     blames_last_part(:flattened, 10_000),
     blames_last_part(:deep, 2000),
+    blames_last_part(:wordless, 100_000),
   ]
 
   if passed.has(false) { 1 } else { 0 }
