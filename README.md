@@ -71,6 +71,15 @@ A part's children are adapted first, and then the part itself goes through a cha
 
 Chains can end in a drop: if a table can become text and text can be dropped, then so can a table.
 
+## Wordless parts
+A part is *wordless* if, in the record that's given, it's marked essential itself, and has no text and no children, like a QR code with no description. Its kind is all that it says, so it has to reach the result in one of two ways:
+- As a part of its own, of its original kind. It may still move up when a part around it is unwrapped.
+- With some text that its own chain gave it, as `flatten("image", to: "text", cost: 4, before: "[image]")` does. Any character counts. The chain may pass through other kinds while it's still empty, and the text may then be flattened with its neighbors. What a part around it adds, such as a separator or brackets, doesn't count.
+
+Any other way isn't a fit, so `adapt` takes the cheapest that's left, or fails with `NoFit`. The package can't know which kinds show anything when they're empty, so the rule has two limits:
+- An empty part that's only inside an essential one, such as a table's empty cell, isn't protected in this way unless it's marked too. Nor is a part that has children.
+- A wordless part is refused even a harmless change, such as a rename from gif to image, or an empty text being flattened with its neighbors. Giving it a description lifts that.
+
 ## Results
 `adapt` returns the `record`, its `losses` and their `cost()`. Each loss has the `substitute` that was used, and the `path` to the part in the original record, as in `[2, 0]` for the first child of the third child.
 
@@ -82,6 +91,7 @@ These times are from an optimized build of test/large.stet.
 | Record | Time |
 |-|-|
 | 100,000 parts, where no limit on size gets in the way | 0.15 s |
+| 100,000 wordless parts, each given text and then flattened together | 0.3 s |
 | 10,000 parts, cut down to 4,000 characters | 0.2 s |
 | 1,000 parts of varied lengths and costs, cut down to 100 parts and 1,200 characters | 0.2 s |
 
@@ -103,19 +113,20 @@ Somewhere between 50,000 and 100,000 levels of nesting, the stack overflows, whi
 For every record, receiver and list of substitutes:
 - The receiver supports the result. `supports` is true exactly when a record meets every rule in the table of receivers.
 - A record that's already supported comes back unchanged, with no losses.
-- If the declared substitutes can make the record fit, `adapt` doesn't fail with `NoFit`, and no other way to make it fit costs less. That's among all the ways to adapt each part's children and then give it a chain, however long.
+- If the declared substitutes can make the record fit within the rule on wordless parts, `adapt` doesn't fail with `NoFit`, and no other such way costs less. That's among all the ways to adapt each part's children and then give it a chain, however long.
 - Nothing essential is lost:
   - No loss drops an essential part, a part inside one or a part around one.
   - The result has at least as many innermost essential parts, even if they have no text, where those that were flattened together count as one.
+  - Each wordless part arrives in one of the two ways above. So for each that got no text from its own chain, the result has a separate empty, essential part of the same kind.
   - All the essential text is still essential, in the same order, and as many times as it was said. Each part's text is unbroken.
 - `adapt` always ends, however circular the substitutes are.
 - Every loss is a declared substitute, and the result is exactly what those losses make of the original, with each doing what its row above says. `cost()` is the sum of their costs.
 
-**Where the proofs stop.** They're about calls that don't panic. The package's two calls of `panic` are proved unreachable, but the compiler's guards on overflow, lookups and the depth of recursion remain, and are checked at run time. Deep nesting is the one way that we know to fail a guard. The proofs say nothing about time or memory. They take the table of substitutes as src/meaning.stet writes it, where a part inside an essential one counts as essential whether or not it's marked too.
+**Where the proofs stop.** They're about calls that don't panic. The package's two calls of `panic` are proved unreachable, but the compiler's guards on overflow, lookups and the depth of recursion remain, and are checked at run time. Deep nesting is the one way that we know to fail a guard. The proofs say nothing about time or memory. They take the table of substitutes and the rule on wordless parts as src/meaning.stet writes them, where a part inside an essential one counts as essential whether or not it's marked too.
 
 **Only tested:**
 - Which part `NoFit` names. It's compared with a model on thousands of random cases, and the models check that removing other parts doesn't help, that the parts around it fit without it, and that a container isn't named when one essential child is too long by itself.
 - How ties in cost are settled. That fewer losses win is compared with a brute-force model on records of up to 5 parts, and with a table on up to 45. That the earlier of like parts are kept is tested on random whole records, with and without a limit on total text.
 - That `Substitute.rename` and the other constructors build the substitute that you asked for, and how a loss or a failure is printed.
 
-Those models also check the lowest cost, as does a knapsack table on up to 1,000 parts. They share no code with the proofs, so they'd notice if src/meaning.stet misread this page.
+Those models also check the rule on wordless parts and the lowest cost, and a knapsack table checks the cost on up to 1,000 parts. They share no code with the proofs, so they'd notice if src/meaning.stet misread this page.
