@@ -1,7 +1,7 @@
 # Notes
 
 ## Open questions about the spec
-None.
+- May a piece of a cut part be unwrapped once nothing is left in it? The ticket only forbids dropping a piece, and lets its uncut children be dropped, so today it may. Each of those changes is paid for and listed.
 
 ## Rules that must always hold
 1. A receiver is never handed a kind, a nesting or a size that it doesn't support.
@@ -11,10 +11,14 @@ None.
 5. Circular substitutes never cause a loop.
 6. Whenever the declared substitutes can make the record fit within these rules, they do, at the lowest total cost.
 7. The account lists every change that was made, and each is one that the user declared.
+8. When a record is sent as several messages, the receiver supports every one, and there are never more than the user allowed.
+9. Cutting loses, repeats and reorders nothing. Read in order, the messages hold everything essential, and the account lists every cut and every change.
+10. No piece of a part that's cut is ever dropped.
+11. Whenever the allowed cuts and substitutes can make the record fit, they do, at the lowest total cost.
 
 ## Other rules that a user would notice
 - The lowest cost matters more than time, so there's no budget on time or memory. Nor is there a limit on a record's depth.
-- A substitute can't run the user's own code, split a part in two or add a container.
+- A substitute can't run the user's own code, split a part in two or add a container. Only a cut splits a part.
 - Of two results with the same cost, the one with fewer losses wins, so a free substitute is never used for no reason.
 - If that's a tie too, the same input always gives the same result. Under a limit on text, the shorter result tends to win. Among parts that are alike, the earlier ones are kept, even where keeping one costs more than dropping it.
 - If several parts are at fault, `NoFit` names the first. If a container needs children and none of its own has a place, it names the child.
@@ -25,3 +29,6 @@ None.
 - A child with no text still gets its separator when it's flattened, so that an empty cell keeps its column.
 - Shortening cuts between code points, so it may split a symbol that's made of several.
 - A kind in `holds` or `roots` that isn't in `kinds` is unsupported, and isn't an error.
+- Spaces and line feeds before a text's first word stay with that word, so no piece of a text is blank.
+- A cut never comes between a part's own text and its first child.
+- Each piece of a text that isn't essential may be shortened, as the whole text could.
