@@ -1,0 +1,71 @@
+// The places where a record may be cut, and what each costs.
+
+import ./account { path_text }
+import ./record { Part }
+
+// What it costs to cut through a part of each kind. A kind that isn't listed is never cut.
+pub type CutCosts = Map<Text, u32>
+
+pub type CutUnit = children | characters
+
+// A place in the original record where one message ends and the next begins.
+pub data Cut {
+  // The innermost part that it passes through.
+  path: List<Size>,
+  kind: Text,
+  // How many of that part's children or characters come before it.
+  offset: Size,
+  unit: CutUnit,
+  // The sum of the costs of that part and all those around it.
+  cost: Int,
+}
+
+Cut is Shown {
+  fn text(self) -> Text {
+    amount = match @unit {
+      :children => @offset.with_noun("child", "children")
+      :characters => @offset.with_noun("character")
+    }
+
+    "{path_text(@path)}: {@kind} cut after {amount} (cost {@cost})"
+  }
+}
+
+// Lists every cut that's allowed in a part, in reading order.
+pub fn cuts_in(part: Part, costs: CutCosts) -> List<Cut> {
+  cost = costs.get(part.kind) else return []
+  if part.children.is_empty() {
+    return word_breaks(part.text).map(offset => {
+      Cut { path: [], kind: part.kind, offset, unit: :characters, cost }
+    })
+  }
+
+  var found = List<Cut>()
+  for position, child in part.children {
+    if position > 0 {
+      found.push(Cut { path: [], kind: part.kind, offset: position, unit: :children, cost })
+    }
+
+    inner = cuts_in(child, costs)
+    found.append(inner.map(cut => Cut {
+      ..cut,
+      path: [position] + cut.path,
+      cost: cost + cut.cost,
+    }))
+  }
+
+  found
+}
+
+// Returns how many characters come before each word but the first.
+fn word_breaks(text: Str) -> List<Size> {
+  chars = text.char_list()
+  var breaks = List<Size>(), has_word = false
+  for at, char in chars {
+    if char is ' ' | '\n' { continue }
+    if has_word and chars[at - 1] is ' ' | '\n' { breaks.push(at) }
+    has_word = true
+  }
+
+  breaks
+}
