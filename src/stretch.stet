@@ -1,0 +1,52 @@
+// The stretch of a record that lies between two cuts.
+//
+// A cut is given here as an *address*, which is its path and then its offset. The empty address
+// stands for a part's own start or end.
+
+import ./record { Part }
+
+// Returns what's left of a part between two addresses.
+pub fn between(part: Part, from: [Size], to: [Size]) -> Part {
+  if from.is_empty() and to.is_empty() { return part }
+
+  start = from.first() else 0
+  if part.children.is_empty() {
+    return Part { ..part, text: chars_between(part.text, start, to.first()) }
+  }
+
+  end = match to {
+    [] => part.children.size
+    [offset] => offset
+    [position, ..] => position + 1
+  }
+
+  var children = List<Part>()
+  for position in start..end {
+    children.push(between(part.children[position], inside(from, position), inside(to, position)))
+  }
+
+  text = if from.is_empty() { part.text } else { "" }
+  Part { kind: part.kind, text, children, is_essential: part.is_essential }
+}
+
+// The address within the child at this position, which is empty unless the cut passes through it.
+fn inside(address: [Size], position: Int) -> [Size] {
+  if address.first() == position { address[1..] } else { [] }
+}
+
+fn chars_between(text: Str, start: Size, end: Size?) -> Str {
+  head = if end is some(count) { text.first_chars(count) } else { text }
+  head[head.first_chars(start).size..]
+}
+
+// Turns a path in the stretch that starts at `from` into a path in the whole record. Positions only
+// differ in the parts that the cut passes through, which are each the first child of the last.
+pub fn original_path(from: [Size], take path: List<Size>) -> List<Size> {
+  for level in 0..min(from.size, path.size) {
+    is_first = path[level] == 0
+    path[level] += from[level]
+    if not is_first { break }
+  }
+
+  path
+}
