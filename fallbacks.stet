@@ -7,9 +7,8 @@ import ./src/account
 import ./src/essentials {
   is_subsequence, protected_count, protected_text, removes_nothing_essential, separate_count,
 }
-import ./src/limits
-import ./src/meaning { given_tree, is_rewriting, keeps_wordless, outcome, total_cost, tree_of }
-import ./src/moves
+import ./src/fitting { fit }
+import ./src/meaning { is_rewriting, keeps_wordless, outcome, total_cost, tree_of }
 import ./src/receiver
 import ./src/record
 import ./src/search
@@ -24,17 +23,8 @@ pub type Change = substitute.Change
 pub type Flattening = substitute.Flattening
 pub type Shortening = substitute.Shortening
 pub type Loss = account.Loss
+pub type Adapted = fitting.Adapted
 pub type NoFit = search.NoFit
-
-// A record that the receiver supports, and what it took to get there. The losses are in order from
-// the inside out: each child's in turn, and then the part's own chain.
-pub data Adapted { record: Part, losses: List<Loss> }
-
-pub fn Adapted.cost(self) -> Int {
-  claim result == total_cost(@losses)
-
-  @losses.sum(loss => Int(loss.substitute.cost))
-}
 
 // Rewrites the record into one that the receiver supports, at the lowest total cost.
 pub fn adapt(original: Part, target: Receiver, substitutes: [Substitute]) -> Adapted fails NoFit {
@@ -119,59 +109,5 @@ pub fn adapt(original: Part, target: Receiver, substitutes: [Substitute]) -> Ada
   proof wordless.no_losses_keep_wordless(original)
   if target.supports(original) { return Adapted { record: original, losses: [] } }
 
-  // Weighing sizes is the slow part of the search, and a limit slows it even if it's never reached.
-  // So each is ignored until an answer breaks it. Once an answer fits, nothing can beat it.
-  var ignored = limits.all_of(target)
-  loop {
-    decreases ignored.size
-
-    lenient = limits.without(target, ignored)
-    adapted =
-      rewrite(original, lenient, substitutes) else fail search.blame(original, target, substitutes)
-
-    if target.supports(adapted.record) { return adapted }
-    limits.remove_broken(edit ignored, target, adapted.record)
-  }
-}
-
-// The search only makes a plan. The record is built by replaying that plan's account.
-fn rewrite(original: Part, target: Receiver, substitutes: [Substitute]) -> Adapted? {
-  claim if result is some(adapted) {
-    target.accepts(adapted.record) and keeps_wordless(original, adapted.losses)
-  }
-
-  claim every losses: List<Loss> {
-    every other: Part {
-      if is_rewriting(original, substitutes, losses, other)
-          and keeps_wordless(original, losses)
-          and target.accepts(other) {
-        result is some(adapted) and total_cost(adapted.losses) <= total_cost(losses)
-      }
-    }
-  }
-
-  plan = try search.cheapest_plan(original, target, substitutes)
-  losses = plan.steps().map(step => {
-    Loss { path: step.path, substitute: substitutes[step.substitute] }
-  })
-
-  spec given = given_tree(original, false)
-  proof moves.account_follows_moves(moves.moves_of(plan), given, substitutes, losses)
-  proof wordless.given_replays_alike(original, losses)
-  rewritten = account.replay(original, losses) else plan_is_broken()
-  proof if meaning.replayed(given, [], losses, 0) is some(end) {
-    search.supported_is_accepted(target, rewritten, end.trees[0])
-  }
-
-  proof wordless.nothing_vanishes(original, losses)
-  proof essentials.nothing_is_lost(original, losses)
-  Adapted { record: rewritten, losses }
-}
-
-// Each call has to be proved unreachable. This isn't shared with budget.stet, since every program
-// that imports the package would have to prove a `pub` function's `proved require` again.
-fn plan_is_broken() -> never {
-  proved require false
-
-  panic("the search's plan can't be followed")
+  fit(original, target, substitutes) else fail search.blame(original, target, substitutes)
 }

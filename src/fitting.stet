@@ -1,0 +1,79 @@
+// Makes a record fit in one message.
+
+import ./account { Loss }
+import ./essentials
+import ./limits
+import ./meaning { given_tree, is_rewriting, keeps_wordless, total_cost }
+import ./moves
+import ./receiver { Receiver }
+import ./record { Part }
+import ./search
+import ./substitute { Substitute }
+import ./wordless
+
+// A record that the receiver supports, and what it took to get there. The losses are in order from
+// the inside out: each child's in turn, and then the part's own chain.
+pub data Adapted { record: Part, losses: List<Loss> }
+
+pub fn Adapted.cost(self) -> Int {
+  claim result == total_cost(@losses)
+
+  @losses.sum(loss => Int(loss.substitute.cost))
+}
+
+// Returns the cheapest rewriting that the receiver supports, if there is one.
+pub fn fit(original: Part, target: Receiver, substitutes: [Substitute]) -> Adapted? {
+  // Weighing sizes is the slow part of the search, and a limit slows it even if it's never reached.
+  // So each is ignored until an answer breaks it. Once an answer fits, nothing can beat it.
+  var ignored = limits.all_of(target)
+  loop {
+    decreases ignored.size
+
+    lenient = limits.without(target, ignored)
+    adapted = try rewrite(original, lenient, substitutes)
+    if target.supports(adapted.record) { return adapted }
+    limits.remove_broken(edit ignored, target, adapted.record)
+  }
+}
+
+// The search only makes a plan. The record is built by replaying that plan's account.
+fn rewrite(original: Part, target: Receiver, substitutes: [Substitute]) -> Adapted? {
+  claim if result is some(adapted) {
+    target.accepts(adapted.record) and keeps_wordless(original, adapted.losses)
+  }
+
+  claim every losses: List<Loss> {
+    every other: Part {
+      if is_rewriting(original, substitutes, losses, other)
+          and keeps_wordless(original, losses)
+          and target.accepts(other) {
+        result is some(adapted) and total_cost(adapted.losses) <= total_cost(losses)
+      }
+    }
+  }
+
+  plan = try search.cheapest_plan(original, target, substitutes)
+  losses = plan.steps().map(step => {
+    Loss { path: step.path, substitute: substitutes[step.substitute] }
+  })
+
+  spec given = given_tree(original, false)
+  proof moves.account_follows_moves(moves.moves_of(plan), given, substitutes, losses)
+  proof wordless.given_replays_alike(original, losses)
+  rewritten = account.replay(original, losses) else plan_is_broken()
+  proof if meaning.replayed(given, [], losses, 0) is some(end) {
+    search.supported_is_accepted(target, rewritten, end.trees[0])
+  }
+
+  proof wordless.nothing_vanishes(original, losses)
+  proof essentials.nothing_is_lost(original, losses)
+  Adapted { record: rewritten, losses }
+}
+
+// Each call has to be proved unreachable. This isn't shared with budget.stet, since every program
+// that imports the package would have to prove a `pub` function's `proved require` again.
+fn plan_is_broken() -> never {
+  proved require false
+
+  panic("the search's plan can't be followed")
+}
