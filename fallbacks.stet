@@ -12,6 +12,7 @@ import ./src/meaning { is_rewriting, keeps_wordless, outcome, total_cost, tree_o
 import ./src/receiver
 import ./src/record
 import ./src/search
+import ./src/stretch { CutDepths }
 import ./src/substitute
 import ./src/wordless { empty_count, unlabeled_count }
 
@@ -109,5 +110,7 @@ pub fn adapt(original: Part, target: Receiver, substitutes: [Substitute]) -> Ada
   proof wordless.no_losses_keep_wordless(original)
   if target.supports(original) { return Adapted { record: original, losses: [] } }
 
-  fit(original, target, substitutes) else fail search.blame(original, target, substitutes)
+  uncut = CutDepths {}
+  fit(original, uncut, target, substitutes)
+    else fail search.blame(original, uncut, target, substitutes)
 }

@@ -30,7 +30,12 @@ fn offer(edit rooms: Rooms, take slot: Slot, room: Int) {
 }
 
 // This is for a record that can't be made to fit.
-pub fn blame(record: Part, receiver: Receiver, substitutes: [Substitute]) -> NoFit {
+pub fn blame(
+  record: Part,
+  cuts: CutDepths,
+  receiver: Receiver,
+  substitutes: [Substitute],
+) -> NoFit {
   target = limits.without(receiver, limits.out_of_reach(receiver, record))
 
   // A limit on text or on children is only blamed if the record would fit without those.
@@ -39,11 +44,16 @@ pub fn blame(record: Part, receiver: Receiver, substitutes: [Substitute]) -> NoF
     max_depth: target.max_depth,
   }
 
-  is_about_size = cheapest_plan(record, unsized, substitutes) is not none
-  find_fault(record, if is_about_size { target } else { unsized }, substitutes)
+  is_about_size = cheapest_plan(record, cuts, unsized, substitutes) is not none
+  find_fault(record, cuts, if is_about_size { target } else { unsized }, substitutes)
 }
 
-fn find_fault(record: Part, receiver: Receiver, substitutes: [Substitute]) -> NoFit {
+fn find_fault(
+  record: Part,
+  cuts: CutDepths,
+  receiver: Receiver,
+  substitutes: [Substitute],
+) -> NoFit {
   // When every outcome has the same price, only the smallest are followed.
   free = substitutes.map(substitute => Substitute { ..substitute, cost: 0 })
   total: Bound = if receiver.max_total_chars is some(most) {
@@ -55,7 +65,7 @@ fn find_fault(record: Part, receiver: Receiver, substitutes: [Substitute]) -> No
   search = Search { ..Search.new(receiver, free), total, counts_changes: false }
 
   var memo = Memo {}, next_id: Size = 0
-  root = Node.new(record, false, edit next_id, edit memo.trees)
+  root = Node.new(record, false, cuts, edit next_id, edit memo.trees)
   rooms = Rooms.of_pairs([(:top, receiver.max_total_chars else unlimited)])
   search.blame_within(edit memo, root, rooms, [])
 }
@@ -179,6 +189,7 @@ fn Search.has_place_when_flat(
     children: [],
     is_protected,
     has_protected: is_protected,
+    is_cut: node.is_cut,
     tree: proof_only(Tree { kind, text: range_list(0, chars), is_protected, children: [] }),
   }
 

@@ -1,4 +1,4 @@
-// Makes a record fit in one message.
+// Makes a record, or a stretch of one, fit in one message.
 
 import ./account { Loss }
 import ./essentials
@@ -8,6 +8,7 @@ import ./moves
 import ./receiver { Receiver }
 import ./record { Part }
 import ./search
+import ./stretch { CutDepths }
 import ./substitute { Substitute }
 import ./wordless
 
@@ -22,7 +23,12 @@ pub fn Adapted.cost(self) -> Int {
 }
 
 // Returns the cheapest rewriting that the receiver supports, if there is one.
-pub fn fit(original: Part, target: Receiver, substitutes: [Substitute]) -> Adapted? {
+pub fn fit(
+  original: Part,
+  cuts: CutDepths,
+  target: Receiver,
+  substitutes: [Substitute],
+) -> Adapted? {
   // Weighing sizes is the slow part of the search, and a limit slows it even if it's never reached.
   // So each is ignored until an answer breaks it. Once an answer fits, nothing can beat it.
   var ignored = limits.all_of(target)
@@ -30,14 +36,19 @@ pub fn fit(original: Part, target: Receiver, substitutes: [Substitute]) -> Adapt
     decreases ignored.size
 
     lenient = limits.without(target, ignored)
-    adapted = try rewrite(original, lenient, substitutes)
+    adapted = try rewrite(original, cuts, lenient, substitutes)
     if target.supports(adapted.record) { return adapted }
     limits.remove_broken(edit ignored, target, adapted.record)
   }
 }
 
 // The search only makes a plan. The record is built by replaying that plan's account.
-fn rewrite(original: Part, target: Receiver, substitutes: [Substitute]) -> Adapted? {
+fn rewrite(
+  original: Part,
+  cuts: CutDepths,
+  target: Receiver,
+  substitutes: [Substitute],
+) -> Adapted? {
   claim if result is some(adapted) {
     target.accepts(adapted.record) and keeps_wordless(original, adapted.losses)
   }
@@ -52,7 +63,7 @@ fn rewrite(original: Part, target: Receiver, substitutes: [Substitute]) -> Adapt
     }
   }
 
-  plan = try search.cheapest_plan(original, target, substitutes)
+  plan = try search.cheapest_plan(original, cuts, target, substitutes)
   losses = plan.steps().map(step => {
     Loss { path: step.path, substitute: substitutes[step.substitute] }
   })

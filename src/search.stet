@@ -16,9 +16,15 @@ import ./meaning { is_rewriting, keeps_wordless, total_cost }
 import ./plan { Plan }
 import ./receiver { Receiver, is_within }
 import ./record { Part }
+import ./stretch { CutDepths }
 import ./substitute { Flattening, Substitute }
 
-pub fn cheapest_plan(record: Part, receiver: Receiver, substitutes: [Substitute]) -> Plan? {
+pub fn cheapest_plan(
+  record: Part,
+  cuts: CutDepths,
+  receiver: Receiver,
+  substitutes: [Substitute],
+) -> Plan? {
   claim if result is some(plan) {
     makes_fit(moves_of(plan), given_tree(record, false), receiver, substitutes)
   }
@@ -37,7 +43,7 @@ pub fn cheapest_plan(record: Part, receiver: Receiver, substitutes: [Substitute]
   }
 
   var memo = Memo {}, next_id: Size = 0
-  root = Node.new(record, false, edit next_id, edit memo.trees)
+  root = Node.new(record, false, cuts, edit next_id, edit memo.trees)
   search = Search.new(receiver, substitutes)
   best = if receiver.max_total_chars is some(limit) {
     search.cheapest_within(edit memo, root, limit)
@@ -61,6 +67,8 @@ type Node {
   has_protected: Bool,
   // It's marked essential itself, and has no text and no children.
   is_wordless: Bool = false,
+  // It's a piece of a part that was cut.
+  is_cut: Bool,
   // The part that this stands for.
   tree: ProofOnly<Tree>,
 }
@@ -78,6 +86,7 @@ type Node {
 fn Node.new(
   part: Part,
   is_covered: Bool,
+  cuts: CutDepths,
   edit next_id: Size,
   edit trees: ProofOnly<List<Tree>>,
 ) -> Node {
@@ -91,7 +100,8 @@ fn Node.new(
     invariant trees.size == next_id and (old trees).is_prefix_of(trees) and children.size == at
 
     spec before = trees
-    node = Node.new(child, is_protected, edit next_id, edit trees)
+    inner = cuts.in_child(at, part.children.size)
+    node = Node.new(child, is_protected, inner, edit next_id, edit trees)
     prove every it in children { is_listed(it, trees) } by { stays_listed(it, before, trees) }
     children.push(node)
   }
@@ -110,6 +120,7 @@ fn Node.new(
     is_protected,
     has_protected,
     is_wordless: part.is_essential and part.text.is_empty() and part.children.is_empty(),
+    is_cut: cuts.is_cut(),
     tree,
   }
 }
@@ -326,7 +337,7 @@ fn Search.remove(
     return outcomes
   }
 
-  can_drop = change is :drop and not node.has_protected
+  can_drop = change is :drop and not node.has_protected and not node.is_cut
   dropped: Frontier = if can_drop { [@after(form, index).outcome(Extent {})] } else { [] }
   proof dropping_is_a_way(@rules(), node.tree, form, index, slot)
   proof dropping_finishes(@task(node.tree, slot), @bounds_in(slot), form, index, dropped)

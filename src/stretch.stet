@@ -50,3 +50,21 @@ pub fn original_path(from: [Size], take path: List<Size>) -> List<Size> {
 
   path
 }
+
+// How many levels of a part the cut at each of its ends passes through, going down by first
+// children or by last. Those levels are the pieces, which may not be dropped.
+pub data CutDepths { at_start: Size = 0, at_end: Size = 0 }
+
+pub fn CutDepths.between(from: [Size], to: [Size]) -> CutDepths {
+  CutDepths { at_start: from.size, at_end: to.size }
+}
+
+pub fn CutDepths.is_cut(self) -> Bool { @at_start > 0 or @at_end > 0 }
+
+// The same, for the child at this position among `count`.
+pub fn CutDepths.in_child(self, position: Size, count: Size) -> CutDepths {
+  CutDepths {
+    at_start: if position == 0 and @at_start > 0 { @at_start - 1 } else { 0 },
+    at_end: if position == count - 1 and @at_end > 0 { @at_end - 1 } else { 0 },
+  }
+}

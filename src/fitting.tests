@@ -1,0 +1,37 @@
+import ./receiver { Support }
+
+fn section(words: Str) -> Part { Part.of("section", [Part.leaf("video", words)]) }
+
+fn clips() -> Part {
+  Part.of("message", [section("a"), section("b"), section("c")])
+}
+
+fn sms() -> Receiver {
+  Receiver { roots: ["text"], kinds: Map.of_pairs([("text", Support {})]) }
+}
+
+fn substitutes() -> List<Substitute> {
+  [
+    Substitute.flatten("message", to: "text", cost: 0),
+    Substitute.drop("section", cost: 1),
+    Substitute.drop("text", cost: 1),
+    Substitute.flatten("section", to: "text", cost: 2, before: "(", after: ")", pieces: "video"),
+  ]
+}
+
+fn sent(cuts: CutDepths, target: Receiver = sms()) -> Text? {
+  fit(clips(), cuts, target, substitutes())?.record.text
+}
+
+test "a part that a cut passes through isn't dropped, though its neighbors are" {
+  expect sent(CutDepths { at_start: each(0, 1), at_end: each(0, 1) }) == ""
+  expect sent(CutDepths { at_start: 2 }) == "(a)"
+  expect sent(CutDepths { at_end: 2 }) == "(c)"
+  expect sent(CutDepths { at_start: 2, at_end: 3 }) == "(a)(c)"
+}
+
+test "nor is it dropped at the end of a chain, so it's at fault if it has no other place" {
+  tiny = Receiver { ..sms(), max_total_chars: 1 }
+  expect sent(CutDepths { at_end: 2 }, tiny) is none
+  expect search.blame(clips(), CutDepths { at_end: 2 }, tiny, substitutes()).path == [2]
+}
