@@ -4,6 +4,7 @@
 pub module
 
 import ./src/account
+import ./src/cuts
 import ./src/essentials {
   is_subsequence, protected_count, protected_text, removes_nothing_essential, separate_count,
 }
@@ -12,6 +13,7 @@ import ./src/meaning { is_rewriting, keeps_wordless, outcome, total_cost, tree_o
 import ./src/receiver
 import ./src/record
 import ./src/search
+import ./src/series
 import ./src/stretch { CutDepths }
 import ./src/substitute
 import ./src/wordless { empty_count, unlabeled_count }
@@ -26,6 +28,12 @@ pub type Shortening = substitute.Shortening
 pub type Loss = account.Loss
 pub type Adapted = fitting.Adapted
 pub type NoFit = search.NoFit
+pub type Cut = cuts.Cut
+pub type CutCosts = cuts.CutCosts
+pub type CutUnit = cuts.CutUnit
+pub type MessageCount = series.MessageCount
+pub type Series = series.Series
+pub type TooManyMessages = series.TooManyMessages
 
 // Rewrites the record into one that the receiver supports, at the lowest total cost.
 pub fn adapt(original: Part, target: Receiver, substitutes: [Substitute]) -> Adapted fails NoFit {
@@ -113,4 +121,20 @@ pub fn adapt(original: Part, target: Receiver, substitutes: [Substitute]) -> Ada
   uncut = CutDepths {}
   fit(original, uncut, target, substitutes)
     else fail search.blame(original, uncut, target, substitutes)
+}
+
+// Cuts the record into at most `max_messages`, and adapts each as a record of its own, at the
+// lowest total cost of cuts and substitutes.
+pub fn adapt_series(
+  original: Part,
+  target: Receiver,
+  substitutes: [Substitute],
+  cut_costs: CutCosts,
+  max_messages: MessageCount,
+) -> Series fails NoFit | TooManyMessages {
+  if target.supports(original) {
+    return Series { messages: [Adapted { record: original, losses: [] }], cuts: [] }
+  }
+
+  series.cheapest_series(original, target, substitutes, cut_costs, max_messages)
 }

@@ -1,0 +1,151 @@
+// Examples of records that are sent as several messages.
+
+import fallbacks {
+  Cut, CutCosts, MessageCount, NoFit, Part, Receiver, Series, Substitute, Support, TooManyMessages,
+  adapt_series,
+}
+
+fn text(words: Str) -> Part { Part.leaf("text", words) }
+
+fn message(take children: List<Part>) -> Part { Part.of("message", children) }
+
+fn gate() -> Part { text("Gate B12 closes at 14:05 today").essential() }
+
+fn alert() -> Part { message([gate()]) }
+
+fn sms(max_chars: Size) -> Receiver {
+  Receiver { roots: ["text"], kinds: Map.of_pairs([("text", Support { max_chars })]) }
+}
+
+fn substitutes() -> List<Substitute> {
+  [
+    Substitute.flatten("message", to: "text", cost: 1, between: " "),
+    Substitute.drop("text", cost: 9),
+  ]
+}
+
+// Uses these substitutes and costs of cutting, on top of the usual ones.
+fn send(
+  record: Part,
+  receiver: Receiver,
+  most: MessageCount = 5,
+  more: [Substitute] = [],
+  cutting: [(Text, u32)] = [],
+) -> Series {
+  var costs = CutCosts.of_pairs([("message", 3), ("text", 2)])
+  for (kind, cost) in cutting { costs[kind] = cost }
+  adapt_series(record, receiver, substitutes() + more, costs, most)
+}
+
+// Each message's text, and the total cost.
+fn said(series: Series) -> (List<Text>, Int) {
+  (series.messages.map(it => it.record.text), series.cost())
+}
+
+fn printed_cuts(series: Series) -> List<Text> { series.cuts.map(cut => "{cut}") }
+
+test "an alert that's too long is cut between words, as late as it can be" {
+  series = send(alert(), sms(20))
+  expect said(series) == (["Gate B12 closes at ", "14:05 today"], 7)
+  expect series.cuts == [Cut { path: [0], kind: "text", offset: 19, unit: :characters, cost: 5 }]
+  expect printed_cuts(series) == ["/0: text cut after 19 characters (cost 5)"]
+  for sent in series.messages {
+    expect sent.record.is_essential
+    expect sent.losses.map(loss => "{loss}") == ["/: message flattened to text (cost 1)"]
+  }
+
+  expect said(send(alert(), sms(18))) == (["Gate B12 closes ", "at 14:05 today"], 7)
+  expect said(send(alert(), sms(30))) == ([gate().text], 1)
+}
+
+test "a supported record is unchanged, even if cuts are free" {
+  kinds =
+    Map<Text, Support>.of_pairs([("message", Support { holds: ["text"] }), ("text", Support {})])
+  series =
+    send(alert(), Receiver { roots: ["message"], kinds }, cutting: [("message", 0), ("text", 0)])
+  expect series.messages.map(it => it.record) == [alert()]
+  expect series.messages[0].losses.is_empty() and series.cuts.is_empty()
+}
+
+test "too few messages is a different failure from no fit" {
+  series = send(alert(), sms(10), most: each(4, Int.max_value()))
+  expect said(series) == (["Gate B12 ", "closes at ", "14:05 ", "today"], 19)
+  expect series.cuts.map(cut => cut.offset) == [9, 19, 25]
+  expect send(alert(), sms(10), most: each(1, 3)) fails TooManyMessages { needed: 4 }
+  expect send(alert(), sms(6), most: 4) fails NoFit { path: [0], kind: "text" }
+}
+
+expect "{TooManyMessages { needed: 4 }}"
+  == "the record needs 4 messages, which is more than are allowed"
+
+test "cuts are weighed against each other, and against dropping" {
+  outage = message([text("Server down").essential(), text("See the log now")])
+  expect said(send(outage, sms(20))) == (["Server down", "See the log now"], 5)
+  expect printed_cuts(send(outage, sms(20))) == ["/: message cut after 1 child (cost 3)"]
+  expect said(send(outage, sms(20), cutting: [("text", 0)]))
+    == (["Server down See the ", "log now"], 5)
+  expect said(send(outage, sms(20), cutting: [("message", 8)])) == (["Server down"], 10)
+  expect said(send(outage, sms(20), most: 1)) == (["Server down"], 10)
+}
+
+test "each piece of a table pays for its own chain, and only the first has its text" {
+  rows = ["Tea", "Milk", "Eggs"].map(name => Part.leaf("row", name))
+  record = message([Part { kind: "table", text: "Prices", children: rows, is_essential: true }])
+  more = [Substitute.rename("table", "list", 2), Substitute.rename("row", "item", 1)]
+  kinds = Map<Text, Support>.of_pairs([
+    ("message", Support { holds: ["list"] }),
+    ("list", Support { holds: ["item"], max_children: 2 }),
+    ("item", Support {}),
+  ])
+
+  series = send(record, Receiver { roots: ["message"], kinds }, more: more, cutting: [("table", 1)])
+  items = rows.map(row => Part.leaf("item", row.text))
+  expect series.messages.map(it => it.record) == [
+    message([Part { kind: "list", text: "Prices", children: items[..2], is_essential: true }]),
+    message([Part.of("list", items[2..]).essential()]),
+  ]
+
+  expect series.messages[1].losses.map(loss => loss.path) == [[0, 2], [0]]
+  expect printed_cuts(series) == ["/0: table cut after 2 children (cost 4)"]
+  expect series.cost() == 11
+}
+
+test "a piece isn't dropped to leave an empty message" {
+  record =
+    message([Part.of("section", [text("Code 4711").essential(), Part.leaf("video", "Tour")])])
+  removals: List<Substitute> = [Substitute.drop("section", 1), Substitute.unwrap("section", 1)]
+  more = removals + [Substitute.rename("video", "text", 6)]
+  expect said(send(record, sms(9), more: more, cutting: [("section", 1)]))
+    == (["Code 4711", "Tour"], 14)
+  expect send(record, sms(9), more: removals, cutting: [("section", 1)]) fails NoFit {
+    path: [0, 1],
+    kind: "video",
+  }
+}
+
+test "a wordless part gets its text in a message of its own" {
+  record = message([text("Show this:").essential(), Part.leaf("image", "").essential()])
+  more = [
+    Substitute.rename("image", to: "text", cost: 1),
+    Substitute.flatten("image", to: "text", cost: 4, before: "[image]"),
+  ]
+
+  expect said(send(record, sms(10), more: more)) == (["Show this:", "[image]"], 9)
+}
+
+test "the fault is found past all that could be sent, however few messages are allowed" {
+  record = message([gate(), text("https://example.com/a/1234").essential()])
+  expect send(record, sms(20), most: each(1, 5)) fails NoFit { path: [1], kind: "text" }
+}
+
+test "a text is only cut if every part around it may be" {
+  costs = CutCosts.of_pairs([("text", 2)])
+  expect adapt_series(alert(), sms(20), substitutes(), costs, 5) fails NoFit {
+    path: [0],
+    kind: "text",
+  }
+
+  series = adapt_series(gate(), sms(20), substitutes(), costs, 5)
+  expect said(series) == (["Gate B12 closes at ", "14:05 today"], 2)
+  expect series.messages.all(it => it.losses.is_empty())
+}
