@@ -23,11 +23,11 @@ fn has_price(world: World) -> Bool {
 }
 
 // A limit on size is only blamed if the record would fit without those.
-fn as_blamed(world: World) -> World {
+pub fn as_blamed(world: World) -> World {
   if has_price(without_sizes(world)) { world } else { without_sizes(world) }
 }
 
-fn part_at(part: Part, path: [Size]) -> Part {
+pub fn part_at(part: Part, path: [Size]) -> Part {
   if path.is_empty() { part } else { part_at(part.children[path[0]], path[1..]) }
 }
 

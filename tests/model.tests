@@ -90,7 +90,7 @@ fn offer<K: Key + Owned + Copy>(edit prices: Map<K, Price>, take key: K, price: 
   prices.put(key, price)
 }
 
-fn change(part: Part, is_in_essential: Bool, substitute: Substitute) -> List<Part>? {
+pub fn change(part: Part, is_in_essential: Bool, substitute: Substitute) -> List<Part>? {
   if substitute.from != part.kind { return none }
 
   may_lose_text = not is_in_essential and not part.is_essential

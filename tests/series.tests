@@ -88,6 +88,19 @@ test "cuts are weighed against each other, and against dropping" {
   expect said(send(outage, sms(20), most: 1)) == (["Server down"], 10)
 }
 
+test "a free substitute isn't used just to allow a later cut" {
+  clipping: List<Substitute> = [
+    Substitute.shorten("note", keep: 1, cost: 0),
+    Substitute.rename("note", "text", 0),
+  ]
+  record = message([
+    text("Server down").essential(),
+    Part.leaf("note", "Log"),
+    text("Call Ann").essential(),
+  ])
+  expect said(send(record, sms(14), more: clipping)) == (["Server down", "Log Call Ann"], 5)
+}
+
 test "each piece of a table pays for its own chain, and only the first has its text" {
   rows = ["Tea", "Milk", "Eggs"].map(name => Part.leaf("row", name))
   record = message([Part { kind: "table", text: "Prices", children: rows, is_essential: true }])

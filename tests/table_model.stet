@@ -32,13 +32,14 @@ type Entry {
   may_vanish: Bool,
   children: List<Entry>,
   most_changes: Int,
+  is_cut: Bool = false,
   states: Map<State, Price>? = none,
   families: Map<Place, Table> = Map(),
 }
 
 // Returns the lowest price of making the record fit, or none if it can't be done.
 pub fn lowest_price(world: World, most_changes: Int = longest_chain) -> Price? {
-  var root = Entry.new(world.record, false, most_changes)
+  var root = Entry.of_world(world, most_changes)
   root.table(world, :delivered(none, 1))
     .filter_map(((count, _), price) => if count == 1 { price } else { none })
     .min()
@@ -52,7 +53,7 @@ const endless = 1000
 
 // Returns the path of the part that's at fault in a record that can't be made to fit.
 pub fn fault(world: World) -> List<Size> {
-  var entry = Entry.new(world.record, false, patient_chain), path = List<Size>()
+  var entry = Entry.of_world(world, patient_chain), path = List<Size>()
   room = world.receiver.max_total_chars else endless
   var offers: List<Offer> = [Offer { place: :delivered(none, 1), gap: 0, room }]
   loop {
@@ -119,10 +120,21 @@ fn Entry.offers(self, world: World, given: Offer, is_root: Bool) -> List<Offer> 
 fn Entry.longest_flat(self, world: World, kind: Str, given: Offer, is_root: Bool) -> Int? {
   refused = endless.partition_point(chars => {
     var flat = Entry.new(Part.leaf(kind, "x".repeat(chars)), not @may_vanish, @most_changes)
+    flat.is_cut = @is_cut
     flat.can_take(world, given, is_root)
   })
 
   if refused > 0 { refused - 1 } else { none }
+}
+
+fn Entry.of_world(world: World, most_changes: Int) -> Entry {
+  var root = Entry.new(world.record, false, most_changes)
+  for path in world.cut_paths { root.mark_cut(path) }
+  root
+}
+
+fn Entry.mark_cut(edit self, path: [Size]) {
+  if path.is_empty() { @is_cut = true } else { @children[path[0]].mark_cut(path[1..]) }
 }
 
 fn Entry.new(part: Part, is_in_essential: Bool, most_changes: Int) -> Entry {
@@ -143,7 +155,10 @@ fn Entry.table(edit self, world: World, place: Place) -> Table {
 
     for substitute in world.substitutes.filter(it => it.from == state.kind) {
       dearer = plus(price, (substitute.cost, 1))
-      if substitute.change is :drop and @may_vanish { offer(edit found, (0, 0), dearer) }
+      if substitute.change is :drop and @may_vanish and not @is_cut {
+        offer(edit found, (0, 0), dearer)
+      }
+
       if substitute.change is :unwrap and state.chars == 0 and (state.is_container or @may_vanish) {
         for size, inner in @family(world, state, place) {
           offer(edit found, size, plus(dearer, inner))

@@ -4,7 +4,13 @@
 import fallbacks { Part, Receiver, Substitute, Support }
 import random { Rng }
 
-pub data World { record: Part, receiver: Receiver, substitutes: List<Substitute> }
+pub data World {
+  record: Part,
+  receiver: Receiver,
+  substitutes: List<Substitute>,
+  // If the record is a stretch of a longer one, these are the paths of its pieces.
+  cut_paths: List<List<Size>> = [],
+}
 
 // A world that's small enough to list everything that its substitutes can make.
 pub fn World.small(seed: Int) -> World {
@@ -57,6 +63,46 @@ pub fn World.with_wordless(take self, seed: Int, share: F64) -> World {
 fn with_wordless(edit rng: Rng, part: Part, share: F64) -> Part {
   if part.children.is_empty() and rng.chance(share) { return Part.leaf(part.kind, "").essential() }
   Part { ..part, children: part.children.map(child => with_wordless(edit rng, child, share)) }
+}
+
+// A world whose texts have several words, and whose receiver takes only some of them at a time.
+pub fn World.wordy(seed: Int) -> World {
+  var rng = random.new(~seed)
+  var world = World.crowded(seed, 2 + rng.below(6))
+  world.record = with_words(edit rng, world.record)
+  room = Size(3 + rng.below(4))
+  world.receiver.max_total_chars = room
+  if rng.chance(0.5) {
+    world.receiver.max_total_chars = none
+    is_flat = rng.chance(0.3)
+    for _, edit support in world.receiver.kinds {
+      if is_flat { support = Support {} }
+      support.max_chars = room + rng.below(2)
+    }
+  }
+
+  // Cutting would seldom win if it were as cheap to lose text.
+  for edit substitute in world.substitutes {
+    if substitute.change is :drop | :shorten(_) { substitute.cost += u32(rng.below(12)) }
+  }
+
+  world
+}
+
+fn with_words(edit rng: Rng, part: Part) -> Part {
+  texts = ["", "é", "a b", "ab\nc", " a  é ", "a bé c", "abc d", "a\tb"]
+  Part {
+    kind: part.kind,
+    text: if part.text.is_empty() { "" } else { texts[rng.below(texts.size)] },
+    children: part.children.map(child => with_words(edit rng, child)),
+    is_essential: rng.chance(0.25),
+  }
+}
+
+// The costs are low and often 0, so that ties are common.
+pub fn any_cut_costs(seed: Int) -> Map<Text, u32> {
+  var rng = random.new(seed ^ 0x5555)
+  Map.of(kinds.filter(_ => rng.chance(0.85)), kind => (copy kind, u32(rng.below(3))))
 }
 
 const kinds: List<Text> = ["a", "b", "c"]

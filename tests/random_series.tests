@@ -1,0 +1,58 @@
+// Compares adapt_series with its model on random worlds.
+
+import fallbacks { MessageCount, NoFit, TooManyMessages, adapt, adapt_series }
+import ./model
+import ./series_model
+import ./worlds { World, any_cut_costs }
+
+// How a world came out. A tie is named for what settled it.
+type Ending = no_fit | too_many | one_message | several | fewer_messages | fewer_losses | later_cut
+
+fn check_series(world: World, seed: Int) -> Ending {
+  World { record, receiver, substitutes, cut_paths: _ } = world
+  costs = any_cut_costs(seed)
+  most = MessageCount(1 + seed.floor_mod(5))
+  choices = series_model.choices(world, costs) catch fault {
+    expect adapt_series(record, receiver, substitutes, costs, most) fails NoFit(named)
+      and named == fault
+    return :no_fit
+  }
+
+  allowed = choices.filter(it => it.stretches.size <= most).sorted_by(it => it.rank())
+  best = allowed.first() else {
+    fewest = choices.map(it => it.stretches.size).min()
+    expect adapt_series(record, receiver, substitutes, costs, most) fails TooManyMessages { needed }
+      and needed == fewest
+    return :too_many
+  }
+
+  series = adapt_series(record, receiver, substitutes, costs, most)
+  expect series.cuts == best.cuts and series.messages.size == best.stretches.size
+  expect (series.cost(), series.messages.sum(it => Int(it.losses.size))) == best.price
+  for at, message in series.messages {
+    var used = 0
+    expect best.stretches[at].after(message.losses, false, edit used) == [message.record]
+    expect used == message.losses.size and model.fits(message.record, receiver)
+  }
+
+  if series.messages is [only] { expect only == adapt(record, receiver, substitutes) }
+  if allowed.get(1) is some(second) and second.price.0 == best.price.0 {
+    if second.stretches.size > best.stretches.size { return :fewer_messages }
+    return if second.price == best.price { :later_cut } else { :fewer_losses }
+  }
+
+  if best.cuts.is_empty() { :one_message } else { :several }
+}
+
+test "the cuts, the messages and the failures are the model's" (seed: Int) {
+  set_time_limit(120s)
+  _ = check_series(World.wordy(seed), seed)
+  _ = check_series(World.small(seed).with_wordless(seed, 0.2), seed)
+}
+
+test "the same holds in thousands of fixed worlds, which have every ending and every sort of tie" {
+  set_time_limit(120s)
+  endings = List.filled_by(2000, seed => check_series(World.wordy(seed), seed))
+  expect Ending.all.all(ending => endings.has(ending))
+  expect endings.count(it => it is :several) > 200 and endings.count(it => it is :later_cut) > 30
+}

@@ -1,0 +1,163 @@
+// A slow model of sending several messages, which tries every set of cuts. Where the package finds
+// a stretch by the paths of its cuts, this numbers the record's words and takes a range of them.
+
+import fallbacks { Cut, CutCosts, Loss, NoFit, Part }
+import ./faults { as_blamed, part_at }
+import ./model
+import ./table_model { Price, patient_chain }
+import ./worlds { World }
+
+// A word with the spaces after it, or an innermost part that has no words.
+data Word { path: List<Size>, text: Text, chars_before: Size }
+
+fn words_in(part: Part, path: [Size]) -> List<Word> {
+  var words = List<Word>()
+  for position, child in part.children { words.append(words_in(child, path + [position])) }
+  if part.children.size > 0 { return words }
+
+  var word = Word { path, text: "", chars_before: 0 }
+  for at, char in part.text.char_list() {
+    spaced = word.text.replace("\n", " ")
+    if spaced.ends_with(" ") and spaced.replace(" ", "") != "" and char != ' ' and char != '\n' {
+      words.push(word)
+      word = Word { path, text: "", chars_before: at }
+    }
+
+    word.text.push_char(char)
+  }
+
+  words + [word]
+}
+
+// Returns the cut between two neighboring words, if it's allowed.
+fn cut_between(record: Part, costs: CutCosts, earlier: Word, later: Word) -> Cut? {
+  var path = List<Size>(), cost = Int(try costs.get(record.kind))
+  for level, position in later.path {
+    kind = part_at(record, path).kind
+    if earlier.path[level] != position {
+      return Cut { path, kind, offset: position, unit: :children, cost }
+    }
+
+    path.push(position)
+    cost += try costs.get(part_at(record, path).kind)
+  }
+
+  Cut {
+    path,
+    kind: part_at(record, path).kind,
+    offset: later.chars_before,
+    unit: :characters,
+    cost,
+  }
+}
+
+// What a stretch has of the original part at `path`.
+pub data Share { own: Part, path: List<Size>, is_cut: Bool, children: List<Share> }
+
+fn share_of(part: Part, path: [Size], words: [Word], from: Size, to: Size) -> Share? {
+  held = words[from..to].filter(word => is_under(word, path))
+  if held.is_empty() { return none }
+
+  is_first = not words[..from].any(word => is_under(word, path))
+  var text = if is_first { copy part.text } else { "" }, children = List<Share>()
+  if part.children.is_empty() { text = held.map(word => word.text).join("") }
+  for position, child in part.children {
+    if share_of(child, path + [position], words, from, to) is some(share) { children.push(share) }
+  }
+
+  is_cut = held.size < words.count(word => is_under(word, path))
+  Share { own: Part { ..part, text, children: [] }, path, is_cut, children }
+}
+
+fn is_under(word: Word, path: [Size]) -> Bool { word.path.first_items(path.size) == path }
+
+fn Share.record(self) -> Part {
+  Part { ..@own, children: @children.map(child => child.record()) }
+}
+
+fn Share.cut_paths(self, path: [Size]) -> List<List<Size>> {
+  var paths = List<List<Size>>()
+  if @is_cut { paths.push(path) }
+  for position, child in @children { paths.append(child.cut_paths(path + [position])) }
+  paths
+}
+
+// Returns what the losses make of this share, going by their original paths, and counts those used.
+pub fn Share.after(self, losses: [Loss], is_in_essential: Bool, edit used: Int) -> List<Part> {
+  is_covered = is_in_essential or @own.is_essential
+  children = @children.flat_map(child => child.after(losses, is_covered, edit used))
+  var parts: List<Part> = [Part { ..@own, children }]
+  for loss in losses.filter(it => it.path == @path) {
+    expect not (@is_cut and loss.substitute.change is :drop)
+    parts =
+      model.change(parts[0], is_in_essential, loss.substitute) else panic("a loss can't be used")
+    used += 1
+  }
+
+  parts
+}
+
+// One set of cuts, with the stretches between them.
+pub data Choice {
+  cuts: List<Cut> = [],
+  stretches: List<Share> = [],
+  ends: List<Int> = [],
+  price: Price = (0, 0),
+}
+
+// The lowest wins. The parts of a rank after the cost settle ties.
+pub fn Choice.rank(self) -> (Int, Int, Int, List<Int>) {
+  (@price.0, @stretches.size, @price.1, @ends.map(end => -end))
+}
+
+fn world_of(world: World, stretch: Share) -> World {
+  World { ..world, record: stretch.record(), cut_paths: stretch.cut_paths([]) }
+}
+
+// Returns every set of cuts that makes the record fit, in any number of messages.
+pub fn choices(world: World, costs: CutCosts) -> List<Choice> fails NoFit {
+  words = words_in(world.record, [])
+  var reaching = List.filled(words.size + 1, List<Choice>())
+  reaching[0].push(Choice {})
+  for to in 1..=words.size {
+    var cuts = List<Cut>()
+    if to < words.size {
+      cuts.push(cut_between(world.record, costs, words[to - 1], words[to]) else continue)
+    }
+
+    for from in 0..to {
+      if reaching[from].is_empty() { continue }
+      stretch = stretch_of(world.record, words, from, to)
+      (cost, losses) =
+        table_model.lowest_price(world_of(world, stretch), patient_chain) else continue
+      longer = reaching[from].map(it => Choice {
+        cuts: it.cuts + cuts,
+        stretches: it.stretches + [stretch],
+        ends: it.ends + [to],
+        price: (it.price.0 + cost + cuts.sum(cut => cut.cost), it.price.1 + losses),
+      })
+
+      reaching[to].append(longer)
+    }
+  }
+
+  sent = reaching.find_last_where(it => not it.is_empty()) else 0
+  if sent < words.size {
+    fail fault(world, stretch_of(world.record, words, sent, words.size))
+  }
+
+  reaching[sent]
+}
+
+fn stretch_of(record: Part, words: [Word], from: Size, to: Size) -> Share {
+  share_of(record, [], words, from, to) else panic("a stretch has at least one word")
+}
+
+fn fault(world: World, rest: Share) -> NoFit {
+  var named = copy rest
+  for position in table_model.fault(as_blamed(world_of(world, rest))) {
+    named = copy named.children[position]
+  }
+
+  NoFit { path: named.path, kind: named.own.kind }
+}
