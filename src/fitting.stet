@@ -2,6 +2,7 @@
 
 import ./account { Loss }
 import ./essentials
+import ./frontier { Price }
 import ./limits
 import ./meaning { given_tree, is_rewriting, keeps_wordless, total_cost }
 import ./moves
@@ -22,12 +23,17 @@ pub fn Adapted.cost(self) -> Int {
   @losses.sum(loss => Int(loss.substitute.cost))
 }
 
-// Returns the cheapest rewriting that the receiver supports, if there is one.
+pub fn price_of(adapted: Adapted) -> Price {
+  Price { cost: adapted.cost(), changes: adapted.losses.size }
+}
+
+// Returns the cheapest rewriting that the receiver supports, if there is one below this price.
 pub fn fit(
   original: Part,
   cuts: CutDepths,
   target: Receiver,
   substitutes: [Substitute],
+  below: Price? = none,
 ) -> Adapted? {
   // Weighing sizes is the slow part of the search, and a limit slows it even if it's never reached.
   // So each is ignored until an answer breaks it. Once an answer fits, nothing can beat it.
@@ -37,6 +43,9 @@ pub fn fit(
 
     lenient = limits.without(target, ignored)
     adapted = try rewrite(original, cuts, lenient, substitutes)
+
+    // Heeding more limits can only raise the price, so this often saves the slowest searches.
+    if below is some(limit) and price_of(adapted) >= limit { return none }
     if target.supports(adapted.record) { return adapted }
     limits.remove_broken(edit ignored, target, adapted.record)
   }

@@ -17,6 +17,10 @@ pub fn Price.plus(self, other: Price) -> Price {
   Price { cost: @cost + other.cost, changes: @changes + other.changes }
 }
 
+pub fn Price.minus(self, other: Price) -> Price {
+  Price { cost: @cost - other.cost, changes: @changes - other.changes }
+}
+
 // A count of parts or characters. It isn't a Size, since it may be just over the largest limit.
 pub type Amount = Int where it >= 0
 

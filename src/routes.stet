@@ -5,7 +5,7 @@
 // and a later round only replaces a route by costing less.
 
 import ./cuts { Cut }
-import ./fitting { Adapted, fit }
+import ./fitting { Adapted, fit, price_of }
 import ./frontier { Price }
 import ./receiver { Receiver }
 import ./record { Part }
@@ -63,19 +63,16 @@ fn Route.last_stop(self) -> Size { @stops.last() else 0 }
 // Adds a message that ends at this stop, and keeps the longer route if it's the best so far.
 fn Job.extend(self, edit best: List<Route?>, route: Route, stop: Size) {
   spent = route.price.plus(Price { cost: @cost_at(stop) })
-  rival = price_to_beat(best, stop, route.stops.size + 1)
-  if rival is some(price) and spent >= price { return }
+  below = price_to_beat(best, stop, route.stops.size + 1).map(rival => rival.minus(spent))
+  if below is some(left) and left <= Price {} { return }
 
   (from, to) = (@address(route.last_stop()), @address(stop))
   stretch = between(@record, from, to)
-  message = fit(stretch, CutDepths.between(from, to), @receiver, @substitutes) else return
-  total = spent.plus(Price { cost: message.cost(), changes: message.losses.size })
-  if rival is some(price) and total >= price { return }
-
+  message = fit(stretch, CutDepths.between(from, to), @receiver, @substitutes, below) else return
   best[stop] = Route {
     stops: route.stops + [stop],
     messages: route.messages + [Frozen.of(message)],
-    price: total,
+    price: spent.plus(price_of(message)),
   }
 }
 
