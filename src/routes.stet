@@ -9,6 +9,7 @@ import ./fitting { Adapted, fit, price_of }
 import ./frontier { Price }
 import ./receiver { Receiver }
 import ./record { Part }
+import ./room { is_overfull }
 import ./stretch { CutDepths, between }
 import ./substitute { Substitute }
 
@@ -40,7 +41,7 @@ pub fn Job.routes(self, most: Int) -> List<Route?> {
   var best = List<Route?>.filled(@end() + 1, none)
   best[0] = Route {}
   for sent in 0..@end() {
-    var newest = best.filter_map(it => if it?.stops.size == sent { it } else { none })
+    var newest = best[..@end()].filter_map(it => if it?.stops.size == sent { it } else { none })
     if newest.is_empty() { break }
 
     // A tie goes to the route that's tried first, so that has to be the one with the latest cuts.
@@ -51,7 +52,9 @@ pub fn Job.routes(self, most: Int) -> List<Route?> {
     if best[@end()] is not none and sent + 1 >= most { break }
 
     for route in newest {
-      for stop in route.last_stop() + 1..@end() { @extend(edit best, route, stop) }
+      for stop in route.last_stop() + 1..@out_of_reach(route.last_stop()) {
+        @extend(edit best, route, stop)
+      }
     }
   }
 
@@ -59,6 +62,17 @@ pub fn Job.routes(self, most: Int) -> List<Route?> {
 }
 
 fn Route.last_stop(self) -> Size { @stops.last() else 0 }
+
+// Returns the first cut that's too far for a message from this stop to hold the essential text, or
+// else the end. Every later cut is too far as well.
+fn Job.out_of_reach(self, start: Size) -> Size {
+  from = @address(start)
+  within_reach = (@cuts.size - start).partition_point(skipped => {
+    not is_overfull(between(@record, from, @address(start + 1 + skipped)), @receiver)
+  })
+
+  start + 1 + within_reach
+}
 
 // Adds a message that ends at this stop, and keeps the longer route if it's the best so far.
 fn Job.extend(self, edit best: List<Route?>, route: Route, stop: Size) {

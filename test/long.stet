@@ -62,6 +62,7 @@ fn main() -> u8 {
   passed = [
     is_best("1,500 characters", to_sms("word ", 1500)),
     is_best("1,500 characters in words of one letter", to_sms("é ", 1500)),
+    is_best("15,000 characters", to_sms("word ", 15_000)),
     is_best("100 plain paragraphs", to_chat(plain, 0, 100)),
     is_best("100 bold paragraphs", to_chat(bold, 1, 100)),
     is_best(
