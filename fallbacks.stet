@@ -118,9 +118,14 @@ pub fn adapt(original: Part, target: Receiver, substitutes: [Substitute]) -> Ada
   proof wordless.no_losses_keep_wordless(original)
   if target.supports(original) { return Adapted { record: original, losses: [] } }
 
+  proof wordless.uncut_fits_alike(original, target, substitutes)
   uncut = CutDepths {}
-  fit(original, uncut, target, substitutes)
+  adapted = fit(original, uncut, target, substitutes)
     else fail search.blame(original, uncut, target, substitutes)
+
+  proof wordless.nothing_vanishes(original, adapted.losses)
+  proof essentials.nothing_is_lost(original, adapted.losses)
+  adapted
 }
 
 // Cuts the record into at most `max_messages`, and adapts each as a record of its own, at the

@@ -190,7 +190,9 @@ fn Search.has_place_when_flat(
     is_protected,
     has_protected: is_protected,
     is_cut: node.is_cut,
-    tree: proof_only(Tree { kind, text: range_list(0, chars), is_protected, children: [] }),
+    tree: proof_only(
+      Tree { kind, text: range_list(0, chars), is_protected, children: [], is_cut: node.is_cut }
+    ),
   }
 
   var memo = Memo { trees: proof_only([flat.tree]) }

@@ -4,12 +4,12 @@ import ./account { Loss }
 import ./essentials
 import ./frontier { Price }
 import ./limits
-import ./meaning { given_tree, is_rewriting, keeps_wordless, total_cost }
+import ./meaning { is_fitting, total_cost }
 import ./moves
 import ./receiver { Receiver }
 import ./record { Part }
 import ./search
-import ./stretch { CutDepths }
+import ./stretch { CutDepths, cut_tree }
 import ./substitute { Substitute }
 import ./wordless
 
@@ -35,6 +35,23 @@ pub fn fit(
   substitutes: [Substitute],
   below: Price? = none,
 ) -> Adapted? {
+  spec given = cut_tree(original, false, cuts)
+
+  claim if result is some(adapted) {
+    is_fitting(given, target, substitutes, adapted.losses, adapted.record)
+      and account.replay(original, adapted.losses) == adapted.record
+      and if below is some(limit) { total_cost(adapted.losses) <= limit.cost }
+  }
+
+  claim every losses: List<Loss> {
+    every other: Part {
+      if is_fitting(given, target, substitutes, losses, other) {
+        (result is some(adapted) and total_cost(adapted.losses) <= total_cost(losses))
+          or (below is some(limit) and limit.cost <= total_cost(losses) and result is none)
+      }
+    }
+  }
+
   // Weighing sizes is the slow part of the search, and a limit slows it even if it's never reached.
   // So each is ignored until an answer breaks it. Once an answer fits, nothing can beat it.
   var ignored = limits.all_of(target)
@@ -58,15 +75,16 @@ fn rewrite(
   target: Receiver,
   substitutes: [Substitute],
 ) -> Adapted? {
+  spec given = cut_tree(original, false, cuts)
+
   claim if result is some(adapted) {
-    target.accepts(adapted.record) and keeps_wordless(original, adapted.losses)
+    is_fitting(given, target, substitutes, adapted.losses, adapted.record)
+      and account.replay(original, adapted.losses) == adapted.record
   }
 
   claim every losses: List<Loss> {
     every other: Part {
-      if is_rewriting(original, substitutes, losses, other)
-          and keeps_wordless(original, losses)
-          and target.accepts(other) {
+      if is_fitting(given, target, substitutes, losses, other) {
         result is some(adapted) and total_cost(adapted.losses) <= total_cost(losses)
       }
     }
@@ -77,16 +95,14 @@ fn rewrite(
     Loss { path: step.path, substitute: substitutes[step.substitute] }
   })
 
-  spec given = given_tree(original, false)
   proof moves.account_follows_moves(moves.moves_of(plan), given, substitutes, losses)
-  proof wordless.given_replays_alike(original, losses)
+  proof stretch.cut_tree_is_alike(original, false, cuts)
+  proof wordless.replay_is_alike(given, [], losses, 0)
   rewritten = account.replay(original, losses) else plan_is_broken()
   proof if meaning.replayed(given, [], losses, 0) is some(end) {
     search.supported_is_accepted(target, rewritten, end.trees[0])
   }
 
-  proof wordless.nothing_vanishes(original, losses)
-  proof essentials.nothing_is_lost(original, losses)
   Adapted { record: rewritten, losses }
 }
 

@@ -2,6 +2,7 @@
 // shares no function with the code that they're about.
 
 import ./account { Loss }
+import ./receiver { Receiver }
 import ./record { Part }
 import ./substitute { Flattening, Substitute }
 
@@ -15,6 +16,8 @@ pub spec data Tree {
   // The kind that it had in the record that was given, if it was wordless there. A part doesn't
   // show that once it has been changed, so only `given_tree` sets this.
   wordless_kind: Text? = none,
+  // It's a piece of a part that was cut.
+  is_cut: Bool = false,
 }
 
 pub spec fn tree_of(part: Part, is_covered: Bool) -> Tree {
@@ -37,6 +40,16 @@ pub spec fn given_tree(part: Part, is_covered: Bool) -> Tree {
     is_protected,
     children: part.children.map(child => given_tree(child, is_protected)),
     wordless_kind: if is_wordless { part.kind } else { none },
+  }
+}
+
+// The same tree, with no memory of which parts were wordless or cut.
+pub spec fn plain(tree: Tree) -> Tree {
+  Tree {
+    ..tree,
+    children: tree.children.map(child => plain(child)),
+    wordless_kind: none,
+    is_cut: false,
   }
 }
 
@@ -66,6 +79,7 @@ pub spec fn effect(substitute: Substitute, tree: Tree) -> List<Tree>? {
           is_protected: has_protected(tree),
           children: [],
           wordless_kind: tree.wordless_kind,
+          is_cut: tree.is_cut,
         },
       ]
     }
@@ -81,7 +95,7 @@ pub spec fn effect(substitute: Substitute, tree: Tree) -> List<Tree>? {
       if tree.is_protected or tree.text.size <= how.keep + ending.size { return none }
       [Tree { ..tree, text: tree.text[..how.keep] + ending }]
     }
-    :drop => if has_protected(tree) { none } else { [] }
+    :drop => if has_protected(tree) or tree.is_cut { none } else { [] }
   }
 }
 
@@ -141,6 +155,24 @@ pub spec fn keeps_wordless(record: Part, losses: [Loss]) -> Bool {
 pub spec fn blanks_keep_their_kinds(tree: Tree) -> Bool {
   (if is_blank(tree) { tree.wordless_kind == tree.kind })
     and every child in tree.children { blanks_keep_their_kinds(child) }
+}
+
+// Whether these losses are all declared, and turn a record or a stretch of one into `rewritten`,
+// which the receiver supports, within the rules on wordless parts and on pieces.
+pub spec fn is_fitting(
+  given: Tree,
+  receiver: Receiver,
+  substitutes: [Substitute],
+  losses: [Loss],
+  rewritten: Part,
+) -> Bool {
+  end = replayed(given, [], losses, 0) else return false
+  are_declared(losses, substitutes)
+    and end.done == losses.size
+    and end.trees.size == 1
+    and plain(end.trees[0]) == tree_of(rewritten, false)
+    and blanks_keep_their_kinds(end.trees[0])
+    and receiver.accepts(rewritten)
 }
 
 // Follows the losses, from this one on, for the part at this path: its children's, and then its

@@ -12,11 +12,11 @@ part blame, budget, ways, proofs/real, proofs/forms, proofs/complete, proofs/che
 
 import ./account { Loss }
 import ./frontier { Amount, Bound, Bounds, Extent, Focus, Frontier, Outcome, Price, is_in_order }
-import ./meaning { is_rewriting, keeps_wordless, total_cost }
+import ./meaning { is_fitting, total_cost }
 import ./plan { Plan }
 import ./receiver { Receiver, is_within }
 import ./record { Part }
-import ./stretch { CutDepths }
+import ./stretch { CutDepths, cut_tree }
 import ./substitute { Flattening, Substitute }
 
 pub fn cheapest_plan(
@@ -25,18 +25,16 @@ pub fn cheapest_plan(
   receiver: Receiver,
   substitutes: [Substitute],
 ) -> Plan? {
-  claim if result is some(plan) {
-    makes_fit(moves_of(plan), given_tree(record, false), receiver, substitutes)
-  }
+  spec given = cut_tree(record, false, cuts)
+
+  claim if result is some(plan) { makes_fit(moves_of(plan), given, receiver, substitutes) }
 
   // If any account makes the record fit, a plan is found, and costs no more.
   claim every losses: List<Loss> {
     every rewritten: Part {
-      if is_rewriting(record, substitutes, losses, rewritten)
-          and keeps_wordless(record, losses)
-          and receiver.accepts(rewritten) {
+      if is_fitting(given, receiver, substitutes, losses, rewritten) {
         result is some(plan)
-          and follow(moves_of(plan), given_tree(record, false), substitutes) is some(made)
+          and follow(moves_of(plan), given, substitutes) is some(made)
           and made.cost <= total_cost(losses)
       }
     }
@@ -51,7 +49,7 @@ pub fn cheapest_plan(
     search.run(edit memo, root)
   }
 
-  proof cheapest_beats_accounts(search.rules(), record, best)
+  proof cheapest_beats_accounts(search.rules(), given, best)
   best?.how
 }
 
@@ -76,6 +74,7 @@ type Node {
   claim @children.size == @tree.children.size
   claim every at, child in @children { child.tree == @tree.children[at] }
   claim @is_protected == @tree.is_protected and @has_protected == has_protected(@tree)
+  claim @is_cut == @tree.is_cut
   claim passes_protection_on(@tree)
   claim if @is_wordless {
     @tree.wordless_kind == @tree.kind and @children.size == 0
@@ -92,7 +91,7 @@ fn Node.new(
 ) -> Node {
   proved require trees.size == next_id
   claim trees.size == next_id and (old trees).is_prefix_of(trees)
-  claim result.tree == given_tree(part, is_covered) and is_listed(result, trees)
+  claim result.tree == cut_tree(part, is_covered, cuts) and is_listed(result, trees)
 
   is_protected = is_covered or part.is_essential
   var children = List<Node>()
@@ -108,7 +107,7 @@ fn Node.new(
 
   id = next_id
   next_id += 1
-  tree: ProofOnly<Tree> = proof_only(given_tree(part, is_covered))
+  tree: ProofOnly<Tree> = proof_only(cut_tree(part, is_covered, cuts))
 
   trees = proof_only(trees + [tree])
   has_protected = is_protected or children.any(child => child.has_protected)

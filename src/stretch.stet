@@ -3,6 +3,7 @@
 // A cut is given here as an *address*, which is its path and then its offset. The empty address
 // stands for a part's own start or end.
 
+import ./meaning { Tree, given_tree, plain, tree_of }
 import ./record { Part }
 
 // Returns what's left of a part between two addresses.
@@ -66,5 +67,33 @@ pub fn CutDepths.in_child(self, position: Size, count: Size) -> CutDepths {
   CutDepths {
     at_start: if position == 0 and @at_start > 0 { @at_start - 1 } else { 0 },
     at_end: if position == count - 1 and @at_end > 0 { @at_end - 1 } else { 0 },
+  }
+}
+
+// A part of a stretch as a proof sees it, with its pieces marked.
+pub spec fn cut_tree(part: Part, is_covered: Bool, cuts: CutDepths) -> Tree {
+  marked(marked(given_tree(part, is_covered), cuts.at_end, true), cuts.at_start, false)
+}
+
+spec fn marked(tree: Tree, levels: Int, is_at_end: Bool) -> Tree {
+  decreases levels
+
+  if levels <= 0 { return tree }
+  if tree.children.size == 0 { return Tree { ..tree, is_cut: true } }
+
+  at = if is_at_end { tree.children.size - 1 } else { 0 }
+  child = marked(tree.children[at], levels - 1, is_at_end)
+  Tree { ..tree, children: tree.children.with_item_at(at, child), is_cut: true }
+}
+
+pub proof fn cut_tree_is_alike(part: Part, is_covered: Bool, cuts: CutDepths) {
+  spec tree = cut_tree(part, is_covered, cuts)
+
+  claim plain(tree) == tree_of(part, is_covered)
+
+  prove every at, child in part.children {
+    plain(tree.children[at]) == tree_of(child, tree.is_protected)
+  } by {
+    cut_tree_is_alike(child, tree.is_protected, cuts.in_child(at, part.children.size))
   }
 }

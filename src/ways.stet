@@ -144,6 +144,7 @@ spec fn is_real_after(rules: Rules, tree: Tree, form: Form, first: [Move]) -> Bo
     and made.trees[0].kind == form.kind
     and min(made.trees[0].text.size, rules.too_long) == form.chars
     and made.trees[0].wordless_kind == tree.wordless_kind
+    and made.trees[0].is_cut == tree.is_cut
     and made.trees[0].is_protected == is_protected_as(tree, form)
     and made.trees[0].children == inner.trees
 }
@@ -328,6 +329,7 @@ spec fn stands_for(rules: Rules, tree: Tree, form: Form, moves: [Move]) -> Bool 
     and made.trees[0].kind == form.kind
     and form.chars <= made.trees[0].text.size
     and made.trees[0].wordless_kind == tree.wordless_kind
+    and made.trees[0].is_cut == tree.is_cut
     and is_blank(made.trees[0]) == is_blank_in(tree, form)
     and made.trees[0].is_protected == is_protected_as(tree, form)
     and made.trees[0].children == inner.trees

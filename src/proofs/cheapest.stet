@@ -114,36 +114,30 @@ proof fn margin_is_enough(
 }
 
 // Turns a rival account into moves, for the claims about the search to speak of.
-proof fn rival_is_a_way(rules: Rules, record: Part, losses: [Loss], rewritten: Part) {
-  spec tree = given_tree(record, false)
+proof fn rival_is_a_way(rules: Rules, tree: Tree, losses: [Loss], rewritten: Part) {
   spec script = Script { moves: moves_in(losses, tree, rules.substitutes) }
 
-  require is_rewriting(record, rules.substitutes, losses, rewritten),
-    keeps_wordless(record, losses),
-    rules.receiver.accepts(rewritten)
+  require is_fitting(tree, rules.receiver, rules.substitutes, losses, rewritten)
 
   claim whole_way(rules, tree, script.moves) is some(way)
     and way.cost == total_cost(losses)
     and is_under(way.chars, rules.receiver.max_total_chars)
 
   moves_follow_account(losses, tree, rules.substitutes)
-  given_replays_alike(record, losses)
   if replayed(tree, [], losses, 0) is some(end) {
     supported_is_accepted(rules.receiver, rewritten, end.trees[0])
   }
 }
 
-proof fn cheapest_beats_accounts(rules: Rules, record: Part, found: Outcome<Plan>?) {
-  require is_cheapest(rules, given_tree(record, false), found)
+proof fn cheapest_beats_accounts(rules: Rules, tree: Tree, found: Outcome<Plan>?) {
+  require is_cheapest(rules, tree, found)
   claim every losses: List<Loss> {
     every rewritten: Part {
-      if is_rewriting(record, rules.substitutes, losses, rewritten)
-          and keeps_wordless(record, losses)
-          and rules.receiver.accepts(rewritten) {
+      if is_fitting(tree, rules.receiver, rules.substitutes, losses, rewritten) {
         found is some(best) and best.price.cost <= total_cost(losses)
       }
     }
   } by {
-    rival_is_a_way(rules, record, losses, rewritten)
+    rival_is_a_way(rules, tree, losses, rewritten)
   }
 }

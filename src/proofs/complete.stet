@@ -396,7 +396,7 @@ spec fn are_dropped(
 ) -> Bool {
   rules.substitutes.get(index) is some(substitute)
     and not can_unwrap(rules, tree, form, index)
-    and if substitute.change is :drop and not has_protected(tree) {
+    and if substitute.change is :drop and not has_protected(tree) and not tree.is_cut {
       outcomes.size == 1
         and outcomes[0].extent == Extent {}
         and outcomes[0].price.cost == form.price.cost + substitute.cost

@@ -4,11 +4,12 @@
 part of search
 
 import ../frontier { is_sum }
-import ../meaning { any_protected, are_pieces, blanks_keep_their_kinds, effect, flat_text, joined }
+import ../meaning {
+  any_protected, are_pieces, blanks_keep_their_kinds, effect, flat_text, joined, plain,
+}
 import ../moves { before_visit, in_visit }
 import ../record { total_chars }
 import ../essentials
-import ../wordless { given_replays_alike, plain }
 
 // What the search means by a supported record is what the receiver does, if no blank part in it has
 // changed its kind.
@@ -429,7 +430,9 @@ proof fn dropping_is_a_way(rules: Rules, tree: Tree, form: Form, index: Int, slo
   require is_real_form(rules, tree, form),
     0 <= index < rules.substitutes.size,
     rules.substitutes[index].from == form.kind
-  claim if rules.substitutes[index].change is :drop and not has_protected(tree) {
+  claim if rules.substitutes[index].change is :drop
+      and not has_protected(tree)
+      and not tree.is_cut {
     Task { rules, tree, scope: :whole, slot }.way(moves_of(form.plan) + [:use(index)])
       == Way { cost: form.price.cost + rules.substitutes[index].cost, parts: 0, chars: 0 }
   }

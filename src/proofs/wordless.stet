@@ -5,19 +5,15 @@ part of wordless
 
 import ../meaning {
   Progress, any_protected, blanks_keep_their_kinds, effect, given_tree, has_protected, is_blank,
-  joined, keeps_wordless, no_losses_change_nothing, outcome, replayed, replayed_chain,
-  replayed_children, tree_of,
+  is_fitting, is_rewriting, joined, keeps_wordless, no_losses_change_nothing, outcome, plain,
+  replayed, replayed_chain, replayed_children, tree_of,
 }
+import ../receiver { Receiver }
 import ../substitute { Substitute }
-
-// The same tree, with no memory of which parts were wordless.
-pub spec fn plain(tree: Tree) -> Tree {
-  Tree { ..tree, children: tree.children.map(child => plain(child)), wordless_kind: none }
-}
 
 pub spec fn all_plain(trees: [Tree]) -> List<Tree> { trees.map(tree => plain(tree)) }
 
-pub proof fn given_replays_alike(record: Part, losses: [Loss]) {
+proof fn given_replays_alike(record: Part, losses: [Loss]) {
   claim if replayed(given_tree(record, false), [], losses, 0) is some(end) {
     replayed(tree_of(record, false), [], losses, 0)
       == Progress { trees: all_plain(end.trees), done: end.done }
@@ -25,6 +21,20 @@ pub proof fn given_replays_alike(record: Part, losses: [Loss]) {
 
   given_is_alike(record, false)
   replay_is_alike(given_tree(record, false), [], losses, 0)
+}
+
+// What it takes to fit a record that isn't cut.
+pub proof fn uncut_fits_alike(record: Part, receiver: Receiver, substitutes: [Substitute]) {
+  claim every losses: List<Loss> {
+    every other: Part {
+      is_fitting(given_tree(record, false), receiver, substitutes, losses, other)
+        == (is_rewriting(record, substitutes, losses, other)
+          and keeps_wordless(record, losses)
+          and receiver.accepts(other))
+    }
+  } by {
+    given_replays_alike(record, losses)
+  }
 }
 
 proof fn given_is_alike(part: Part, is_covered: Bool) {
@@ -82,7 +92,7 @@ proof fn chain_is_alike(trees: [Tree], path: [Int], losses: [Loss], from: Int) {
   }
 }
 
-proof fn replay_is_alike(tree: Tree, path: [Int], losses: [Loss], from: Int) {
+pub proof fn replay_is_alike(tree: Tree, path: [Int], losses: [Loss], from: Int) {
   claim if replayed(tree, path, losses, from) is some(end) {
     replayed(plain(tree), path, losses, from)
       == Progress { trees: all_plain(end.trees), done: end.done }
