@@ -1,6 +1,11 @@
 // The places where a record may be cut, and what each costs.
 
+part proofs/cuts
+
 import ./account { path_text }
+import ./cutting {
+  address_of, are_allowed_in_order, crossing_at, has_word_before, is_allowed, is_between_words,
+}
 import ./record { Part }
 
 // What it costs to cut through a part of each kind. A kind that isn't listed is never cut.
@@ -33,6 +38,8 @@ Cut is Shown {
 
 // Lists every cut that's allowed in a part, in reading order.
 pub fn cuts_in(part: Part, costs: CutCosts) -> List<Cut> {
+  claim are_all_cuts(part, costs, result)
+
   cost = costs.get(part.kind) else return []
   if part.children.is_empty() {
     return word_breaks(part.text).map(offset => {
@@ -42,16 +49,17 @@ pub fn cuts_in(part: Part, costs: CutCosts) -> List<Cut> {
 
   var found = List<Cut>()
   for position, child in part.children {
+    invariant are_cuts_before(part, costs, found, position)
+
+    spec earlier = found
     if position > 0 {
       found.push(Cut { path: [], kind: part.kind, offset: position, unit: :children, cost })
     }
 
     inner = cuts_in(child, costs)
-    found.append(inner.map(cut => Cut {
-      ..cut,
-      path: [position] + cut.path,
-      cost: cost + cut.cost,
-    }))
+    outer = inner.map(cut => Cut { ..cut, path: [position] + cut.path, cost: cost + cut.cost })
+    proof child_adds_cuts(part, costs, position, earlier, found[earlier.size..], inner, outer)
+    found.append(outer)
   }
 
   found
@@ -59,9 +67,15 @@ pub fn cuts_in(part: Part, costs: CutCosts) -> List<Cut> {
 
 // Returns how many characters come before each word but the first.
 fn word_breaks(text: Str) -> List<Size> {
+  spec points = utf8_chars(text)
+
+  claim are_breaks_before(points, result, points.size)
+
   chars = text.char_list()
   var breaks = List<Size>(), has_word = false
   for at, char in chars {
+    invariant are_breaks_before(points, breaks, at) and has_word == has_word_before(points, at)
+
     if char is ' ' | '\n' { continue }
     if has_word and chars[at - 1] is ' ' | '\n' { breaks.push(at) }
     has_word = true

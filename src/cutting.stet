@@ -1,0 +1,57 @@
+// What cuts and stretches mean, in the words of the README. Only claims use this file, and it
+// shares no function with the code that they're about.
+
+import ./cuts { Cut, CutCosts, CutUnit }
+import ./record { Part }
+
+// Addresses compare in reading order.
+pub spec fn address_of(cut: Cut) -> List<Int> { cut.path + [cut.offset] }
+
+// Whether the record may be cut there, and the cut has the right kind, unit and cost.
+pub spec fn is_allowed(part: Part, costs: CutCosts, cut: Cut) -> Bool {
+  crossing_at(part, costs, address_of(cut))
+    == Crossing { kind: cut.kind, unit: cut.unit, cost: cut.cost }
+}
+
+pub spec fn are_allowed_in_order(part: Part, costs: CutCosts, cuts: [Cut]) -> Bool {
+  every j in 0..cuts.size {
+    is_allowed(part, costs, cuts[j])
+      and every i in 0..j { address_of(cuts[i]) < address_of(cuts[j]) }
+  }
+}
+
+// What a cut passes through.
+pub spec data Crossing { kind: Text, unit: CutUnit, cost: Int }
+
+// Returns none unless the part may be cut at this address.
+pub spec fn crossing_at(part: Part, costs: CutCosts, address: [Int]) -> Crossing? {
+  at = try address.first()
+  cost = try costs.get(part.kind)
+  if address.size > 1 {
+    if at < 0 or at >= part.children.size { return none }
+    inner = try crossing_at(part.children[at], costs, address[1..])
+    return Crossing { ..inner, cost: cost + inner.cost }
+  }
+
+  if 0 < at < part.children.size {
+    Crossing { kind: part.kind, unit: :children, cost }
+  } else if part.children.size == 0 and is_between_words(utf8_chars(part.text), at) {
+    Crossing { kind: part.kind, unit: :characters, cost }
+  } else {
+    none
+  }
+}
+
+pub spec fn is_between_words(text: [Int], at: Int) -> Bool {
+  0 < at < text.size
+    and is_separator(text[at - 1])
+    and not is_separator(text[at])
+    and has_word_before(text, at)
+}
+
+pub spec fn has_word_before(text: [Int], at: Int) -> Bool {
+  any i in 0..min(at, text.size) { not is_separator(text[i]) }
+}
+
+// A space or a line feed.
+spec fn is_separator(code_point: Int) -> Bool { code_point == 32 or code_point == 10 }
