@@ -2,6 +2,7 @@
 // shares no function with the code that they're about.
 
 import ./cuts { Cut, CutCosts, CutUnit }
+import ./meaning { Tree }
 import ./record { Part }
 
 // Addresses compare in reading order.
@@ -55,3 +56,43 @@ pub spec fn has_word_before(text: [Int], at: Int) -> Bool {
 
 // A space or a line feed.
 spec fn is_separator(code_point: Int) -> Bool { code_point == 32 or code_point == 10 }
+
+// What lies between two addresses. An empty `from` is the start, and an empty `to` is the end.
+pub spec fn stretch_of(tree: Tree, from: [Int], to: [Int]) -> Tree {
+  piece_after(piece_before(tree, to), from)
+}
+
+pub spec fn piece_before(tree: Tree, address: [Int]) -> Tree {
+  at = address.first() else return tree
+  if at < 0 or at >= length_of(tree) { return tree }
+  if tree.children.size == 0 { return Tree { ..tree, text: tree.text[..at], is_cut: true } }
+
+  rest = address[1..]
+  last: List<Tree> = if rest.size == 0 { [] } else { [piece_before(tree.children[at], rest)] }
+  Tree { ..tree, children: tree.children[..at] + last, is_cut: true }
+}
+
+pub spec fn piece_after(tree: Tree, address: [Int]) -> Tree {
+  at = address.first() else return tree
+  if at < 0 or at >= length_of(tree) { return tree }
+  if tree.children.size == 0 { return Tree { ..tree, text: tree.text[at..], is_cut: true } }
+
+  first = piece_after(tree.children[at], address[1..])
+  Tree { ..tree, text: [], children: [first] + tree.children[at + 1..], is_cut: true }
+}
+
+// How many children a part has, or else how many characters.
+pub spec fn length_of(tree: Tree) -> Int {
+  if tree.children.size > 0 { tree.children.size } else { tree.text.size }
+}
+
+// The address is empty, or has something of its part on each side.
+pub spec fn is_inside(tree: Tree, address: [Int]) -> Bool {
+  at = address.first() else return true
+  if address.size == 1 { return 0 < at < length_of(tree) }
+  0 <= at < tree.children.size and is_inside(tree.children[at], address[1..])
+}
+
+pub spec fn is_span(tree: Tree, from: [Int], to: [Int]) -> Bool {
+  is_inside(tree, from) and is_inside(tree, to) and (to.size == 0 or from < to)
+}

@@ -3,11 +3,19 @@
 // A cut is given here as an *address*, which is its path and then its offset. The empty address
 // stands for a part's own start or end.
 
-import ./meaning { Tree, given_tree, plain, tree_of }
+part proofs/stretch
+
+import ./cutting { is_span, stretch_of }
+import ./meaning { Tree, given_tree }
 import ./record { Part }
 
 // Returns what's left of a part between two addresses.
 pub fn between(part: Part, from: [Size], to: [Size]) -> Part {
+  claim every is_covered: Bool {
+    tree = given_tree(part, is_covered)
+    if is_span(tree, from, to) { is_stretch(result, is_covered, tree, from, to) }
+  }
+
   if from.is_empty() and to.is_empty() { return part }
 
   start = from.first() else 0
@@ -23,11 +31,26 @@ pub fn between(part: Part, from: [Size], to: [Size]) -> Part {
 
   var children = List<Part>()
   for position in start..end {
+    invariant children.size == position - start
+    invariant every is_covered: Bool {
+      tree = given_tree(part, is_covered)
+      if is_span(tree, from, to) { are_child_stretches(children, tree, from, to) }
+    }
+
     children.push(between(part.children[position], inside(from, position), inside(to, position)))
   }
 
   text = if from.is_empty() { part.text } else { "" }
-  Part { kind: part.kind, text, children, is_essential: part.is_essential }
+  piece = Part { kind: part.kind, text, children, is_essential: part.is_essential }
+  prove every is_covered: Bool {
+    if is_span(given_tree(part, is_covered), from, to) {
+      is_stretch(piece, is_covered, given_tree(part, is_covered), from, to)
+    }
+  } by {
+    children_make_stretch(piece, part, is_covered, from, to)
+  }
+
+  piece
 }
 
 // The address within the child at this position, which is empty unless the cut passes through it.
@@ -36,8 +59,16 @@ fn inside(address: [Size], position: Int) -> [Size] {
 }
 
 fn chars_between(text: Str, start: Size, end: Size?) -> Str {
+  spec points = utf8_chars(text)
+  spec until = end else points.size
+
+  claim if start <= until <= points.size { utf8_chars(result) == points[start..until] }
+
   head = if end is some(count) { text.first_chars(count) } else { text }
-  head[head.first_chars(start).size..]
+  skipped = head.first_chars(start).size
+  proof utf8_chars_cut(text, head.size)
+  proof utf8_chars_cut(head, skipped)
+  head[skipped..]
 }
 
 // Turns a path in the stretch that starts at `from` into a path in the whole record. Positions only
@@ -84,16 +115,4 @@ spec fn marked(tree: Tree, levels: Int, is_at_end: Bool) -> Tree {
   at = if is_at_end { tree.children.size - 1 } else { 0 }
   child = marked(tree.children[at], levels - 1, is_at_end)
   Tree { ..tree, children: tree.children.with_item_at(at, child), is_cut: true }
-}
-
-pub proof fn cut_tree_is_alike(part: Part, is_covered: Bool, cuts: CutDepths) {
-  spec tree = cut_tree(part, is_covered, cuts)
-
-  claim plain(tree) == tree_of(part, is_covered)
-
-  prove every at, child in part.children {
-    plain(tree.children[at]) == tree_of(child, tree.is_protected)
-  } by {
-    cut_tree_is_alike(child, tree.is_protected, cuts.in_child(at, part.children.size))
-  }
 }
