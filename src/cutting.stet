@@ -1,8 +1,10 @@
 // What cuts and stretches mean, in the words of the README. Only claims use this file, and it
 // shares no function with the code that they're about.
 
+part proofs/cutting
+
 import ./cuts { Cut, CutCosts, CutUnit }
-import ./meaning { Tree }
+import ./meaning { Tree, given_tree }
 import ./record { Part }
 
 // Addresses compare in reading order.
@@ -57,6 +59,15 @@ pub spec fn has_word_before(text: [Int], at: Int) -> Bool {
 // A space or a line feed.
 spec fn is_separator(code_point: Int) -> Bool { code_point == 32 or code_point == 10 }
 
+// Stop 0 is the record's start, stop n is the nth cut, and the one after the last cut is the end.
+pub spec fn address_at(cuts: [Cut], stop: Int) -> List<Int> {
+  if cuts.get(stop - 1) is some(cut) { address_of(cut) } else { [] }
+}
+
+pub spec fn stretch_at(record: Part, cuts: [Cut], from: Int, to: Int) -> Tree {
+  stretch_of(given_tree(record, false), address_at(cuts, from), address_at(cuts, to))
+}
+
 // What lies between two addresses. An empty `from` is the start, and an empty `to` is the end.
 pub spec fn stretch_of(tree: Tree, from: [Int], to: [Int]) -> Tree {
   piece_after(piece_before(tree, to), from)
@@ -95,4 +106,17 @@ pub spec fn is_inside(tree: Tree, address: [Int]) -> Bool {
 
 pub spec fn is_span(tree: Tree, from: [Int], to: [Int]) -> Bool {
   is_inside(tree, from) and is_inside(tree, to) and (to.size == 0 or from < to)
+}
+
+// A character, or the kind of a part that has nothing in it, and then whether it's protected.
+pub spec type Content = character(Int, Bool) | empty_part(Text, Bool)
+
+// All that a part says, in reading order.
+pub spec fn contents(tree: Tree) -> List<Content> {
+  if length_of(tree) == 0 { return [:empty_part(tree.kind, tree.is_protected)] }
+  characters(tree.text, tree.is_protected) + tree.children.flat_map(child => contents(child))
+}
+
+spec fn characters(text: [Int], is_protected: Bool) -> List<Content> {
+  text.map(code_point => Content.character(code_point, is_protected))
 }

@@ -4,6 +4,8 @@
 // Each round adds one message. So the first round to reach a stop does so in the fewest messages,
 // and a later round only replaces a route by costing less.
 
+part proofs/routes
+
 import ./cuts { Cut }
 import ./fitting { Adapted, fit, price_of }
 import ./frontier { Price }
@@ -38,27 +40,100 @@ pub data Route {
 // at most `most` messages, or else it has the fewest that will do. If there's none, every stop that
 // can be reached has a route.
 pub fn Job.routes(self, most: Int) -> List<Route?> {
+  spec end = @cuts.size + 1
+
+  proved require @is_in_order() and most >= 1
+  claim result.size == end + 1 and @is_best(result[end], most)
+  claim if result[end] is some(route) { @is_route(route, end) }
+
   var best = List<Route?>.filled(@end() + 1, none)
   best[0] = Route {}
-  for sent in 0..@end() {
-    var newest = best[..@end()].filter_map(it => if it?.stops.size == sent { it } else { none })
-    if newest.is_empty() { break }
+  var sent: Size = 0
+  loop {
+    invariant @are_routes(best, sent)
+      and @covers_all(best, sent)
+      and @has_tried_all(best, best, sent)
+    invariant sent <= end and (best[end] is none or sent < most)
+    decreases end - sent
 
-    // A tie goes to the route that's tried first, so that has to be the one with the latest cuts.
-    newest.sort_with((a, b) => a.stops > b.stops)
+    spec earlier = best
+    newest = latest_first(best[..@end()], sent)
+    if newest.is_empty() {
+      proof exhausted_is_best(self, best, sent, most)
+      return best
+    }
 
     // Finishing comes first, since a whole route rules out every dearer beginning.
-    for route in newest { @extend(edit best, route, @end()) }
-    if best[@end()] is not none and sent + 1 >= most { break }
+    for at, route in newest {
+      invariant @are_routes(best, sent + 1) and improves(best, earlier, sent + 1)
+      invariant every it in newest[..at] { @has_tried(best, it, end) }
 
-    for route in newest {
-      for stop in route.last_stop() + 1..@out_of_reach(route.last_stop()) {
-        @extend(edit best, route, stop)
-      }
+      spec before = best
+      @extend(edit best, route, @end())
+      proof stays_tried(self, best, before, sent + 1)
+    }
+
+    if best[@end()] is not none and sent + 1 >= most {
+      proof last_round_is_best(self, best, earlier, sent, most)
+      return best
+    }
+
+    spec finished = best
+    for at, route in newest {
+      invariant @are_routes(best, sent + 1) and improves(best, finished, sent + 1)
+      invariant identical(best[end], finished[end])
+      invariant every it in newest[..at] { @has_tried_cuts(best, it) }
+
+      spec before = best
+      @extend_to_cuts(edit best, route)
+      proof stays_tried(self, best, before, sent + 1)
+    }
+
+    proof {
+      stays_tried(self, best, finished, sent + 1)
+      stays_tried(self, best, earlier, sent + 1)
+      round_covers_all(self, best, earlier, sent)
+    }
+
+    sent += 1
+  }
+}
+
+// Returns the routes that have this many messages. A tie goes to the route that's tried first, so
+// those with the latest cuts come first.
+fn latest_first(routes: [Route?], count: Size) -> List<Route> {
+  claim every route in result {
+    route.stops.size == count and any known in routes { identical(known, some(route)) }
+  }
+
+  claim every known in routes {
+    if known is some(route) and route.stops.size == count {
+      any it in result { identical(it, route) }
     }
   }
 
-  best
+  var found = routes.filter_map(it => if it?.stops.size == count { it } else { none })
+  found.sort_with((a, b) => a.stops > b.stops)
+  found
+}
+
+fn Job.extend_to_cuts(self, edit best: List<Route?>, route: Route) {
+  spec count = route.stops.size + 1
+
+  proved require @can_extend(best, route)
+  claim @are_routes(best, count) and improves(best, old best, count)
+  claim @has_tried_cuts(best, route) and identical(best[@end()], (old best)[@end()])
+
+  start = route.last_stop()
+  for stop in start + 1..@out_of_reach(start) {
+    invariant @are_routes(best, count) and improves(best, old best, count)
+    invariant identical(best[@end()], (old best)[@end()])
+    invariant every tried in 0..stop { @has_tried(best, route, tried) }
+
+    spec before = best
+    @extend(edit best, route, stop)
+    proof stays_tried(self, best, before, count)
+  }
 }
 
 fn Route.last_stop(self) -> Size { @stops.last() else 0 }
@@ -66,16 +141,40 @@ fn Route.last_stop(self) -> Size { @stops.last() else 0 }
 // Returns the first cut that's too far for a message from this stop to hold the essential text, or
 // else the end. Every later cut is too far as well.
 fn Job.out_of_reach(self, start: Size) -> Size {
-  from = @address(start)
-  within_reach = (@cuts.size - start).partition_point(skipped => {
-    not is_overfull(between(@record, from, @address(start + 1 + skipped)), @receiver)
-  })
+  proved require @is_in_order() and start <= @cuts.size
+  claim start < result <= @cuts.size + 1
+  claim every stop in result..=@cuts.size {
+    every message: Adapted { not @sends(start, stop, message) }
+  }
 
-  start + 1 + within_reach
+  within_reach =
+    (@cuts.size - start).partition_point(skipped => not @is_too_far(start, start + 1 + skipped))
+  first = start + 1 + within_reach
+  proof if first <= @cuts.size { overfull_stays_overfull(self, start, first) }
+  first
+}
+
+fn Job.is_too_far(self, start: Size, stop: Size) -> Bool {
+  claim if result and @is_in_order() and start < stop <= @cuts.size {
+    cannot_hold(@receiver, protected_text(@stretch(start, stop)).size)
+  }
+
+  (from, to) = (@address(start), @address(stop))
+  stretch = between(@record, from, to)
+  proof cut_tree_is_alike(stretch, false, CutDepths.between(from, to))
+  proof plain_keeps_text(@stretch(start, stop))
+  is_overfull(stretch, @receiver)
 }
 
 // Adds a message that ends at this stop, and keeps the longer route if it's the best so far.
 fn Job.extend(self, edit best: List<Route?>, route: Route, stop: Size) {
+  spec count = route.stops.size + 1
+
+  proved require @can_extend(best, route) and route.last_stop() < stop <= @cuts.size + 1
+  claim @are_routes(best, count) and improves(best, old best, count)
+  claim @has_tried(best, route, stop)
+  claim stop == @end() or identical(best[@end()], (old best)[@end()])
+
   spent = route.price.plus(Price { cost: @cost_at(stop) })
   below = price_to_beat(best, stop, route.stops.size + 1).map(rival => rival.minus(spent))
   if below is some(left) and left <= Price {} { return }

@@ -2,6 +2,7 @@
 
 import ./account { Loss }
 import ./cuts { Cut, CutCosts, cuts_in }
+import ./cutting
 import ./fitting { Adapted }
 import ./receiver { Receiver }
 import ./record { Part }
@@ -39,6 +40,7 @@ pub fn cheapest_series(
 ) -> Series fails NoFit | TooManyMessages {
   cuts = cuts_in(record, costs)
   job = Job { record, receiver, substitutes, cuts }
+  proof cutting.allowed_are_spans(record, costs, cuts)
   routes = job.routes(most)
   route = routes[job.end()] else fail blame_rest(job, routes)
   if route.messages.size > most { fail TooManyMessages { needed: route.messages.size } }

@@ -3,9 +3,10 @@
 part of essentials
 
 import ../meaning {
-  any_protected, are_pieces, effect, joined, outcome, replayed, replayed_chain, replayed_children,
-  tree_of,
+  any_protected, are_pieces, effect, is_fitting, joined, outcome, plain, replayed, replayed_chain,
+  replayed_children, tree_of,
 }
+import ../receiver { Receiver }
 import ../record { Part }
 import ../substitute { Substitute }
 
@@ -23,6 +24,31 @@ pub proof fn nothing_is_lost(record: Part, losses: [Loss]) {
   replay_keeps_text(before, [], losses, 0)
   replay_keeps_count(before, [], losses, 0)
   replay_removes_nothing(before, [], losses, 0)
+}
+
+pub proof fn fitting_keeps_text(
+  given: Tree,
+  receiver: Receiver,
+  substitutes: [Substitute],
+  losses: [Loss],
+  rewritten: Part,
+) {
+  claim if is_fitting(given, receiver, substitutes, losses, rewritten) {
+    is_subsequence(protected_text(given), protected_text(tree_of(rewritten, false)))
+  }
+
+  replay_keeps_text(given, [], losses, 0)
+  if replayed(given, [], losses, 0) is some(end) and end.trees.size == 1 {
+    plain_keeps_text(end.trees[0])
+  }
+}
+
+pub proof fn plain_keeps_text(tree: Tree) {
+  claim protected_text(plain(tree)) == protected_text(tree)
+
+  prove every child in tree.children { protected_text(plain(child)) == protected_text(child) } by {
+    plain_keeps_text(child)
+  }
 }
 
 // No substitute makes an essential part vanish, and only flattening merges one with another.
@@ -257,7 +283,7 @@ proof fn children_keep_text(tree: Tree, count: Int, path: [Int], losses: [Loss],
 
 proof fn subsequence_of_itself(text: [Int]) { claim is_subsequence(text, text) }
 
-proof fn subsequences_join(a: [Int], long_a: [Int], b: [Int], long_b: [Int]) {
+pub proof fn subsequences_join(a: [Int], long_a: [Int], b: [Int], long_b: [Int]) {
   decreases long_b.size
   claim if is_subsequence(a, long_a) and is_subsequence(b, long_b) {
     is_subsequence(a + b, long_a + long_b)
