@@ -13,6 +13,7 @@ import ./src/meaning { is_rewriting, keeps_wordless, outcome, total_cost, tree_o
 import ./src/receiver
 import ./src/record
 import ./src/search
+import ./src/sending { Request, series_cost }
 import ./src/series
 import ./src/stretch { CutDepths }
 import ./src/substitute
@@ -137,8 +138,47 @@ pub fn adapt_series(
   cut_costs: CutCosts,
   max_messages: MessageCount,
 ) -> Series fails NoFit | TooManyMessages {
+  spec request = Request { record: original, receiver: target, substitutes, cut_costs }
+
+  // The receiver supports every message, and there are never more than are allowed.
+  claim if succeeds {
+    1 <= result.messages.size <= max_messages
+      and every message in result.messages { target.accepts(message.record) }
+  }
+
+  // A record that's already supported is unchanged, as one message.
+  claim if target.accepts(original) {
+    succeeds
+      and result.cuts.is_empty()
+      and result.messages == [Adapted { record: original, losses: [] }]
+  }
+
+  // The cuts are allowed and in order, and each message is just what its losses make of its
+  // stretch.
+  claim if succeeds { request.is_answered_by(result) }
+
+  // If any cuts and substitutes make the record fit in the messages allowed, this succeeds, and
+  // costs no more.
+  claim every other: Series {
+    if request.is_met_by(other) and other.messages.size <= max_messages {
+      succeeds and series_cost(result) <= series_cost(other)
+    }
+  }
+
+  // If it only fits in more, the failure gives the fewest that would do.
+  claim every other: Series {
+    if request.is_met_by(other) {
+      succeeds or (fails TooManyMessages { needed } and needed <= other.messages.size)
+    }
+  }
+
+  claim if fails TooManyMessages { needed } { needed > max_messages and request.fits_in(needed) }
+  claim terminates
+
   if target.supports(original) {
-    return Series { messages: [Adapted { record: original, losses: [] }], cuts: [] }
+    whole = Series { messages: [Adapted { record: original, losses: [] }], cuts: [] }
+    proof series.supported_is_answered(request, whole)
+    return whole
   }
 
   series.cheapest_series(original, target, substitutes, cut_costs, max_messages)

@@ -92,6 +92,12 @@ pub spec fn piece_after(tree: Tree, address: [Int]) -> Tree {
   Tree { ..tree, text: [], children: [first] + tree.children[at + 1..], is_cut: true }
 }
 
+// Where the part at this path in a stretch came from.
+pub spec fn path_in_whole(from: [Int], path: [Int]) -> List<Int> {
+  if from.size == 0 or path.size == 0 { return path }
+  [from[0] + path[0]] + if path[0] == 0 { path_in_whole(from[1..], path[1..]) } else { path[1..] }
+}
+
 // How many children a part has, or else how many characters.
 pub spec fn length_of(tree: Tree) -> Int {
   if tree.children.size > 0 { tree.children.size } else { tree.text.size }

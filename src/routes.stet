@@ -20,8 +20,8 @@ pub data Job { record: read Part, receiver: read Receiver, substitutes: [Substit
 
 pub fn Job.end(self) -> Size { @cuts.size + 1 }
 
-pub fn Job.address(self, stop: Size) -> List<Size> {
-  if @cuts.get(stop - 1) is some(cut) { cut.path + [cut.offset] } else { [] }
+pub fn address(cuts: [Cut], stop: Size) -> List<Size> {
+  if cuts.get(stop - 1) is some(cut) { cut.path + [cut.offset] } else { [] }
 }
 
 fn Job.cost_at(self, stop: Size) -> Int {
@@ -159,7 +159,7 @@ fn Job.is_too_far(self, start: Size, stop: Size) -> Bool {
     cannot_hold(@receiver, protected_text(@stretch(start, stop)).size)
   }
 
-  (from, to) = (@address(start), @address(stop))
+  (from, to) = (address(@cuts, start), address(@cuts, stop))
   stretch = between(@record, from, to)
   proof cut_tree_is_alike(stretch, false, CutDepths.between(from, to))
   proof plain_keeps_text(@stretch(start, stop))
@@ -179,7 +179,7 @@ fn Job.extend(self, edit best: List<Route?>, route: Route, stop: Size) {
   below = price_to_beat(best, stop, route.stops.size + 1).map(rival => rival.minus(spent))
   if below is some(left) and left <= Price {} { return }
 
-  (from, to) = (@address(route.last_stop()), @address(stop))
+  (from, to) = (address(@cuts, route.last_stop()), address(@cuts, stop))
   stretch = between(@record, from, to)
   message = fit(stretch, CutDepths.between(from, to), @receiver, @substitutes, below) else return
   best[stop] = Route {

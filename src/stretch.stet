@@ -5,7 +5,7 @@
 
 part proofs/stretch
 
-import ./cutting { is_span, stretch_of }
+import ./cutting { is_span, path_in_whole, stretch_of }
 import ./meaning { Tree, given_tree }
 import ./record { Part }
 
@@ -74,7 +74,13 @@ fn chars_between(text: Str, start: Size, end: Size?) -> Str {
 // Turns a path in the stretch that starts at `from` into a path in the whole record. Positions only
 // differ in the parts that the cut passes through, which are each the first child of the last.
 pub fn original_path(from: [Size], take path: List<Size>) -> List<Size> {
+  claim result == path_in_whole(from, old path)
+
   for level in 0..min(from.size, path.size) {
+    invariant path.size == (old path).size
+    invariant path[..level] + path_in_whole(from[level..], path[level..])
+      == path_in_whole(from, old path)
+
     is_first = path[level] == 0
     path[level] += from[level]
     if not is_first { break }

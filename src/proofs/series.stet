@@ -1,0 +1,134 @@
+// A route is a way to send the record, and every way to send it is one that the search weighed.
+
+part of series
+
+import ../cuts { Place, are_all_cuts, has_cut_at }
+import ../cutting { address_at, address_of, allowed_are_spans, stretch_at }
+import ../meaning { total_cost }
+import ../routes { Arrival, Trip, beats }
+import ../wordless
+
+spec fn is_job_for(job: Job, request: Request) -> Bool {
+  job.record == request.record
+    and identical(job.receiver, request.receiver)
+    and job.substitutes == request.substitutes
+    and are_all_cuts(request.record, request.cut_costs, job.cuts)
+}
+
+spec fn is_draft_of(draft: Series, job: Job, route: Route) -> Bool {
+  draft.messages.size == route.messages.size == route.stops.size == draft.cuts.size + 1
+    and (every at, message in draft.messages { message == route.messages[at].value })
+    and every at, cut in draft.cuts { job.cuts.get(route.stops[at] - 1) == cut }
+}
+
+proof fn stops_rise(job: Job, route: Route, i: Int, j: Int) {
+  require job.is_route(route, job.cuts.size + 1), 0 <= i < j < route.stops.size
+  decreases j
+  claim 0 < route.stops[i] < route.stops[j]
+
+  prove job.sends(route.start_of(j), route.stops[j], route.messages[j])
+  prove job.sends(route.start_of(i), route.stops[i], route.messages[i])
+
+  if i + 1 < j { stops_rise(job, route, i, j - 1) }
+}
+
+proof fn route_meets_request(job: Job, request: Request, route: Route, draft: Series) {
+  require is_job_for(job, request),
+    job.is_route(route, job.cuts.size + 1),
+    is_draft_of(draft, job, route)
+  claim request.is_met_by(draft) and series_cost(draft) == route.price.cost
+
+  prove every j in 0..draft.cuts.size {
+    every i in 0..j { address_of(draft.cuts[i]) < address_of(draft.cuts[j]) }
+  } by {
+    stops_rise(job, route, i, j)
+  }
+
+  prove every at in 0..=draft.cuts.size + 1 {
+    address_at(draft.cuts, at) == address_at(job.cuts, route.start_of(at))
+  }
+
+  prove draft.cuts.sum(cut => cut.cost) == route.stops[..draft.cuts.size].sum(it => job.toll(it))
+}
+
+// Where one of a draft's own stops is among the job's.
+spec fn stop_for(job: Job, draft: Series, own: Int) -> Int {
+  if own <= 0 { return 0 }
+  cut = draft.cuts.get(own - 1) else return job.cuts.size + 1
+  1 + (job.cuts.find_where(it => address_of(it) == address_of(cut)) else 0)
+}
+
+proof fn stop_is_listed(job: Job, request: Request, draft: Series, own: Int) {
+  spec stop = stop_for(job, draft, own)
+
+  require is_job_for(job, request), request.is_met_by(draft), 0 <= own <= draft.cuts.size + 1
+
+  claim 0 <= stop <= job.cuts.size + 1 and job.cuts.get(stop - 1) == draft.cuts.get(own - 1)
+
+  if draft.cuts.get(own - 1) is some(cut) {
+    prove has_cut_at(job.cuts, Place { address: address_of(cut) }.address)
+  }
+}
+
+// The trip that a draft's first few messages make.
+spec fn trip_for(job: Job, draft: Series, count: Int) -> Trip {
+  if count <= 0 or count > draft.messages.size { return Trip { arrivals: [] } }
+
+  cost = draft.messages[..count].sum(message => total_cost(message.losses))
+    + draft.cuts[..min(count, draft.cuts.size)].sum(cut => cut.cost)
+  arrival = Arrival { stop: stop_for(job, draft, count), cost }
+  Trip { arrivals: trip_for(job, draft, count - 1).arrivals + [arrival] }
+}
+
+proof fn draft_is_a_trip(job: Job, request: Request, draft: Series, count: Int) {
+  spec trip = trip_for(job, draft, count)
+
+  require is_job_for(job, request), request.is_met_by(draft), 0 <= count <= draft.messages.size
+
+  claim job.can_make(trip) and trip.arrivals.size == count
+
+  if count > 0 {
+    earlier = trip_for(job, draft, count - 1)
+    draft_is_a_trip(job, request, draft, count - 1)
+    stop_is_listed(job, request, draft, count - 1)
+    stop_is_listed(job, request, draft, count)
+    prove trip.without_last() == earlier
+    prove earlier.last().stop == stop_for(job, draft, count - 1) < stop_for(job, draft, count)
+    prove job.sends(earlier.last().stop, trip.last().stop, draft.messages[count - 1])
+    prove trip.last().cost
+      == earlier.last().cost
+        + job.toll(trip.last().stop)
+        + total_cost(draft.messages[count - 1].losses)
+  }
+}
+
+proof fn best_beats_drafts(job: Job, request: Request, found: Route?, most: Int) {
+  require is_job_for(job, request), job.is_best(found, most)
+  claim every draft: Series {
+    if request.is_met_by(draft) {
+      found is some(route)
+        and route.stops.size <= max(most, draft.messages.size)
+        and if draft.messages.size <= most { route.price.cost <= series_cost(draft) }
+    }
+  } by {
+    draft_is_a_trip(job, request, draft, draft.messages.size)
+    prove beats(found, trip_for(job, draft, draft.messages.size), most)
+  }
+}
+
+// A supported record is its own only message.
+pub proof fn supported_is_answered(request: Request, series: Series) {
+  require request.receiver.accepts(request.record), series.cuts.size == 0, series.messages.size == 1
+  require series.messages[0].record == request.record, series.messages[0].losses.size == 0
+  claim request.is_answered_by(series)
+  claim every draft: Series {
+    if request.is_met_by(draft) { series_cost(series) <= series_cost(draft) }
+  } by {
+    allowed_are_spans(request.record, request.cut_costs, draft.cuts)
+  }
+
+  meaning.no_losses_change_nothing(meaning.tree_of(request.record, false), [])
+  wordless.no_losses_keep_wordless(request.record)
+  wordless.uncut_fits_alike(request.record, request.receiver, request.substitutes)
+  prove request.is_met_by(series) and is_made_from(series, series)
+}

@@ -1,0 +1,57 @@
+// What it means to send a record as several messages. Only claims use this file.
+
+import ./account { Loss }
+import ./cuts { CutCosts }
+import ./cutting { address_at, are_allowed_in_order, path_in_whole, stretch_at }
+import ./meaning { is_fitting, total_cost }
+import ./receiver { Receiver }
+import ./record { Part }
+import ./series { Series }
+import ./substitute { Substitute }
+
+pub spec data Request {
+  record: Part,
+  receiver: Receiver,
+  substitutes: List<Substitute>,
+  cut_costs: CutCosts,
+}
+
+// Whether the cuts are allowed, and each message's losses make its stretch fit. In a *draft*, a
+// loss's path is still a path in its own stretch.
+pub spec fn Request.is_met_by(self, draft: Series) -> Bool {
+  are_allowed_in_order(@record, @cut_costs, draft.cuts)
+    and draft.messages.size == draft.cuts.size + 1
+    and every at, message in draft.messages {
+      stretch = stretch_at(@record, draft.cuts, at, at + 1)
+      is_fitting(stretch, @receiver, @substitutes, message.losses, message.record)
+    }
+}
+
+// The series is a draft that meets the request, with its paths turned into the original's.
+pub spec fn Request.is_answered_by(self, series: Series) -> Bool {
+  any draft: Series { @is_met_by(draft) and is_made_from(series, draft) }
+}
+
+pub spec fn is_made_from(series: Series, draft: Series) -> Bool {
+  series.cuts == draft.cuts
+    and series.messages.size == draft.messages.size
+    and every at, message in series.messages {
+      message.record == draft.messages[at].record
+        and are_in_whole(message.losses, draft.messages[at].losses, address_at(draft.cuts, at))
+    }
+}
+
+pub spec fn are_in_whole(losses: [Loss], in_stretch: [Loss], from: [Int]) -> Bool {
+  losses.size == in_stretch.size and every at, loss in losses {
+    loss.substitute == in_stretch[at].substitute
+      and loss.path == path_in_whole(from, in_stretch[at].path)
+  }
+}
+
+pub spec fn Request.fits_in(self, count: Int) -> Bool {
+  any draft: Series { @is_met_by(draft) and draft.messages.size == count }
+}
+
+pub spec fn series_cost(series: Series) -> Int {
+  series.messages.sum(message => total_cost(message.losses)) + series.cuts.sum(cut => cut.cost)
+}
