@@ -5,15 +5,16 @@ pub module
 
 import ./src/account
 import ./src/cuts
+import ./src/cutting { contents }
 import ./src/essentials {
   is_subsequence, protected_count, protected_text, removes_nothing_essential, separate_count,
 }
 import ./src/fitting { fit }
-import ./src/meaning { is_rewriting, keeps_wordless, outcome, total_cost, tree_of }
+import ./src/meaning { given_tree, is_rewriting, keeps_wordless, outcome, total_cost, tree_of }
 import ./src/receiver
 import ./src/record
 import ./src/search
-import ./src/sending { Request, series_cost }
+import ./src/sending { Request, essential_text, is_cut_in, series_cost, stretch_contents }
 import ./src/series
 import ./src/stretch { CutDepths }
 import ./src/substitute
@@ -157,6 +158,28 @@ pub fn adapt_series(
   // stretch.
   claim if succeeds { request.is_answered_by(result) }
 
+  spec given = given_tree(original, false)
+
+  // Cutting loses, repeats and reorders nothing.
+  claim if succeeds {
+    stretch_contents(original, result.cuts, result.messages.size) == contents(given)
+  }
+
+  // Read in order, the messages have all the essential text, and it's still essential.
+  claim if succeeds {
+    is_subsequence(protected_text(given), essential_text(result.messages))
+  }
+
+  // Each loss names a part of the original, and none drops anything essential or a part that's cut.
+  claim if succeeds {
+    every at, message in result.messages {
+      every loss in message.losses {
+        removes_nothing_essential(given, loss.path, loss.substitute.change)
+          and not (loss.substitute.change is :drop and is_cut_in(result, at, loss.path))
+      }
+    }
+  }
+
   // If any cuts and substitutes make the record fit in the messages allowed, this succeeds, and
   // costs no more.
   claim every other: Series {
@@ -175,11 +198,7 @@ pub fn adapt_series(
   claim if fails TooManyMessages { needed } { needed > max_messages and request.fits_in(needed) }
   claim terminates
 
-  if target.supports(original) {
-    whole = Series { messages: [Adapted { record: original, losses: [] }], cuts: [] }
-    proof series.supported_is_answered(request, whole)
-    return whole
-  }
-
-  series.cheapest_series(original, target, substitutes, cut_costs, max_messages)
+  sent = series.cheapest_series(original, target, substitutes, cut_costs, max_messages)
+  proof sending.nothing_is_lost(request, sent)
+  sent
 }

@@ -46,7 +46,8 @@ spec fn is_flattened(path: [Int], losses: [Loss]) -> Bool {
   any loss in losses { loss.path == path and loss.substitute.change is :flatten(_) }
 }
 
-// Whether the path leads to a part that this change wouldn't take anything essential out with.
+// Whether the path leads to a part that this change wouldn't take anything essential out with. In a
+// stretch, it mustn't drop a piece either.
 pub spec fn removes_nothing_essential(tree: Tree, path: [Int], change: Change) -> Bool {
   if path.size > 0 {
     return 0 <= path[0] < tree.children.size
@@ -54,7 +55,7 @@ pub spec fn removes_nothing_essential(tree: Tree, path: [Int], change: Change) -
   }
 
   match change {
-    :drop => not has_protected(tree)
+    :drop => not has_protected(tree) and not tree.is_cut
     :unwrap => not tree.is_protected or tree.children.size > 0
     else => true
   }

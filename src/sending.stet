@@ -1,9 +1,13 @@
 // What it means to send a record as several messages. Only claims use this file.
 
+part proofs/sending
+
 import ./account { Loss }
-import ./cuts { CutCosts }
-import ./cutting { address_at, are_allowed_in_order, path_in_whole, stretch_at }
-import ./meaning { is_fitting, total_cost }
+import ./cuts { Cut, CutCosts }
+import ./cutting { Content, address_at, are_allowed_in_order, contents, path_in_whole, stretch_at }
+import ./essentials { protected_text }
+import ./fitting { Adapted }
+import ./meaning { is_fitting, total_cost, tree_of }
 import ./receiver { Receiver }
 import ./record { Part }
 import ./series { Series }
@@ -54,4 +58,24 @@ pub spec fn Request.fits_in(self, count: Int) -> Bool {
 
 pub spec fn series_cost(series: Series) -> Int {
   series.messages.sum(message => total_cost(message.losses)) + series.cuts.sum(cut => cut.cost)
+}
+
+// All that the first `count` stretches say, in order.
+pub spec fn stretch_contents(record: Part, cuts: [Cut], count: Int) -> List<Content> {
+  if count <= 0 { return [] }
+  stretch_contents(record, cuts, count - 1) + contents(stretch_at(record, cuts, count - 1, count))
+}
+
+pub spec fn essential_text(messages: [Adapted]) -> List<Int> {
+  messages.flat_map(message => protected_text(tree_of(message.record, false)))
+}
+
+// Whether the cut at either end of this message passes through the original part at `path`.
+pub spec fn is_cut_in(series: Series, message: Int, path: [Int]) -> Bool {
+  passes_through(address_at(series.cuts, message), path)
+    or passes_through(address_at(series.cuts, message + 1), path)
+}
+
+spec fn passes_through(address: [Int], path: [Int]) -> Bool {
+  path.size < address.size and address[..path.size] == path
 }

@@ -44,6 +44,10 @@ pub fn cheapest_series(
 ) -> Series fails NoFit | TooManyMessages {
   spec request = Request { record, receiver, substitutes, cut_costs: costs }
 
+  claim if receiver.accepts(record) {
+    succeeds and result.cuts.is_empty() and result.messages == [Adapted { record, losses: [] }]
+  }
+
   claim if succeeds { result.messages.size <= most }
   claim if succeeds { request.is_answered_by(result) }
 
@@ -60,6 +64,12 @@ pub fn cheapest_series(
   }
 
   claim if fails TooManyMessages { needed } { needed > most and request.fits_in(needed) }
+
+  if receiver.supports(record) {
+    whole = Series { messages: [Adapted { record, losses: [] }], cuts: [] }
+    proof supported_is_answered(request, whole)
+    return whole
+  }
 
   cuts = cuts_in(record, costs)
   job = Job { record, receiver, substitutes, cuts }

@@ -126,6 +126,7 @@ spec fn is_harmless(tree: Tree, path: [Int], loss: Loss) -> Bool {
 
 proof fn chain_removes_nothing(tree: Tree, trees: [Tree], path: [Int], losses: [Loss], from: Int) {
   require 0 <= from <= losses.size, any_protected(trees) == has_protected(tree)
+  require every it in trees { it.is_cut == tree.is_cut }
   require if tree.children.size == 0 {
     every it in trees { it.children.size == 0 }
   }
@@ -135,14 +136,14 @@ proof fn chain_removes_nothing(tree: Tree, trees: [Tree], path: [Int], losses: [
     are_harmless(tree, path, losses, from, end.done)
   }
 
-  if from < losses.size and trees.size == 1 {
+  if from < losses.size and trees.size == 1 and losses[from].substitute.change is not :unwrap {
     if effect(losses[from].substitute, trees[0]) is some(next) {
       chain_removes_nothing(tree, next, path, losses, from + 1)
     }
   }
 }
 
-proof fn replay_removes_nothing(tree: Tree, path: [Int], losses: [Loss], from: Int) {
+pub proof fn replay_removes_nothing(tree: Tree, path: [Int], losses: [Loss], from: Int) {
   require 0 <= from <= losses.size
   claim if replayed(tree, path, losses, from) is some(end) {
     are_harmless(tree, path, losses, from, end.done)

@@ -117,7 +117,7 @@ proof fn best_beats_drafts(job: Job, request: Request, found: Route?, most: Int)
 }
 
 // A supported record is its own only message.
-pub proof fn supported_is_answered(request: Request, series: Series) {
+proof fn supported_is_answered(request: Request, series: Series) {
   require request.receiver.accepts(request.record), series.cuts.size == 0, series.messages.size == 1
   require series.messages[0].record == request.record, series.messages[0].losses.size == 0
   claim request.is_answered_by(series)

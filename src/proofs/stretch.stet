@@ -17,7 +17,7 @@ pub proof fn cut_tree_is_alike(part: Part, is_covered: Bool, cuts: CutDepths) {
   }
 }
 
-spec fn within_child(address: [Int], position: Int) -> List<Int> {
+pub spec fn within_child(address: [Int], position: Int) -> List<Int> {
   if address.first() == position { address[1..] } else { [] }
 }
 
@@ -35,7 +35,7 @@ spec fn child_stretch(tree: Tree, from: [Int], to: [Int], position: Int) -> Tree
 }
 
 // A stretch of a part is made of stretches of its children.
-proof fn stretch_by_children(tree: Tree, from: [Int], to: [Int]) {
+pub proof fn stretch_by_children(tree: Tree, from: [Int], to: [Int]) {
   spec whole = stretch_of(tree, from, to)
   spec start = start_of(from)
 
