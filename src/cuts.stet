@@ -49,6 +49,7 @@ pub fn cuts_in(part: Part, costs: CutCosts) -> List<Cut> {
 
   var found = List<Cut>()
   for position, child in part.children {
+    // Every cut that comes before this child has been found, but for the one right before it.
     invariant are_cuts_before(part, costs, found, position)
 
     spec earlier = found

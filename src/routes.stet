@@ -80,8 +80,6 @@ pub fn Job.routes(self, most: Int) -> List<Route?> {
 
     spec finished = best
     for at, route in newest {
-      invariant @are_routes(best, sent + 1) and improves(best, finished, sent + 1)
-      invariant identical(best[end], finished[end])
       invariant every it in newest[..at] { @has_tried_cuts(best, it) }
 
       spec before = best
@@ -126,13 +124,9 @@ fn Job.extend_to_cuts(self, edit best: List<Route?>, route: Route) {
 
   start = route.last_stop()
   for stop in start + 1..@out_of_reach(start) {
-    invariant @are_routes(best, count) and improves(best, old best, count)
-    invariant identical(best[@end()], (old best)[@end()])
     invariant every tried in 0..stop { @has_tried(best, route, tried) }
 
-    spec before = best
     @extend(edit best, route, stop)
-    proof stays_tried(self, best, before, count)
   }
 }
 

@@ -77,7 +77,6 @@ pub fn original_path(from: [Size], take path: List<Size>) -> List<Size> {
   claim result == path_in_whole(from, old path)
 
   for level in 0..min(from.size, path.size) {
-    invariant path.size == (old path).size
     invariant path[..level] + path_in_whole(from[level..], path[level..])
       == path_in_whole(from, old path)
 

@@ -3,9 +3,9 @@
 part of cuts
 
 // An address of any length, for `every` to range over.
-pub spec data Place { address: List<Int> }
+spec data Place { address: List<Int> }
 
-pub spec fn has_cut_at(cuts: [Cut], address: [Int]) -> Bool {
+spec fn has_cut_at(cuts: [Cut], address: [Int]) -> Bool {
   any cut in cuts { address_of(cut) == address }
 }
 
@@ -56,23 +56,7 @@ proof fn child_adds_cuts(
   claim are_cuts_before(part, costs, earlier + own + outer, position + 1)
 
   all = earlier + own + outer
-  prove are_allowed_in_order(part, costs, outer)
   prove are_allowed_in_order(part, costs, all)
-  prove every place: Place {
-    if crossing_at(part, costs, place.address) is not none and place.address[0] <= position {
-      has_cut_at(all, place.address)
-    }
-  } by {
-    if place.address[0] < position {
-      prove has_cut_at(earlier, place.address)
-    } else if place.address.size == 1 {
-      prove address_of(own[0]) == place.address
-    } else {
-      rest = Place { address: place.address[1..] }
-      prove has_cut_at(inner, rest.address)
-      prove has_cut_at(outer, place.address)
-    }
-  }
 }
 
 spec fn are_breaks_before(text: [Int], breaks: [Int], end: Int) -> Bool {

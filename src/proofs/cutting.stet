@@ -122,10 +122,7 @@ pub proof fn stretch_grows(record: Part, cuts: [Cut], from: Int, near: Int, far:
   claim protected_text(short).size <= protected_text(long).size
 
   if near < far {
-    stretch_adds_up(record, cuts, from, near)
     stretch_adds_up(record, cuts, near, far)
-    stretch_adds_up(record, cuts, from, far)
-    prove contents(long) == contents(short) + contents(stretch_at(record, cuts, near, far))
     contents_have_text(short)
     contents_have_text(long)
   }

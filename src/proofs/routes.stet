@@ -148,7 +148,6 @@ proof fn round_covers(job: Job, later: [Route?], earlier: [Route?], count: Int, 
   if trip.arrivals.size > 0 {
     before = trip.without_last().last()
     prove covers(earlier, before.stop, before.cost)
-    prove before.cost <= trip.last().cost
   }
 }
 
@@ -190,7 +189,7 @@ pub spec fn Job.is_best(self, found: Route?, most: Int) -> Bool {
   }
 }
 
-pub spec fn beats(found: Route?, trip: Trip, most: Int) -> Bool {
+spec fn beats(found: Route?, trip: Trip, most: Int) -> Bool {
   found is some(route)
     and route.stops.size <= max(most, trip.arrivals.size)
     and if trip.arrivals.size <= most { route.price.cost <= trip.last().cost }

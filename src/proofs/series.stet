@@ -2,10 +2,10 @@
 
 part of series
 
-import ../cuts { Place, are_all_cuts, has_cut_at }
+import ../cuts { are_all_cuts }
 import ../cutting { address_at, address_of, allowed_are_spans, stretch_at }
 import ../meaning { total_cost }
-import ../routes { Arrival, Trip, beats }
+import ../routes { Arrival, Trip }
 import ../wordless
 
 spec fn is_job_for(job: Job, request: Request) -> Bool {
@@ -25,9 +25,6 @@ proof fn stops_rise(job: Job, route: Route, i: Int, j: Int) {
   require job.is_route(route, job.cuts.size + 1), 0 <= i < j < route.stops.size
   decreases j
   claim 0 < route.stops[i] < route.stops[j]
-
-  prove job.sends(route.start_of(j), route.stops[j], route.messages[j])
-  prove job.sends(route.start_of(i), route.stops[i], route.messages[i])
 
   if i + 1 < j { stops_rise(job, route, i, j - 1) }
 }
@@ -64,10 +61,6 @@ proof fn stop_is_listed(job: Job, request: Request, draft: Series, own: Int) {
   require is_job_for(job, request), request.is_met_by(draft), 0 <= own <= draft.cuts.size + 1
 
   claim 0 <= stop <= job.cuts.size + 1 and job.cuts.get(stop - 1) == draft.cuts.get(own - 1)
-
-  if draft.cuts.get(own - 1) is some(cut) {
-    prove has_cut_at(job.cuts, Place { address: address_of(cut) }.address)
-  }
 }
 
 // The trip that a draft's first few messages make.
@@ -112,7 +105,6 @@ proof fn best_beats_drafts(job: Job, request: Request, found: Route?, most: Int)
     }
   } by {
     draft_is_a_trip(job, request, draft, draft.messages.size)
-    prove beats(found, trip_for(job, draft, draft.messages.size), most)
   }
 }
 
@@ -129,6 +121,4 @@ proof fn supported_is_answered(request: Request, series: Series) {
 
   meaning.no_losses_change_nothing(meaning.tree_of(request.record, false), [])
   wordless.no_losses_keep_wordless(request.record)
-  wordless.uncut_fits_alike(request.record, request.receiver, request.substitutes)
-  prove request.is_met_by(series) and is_made_from(series, series)
 }
