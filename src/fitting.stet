@@ -1,7 +1,6 @@
 // Makes a record, or a stretch of one, fit in one message.
 
 import ./account { Loss }
-import ./essentials
 import ./frontier { Price }
 import ./limits
 import ./meaning { is_fitting, total_cost }

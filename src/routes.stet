@@ -4,23 +4,18 @@
 // Each round adds one message. So the first round to reach a stop does so in the fewest messages,
 // and a later round only replaces a route by costing less.
 
-part proofs/routes
+part of series
 
-import ./cuts { Cut }
-import ./fitting { Adapted, fit, price_of }
+import ./fitting { fit, price_of }
 import ./frontier { Price }
-import ./receiver { Receiver }
-import ./record { Part }
 import ./room { is_overfull }
-import ./stretch { CutDepths, between }
-import ./substitute { Substitute }
 
 // Stop 0 is the record's start, stop n is the nth of the cuts, and the last is the record's end.
-pub data Job { record: read Part, receiver: read Receiver, substitutes: [Substitute], cuts: [Cut] }
+data Job { record: read Part, receiver: read Receiver, substitutes: [Substitute], cuts: [Cut] }
 
-pub fn Job.end(self) -> Size { @cuts.size + 1 }
+fn Job.end(self) -> Size { @cuts.size + 1 }
 
-pub fn address(cuts: [Cut], stop: Size) -> List<Size> {
+fn address(cuts: [Cut], stop: Size) -> List<Size> {
   if cuts.get(stop - 1) is some(cut) { cut.path + [cut.offset] } else { [] }
 }
 
@@ -30,16 +25,12 @@ fn Job.cost_at(self, stop: Size) -> Int {
 
 // A way to send the record as far as some stop. Each message has paths of its own, and ends at its
 // entry in `stops`. The price includes the cut after the last message.
-pub data Route {
-  stops: List<Size> = [],
-  messages: List<Frozen<Adapted>> = [],
-  price: Price = Price {},
-}
+data Route { stops: List<Size> = [], messages: List<Frozen<Adapted>> = [], price: Price = Price {} }
 
 // Returns a route to each stop that was reached. The one to the end is the best of those that have
 // at most `most` messages, or else it has the fewest that will do. If there's none, every stop that
 // can be reached has a route.
-pub fn Job.routes(self, most: Int) -> List<Route?> {
+fn Job.routes(self, most: Int) -> List<Route?> {
   spec end = @cuts.size + 1
 
   proved require @is_in_order() and most >= 1

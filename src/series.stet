@@ -1,13 +1,12 @@
 // A record that's sent as several messages.
 
-part proofs/series
+part routes, proofs/routes, proofs/series
 
 import ./account { Loss }
 import ./cuts { Cut, CutCosts, cuts_in }
 import ./fitting { Adapted }
 import ./receiver { Receiver }
 import ./record { Part }
-import ./routes { Job, Route, address }
 import ./search { NoFit }
 import ./sending { Request, are_in_whole, is_made_from, series_cost }
 import ./stretch { CutDepths, between, original_path }

@@ -1,7 +1,7 @@
 // Every route that's kept is real, and after each round, no way to reach a stop in that many
 // messages is cheaper than what's known.
 
-part of routes
+part of series
 
 import ../cutting { address_at, are_spans, stretch_at, stretch_grows }
 import ../essentials { plain_keeps_text, protected_text }
@@ -11,21 +11,21 @@ import ../stretch { cut_tree_is_alike }
 
 spec fn Job.stretch(self, from: Int, to: Int) -> Tree { stretch_at(@record, @cuts, from, to) }
 
-pub spec fn Job.is_in_order(self) -> Bool { are_spans(given_tree(@record, false), @cuts) }
+spec fn Job.is_in_order(self) -> Bool { are_spans(given_tree(@record, false), @cuts) }
 
-pub spec fn Job.toll(self, stop: Int) -> Int {
+spec fn Job.toll(self, stop: Int) -> Int {
   if @cuts.get(stop - 1) is some(cut) { cut.cost } else { 0 }
 }
 
 // Whether this message is a way to send what lies between two stops.
-pub spec fn Job.sends(self, from: Int, to: Int, message: Adapted) -> Bool {
+spec fn Job.sends(self, from: Int, to: Int, message: Adapted) -> Bool {
   0 <= from < to <= @cuts.size + 1
     and is_fitting(@stretch(from, to), @receiver, @substitutes, message.losses, message.record)
 }
 
-pub spec fn Route.start_of(self, at: Int) -> Int { @stops.get(at - 1) else 0 }
+spec fn Route.start_of(self, at: Int) -> Int { @stops.get(at - 1) else 0 }
 
-pub spec fn Job.is_route(self, route: Route, stop: Int) -> Bool {
+spec fn Job.is_route(self, route: Route, stop: Int) -> Bool {
   route.messages.size == route.stops.size <= stop
     and route.start_of(route.stops.size) == stop
     and route.price.cost
@@ -49,25 +49,25 @@ spec fn Job.can_extend(self, best: [Route?], route: Route) -> Bool {
 }
 
 // To have sent the record as far as a stop, at this cost in all.
-pub spec data Arrival { stop: Int, cost: Int }
+spec data Arrival { stop: Int, cost: Int }
 
 // Any way to send some of the record, with an arrival for each message.
-pub spec data Trip { arrivals: List<Arrival> }
+spec data Trip { arrivals: List<Arrival> }
 
-pub spec fn Trip.last(self) -> Arrival { @arrivals.last() else Arrival { stop: 0, cost: 0 } }
+spec fn Trip.last(self) -> Arrival { @arrivals.last() else Arrival { stop: 0, cost: 0 } }
 
-pub spec fn Trip.without_last(self) -> Trip {
+spec fn Trip.without_last(self) -> Trip {
   Trip { arrivals: @arrivals[..max(@arrivals.size - 1, 0)] }
 }
 
-pub spec fn Job.can_make(self, trip: Trip) -> Bool {
+spec fn Job.can_make(self, trip: Trip) -> Bool {
   decreases trip.arrivals.size
 
   if trip.arrivals.size == 0 { return true }
   @can_make(trip.without_last()) and @leads_to(trip.without_last().last(), trip.last())
 }
 
-pub spec fn Job.leads_to(self, earlier: Arrival, later: Arrival) -> Bool {
+spec fn Job.leads_to(self, earlier: Arrival, later: Arrival) -> Bool {
   any message: Adapted {
     @sends(earlier.stop, later.stop, message)
       and later.cost == earlier.cost + @toll(later.stop) + total_cost(message.losses)
@@ -183,7 +183,7 @@ proof fn stays_covered(job: Job, best: [Route?], count: Int, more: Int) {
 
 // If the whole record can be sent at all, a route was found. It's the cheapest within `most`
 // messages, or else has the fewest.
-pub spec fn Job.is_best(self, found: Route?, most: Int) -> Bool {
+spec fn Job.is_best(self, found: Route?, most: Int) -> Bool {
   every trip: Trip {
     if @can_make(trip) and trip.last().stop == @cuts.size + 1 { beats(found, trip, most) }
   }

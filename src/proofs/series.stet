@@ -3,9 +3,7 @@
 part of series
 
 import ../cuts { are_all_cuts }
-import ../cutting { address_at, address_of, allowed_are_spans, stretch_at }
-import ../meaning { total_cost }
-import ../routes { Arrival, Trip }
+import ../cutting { address_of, allowed_are_spans }
 import ../wordless
 
 spec fn is_job_for(job: Job, request: Request) -> Bool {

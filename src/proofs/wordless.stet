@@ -13,7 +13,7 @@ import ../substitute { Substitute }
 
 pub spec fn all_plain(trees: [Tree]) -> List<Tree> { trees.map(tree => plain(tree)) }
 
-proof fn given_replays_alike(record: Part, losses: [Loss]) {
+pub proof fn given_replays_alike(record: Part, losses: [Loss]) {
   claim if replayed(given_tree(record, false), [], losses, 0) is some(end) {
     replayed(tree_of(record, false), [], losses, 0)
       == Progress { trees: all_plain(end.trees), done: end.done }
