@@ -1,5 +1,5 @@
 # fallbacks
-A Stet package that rewrites a rich record into what a particular receiver supports. You declare substitutes with costs, such as a table becoming a list. It picks the cheapest chain for each part, and returns the adapted record with an account of the losses.
+A Stet package that rewrites a rich record into what a particular receiver supports. You declare substitutes with costs, such as a table becoming a list. It picks the cheapest chain for each part, and returns the adapted record with an account of the losses. A long record can also be sent as several messages.
 
 Add it to your project with `stet add PATH/TO/THIS/FOLDER local/fallbacks`, and then:
 
@@ -85,6 +85,51 @@ Any other way isn't a fit, so `adapt` takes the cheapest that's left, or fails w
 
 If nothing fits, `adapt` fails with `NoFit`. Its `path` and `kind` name the innermost part that has no place, though each part around it would have one, or else the container of parts that only fail together. A part has no place if it's too long for the room that the parts around it leave, whether or not they're flattened. Kinds and nesting are judged first, and limits on text and children only if the record would fit without them.
 
+## Several messages
+`adapt_series` also takes a cost for each kind that may be cut, and the most messages allowed, which is at least 1.
+
+```stet
+import local/fallbacks {
+  CutCosts, Part, Receiver, Substitute, Support, TooManyMessages, adapt_series,
+}
+
+fn main() {
+  alert = Part.of("message", [Part.leaf("text", "Gate B12 closes at 14:05 today").essential()])
+  substitutes = [Substitute.flatten("message", to: "text", cost: 1, between: " ")]
+  costs = CutCosts.of_pairs([("message", 3), ("text", 2)])
+  sms = Receiver { roots: ["text"], kinds: Map.of_pairs([("text", Support { max_chars: 20 })]) }
+
+  series = adapt_series(alert, sms, substitutes, costs, max_messages: 5) catch TooManyMessages(e) {
+    Console.print("it would take {e.needed} messages")
+    return
+  }
+
+  for message in series.messages { Console.print("[{message.record.text}]") }
+  for cut in series.cuts { Console.print("{cut}") }
+  Console.print("total cost {series.cost()}")
+}
+```
+
+```text
+[Gate B12 closes at ]
+[14:05 today]
+/0: text cut after 19 characters (cost 5)
+total cost 7
+```
+
+**A cut** falls between two neighboring children, or between two words of a part that has no children. Only spaces and line feeds separate words. They stay with the earlier word, and count in its message's length. A cut passes through its part and every part around it. All of those must be of kinds that may be cut, and it costs the sum of their costs.
+
+**Each message** is the stretch between two cuts, or a cut and an end, adapted as a record of its own. The receiver's limits apply to each alone. A part that's cut leaves a *piece* on each side, with its kind and its essential mark. If it has children, only the first piece has its own text. Each piece pays for its own chain, which never ends in a drop, though uncut parts inside it may be dropped.
+
+**The lowest total** of cuts and substitutes wins. Ties go to fewer messages, then to fewer losses, then to the latest first cut, the latest second cut, and so on. An answer of one message is just what `adapt` returns.
+
+The result has the `messages`, each with its `record` and `losses`, the `cuts` and the total `cost()`. Every path is a path in the original record. A cut has its `cost`, the `path` and `kind` of the innermost part that it passes through, and an `offset`, which counts what comes before it in that part, in the `unit` `:children` or `:characters`.
+
+| Failure | When |
+|-|-|
+| `TooManyMessages` | The record would only fit in more messages than are allowed. `needed` is the fewest that would do. |
+| `NoFit` | No number would do. The part at fault is found as above, in what's left after the latest cut up to which the record can be sent. |
+
 ## Speed
 These times are from an optimized build of test/large.stet.
 
@@ -109,8 +154,30 @@ Meeting a limit exactly is a knapsack problem, so a large limit that is in the w
 
 Somewhere between 50,000 and 100,000 levels of nesting, the stack overflows, which panics. So for a record from outside, limit its size and depth where you parse it, or call `adapt` inside `tasks.isolated` with limits on time and memory.
 
+`adapt_series` may adapt the stretch between every two allowed cuts, and do so again for each further message. It skips a stretch that's already too dear to win, or has more essential text than a message can hold. These times are from test/long.stet. The SMS takes 160 characters, and the chat takes 50 paragraphs, which stay whole and may be dropped.
+
+| Record | Messages | Time |
+|-|-|-|
+| An essential text of 1,500 characters, to SMS | 10 | 0.01 s |
+| The same, in words of one letter | 10 | 0.1 s |
+| An essential text of 15,000 characters, to SMS | 94 | 0.15 s |
+| 100 paragraphs that the chat supports | 2 | 0.02 s |
+| 100 that each have to be renamed | 2 | 0.3 s |
+| 100 that each have three children to flatten | 2 | 0.6 s |
+
+Larger jobs stay exact, but soon get slow, above all if many parts may be dropped or cut between words. So only list the kinds that you need to cut. These were measured by hand.
+
+| Record | Messages | Time | Memory |
+|-|-|-|-|
+| An essential text of 150,000 characters, to SMS | 938 | 6 s | 0.5 GB |
+| 200 paragraphs that the chat supports | 4 | 5 s | under 0.1 GB |
+| 200 that each have to be renamed | 4 | 10 s | under 0.1 GB |
+| 300 of those | 6 | 50 s | under 0.1 GB |
+| 100 of those, of varied lengths, where the chat also takes only 2,000 characters | 5 | 6 s | under 0.1 GB |
+| 100 of those, which may also be cut between their 16 words | 2 | 56 s | under 0.1 GB |
+
 ## What's proved
-For every record, receiver and list of substitutes:
+For `adapt`, with every record, receiver and list of substitutes:
 - The receiver supports the result. `supports` is true exactly when a record meets every rule in the table of receivers.
 - A record that's already supported comes back unchanged, with no losses.
 - If the declared substitutes can make the record fit within the rule on wordless parts, `adapt` doesn't fail with `NoFit`, and no other such way costs less. That's among all the ways to adapt each part's children and then give it a chain, however long.
@@ -122,11 +189,23 @@ For every record, receiver and list of substitutes:
 - `adapt` always ends, however circular the substitutes are.
 - Every loss is a declared substitute, and the result is exactly what those losses make of the original, with each doing what its row above says. `cost()` is the sum of their costs.
 
-**Where the proofs stop.** They're about calls that don't panic. The package's two calls of `panic` are proved unreachable, but the compiler's guards on overflow, lookups and the depth of recursion remain, and are checked at run time. Deep nesting is the one way that we know to fail a guard. The proofs say nothing about time or memory. They take the table of substitutes and the rule on wordless parts as src/meaning.stet writes them, where a part inside an essential one counts as essential whether or not it's marked too.
+For `adapt_series`, with any costs of cutting and any number of messages allowed too:
+- The receiver supports every message, and there are never more than are allowed.
+- A record that's already supported comes back unchanged, as one message.
+- The cuts that are listed are allowed, in order and at their right costs. Each message is exactly what its losses make of its stretch, by declared substitutes and within the rule on wordless parts. `cost()` is the sum of the cuts and the losses.
+- Cutting loses, repeats and reorders nothing: put end to end, the stretches have just the original's characters and empty parts, each as essential as it was.
+- Read in order, the messages have all the essential text, in the same order and still essential.
+- Each loss's path leads to a part of the original. None drops a part that's cut, an essential part, a part inside one or a part around one.
+- If any allowed cuts and substitutes make the record fit in the messages allowed, the call succeeds, and no other such way costs less.
+- If it only fits in more, the call fails with `TooManyMessages`, and `needed` is exactly the fewest. So `NoFit` means that no number would do.
+- The call always ends.
+
+**Where the proofs stop.** They're about calls that don't panic. The package's two calls of `panic` are proved unreachable, but the compiler's guards on overflow, lookups and the depth of recursion remain, and are checked at run time. Deep nesting is the one way that we know to fail a guard. The proofs say nothing about time or memory. They take the table of substitutes and the rule on wordless parts as src/meaning.stet writes them, where a part inside an essential one counts as essential whether or not it's marked too. They take cuts and stretches as src/cutting.stet writes them.
 
 **Only tested:**
 - Which part `NoFit` names. It's compared with a model on thousands of random cases, and the models check that removing other parts doesn't help, that the parts around it fit without it, and that a container isn't named when one essential child is too long by itself.
 - How ties in cost are settled. That fewer losses win is compared with a brute-force model on records of up to 5 parts, and with a table on up to 45. That the earlier of like parts are kept is tested on random whole records, with and without a limit on total text.
-- That `Substitute.rename` and the other constructors build the substitute that you asked for, and how a loss or a failure is printed.
+- For `adapt_series`, which part `NoFit` names, how ties are settled, and that an answer of one message is `adapt`'s. On thousands of random records of up to 7 parts, the whole answer is compared with a model that tries every set of cuts.
+- That `Substitute.rename` and the other constructors build the substitute that you asked for, and how a loss, a cut or a failure is printed.
 
 Those models also check the rule on wordless parts and the lowest cost, and a knapsack table checks the cost on up to 1,000 parts. They share no code with the proofs, so they'd notice if src/meaning.stet misread this page.

@@ -1,19 +1,26 @@
 #!/bin/sh
-# The README's example has to prove and run in a project of its own, and print what the README says.
+# Each README example has to prove and run in a project of its own, and print what the README says.
 set -eu
 
 package=$PWD
 work=$(mktemp -d)
 trap 'rm -rf "$work"' EXIT
 
-# Prints the README's block in this language.
-block() { sed -n "/^\`\`\`$1\$/,/^\`\`\`\$/p" "$package/README.md" | sed '1d;$d'; }
+# Prints the README's nth block in a language, as in `block stet 2`.
+block() {
+  awk -v language="$1" -v n="$2" '
+    /^```/ { is_wanted = $0 == "```" language && ++seen == n; next }
+    is_wanted
+  ' "$package/README.md"
+}
 
 cd "$work"
 stet new user tool empty
 cd user
 stet add "$package" local/fallbacks
-block stet > src/main.stet
-stet prove
-stet run src/main.stet > "$work/printed"
-block text | diff - "$work/printed"
+for example in 1 2; do
+  block stet $example > src/main.stet
+  stet prove
+  stet run src/main.stet > "$work/printed"
+  block text $example | diff - "$work/printed"
+done
