@@ -1,7 +1,8 @@
 # Notes
 
 ## Open questions about the spec
-- May a piece of a cut part be unwrapped once nothing is left in it? The ticket only forbids dropping a piece, and lets its uncut children be dropped, so today it may. Each of those changes is paid for and listed.
+- What should happen where a number doesn't fit, as when the receiver's outermost part takes no text of its own? Rule 1 makes a number count toward the receiver's limits, and rule 12 forbids leaving it out. So today the record goes as one message if it can, and otherwise it's `NoFit`.
+- May a wordless part be a numbered message's outermost part? Today it may: it keeps its kind, and the number becomes its only text. The number never counts as text that stands for it.
 
 ## Rules that must always hold
 1. A receiver is never handed a kind, a nesting or a size that it doesn't support.
@@ -14,7 +15,9 @@
 8. When a record is sent as several messages, the receiver supports every one, and there are never more than the user allowed.
 9. Cutting loses, repeats and reorders nothing. Read in order, the messages hold everything essential, and the account lists every cut and every change.
 10. No piece of a part that's cut is ever dropped.
-11. Whenever the allowed cuts and substitutes can make the record fit, they do, at the lowest total cost.
+11. Whenever the allowed cuts and substitutes can make the record fit, with any numbers that were asked for, they do, at the lowest total cost.
+12. When the user asks for numbers and gets several messages, each starts with its own place and the true count.
+13. Numbering that isn't asked for changes no answer, and takes no time.
 
 ## Other rules that a user would notice
 - The lowest cost matters more than time, so there's no budget on time or memory. Nor is there a limit on a record's depth.
@@ -32,3 +35,4 @@
 - Spaces and line feeds before a text's first word stay with that word, so no piece of a text is blank.
 - A cut never comes between a part's own text and its first child.
 - Each piece of a text that isn't essential may be shortened, as the whole text could.
+- A piece with nothing left in it may be unwrapped. That's paid for and listed.
