@@ -35,6 +35,7 @@ pub fn blame(
   cuts: CutDepths,
   receiver: Receiver,
   substitutes: [Substitute],
+  reserved: Size = 0,
 ) -> NoFit {
   target = limits.without(receiver, limits.out_of_reach(receiver, record))
 
@@ -44,8 +45,8 @@ pub fn blame(
     max_depth: target.max_depth,
   }
 
-  is_about_size = cheapest_plan(record, cuts, unsized, substitutes) is not none
-  find_fault(record, cuts, if is_about_size { target } else { unsized }, substitutes)
+  is_about_size = cheapest_plan(record, cuts, unsized, substitutes, reserved) is not none
+  find_fault(record, cuts, if is_about_size { target } else { unsized }, substitutes, reserved)
 }
 
 fn find_fault(
@@ -53,6 +54,7 @@ fn find_fault(
   cuts: CutDepths,
   receiver: Receiver,
   substitutes: [Substitute],
+  reserved: Size,
 ) -> NoFit {
   // When every outcome has the same price, only the smallest are followed.
   free = substitutes.map(substitute => Substitute { ..substitute, cost: 0 })
@@ -62,11 +64,11 @@ fn find_fault(
     :alike_from(0)
   }
 
-  search = Search { ..Search.new(receiver, free), total, counts_changes: false }
+  search = Search { ..Search.new(receiver, free, reserved), total, counts_changes: false }
 
   var memo = Memo {}, next_id: Size = 0
   root = Node.new(record, false, cuts, edit next_id, edit memo.trees)
-  rooms = Rooms.of_pairs([(:top, receiver.max_total_chars else unlimited)])
+  rooms = Rooms.of_pairs([(:top(reserved), receiver.max_total_chars else unlimited)])
   search.blame_within(edit memo, root, rooms, [])
 }
 

@@ -26,25 +26,29 @@ pub fn price_of(adapted: Adapted) -> Price {
   Price { cost: adapted.cost(), changes: adapted.losses.size }
 }
 
-// Returns the cheapest rewriting that the receiver supports, if there is one below this price.
+// Returns the cheapest rewriting that the receiver supports, if there is one below this price. It
+// leaves room for `reserved` more characters in the outermost part's own text.
 pub fn fit(
   original: Part,
   cuts: CutDepths,
   target: Receiver,
   substitutes: [Substitute],
   below: Price? = none,
+  reserved: Size = 0,
 ) -> Adapted? {
   spec given = cut_tree(original, false, cuts)
 
   claim if result is some(adapted) {
     is_fitting(given, target, substitutes, adapted.losses, adapted.record)
+      and target.leaves_room(adapted.record, reserved)
       and account.replay(original, adapted.losses) == adapted.record
       and if below is some(limit) { total_cost(adapted.losses) <= limit.cost }
   }
 
   claim every losses: List<Loss> {
     every other: Part {
-      if is_fitting(given, target, substitutes, losses, other) {
+      if is_fitting(given, target, substitutes, losses, other)
+          and target.leaves_room(other, reserved) {
         (result is some(adapted) and total_cost(adapted.losses) <= total_cost(losses))
           or (below is some(limit) and limit.cost <= total_cost(losses) and result is none)
       }
@@ -58,12 +62,15 @@ pub fn fit(
     decreases ignored.size
 
     lenient = limits.without(target, ignored)
-    adapted = try rewrite(original, cuts, lenient, substitutes)
+    adapted = try rewrite(original, cuts, lenient, substitutes, reserved)
 
     // Heeding more limits can only raise the price, so this often saves the slowest searches.
     if below is some(limit) and price_of(adapted) >= limit { return none }
-    if target.supports(adapted.record) { return adapted }
-    limits.remove_broken(edit ignored, target, adapted.record)
+    if target.supports(adapted.record) and limits.has_room(target, adapted.record, reserved) {
+      return adapted
+    }
+
+    limits.remove_broken(edit ignored, target, adapted.record, reserved)
   }
 }
 
@@ -73,23 +80,26 @@ fn rewrite(
   cuts: CutDepths,
   target: Receiver,
   substitutes: [Substitute],
+  reserved: Size,
 ) -> Adapted? {
   spec given = cut_tree(original, false, cuts)
 
   claim if result is some(adapted) {
     is_fitting(given, target, substitutes, adapted.losses, adapted.record)
+      and target.leaves_room(adapted.record, reserved)
       and account.replay(original, adapted.losses) == adapted.record
   }
 
   claim every losses: List<Loss> {
     every other: Part {
-      if is_fitting(given, target, substitutes, losses, other) {
+      if is_fitting(given, target, substitutes, losses, other)
+          and target.leaves_room(other, reserved) {
         result is some(adapted) and total_cost(adapted.losses) <= total_cost(losses)
       }
     }
   }
 
-  plan = try search.cheapest_plan(original, cuts, target, substitutes)
+  plan = try search.cheapest_plan(original, cuts, target, substitutes, reserved)
   losses = plan.steps().map(step => {
     Loss { path: step.path, substitute: substitutes[step.substitute] }
   })
@@ -99,7 +109,7 @@ fn rewrite(
   proof wordless.replay_is_alike(given, [], losses, 0)
   rewritten = account.replay(original, losses) else plan_is_broken()
   proof if meaning.replayed(given, [], losses, 0) is some(end) {
-    search.supported_is_accepted(target, rewritten, end.trees[0])
+    search.supported_is_accepted(target, rewritten, end.trees[0], reserved)
   }
 
   Adapted { record: rewritten, losses }

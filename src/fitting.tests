@@ -35,3 +35,31 @@ test "nor is it dropped at the end of a chain, so it's at fault if it has no oth
   expect sent(CutDepths { at_end: 2 }, tiny) is none
   expect search.blame(clips(), CutDepths { at_end: 2 }, tiny, substitutes()).path == [2]
 }
+
+// A receiver whose texts may hold texts, so that one limit applies at the top and inside.
+fn nesting(max_chars: Size?, max_total_chars: Size? = none) -> Receiver {
+  support = Support { holds: ["text"], max_chars }
+  Receiver { roots: ["text"], kinds: Map.of_pairs([("text", support)]), max_total_chars }
+}
+
+fn headed() -> Part {
+  Part { kind: "text", text: "Menu", children: [Part.leaf("text", "Coffee")] }
+}
+
+test "reserved room is taken from the outermost part and the total, and not from parts inside" {
+  target = each(nesting(6), nesting(none, 12))
+  expect fit(headed(), CutDepths {}, target, [], reserved: 2)?.record == headed()
+  expect fit(headed(), CutDepths {}, target, [], reserved: 3) is none
+}
+
+test "it's taken from whichever part ends up outermost" {
+  boxed = Part.of("box", [headed()])
+  unwrapping = [Substitute.unwrap("box", cost: 1)]
+  expect fit(boxed, CutDepths {}, nesting(6), unwrapping, reserved: 2)?.record == headed()
+  expect fit(boxed, CutDepths {}, nesting(6), unwrapping, reserved: 3) is none
+}
+
+test "the part at fault is the one that the reserved room squeezes out" {
+  expect search.blame(headed(), CutDepths {}, nesting(6), [], reserved: 3).path == []
+  expect search.blame(headed(), CutDepths {}, nesting(none, 12), [], reserved: 3).path == [0]
+}

@@ -53,8 +53,23 @@ pub fn without(target: Receiver, ignored: Set<Limit>) -> Receiver {
   lenient
 }
 
-// Takes out each limit that the record breaks.
-pub fn remove_broken(edit limits: Set<Limit>, target: Receiver, record: Part) {
+// Whether a supported record would still be, with `reserved` more characters in its outermost
+// part's own text.
+pub fn has_room(target: Receiver, record: Part, reserved: Size) -> Bool {
+  reserved == 0
+    or (has_own_room(target, record, reserved) and has_total_room(target, record, reserved))
+}
+
+fn has_own_room(target: Receiver, record: Part, reserved: Size) -> Bool {
+  is_within(record.text.char_count() + reserved, target.kinds.get(record.kind)?.max_chars)
+}
+
+fn has_total_room(target: Receiver, record: Part, reserved: Size) -> Bool {
+  is_within(record.char_count() + reserved, target.max_total_chars)
+}
+
+// Takes out each limit that the record breaks, or would with those characters.
+pub fn remove_broken(edit limits: Set<Limit>, target: Receiver, record: Part, reserved: Size = 0) {
   // If the record only fits without these limits, at least one goes.
   claim every lenient: Receiver {
     if is_without(lenient, target, old limits) and lenient.accepts(record) {
@@ -62,7 +77,8 @@ pub fn remove_broken(edit limits: Set<Limit>, target: Receiver, record: Part) {
     }
   }
 
-  if not is_within(record.char_count(), target.max_total_chars) { limits.swap_remove(:total_chars) }
+  if not has_total_room(target, record, reserved) { limits.swap_remove(:total_chars) }
+  if not has_own_room(target, record, reserved) { limits.swap_remove(:chars(record.kind)) }
   remove_broken_at(edit limits, target, record, 1)
 }
 

@@ -66,3 +66,11 @@ pub spec fn Receiver.accepts_at(self, part: Part, depth: Int) -> Bool {
       support.holds.has(child.kind) and @accepts_at(child, depth + 1)
     }
 }
+
+// Whether the limits on text allow this many more characters in the outermost part's own text.
+pub spec fn Receiver.leaves_room(self, record: Part, more: Int) -> Bool {
+  (if @max_total_chars is some(most) { total_chars(record) + more <= most })
+    and if @kinds.get(record.kind) is some(support) and support.max_chars is some(most) {
+      record.text.char_count() + more <= most
+    }
+}

@@ -19,20 +19,25 @@ import ./record { Part }
 import ./stretch { CutDepths, cut_tree }
 import ./substitute { Flattening, Substitute }
 
+// The plan leaves room for `reserved` more characters in the outermost part's own text.
 pub fn cheapest_plan(
   record: Part,
   cuts: CutDepths,
   receiver: Receiver,
   substitutes: [Substitute],
+  reserved: Size,
 ) -> Plan? {
   spec given = cut_tree(record, false, cuts)
 
-  claim if result is some(plan) { makes_fit(moves_of(plan), given, receiver, substitutes) }
+  claim if result is some(plan) {
+    makes_fit(moves_of(plan), given, receiver, substitutes, reserved)
+  }
 
   // If any account makes the record fit, a plan is found, and costs no more.
   claim every losses: List<Loss> {
     every rewritten: Part {
-      if is_fitting(given, receiver, substitutes, losses, rewritten) {
+      if is_fitting(given, receiver, substitutes, losses, rewritten)
+          and receiver.leaves_room(rewritten, reserved) {
         result is some(plan)
           and follow(moves_of(plan), given, substitutes) is some(made)
           and made.cost <= total_cost(losses)
@@ -42,7 +47,7 @@ pub fn cheapest_plan(
 
   var memo = Memo {}, next_id: Size = 0
   root = Node.new(record, false, cuts, edit next_id, edit memo.trees)
-  search = Search.new(receiver, substitutes)
+  search = Search.new(receiver, substitutes, reserved)
   best = if receiver.max_total_chars is some(limit) {
     search.cheapest_within(edit memo, root, limit)
   } else {
@@ -133,7 +138,8 @@ fn Node.is_lost_as(self, form: Form, slot: Slot) -> Bool {
 }
 
 type Slot =
-  | top
+  // As the outermost part, whose own text will have this many characters put before it.
+  | top(Size)
   // Among the children of a part of this kind, with this many levels left if depth is limited.
   | inside(Text, Size?)
   // Among the pieces of a flattening: their kind, and the length of what goes between them.
@@ -143,7 +149,10 @@ type Slot =
 
 // The length of what goes before each part in this slot.
 fn Slot.gap(self) -> Size {
-  if self is :pieces(_, between) { between } else { 0 }
+  match self {
+    :top(chars) | :pieces(_, chars) => chars
+    :inside(_, _) | :nowhere => 0
+  }
 }
 
 // What a chain makes of a part. Until it's flat, the part still has its children to adapt.
@@ -166,6 +175,8 @@ type TooLong = Int where 1 <= it <= (1 << 56) + 1
 type Search {
   receiver: read Receiver,
   substitutes: [Substitute],
+  // How many characters to leave room for in the outermost part's own text.
+  reserved: Size,
   // The indexes of the substitutes for each kind.
   by_kind: Map<Text, List<Size>>,
   // A text this long is over every limit that the receiver has, so longer ones are counted as this.
@@ -194,7 +205,7 @@ type Memo {
   trees: ProofOnly<List<Tree>> = proof_only([]),
 }
 
-fn Search.new(receiver: Receiver, substitutes: [Substitute]) -> Search {
+fn Search.new(receiver: Receiver, substitutes: [Substitute], reserved: Size) -> Search {
   var by_kind = Map<Text, List<Size>>()
   for index, substitute in substitutes {
     invariant is_index(by_kind, substitutes, index)
@@ -204,22 +215,24 @@ fn Search.new(receiver: Receiver, substitutes: [Substitute]) -> Search {
 
   var longest = receiver.max_total_chars else 0
   for _, support in receiver.kinds { longest = max(longest, support.max_chars else 0) }
-  Search { receiver, substitutes, by_kind, too_long: longest + 1 }
+  Search { receiver, substitutes, reserved, by_kind, too_long: longest + 1 }
 }
 
 // Returns the best outcome for the whole record. Forms are the same in every run, so they're kept.
 fn Search.run(self, edit memo: Memo, root: Node) -> Outcome<Plan>? {
+  spec top = Slot.top(@reserved)
+
   proved require knows_forms(@rules(), memo, root)
   claim @can_use(memo, root)
   claim if result is some(best) {
-    best.extent.parts == 1 and is_real(@task(root.tree, :top), @bounds_in(:top), best)
+    best.extent.parts == 1 and is_real(@task(root.tree, top), @bounds_in(top), best)
   }
 
-  claim is_best_of_run(@task(root.tree, :top), @bounds_in(:top), result)
+  claim is_best_of_run(@task(root.tree, top), @bounds_in(top), result)
 
   memo.children.clear()
-  outcomes = @place(edit memo, root, :top)
-  proof first_is_best(@task(root.tree, :top), @bounds_in(:top), outcomes)
+  outcomes = @place(edit memo, root, :top(@reserved))
+  proof first_is_best(@task(root.tree, top), @bounds_in(top), outcomes)
   outcomes.first_where(outcome => outcome.extent.parts == 1)
 }
 
@@ -290,7 +303,7 @@ fn Search.slot_within(self, form: Form, slot: Slot) -> Slot? {
   claim result == slot_inside(@receiver, slot, form.kind, form.chars)
 
   match slot {
-    :top => @deliver(form, @receiver.roots, @receiver.max_depth)
+    :top(reserved) => @deliver(form, @receiver.roots, @receiver.max_depth, reserved)
     :inside(kind, levels) => @deliver(form, @receiver.kinds[kind].holds, levels)
     :pieces(kind, _) => if form.kind == kind { :nowhere } else { none }
     :nowhere => none
@@ -298,11 +311,11 @@ fn Search.slot_within(self, form: Form, slot: Slot) -> Slot? {
 }
 
 // The same, for a part that the receiver gets, in a slot that allows these kinds and this many
-// levels.
-fn Search.deliver(self, form: Form, kinds: [Text], levels: Size?) -> Slot? {
+// levels, and adds `reserved` characters to its text.
+fn Search.deliver(self, form: Form, kinds: [Text], levels: Size?, reserved: Size = 0) -> Slot? {
   support = try @receiver.kinds.get(form.kind)
   if levels == 0 or not kinds.has(form.kind) { return none }
-  if not is_within(form.chars, support.max_chars) { return none }
+  if not is_within(form.chars + reserved, support.max_chars) { return none }
   if not is_within(form.chars, @receiver.max_total_chars) { return none }
   :inside(form.kind, levels.map(left => Size(left - 1)))
 }
@@ -395,7 +408,7 @@ fn Search.bounds(self, slot: Slot) -> Bounds {
 
   any_number = Bound.alike_from(1)
   match slot {
-    :top => Bounds { parts: :at_most(1), chars: @total, focus: @focus }
+    :top(_) => Bounds { parts: :at_most(1), chars: @total, focus: @focus }
     :inside(kind, _) => {
       limit = @receiver.kinds[kind].max_children
       parts = if limit is some(most) { Bound.at_most(most) } else { any_number }

@@ -8,7 +8,7 @@ import ./meaning { Tree, given_tree, has_protected, is_blank, tree_of }
 import ./moves { Made, Move, ends_in_removal, follow, follow_children, moves_of }
 
 // What stays the same through every run of a search.
-spec data Rules { receiver: Receiver, substitutes: List<Substitute>, too_long: Int }
+spec data Rules { receiver: Receiver, substitutes: List<Substitute>, reserved: Size, too_long: Int }
 
 // A list of moves of any length, for `every` and `any` to range over.
 spec data Script { moves: List<Move> }
@@ -39,7 +39,9 @@ spec fn all_suit(receiver: Receiver, slot: Slot, trees: [Tree]) -> Bool {
 
 spec fn suits(receiver: Receiver, slot: Slot, tree: Tree) -> Bool {
   match slot {
-    :top => receiver.roots.has(tree.kind) and takes(receiver, tree, receiver.max_depth)
+    :top(reserved) => receiver.roots.has(tree.kind)
+      and takes(receiver, tree, receiver.max_depth)
+      and is_under(tree.text.size + reserved, receiver.kinds.get(tree.kind)?.max_chars)
     :inside(kind, levels) => receiver.kinds.get(kind) is some(support)
       and support.holds.has(tree.kind)
       and takes(receiver, tree, levels)
@@ -73,7 +75,7 @@ spec fn is_under(amount: Int, limit: Size?) -> Bool {
 }
 
 spec fn gap_in(slot: Slot) -> Int {
-  if slot is :pieces(_, gap) { gap } else { 0 }
+  if slot is :top(gap) | :pieces(_, gap) { gap } else { 0 }
 }
 
 spec fn room_for(trees: [Tree], gap: Int) -> Int {
@@ -165,7 +167,7 @@ spec fn is_index(by_kind: Map<Text, List<Size>>, substitutes: [Substitute], coun
 }
 
 spec fn Search.rules(self) -> Rules {
-  Rules { receiver: @receiver, substitutes: @substitutes, too_long: @too_long }
+  Rules { receiver: @receiver, substitutes: @substitutes, reserved: @reserved, too_long: @too_long }
 }
 
 spec fn Search.task(self, tree: Tree, slot: Slot) -> Task {
@@ -178,7 +180,7 @@ spec fn Search.children_task(self, tree: Tree, count: Int, slot: Slot) -> Task {
 
 spec fn Search.bounds_in(self, slot: Slot) -> Bounds {
   match slot {
-    :top => Bounds { parts: :at_most(1), chars: @total, focus: @focus }
+    :top(_) => Bounds { parts: :at_most(1), chars: @total, focus: @focus }
     :inside(kind, _) => {
       parts = if @receiver.kinds.get(kind) is some(support) and support.max_children is some(most) {
         Bound.at_most(most)
@@ -221,7 +223,7 @@ spec fn is_listed(node: Node, trees: [Tree]) -> Bool {
 
 // The moves make the whole record into one part that the receiver supports, at this cost.
 spec fn is_answer(rules: Rules, tree: Tree, moves: [Move], cost: Int) -> Bool {
-  Task { rules, tree, scope: :whole, slot: :top }.way(moves) is some(way)
+  Task { rules, tree, scope: :whole, slot: :top(rules.reserved) }.way(moves) is some(way)
     and way.parts == 1
     and way.cost == cost
     and is_under(way.chars, rules.receiver.max_total_chars)
@@ -233,14 +235,16 @@ pub spec fn makes_fit(
   tree: Tree,
   receiver: Receiver,
   substitutes: [Substitute],
+  reserved: Size,
 ) -> Bool {
   follow(moves, tree, substitutes) is some(made)
     and made.trees.size == 1
-    and is_supported(receiver, made.trees[0])
+    and is_supported(receiver, made.trees[0], reserved)
 }
 
-pub spec fn is_supported(receiver: Receiver, tree: Tree) -> Bool {
-  suits(receiver, :top, tree) and is_under(all_chars(tree), receiver.max_total_chars)
+pub spec fn is_supported(receiver: Receiver, tree: Tree, reserved: Size) -> Bool {
+  suits(receiver, :top(reserved), tree)
+    and is_under(all_chars(tree) + reserved, receiver.max_total_chars)
 }
 
 // The rest says that the search overlooks nothing. Under a focus it does leave ways out, so there

@@ -8,7 +8,7 @@ import ../moves { moves_follow_account, moves_in }
 
 // A way to make the whole record into one part that the receiver supports, but for its total text.
 spec fn whole_way(rules: Rules, tree: Tree, moves: [Move]) -> Way? {
-  way = try Task { rules, tree, scope: :whole, slot: :top }.way(moves)
+  way = try Task { rules, tree, scope: :whole, slot: :top(rules.reserved) }.way(moves)
   if way.parts == 1 { way } else { none }
 }
 
@@ -35,7 +35,7 @@ proof fn first_is_best(task: Task, bounds: Bounds, outcomes: [Outcome<Plan>]) {
   spec found = outcomes.first_where(it => it.extent.parts == 1)
 
   require task.scope == :whole,
-    task.slot == :top,
+    task.slot == :top(task.rules.reserved),
     is_complete(task, bounds, outcomes),
     is_in_order(outcomes, bounds.focus)
 
@@ -77,7 +77,7 @@ proof fn margin_is_enough(
   found: Outcome<Plan>?,
 ) {
   spec rules = search.rules()
-  spec task = search.task(tree, :top)
+  spec task = search.task(tree, :top(search.reserved))
   spec bounds = Bounds { parts: :at_most(1), chars: :at_most(limit), focus }
 
   require search.receiver.max_total_chars == limit, is_floor(rules, tree, focus.rate, floor)
@@ -118,6 +118,7 @@ proof fn rival_is_a_way(rules: Rules, tree: Tree, losses: [Loss], rewritten: Par
   spec script = Script { moves: moves_in(losses, tree, rules.substitutes) }
 
   require is_fitting(tree, rules.receiver, rules.substitutes, losses, rewritten)
+  require rules.receiver.leaves_room(rewritten, rules.reserved)
 
   claim whole_way(rules, tree, script.moves) is some(way)
     and way.cost == total_cost(losses)
@@ -125,7 +126,7 @@ proof fn rival_is_a_way(rules: Rules, tree: Tree, losses: [Loss], rewritten: Par
 
   moves_follow_account(losses, tree, rules.substitutes)
   if replayed(tree, [], losses, 0) is some(end) {
-    supported_is_accepted(rules.receiver, rewritten, end.trees[0])
+    supported_is_accepted(rules.receiver, rewritten, end.trees[0], rules.reserved)
   }
 }
 
@@ -133,7 +134,8 @@ proof fn cheapest_beats_accounts(rules: Rules, tree: Tree, found: Outcome<Plan>?
   require is_cheapest(rules, tree, found)
   claim every losses: List<Loss> {
     every rewritten: Part {
-      if is_fitting(tree, rules.receiver, rules.substitutes, losses, rewritten) {
+      if is_fitting(tree, rules.receiver, rules.substitutes, losses, rewritten)
+          and rules.receiver.leaves_room(rewritten, rules.reserved) {
         found is some(best) and best.price.cost <= total_cost(losses)
       }
     }

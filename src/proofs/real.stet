@@ -13,9 +13,12 @@ import ../essentials
 
 // What the search means by a supported record is what the receiver does, if no blank part in it has
 // changed its kind.
-pub proof fn supported_is_accepted(receiver: Receiver, record: Part, tree: Tree) {
+pub proof fn supported_is_accepted(receiver: Receiver, record: Part, tree: Tree, reserved: Size) {
   require plain(tree) == tree_of(record, false)
-  claim is_supported(receiver, tree) == (receiver.accepts(record) and blanks_keep_their_kinds(tree))
+  claim is_supported(receiver, tree, reserved)
+    == (receiver.accepts(record)
+      and receiver.leaves_room(record, reserved)
+      and blanks_keep_their_kinds(tree))
 
   chars_agree(record, false, tree)
   takes_is_accepts(receiver, record, false, tree, 1, receiver.max_depth)
@@ -326,7 +329,7 @@ proof fn flattened_is_real(
 // The slot that a part of this kind and length gives its children, if it can stay in `slot`.
 spec fn slot_inside(receiver: Receiver, slot: Slot, kind: Text, chars: Int) -> Slot? {
   levels = match slot {
-    :top => if receiver.roots.has(kind) { receiver.max_depth } else { return none }
+    :top(_) => if receiver.roots.has(kind) { receiver.max_depth } else { return none }
     :inside(outer, left) => if receiver.kinds.get(outer) is some(around)
         and around.holds.has(kind) {
       left
@@ -339,7 +342,7 @@ spec fn slot_inside(receiver: Receiver, slot: Slot, kind: Text, chars: Int) -> S
 
   support = try receiver.kinds.get(kind)
   if levels == 0
-      or not is_under(chars, support.max_chars)
+      or not is_under(chars + gap_in(slot), support.max_chars)
       or not is_under(chars, receiver.max_total_chars) {
     return none
   }
