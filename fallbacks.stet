@@ -132,12 +132,16 @@ pub fn adapt(original: Part, target: Receiver, substitutes: [Substitute]) -> Ada
 
 // Cuts the record into at most `max_messages`, and adapts each as a record of its own, at the
 // lowest total cost of cuts and substitutes.
+//
+// If `numbered` is set and there are several messages, each starts with a number such as "(2/3) ",
+// which counts toward the receiver's limits.
 pub fn adapt_series(
   original: Part,
   target: Receiver,
   substitutes: [Substitute],
   cut_costs: CutCosts,
   max_messages: MessageCount,
+  numbered: Bool = false,
 ) -> Series fails NoFit | TooManyMessages {
   spec request = Request { record: original, receiver: target, substitutes, cut_costs }
 
@@ -198,7 +202,7 @@ pub fn adapt_series(
   claim if fails TooManyMessages { needed } { needed > max_messages and request.fits_in(needed) }
   claim terminates
 
-  sent = series.cheapest_series(original, target, substitutes, cut_costs, max_messages)
+  sent = series.cheapest_series(original, target, substitutes, cut_costs, max_messages, numbered)
   proof sending.nothing_is_lost(request, sent)
   sent
 }

@@ -8,10 +8,18 @@ part of series
 
 import ./fitting { fit, price_of }
 import ./frontier { Price }
+import ./numbering { number }
 import ./room { is_overfull }
 
 // Stop 0 is the record's start, stop n is the nth of the cuts, and the last is the record's end.
-data Job { record: read Part, receiver: read Receiver, substitutes: [Substitute], cuts: [Cut] }
+data Job {
+  record: read Part,
+  receiver: read Receiver,
+  substitutes: [Substitute],
+  cuts: [Cut],
+  // If messages are numbered, each leaves room for a number that shows this count.
+  count: Size? = none,
+}
 
 fn Job.end(self) -> Size { @cuts.size + 1 }
 
@@ -21,6 +29,13 @@ fn address(cuts: [Cut], stop: Size) -> List<Size> {
 
 fn Job.cost_at(self, stop: Size) -> Int {
   if @cuts.get(stop - 1) is some(cut) { cut.cost } else { 0 }
+}
+
+// How many characters the number takes, in a message that has this place and lies between these
+// stops. A message that holds the whole record has no number.
+fn Job.reserved(self, place: Size, from: Size, to: Size) -> Size {
+  count = @count else return 0
+  if from == 0 and to == @end() { 0 } else { number(place, count).char_count() }
 }
 
 // A way to send the record as far as some stop. Each message has paths of its own, and ends at its
@@ -166,7 +181,9 @@ fn Job.extend(self, edit best: List<Route?>, route: Route, stop: Size) {
 
   (from, to) = (address(@cuts, route.last_stop()), address(@cuts, stop))
   stretch = between(@record, from, to)
-  message = fit(stretch, CutDepths.between(from, to), @receiver, @substitutes, below) else return
+  reserved = @reserved(route.stops.size + 1, route.last_stop(), stop)
+  message =
+    fit(stretch, CutDepths.between(from, to), @receiver, @substitutes, below, reserved) else return
   best[stop] = Route {
     stops: route.stops + [stop],
     messages: route.messages + [Frozen.of(message)],

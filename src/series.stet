@@ -5,6 +5,7 @@ part routes, proofs/routes, proofs/series
 import ./account { Loss }
 import ./cuts { Cut, CutCosts, cuts_in }
 import ./fitting { Adapted }
+import ./numbering { with_number }
 import ./receiver { Receiver }
 import ./record { Part }
 import ./search { NoFit }
@@ -40,6 +41,7 @@ pub fn cheapest_series(
   substitutes: [Substitute],
   costs: CutCosts,
   most: MessageCount,
+  is_numbered: Bool,
 ) -> Series fails NoFit | TooManyMessages {
   spec request = Request { record, receiver, substitutes, cut_costs: costs }
 
@@ -73,13 +75,38 @@ pub fn cheapest_series(
   cuts = cuts_in(record, costs)
   job = Job { record, receiver, substitutes, cuts }
   proof allowed_are_spans(record, costs, cuts)
-  routes = job.routes(most)
-  proof best_beats_drafts(job, request, routes[job.end()], most)
-  route = routes[job.end()] else fail blame_rest(job, routes)
+  route = if is_numbered { numbered_route(job, most) } else { plain_route(job, most) }
   draft = draft_of(job, route)
   proof route_meets_request(job, request, route, draft)
   if draft.messages.size > most { fail TooManyMessages { needed: draft.messages.size } }
-  with_original_paths(draft)
+  series = with_original_paths(draft)
+  if is_numbered and series.messages.size > 1 { with_numbers(series) } else { series }
+}
+
+fn plain_route(job: Job, most: MessageCount) -> Route fails NoFit {
+  routes = job.routes(most)
+  routes[job.end()] else fail blame_rest(job, routes)
+}
+
+// A number's length depends on the count, which depends on the room that the numbers leave. So this
+// searches with room for a count of up to 9, then of up to 99, and so on. A longer count leaves
+// less room, so a later search can only be cheaper by using more messages than the last one could.
+fn numbered_route(plain: Job, most: MessageCount) -> Route fails NoFit {
+  var best: Route? = none, count: Size = 9
+  loop {
+    job = Job { ..plain, count }
+    routes = job.routes(min(most, count))
+    route = routes[job.end()] else return best else fail blame_rest(job, routes)
+    is_better = if best is some(rival) {
+      route.stops.size <= most and route.price.cost < rival.price.cost
+    } else {
+      true
+    }
+
+    if is_better and route.stops.size <= count { best = route }
+    if best is some(found) and count >= min(most, job.end()) { return found }
+    count = 10 * count + 9
+  }
 }
 
 // In a draft, a loss's path is still a path in its own stretch.
@@ -106,10 +133,23 @@ fn relocated(message: Adapted, from: [Size]) -> Adapted {
   Adapted { ..message, losses }
 }
 
-// Finds the part at fault in what's left after the latest stop that can be reached.
+fn with_numbers(take series: Series) -> Series {
+  count = series.messages.size
+  for at, edit message in series.messages {
+    message.record = with_number(message.record, at + 1, count)
+  }
+
+  series
+}
+
+// Finds the part at fault in what's left after the latest stop that can be reached. It's judged
+// with the number that a message from there to the next stop would have.
 fn blame_rest(job: Job, routes: [Route?]) -> NoFit {
-  from = address(job.cuts, routes.find_last_where(route => route is not none) else 0)
+  stop = routes.find_last_where(route => route is not none) else 0
+  sent = routes[stop]?.stops.size else 0
+  reserved = job.reserved(sent + 1, stop, stop + 1)
+  from = address(job.cuts, stop)
   rest = between(job.record, from, [])
-  fault = search.blame(rest, CutDepths.between(from, []), job.receiver, job.substitutes)
+  fault = search.blame(rest, CutDepths.between(from, []), job.receiver, job.substitutes, reserved)
   NoFit { ..fault, path: original_path(from, fault.path) }
 }
