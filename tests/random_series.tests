@@ -1,6 +1,6 @@
 // Compares adapt_series with its model on random worlds.
 
-import fallbacks { MessageCount, NoFit, TooManyMessages, adapt, adapt_series }
+import fallbacks { MessageCount, NoFit, Part, TooManyMessages, adapt, adapt_series }
 import ./model
 import ./series_model
 import ./worlds { World, any_cut_costs }
@@ -8,12 +8,12 @@ import ./worlds { World, any_cut_costs }
 // How a world came out. A tie is named for what settled it.
 type Ending = no_fit | too_many | one_message | several | fewer_messages | fewer_losses | later_cut
 
-fn check_series(world: World, seed: Int) -> Ending {
-  World { record, receiver, substitutes, cut_paths: _ } = world
+fn check_series(world: World, seed: Int, numbered: Bool = false, most_from: Int = 1) -> Ending {
+  World { record, receiver, substitutes, cut_paths: _, number: _ } = world
   costs = any_cut_costs(seed)
-  most = MessageCount(1 + seed.floor_mod(5))
-  choices = series_model.choices(world, costs) catch fault {
-    expect adapt_series(record, receiver, substitutes, costs, most) fails NoFit(named)
+  most = MessageCount(most_from + seed.floor_mod(5))
+  choices = series_model.choices(world, costs, numbered) catch fault {
+    expect adapt_series(record, receiver, substitutes, costs, most, numbered) fails NoFit(named)
       and named == fault
     return :no_fit
   }
@@ -21,17 +21,20 @@ fn check_series(world: World, seed: Int) -> Ending {
   allowed = choices.filter(it => it.stretches.size <= most).sorted_by(it => it.rank())
   best = allowed.first() else {
     fewest = choices.map(it => it.stretches.size).min()
-    expect adapt_series(record, receiver, substitutes, costs, most) fails TooManyMessages { needed }
-      and needed == fewest
+    expect adapt_series(
+      record, receiver, substitutes, costs, most, numbered,
+    ) fails TooManyMessages { needed } and needed == fewest
     return :too_many
   }
 
-  series = adapt_series(record, receiver, substitutes, costs, most)
+  series = adapt_series(record, receiver, substitutes, costs, most, numbered)
   expect series.cuts == best.cuts and series.messages.size == best.stretches.size
   expect (series.cost(), series.messages.sum(it => Int(it.losses.size))) == best.price
   for at, message in series.messages {
     var used = 0
-    expect best.stretches[at].after(message.losses, false, edit used) == [message.record]
+    made = best.stretches[at].after(message.losses, false, edit used)
+    number = if numbered { series_model.number_of(at + 1, best.stretches.size) } else { "" }
+    expect made.map(it => Part { ..it, text: number + it.text }) == [message.record]
     expect used == message.losses.size and model.fits(message.record, receiver)
   }
 
@@ -55,4 +58,30 @@ test "the same holds in thousands of fixed worlds, which have every ending and e
   endings = List.filled_by(2000, seed => check_series(World.wordy(seed), seed))
   expect Ending.all.all(ending => endings.has(ending))
   expect endings.count(it => it is :several) > 200 and endings.count(it => it is :later_cut) > 30
+}
+
+fn check_numbered(world: World, seed: Int) -> Ending {
+  check_series(world.enlarged(seed.floor_mod(7)), seed, numbered: true)
+}
+
+test "numbered answers are the model's too" (seed: Int) {
+  set_time_limit(120s)
+  _ = check_numbered(World.wordy(seed), seed)
+  _ = check_numbered(World.wordy(seed).with_wordless(seed, 0.2), seed)
+}
+
+test "that holds in fixed worlds, which have every ending and every sort of tie" {
+  set_time_limit(120s)
+  endings = List.filled_by(1000, seed => check_numbered(World.wordy(seed), seed))
+  expect Ending.all.all(ending => endings.has(ending)) and endings.count(it => it is :several) > 50
+}
+
+test "it holds where the count may have one digit or two" {
+  set_time_limit(120s)
+  endings = List.filled_by(300, seed => {
+    check_series(World.near_ten(seed), seed, numbered: true, most_from: 8)
+  })
+
+  expect endings.has(:no_fit) and endings.has(:too_many) and endings.has(:fewer_messages)
+  expect endings.count(it => it is :several) > 50
 }

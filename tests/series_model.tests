@@ -110,52 +110,93 @@ pub fn Choice.rank(self) -> (Int, Int, Int, List<Int>) {
   (@price.0, @stretches.size, @price.1, @ends.map(end => -end))
 }
 
-fn world_of(world: World, stretch: Share) -> World {
-  World { ..world, record: stretch.record(), cut_paths: stretch.cut_paths([]) }
+fn world_of(world: World, stretch: Share, number: Str) -> World {
+  World { ..world, record: stretch.record(), cut_paths: stretch.cut_paths([]), number }
+}
+
+pub fn number_of(place: Int, count: Int) -> Text {
+  if count == 1 { "" } else { "({place}/{count}) " }
 }
 
 // Returns every set of cuts that makes the record fit, in any number of messages.
-pub fn choices(world: World, costs: CutCosts) -> List<Choice> fails NoFit {
-  words = words_in(world.record, [])
-  var reaching = List.filled(words.size + 1, List<Choice>())
+pub fn choices(world: World, costs: CutCosts, is_numbered: Bool) -> List<Choice> fails NoFit {
+  var trial = Trial { world, costs, words: words_in(world.record, []) }
+  end = trial.words.size
+
+  // With numbers, each count is guessed in turn, and kept for the choices that bear it out.
+  var found = List<Choice>()
+  for count in 1..=if is_numbered { end } else { 1 } {
+    found.append(trial.reaching(count)[end].filter(it => not is_numbered or it.ends.size == count))
+  }
+
+  if found.is_empty() {
+    named = if is_numbered { trial.fault(2) else trial.fault(10) } else { trial.fault(1) }
+    fail named else panic("these records have fewer than 100 words")
+  }
+
+  found
+}
+
+type Trial {
+  world: World,
+  costs: CutCosts,
+  words: List<Word>,
+  // Each stretch's lowest price, by its two ends and the length of its number.
+  prices: Map<(Size, Size, Size), Price?> = Map(),
+}
+
+// Returns the choices that end before each word and after the last, if the numbers show this count.
+fn Trial.reaching(edit self, count: Int) -> List<List<Choice>> {
+  var reaching = List.filled(@words.size + 1, List<Choice>())
   reaching[0].push(Choice {})
-  for to in 1..=words.size {
+  for to in 1..=@words.size {
     var cuts = List<Cut>()
-    if to < words.size {
-      cuts.push(cut_between(world.record, costs, words[to - 1], words[to]) else continue)
-    }
+    if to < @words.size { cuts.push(@cut_before(to) else continue) }
 
     for from in 0..to {
-      if reaching[from].is_empty() { continue }
-      stretch = stretch_of(world.record, words, from, to)
-      (cost, losses) =
-        table_model.lowest_price(world_of(world, stretch), patient_chain) else continue
-      longer = reaching[from].map(it => Choice {
-        cuts: it.cuts + cuts,
-        stretches: it.stretches + [stretch],
-        ends: it.ends + [to],
-        price: (it.price.0 + cost + cuts.sum(cut => cut.cost), it.price.1 + losses),
-      })
-
-      reaching[to].append(longer)
+      stretch = stretch_of(@world.record, @words, from, to)
+      for it in copy reaching[from] {
+        (cost, losses) = @price(from, to, number_of(it.ends.size + 1, count)) else continue
+        reaching[to].push(Choice {
+          cuts: it.cuts + cuts,
+          stretches: it.stretches + [stretch],
+          ends: it.ends + [to],
+          price: (it.price.0 + cost + cuts.sum(cut => cut.cost), it.price.1 + losses),
+        })
+      }
     }
   }
 
-  sent = reaching.find_last_where(it => not it.is_empty()) else 0
-  if sent < words.size {
-    fail fault(world, stretch_of(world.record, words, sent, words.size))
-  }
+  reaching
+}
 
-  reaching[sent]
+fn Trial.cut_before(self, word: Size) -> Cut? {
+  cut_between(@world.record, @costs, @words[word - 1], @words[word])
+}
+
+fn Trial.price(edit self, from: Size, to: Size, number: Str) -> Price? {
+  @prices.get_or_insert_by((from, to, number.size), () => {
+    stretch = stretch_of(@world.record, @words, from, to)
+    table_model.lowest_price(world_of(@world, stretch, number), patient_chain)
+  })
 }
 
 fn stretch_of(record: Part, words: [Word], from: Size, to: Size) -> Share {
   share_of(record, [], words, from, to) else panic("a stretch has at least one word")
 }
 
-fn fault(world: World, rest: Share) -> NoFit {
+// Returns none if the whole record can be sent with numbers that show this count.
+fn Trial.fault(edit self, count: Int) -> NoFit? {
+  reaching = @reaching(count)
+  sent = reaching.find_last_where(it => not it.is_empty()) else 0
+  if sent == @words.size { return none }
+
+  best = reaching[sent].min_by(it => it.rank()) else panic("this word was reached")
+  can_cut = List.filled_by(@words.size - 1, at => @cut_before(at + 1)).any(it => it is not none)
+  number = if can_cut { number_of(best.ends.size + 1, count) } else { "" }
+  rest = stretch_of(@world.record, @words, sent, @words.size)
   var named = copy rest
-  for position in table_model.fault(as_blamed(world_of(world, rest))) {
+  for position in table_model.fault(as_blamed(world_of(@world, rest, number))) {
     named = copy named.children[position]
   }
 

@@ -86,7 +86,7 @@ fn Entry.offers(self, world: World, given: Offer, is_root: Bool) -> List<Offer> 
   alone.may_vanish = @may_lose_text
   var offers = List<Offer>()
   for state, _ in alone.all_states(unflattened) {
-    room = given.room - given.gap - state.chars
+    room = given.room - given.gap - own_chars(world, state, given.place)
     is_small = room >= 0 and has_room(world, given.place, (1, state.chars))
     if is_small and not alone.stay(lenient, state, given.place).is_empty() {
       place: Place = match given.place {
@@ -186,10 +186,11 @@ fn Entry.stay(edit self, world: World, state: State, place: Place) -> Map<Int, P
       support = receiver.kinds.get(state.kind) else return found
       allowed = if container is some(kind) { receiver.kinds[kind].holds } else { receiver.roots }
       if not allowed.has(state.kind) or exceeds(depth, receiver.max_depth) { return found }
-      if exceeds(state.chars, support.max_chars) { return found }
+      own = own_chars(world, state, place)
+      if exceeds(own, support.max_chars) { return found }
 
       for (count, chars), price in @family(world, state, :delivered(state.kind, depth + 1)) {
-        if count > 0 or not support.needs_children { offer(edit found, state.chars + chars, price) }
+        if count > 0 or not support.needs_children { offer(edit found, own + chars, price) }
       }
     }
     :piece(kind) => if kind == state.kind {
@@ -199,6 +200,11 @@ fn Entry.stay(edit self, world: World, state: State, place: Place) -> Map<Int, P
   }
 
   found
+}
+
+// Only the outermost part's text has the number.
+fn own_chars(world: World, state: State, place: Place) -> Int {
+  state.chars + if place is :delivered(none, _) { world.number.char_count() } else { 0 }
 }
 
 // Prices all that can stand for the part's children in a place.

@@ -10,6 +10,8 @@ pub data World {
   substitutes: List<Substitute>,
   // If the record is a stretch of a longer one, these are the paths of its pieces.
   cut_paths: List<List<Size>> = [],
+  // What will be put before the text of the outermost part that's delivered.
+  number: Text = "",
 }
 
 // A world that's small enough to list everything that its substitutes can make.
@@ -97,6 +99,47 @@ fn with_words(edit rng: Rng, part: Part) -> Part {
     children: part.children.map(child => with_words(edit rng, child)),
     is_essential: rng.chance(0.25),
   }
+}
+
+// The same world, but with its texts and their limits four times as long, so that a number of six
+// characters gets in the way without ruling everything out.
+pub fn World.enlarged(self, spare_chars: Size) -> World {
+  var receiver = @receiver
+  receiver.max_total_chars = receiver.max_total_chars.map(most => Size(4 * most + spare_chars))
+  for _, edit support in receiver.kinds {
+    support.max_chars = support.max_chars.map(most => Size(4 * most + spare_chars))
+  }
+
+  World { ..self, record: enlarged(@record), receiver }
+}
+
+fn enlarged(part: Part) -> Part {
+  text = part.text.char_list().map(char => "{char}".repeat(4)).join("")
+  Part { ..part, text, children: part.children.map(child => enlarged(child)) }
+}
+
+// A world that takes about ten numbered messages, where one more digit changes what fits.
+pub fn World.near_ten(seed: Int) -> World {
+  var rng = random.new(seed)
+  children = List.filled_by(10 + rng.below(2), _ => {
+    Part { kind: "b", text: "xéyzw".first_chars(2 + rng.below(3)), is_essential: rng.chance(0.8) }
+  })
+
+  room = Size(10 + rng.below(3))
+  var receiver = Receiver { roots: ["b"], kinds: Map.of_pairs([("b", Support {})]) }
+  if rng.chance(0.5) {
+    receiver.max_total_chars = room
+  } else {
+    receiver.kinds["b"].max_chars = room
+  }
+
+  substitutes: List<Substitute> = [
+    Substitute.flatten("a", "b", u32(rng.below(2)), between: ", "),
+    Substitute.shorten("b", 1, u32(rng.below(8))),
+    Substitute.drop("b", u32(2 + rng.below(8))),
+  ]
+
+  World { record: Part.of("a", children), receiver, substitutes }
 }
 
 // The costs are low and often 0, so that ties are common.
