@@ -103,6 +103,11 @@ fn Job.routes(self, most: Int) -> List<Route?> {
   }
 }
 
+// Unless this is true, the search ran out of routes to try before it ran out of messages.
+fn is_near_limit(routes: [Route?], most: Int) -> Bool {
+  routes.any(known => known is some(route) and route.stops.size + 1 >= most)
+}
+
 // Returns the routes that have this many messages. A tie goes to the route that's tried first, so
 // those with the latest cuts come first.
 fn latest_first(routes: [Route?], count: Size) -> List<Route> {

@@ -104,7 +104,8 @@ fn numbered_route(plain: Job, most: MessageCount) -> Route fails NoFit {
     }
 
     if is_better and route.stops.size <= count { best = route }
-    if best is some(found) and count >= min(most, job.end()) { return found }
+    can_use_more = count < most and is_near_limit(routes, count)
+    if best is some(found) and not can_use_more { return found }
     count = 10 * count + 9
   }
 }

@@ -12,7 +12,14 @@ fn substitutes() -> List<Substitute> {
 }
 
 // A record, where it goes and where it may be cut, and then what the answer should be.
-data Job { record: Part, receiver: Receiver, cut_costs: CutCosts, messages: Int, cost: Int }
+data Job {
+  record: Part,
+  receiver: Receiver,
+  cut_costs: CutCosts,
+  messages: Int,
+  cost: Int,
+  is_numbered: Bool = false,
+}
 
 // The word's length has to divide 160, so that every message but the last is full.
 fn to_sms(word: Str, chars: Size) -> Job {
@@ -28,6 +35,12 @@ fn to_sms(word: Str, chars: Size) -> Job {
     messages,
     cost: messages + 5 * (messages - 1),
   }
+}
+
+// Each number takes the room of two words, so that 30 are left in a message.
+fn to_numbered_sms(chars: Size) -> Job {
+  messages = chars.ceil_div(150)
+  Job { ..to_sms("word ", chars), messages, cost: messages + 5 * (messages - 1), is_numbered: true }
 }
 
 // Each paragraph becomes a text at this cost.
@@ -49,7 +62,8 @@ fn to_chat(paragraph: Part, cost: Int, count: Size) -> Job {
 
 fn is_best(name: Str, job: Job) -> Bool {
   start = Clock.monotonic()
-  series = adapt_series(job.record, job.receiver, substitutes(), job.cut_costs, 1000)
+  series =
+    adapt_series(job.record, job.receiver, substitutes(), job.cut_costs, 1000, job.is_numbered)
   Console.print(
     "{name}: {series.messages.size} messages, cost {series.cost()}, in {Clock.monotonic() - start}"
   )
@@ -69,6 +83,9 @@ fn main() -> u8 {
       "100 paragraphs of three runs",
       to_chat(Part.of("paragraph", [plain, bold, plain]), 2, 100),
     ),
+    is_best("1,500 characters, numbered", to_numbered_sms(1500)),
+    is_best("15,000 characters, numbered", to_numbered_sms(15_000)),
+    is_best("100 bold paragraphs, numbered", Job { ..to_chat(bold, 1, 100), is_numbered: true }),
   ]
 
   if passed.has(false) { 1 } else { 0 }
