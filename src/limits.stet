@@ -56,6 +56,8 @@ pub fn without(target: Receiver, ignored: Set<Limit>) -> Receiver {
 // Whether a supported record would still be, with `reserved` more characters in its outermost
 // part's own text.
 pub fn has_room(target: Receiver, record: Part, reserved: Size) -> Bool {
+  claim if target.accepts(record) { result == target.leaves_room(record, reserved) }
+
   reserved == 0
     or (has_own_room(target, record, reserved) and has_total_room(target, record, reserved))
 }
@@ -72,8 +74,11 @@ fn has_total_room(target: Receiver, record: Part, reserved: Size) -> Bool {
 pub fn remove_broken(edit limits: Set<Limit>, target: Receiver, record: Part, reserved: Size = 0) {
   // If the record only fits without these limits, at least one goes.
   claim every lenient: Receiver {
-    if is_without(lenient, target, old limits) and lenient.accepts(record) {
-      target.accepts(record) or limits.size < old limits.size
+    if is_without(lenient, target, old limits)
+        and lenient.accepts(record)
+        and lenient.leaves_room(record, reserved) {
+      (target.accepts(record) and target.leaves_room(record, reserved))
+        or limits.size < old limits.size
     }
   }
 

@@ -371,14 +371,19 @@ proof fn staying_beats(
   } by {
     if inner_task.way(other.moves) is some(rival) {
       // There's a limit on total text, so the form's length is exact.
-      prove gap_in(slot) == 0 and form.chars < search.too_long
+      prove form.chars < search.too_long
       staying_is_a_way(search, tree, form, slot, inner, other.moves, rival)
-      whole = Way { cost: form.price.cost + rival.cost, parts: 1, chars: form.chars + rival.chars }
+      whole = Way {
+        cost: form.price.cost + rival.cost,
+        parts: 1,
+        chars: form.chars + gap_in(slot) + rival.chars,
+      }
+
       prove task.way(other.moves + moves_of(form.plan)) == whole
       weight_rises_in(
         bounds,
         form.price.cost + inside.cost,
-        form.chars + inside.chars,
+        form.chars + gap_in(slot) + inside.chars,
         way.cost,
         way.chars,
       )
