@@ -11,6 +11,7 @@ import ./src/essentials {
 }
 import ./src/fitting { fit }
 import ./src/meaning { given_tree, is_rewriting, keeps_wordless, outcome, total_cost, tree_of }
+import ./src/numbering { written_number }
 import ./src/receiver
 import ./src/record
 import ./src/search
@@ -143,7 +144,13 @@ pub fn adapt_series(
   max_messages: MessageCount,
   numbered: Bool = false,
 ) -> Series fails NoFit | TooManyMessages {
-  spec request = Request { record: original, receiver: target, substitutes, cut_costs }
+  spec request = Request {
+    record: original,
+    receiver: target,
+    substitutes,
+    cut_costs,
+    is_numbered: numbered,
+  }
 
   // The receiver supports every message, and there are never more than are allowed.
   claim if succeeds {
@@ -159,8 +166,15 @@ pub fn adapt_series(
   }
 
   // The cuts are allowed and in order, and each message is just what its losses make of its
-  // stretch.
+  // stretch, after any number.
   claim if succeeds { request.is_answered_by(result) }
+
+  // Each of several numbered messages starts with its own place and the true count.
+  claim if succeeds and numbered and result.messages.size > 1 {
+    every at, message in result.messages {
+      written_number(at + 1, result.messages.size).is_prefix_of(message.record.text.bytes)
+    }
+  }
 
   spec given = given_tree(original, false)
 
@@ -203,6 +217,7 @@ pub fn adapt_series(
   claim terminates
 
   sent = series.cheapest_series(original, target, substitutes, cut_costs, max_messages, numbered)
+  proof sending.all_are_supported(request, sent)
   proof sending.nothing_is_lost(request, sent)
   sent
 }

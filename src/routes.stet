@@ -34,6 +34,8 @@ fn Job.cost_at(self, stop: Size) -> Int {
 // How many characters the number takes, in a message that has this place and lies between these
 // stops. A message that holds the whole record has no number.
 fn Job.reserved(self, place: Size, from: Size, to: Size) -> Size {
+  claim result == @number_room(place, from, to)
+
   count = @count else return 0
   if from == 0 and to == @end() { 0 } else { number(place, count).char_count() }
 }
@@ -50,7 +52,10 @@ fn Job.routes(self, most: Int) -> List<Route?> {
 
   proved require @is_in_order() and most >= 1
   claim result.size == end + 1 and @is_best(result[end], most)
-  claim if result[end] is some(route) { @is_route(route, end) }
+  claim @are_routes(result, end)
+  claim is_near_limit(result, most) or every more: Int {
+    if more >= most { @is_best(result[end], more) }
+  }
 
   var best = List<Route?>.filled(@end() + 1, none)
   best[0] = Route {}
@@ -65,7 +70,12 @@ fn Job.routes(self, most: Int) -> List<Route?> {
     spec earlier = best
     newest = latest_first(best[..@end()], sent)
     if newest.is_empty() {
-      proof exhausted_is_best(self, best, sent, most)
+      prove every more: Int {
+        if more >= most { @is_best(best[end], more) }
+      } by {
+        exhausted_is_best(self, best, sent, more)
+      }
+
       return best
     }
 
@@ -149,7 +159,7 @@ fn Job.out_of_reach(self, start: Size) -> Size {
   proved require @is_in_order() and start <= @cuts.size
   claim start < result <= @cuts.size + 1
   claim every stop in result..=@cuts.size {
-    every message: Adapted { not @sends(start, stop, message) }
+    every message: Adapted { not @fits(start, stop, message) }
   }
 
   within_reach =

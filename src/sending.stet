@@ -8,6 +8,7 @@ import ./cutting { Content, address_at, are_allowed_in_order, contents, path_in_
 import ./essentials { protected_text }
 import ./fitting { Adapted }
 import ./meaning { is_fitting, total_cost, tree_of }
+import ./numbering { is_prefixed, written_number }
 import ./receiver { Receiver }
 import ./record { Part }
 import ./series { Series }
@@ -18,29 +19,37 @@ pub spec data Request {
   receiver: Receiver,
   substitutes: List<Substitute>,
   cut_costs: CutCosts,
+  is_numbered: Bool,
 }
 
-// Whether the cuts are allowed, and each message's losses make its stretch fit. In a *draft*, a
-// loss's path is still a path in its own stretch.
+// What comes before the text of the message at this index, among `count`.
+pub spec fn Request.prefix(self, at: Int, count: Int) -> List<u8> {
+  if @is_numbered and count > 1 { written_number(at + 1, count) } else { [] }
+}
+
+// Whether the cuts are allowed, and each message's losses make its stretch fit, with room for any
+// number. A *draft* has no numbers yet, and a loss's path is still a path in its own stretch.
 pub spec fn Request.is_met_by(self, draft: Series) -> Bool {
   are_allowed_in_order(@record, @cut_costs, draft.cuts)
     and draft.messages.size == draft.cuts.size + 1
     and every at, message in draft.messages {
       stretch = stretch_at(@record, draft.cuts, at, at + 1)
       is_fitting(stretch, @receiver, @substitutes, message.losses, message.record)
+        and @receiver.leaves_room(message.record, @prefix(at, draft.messages.size).char_count())
     }
 }
 
-// The series is a draft that meets the request, with its paths turned into the original's.
+// The series is a draft that meets the request, with its paths turned into the original's and
+// any numbers added.
 pub spec fn Request.is_answered_by(self, series: Series) -> Bool {
-  any draft: Series { @is_met_by(draft) and is_made_from(series, draft) }
+  any draft: Series { @is_met_by(draft) and @is_made_from(series, draft) }
 }
 
-pub spec fn is_made_from(series: Series, draft: Series) -> Bool {
+pub spec fn Request.is_made_from(self, series: Series, draft: Series) -> Bool {
   series.cuts == draft.cuts
     and series.messages.size == draft.messages.size
     and every at, message in series.messages {
-      message.record == draft.messages[at].record
+      is_prefixed(message.record, @prefix(at, draft.messages.size), draft.messages[at].record)
         and are_in_whole(message.losses, draft.messages[at].losses, address_at(draft.cuts, at))
     }
 }

@@ -5,11 +5,11 @@ part routes, proofs/routes, proofs/series
 import ./account { Loss }
 import ./cuts { Cut, CutCosts, cuts_in }
 import ./fitting { Adapted }
-import ./numbering { with_number }
+import ./numbering { digit_count, digits_rise, with_number }
 import ./receiver { Receiver }
 import ./record { Part }
 import ./search { NoFit }
-import ./sending { Request, are_in_whole, is_made_from, series_cost }
+import ./sending { Request, are_in_whole, series_cost }
 import ./stretch { CutDepths, between, original_path }
 import ./substitute { Substitute }
 
@@ -43,7 +43,7 @@ pub fn cheapest_series(
   most: MessageCount,
   is_numbered: Bool,
 ) -> Series fails NoFit | TooManyMessages {
-  spec request = Request { record, receiver, substitutes, cut_costs: costs }
+  spec request = Request { record, receiver, substitutes, cut_costs: costs, is_numbered }
 
   claim if receiver.accepts(record) {
     succeeds and result.cuts.is_empty() and result.messages == [Adapted { record, losses: [] }]
@@ -75,54 +75,108 @@ pub fn cheapest_series(
   cuts = cuts_in(record, costs)
   job = Job { record, receiver, substitutes, cuts }
   proof allowed_are_spans(record, costs, cuts)
-  route = if is_numbered { numbered_route(job, most) } else { plain_route(job, most) }
-  draft = draft_of(job, route)
-  proof route_meets_request(job, request, route, draft)
+  asked: ProofOnly<Request> = proof_only(request)
+  draft = if is_numbered { numbered_draft(job, most, asked) } else { plain_draft(job, most, asked) }
   if draft.messages.size > most { fail TooManyMessages { needed: draft.messages.size } }
-  series = with_original_paths(draft)
-  if is_numbered and series.messages.size > 1 { with_numbers(series) } else { series }
+  answer_from(draft, is_numbered)
 }
 
-fn plain_route(job: Job, most: MessageCount) -> Route fails NoFit {
+fn plain_draft(job: Job, most: MessageCount, request: ProofOnly<Request>) -> Series fails NoFit {
+  proved require is_job_for(job, request) and job.is_in_order()
+  proved require job.count is none and not request.is_numbered
+  claim if succeeds { request.is_met_by(result) }
+  claim every other: Series {
+    if request.is_met_by(other) { succeeds and is_as_good_as(result, other, most) }
+  }
+
   routes = job.routes(most)
-  routes[job.end()] else fail blame_rest(job, routes)
+  proof best_beats_drafts(job, request, routes[job.end()], most)
+  route = routes[job.end()] else fail blame_rest(job, routes)
+  draft = draft_of(job, route)
+  proof route_meets_request(job, request, route, draft)
+  draft
 }
 
 // A number's length depends on the count, which depends on the room that the numbers leave. So this
 // searches with room for a count of up to 9, then of up to 99, and so on. A longer count leaves
 // less room, so a later search can only be cheaper by using more messages than the last one could.
-fn numbered_route(plain: Job, most: MessageCount) -> Route fails NoFit {
-  var best: Route? = none, count: Size = 9
+fn numbered_draft(plain: Job, most: MessageCount, request: ProofOnly<Request>) -> Series
+    fails NoFit {
+  proved require is_job_for(plain, request) and plain.is_in_order() and request.is_numbered
+  claim if succeeds { request.is_met_by(result) }
+  claim every other: Series {
+    if request.is_met_by(other) { succeeds and is_as_good_as(result, other, most) }
+  }
+
+  var best: Series? = none, count: Size = 9
   loop {
-    job = Job { ..plain, count }
-    routes = job.routes(min(most, count))
-    route = routes[job.end()] else return best else fail blame_rest(job, routes)
-    is_better = if best is some(rival) {
-      route.stops.size <= most and route.price.cost < rival.price.cost
-    } else {
-      true
+    // Every count with fewer digits has been searched.
+    spec searched = count / 10
+
+    invariant count % 10 == 9 and digit_count(searched + 1) == digit_count(count)
+    invariant if best is some(known) {
+      request.is_met_by(known) and known.messages.size <= searched < most
     }
 
-    if is_better and route.stops.size <= count { best = route }
+    invariant every other: Series {
+      if request.is_met_by(other) and other.messages.size <= searched {
+        best is some(known) and is_as_good_as(known, other, most)
+      }
+    }
+
+    decreases max(plain.cuts.size + 3 - count, 0)
+
+    job = Job { ..plain, count }
+    routes = job.routes(min(most, count))
+    proof best_beats_drafts(job, request, routes[job.end()], min(most, count))
+    proof if not is_near_limit(routes, min(most, count)) {
+      best_beats_drafts(job, request, routes[job.end()], most)
+    }
+
+    prove every other: Series {
+      if other.messages.size > searched { job.weighs(request, other) }
+    } by {
+      digits_rise(searched + 1, other.messages.size)
+    }
+
+    route = routes[job.end()] else return best else fail blame_rest(job, routes)
+    if route.stops.size <= count {
+      draft = draft_of(job, route)
+      proof route_meets_request(job, request, route, draft)
+      if improves_on(draft, best, most) { best = draft }
+    }
+
     can_use_more = count < most and is_near_limit(routes, count)
     if best is some(found) and not can_use_more { return found }
     count = 10 * count + 9
   }
 }
 
-// In a draft, a loss's path is still a path in its own stretch.
+// A tie goes to the earlier search's draft, which has no more messages.
+fn improves_on(draft: Series, earlier: Series?, most: MessageCount) -> Bool {
+  rival = earlier else return true
+  draft.messages.size <= most and draft.cost() < rival.cost()
+}
+
+// A draft has no numbers yet, and a loss's path is still a path in its own stretch.
 fn draft_of(job: Job, route: Route) -> Series {
   cuts = route.stops[..route.stops.size - 1].map(stop => job.cuts[stop - 1])
   Series { messages: route.messages.map(message => message.value), cuts }
 }
 
-fn with_original_paths(draft: Series) -> Series {
-  claim is_made_from(result, draft) and series_cost(result) == series_cost(draft)
+fn answer_from(draft: Series, is_numbered: Bool) -> Series {
+  claim series_cost(result) == series_cost(draft)
+  claim every request: Request {
+    if request.is_numbered == is_numbered { request.is_made_from(result, draft) }
+  }
 
-  messages = List.filled_by(
-    draft.messages.size,
-    at => relocated(draft.messages[at], address(draft.cuts, at)),
-  )
+  count = draft.messages.size
+  messages = List.filled_by(count, at => {
+    var message = relocated(draft.messages[at], address(draft.cuts, at))
+    if is_numbered and count > 1 { message.record = with_number(message.record, at + 1, count) }
+    message
+  })
+
   Series { messages, cuts: draft.cuts }
 }
 
@@ -132,15 +186,6 @@ fn relocated(message: Adapted, from: [Size]) -> Adapted {
 
   losses = message.losses.map(loss => Loss { ..loss, path: original_path(from, loss.path) })
   Adapted { ..message, losses }
-}
-
-fn with_numbers(take series: Series) -> Series {
-  count = series.messages.size
-  for at, edit message in series.messages {
-    message.record = with_number(message.record, at + 1, count)
-  }
-
-  series
 }
 
 // Finds the part at fault in what's left after the latest stop that can be reached. It's judged

@@ -6,6 +6,7 @@ part of series
 import ../cutting { address_at, are_spans, stretch_at, stretch_grows }
 import ../essentials { plain_keeps_text, protected_text }
 import ../meaning { Tree, given_tree, is_fitting, total_cost }
+import ../numbering { number_length }
 import ../room { cannot_hold, overfull_never_fits }
 import ../stretch { cut_tree_is_alike }
 
@@ -18,9 +19,19 @@ spec fn Job.toll(self, stop: Int) -> Int {
 }
 
 // Whether this message is a way to send what lies between two stops.
-spec fn Job.sends(self, from: Int, to: Int, message: Adapted) -> Bool {
+spec fn Job.fits(self, from: Int, to: Int, message: Adapted) -> Bool {
   0 <= from < to <= @cuts.size + 1
     and is_fitting(@stretch(from, to), @receiver, @substitutes, message.losses, message.record)
+}
+
+// The same, with room for the number that it has at this place in the series.
+spec fn Job.sends(self, place: Int, from: Int, to: Int, message: Adapted) -> Bool {
+  @fits(from, to, message) and @receiver.leaves_room(message.record, @number_room(place, from, to))
+}
+
+spec fn Job.number_room(self, place: Int, from: Int, to: Int) -> Int {
+  count = @count else return 0
+  if from == 0 and to == @cuts.size + 1 { 0 } else { number_length(place, count) }
 }
 
 spec fn Route.start_of(self, at: Int) -> Int { @stops.get(at - 1) else 0 }
@@ -30,7 +41,9 @@ spec fn Job.is_route(self, route: Route, stop: Int) -> Bool {
     and route.start_of(route.stops.size) == stop
     and route.price.cost
       == route.messages.sum(it => total_cost(it.losses)) + route.stops.sum(it => @toll(it))
-    and every at, message in route.messages { @sends(route.start_of(at), route.stops[at], message) }
+    and every at, message in route.messages {
+      @sends(at + 1, route.start_of(at), route.stops[at], message)
+    }
 }
 
 // Each route leads to its own stop, in at most this many messages.
@@ -64,12 +77,13 @@ spec fn Job.can_make(self, trip: Trip) -> Bool {
   decreases trip.arrivals.size
 
   if trip.arrivals.size == 0 { return true }
-  @can_make(trip.without_last()) and @leads_to(trip.without_last().last(), trip.last())
+  @can_make(trip.without_last())
+    and @leads_to(trip.arrivals.size, trip.without_last().last(), trip.last())
 }
 
-spec fn Job.leads_to(self, earlier: Arrival, later: Arrival) -> Bool {
+spec fn Job.leads_to(self, place: Int, earlier: Arrival, later: Arrival) -> Bool {
   any message: Adapted {
-    @sends(earlier.stop, later.stop, message)
+    @sends(place, earlier.stop, later.stop, message)
       and later.cost == earlier.cost + @toll(later.stop) + total_cost(message.losses)
   }
 }
@@ -94,7 +108,7 @@ spec fn Job.covers_all(self, best: [Route?], count: Int) -> Bool {
 // Nothing would be gained by extending the route to this stop.
 spec fn Job.has_tried(self, best: [Route?], route: Route, stop: Int) -> Bool {
   every message: Adapted {
-    if @sends(route.start_of(route.stops.size), stop, message) {
+    if @sends(route.stops.size + 1, route.start_of(route.stops.size), stop, message) {
       covers(best, stop, route.price.cost + @toll(stop) + total_cost(message.losses))
     }
   }
@@ -148,6 +162,9 @@ proof fn round_covers(job: Job, later: [Route?], earlier: [Route?], count: Int, 
   if trip.arrivals.size > 0 {
     before = trip.without_last().last()
     prove covers(earlier, before.stop, before.cost)
+
+    // The route that's known has no more messages than the trip, so its next number is no longer.
+    if earlier[before.stop] is some(route) { digits_rise(route.stops.size + 1, count + 1) }
   }
 }
 
@@ -236,7 +253,7 @@ proof fn overfull_stays_overfull(job: Job, start: Int, first: Int) {
   require job.is_in_order(), 0 <= start < first <= job.cuts.size
   require cannot_hold(job.receiver, protected_text(job.stretch(start, first)).size)
   claim every stop in first..=job.cuts.size {
-    every message: Adapted { not job.sends(start, stop, message) }
+    every message: Adapted { not job.fits(start, stop, message) }
   } by {
     stretch_grows(job.record, job.cuts, start, first, stop)
     overfull_never_fits(

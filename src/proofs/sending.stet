@@ -1,4 +1,5 @@
-// No way of sending a record loses anything essential, or drops a piece.
+// No way of sending a record loses anything essential, drops a piece or is too much for the
+// receiver.
 
 part of sending
 
@@ -11,6 +12,7 @@ import ../essentials {
   subsequences_join,
 }
 import ../meaning { given_tree }
+import ../numbering { number_is_counted, prefix_keeps_text, room_is_exact }
 import ../stretch { stretch_by_children, within_child }
 import ../substitute { Change }
 
@@ -19,7 +21,7 @@ pub proof fn nothing_is_lost(request: Request, series: Series) {
   claim keeps_everything(request.record, series)
 
   prove every draft: Series {
-    if request.is_met_by(draft) and is_made_from(series, draft) {
+    if request.is_met_by(draft) and request.is_made_from(series, draft) {
       keeps_everything(request.record, series)
     }
   } by {
@@ -29,6 +31,20 @@ pub proof fn nothing_is_lost(request: Request, series: Series) {
       removes_only_spare(request.record, series, at)
     } by {
       message_removes_only_spare(request, series, draft, at)
+    }
+  }
+}
+
+pub proof fn all_are_supported(request: Request, series: Series) {
+  require request.is_answered_by(series)
+  claim every at, message in series.messages { request.receiver.accepts(message.record) } by {
+    prove every draft: Series {
+      if request.is_met_by(draft) and request.is_made_from(series, draft) {
+        request.receiver.accepts(message.record)
+      }
+    } by {
+      prefix = request.prefix(at, draft.messages.size)
+      room_is_exact(request.receiver, message.record, prefix, draft.messages[at].record)
     }
   }
 }
@@ -43,7 +59,9 @@ spec fn keeps_everything(record: Part, series: Series) -> Bool {
 proof fn messages_add_up(request: Request, series: Series, draft: Series, count: Int) {
   spec so_far = contents_before(request.record, draft.cuts, count)
 
-  require request.is_met_by(draft), is_made_from(series, draft), 0 <= count <= draft.messages.size
+  require request.is_met_by(draft),
+    request.is_made_from(series, draft),
+    0 <= count <= draft.messages.size
 
   claim stretch_contents(request.record, draft.cuts, count) == so_far
   claim is_subsequence(protected_among(so_far), essential_text(series.messages[..count]))
@@ -58,11 +76,19 @@ proof fn messages_add_up(request: Request, series: Series, draft: Series, count:
     fitting_keeps_text(
       stretch, request.receiver, request.substitutes, message.losses, message.record,
     )
+    sent = series.messages[count - 1].record
+    number_is_counted(count, draft.messages.size)
+    prefix_keeps_text(
+      protected_text(stretch),
+      sent,
+      request.prefix(count - 1, draft.messages.size),
+      message.record,
+    )
     subsequences_join(
       protected_among(contents_before(request.record, draft.cuts, count - 1)),
       essential_text(series.messages[..count - 1]),
       protected_text(stretch),
-      protected_text(tree_of(message.record, false)),
+      protected_text(tree_of(sent, false)),
     )
   }
 }
@@ -75,7 +101,9 @@ spec fn removes_only_spare(record: Part, series: Series, at: Int) -> Bool {
 }
 
 proof fn message_removes_only_spare(request: Request, series: Series, draft: Series, at: Int) {
-  require request.is_met_by(draft), is_made_from(series, draft), 0 <= at < draft.messages.size
+  require request.is_met_by(draft),
+    request.is_made_from(series, draft),
+    0 <= at < draft.messages.size
   claim removes_only_spare(request.record, series, at)
 
   losses = draft.messages[at].losses

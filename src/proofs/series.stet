@@ -4,6 +4,7 @@ part of series
 
 import ../cuts { are_all_cuts }
 import ../cutting { address_of, allowed_are_spans }
+import ../numbering { number_is_counted }
 import ../wordless
 
 spec fn is_job_for(job: Job, request: Request) -> Bool {
@@ -11,6 +12,19 @@ spec fn is_job_for(job: Job, request: Request) -> Bool {
     and identical(job.receiver, request.receiver)
     and job.substitutes == request.substitutes
     and are_all_cuts(request.record, request.cut_costs, job.cuts)
+}
+
+// The job reserves no more room than this draft's numbers take, so its search weighs the draft.
+spec fn Job.weighs(self, request: Request, draft: Series) -> Bool {
+  if @count is some(count) {
+    request.is_numbered and digit_count(count) <= digit_count(draft.messages.size)
+  }
+}
+
+// It's no dearer within `most` messages, or else has no more of them.
+spec fn is_as_good_as(draft: Series, other: Series, most: Int) -> Bool {
+  draft.messages.size <= max(most, other.messages.size)
+    and if other.messages.size <= most { series_cost(draft) <= series_cost(other) }
 }
 
 spec fn is_draft_of(draft: Series, job: Job, route: Route) -> Bool {
@@ -31,6 +45,7 @@ proof fn route_meets_request(job: Job, request: Request, route: Route, draft: Se
   require is_job_for(job, request),
     job.is_route(route, job.cuts.size + 1),
     is_draft_of(draft, job, route)
+  require if request.is_numbered { job.count is some(count) and route.stops.size <= count }
   claim request.is_met_by(draft) and series_cost(draft) == route.price.cost
 
   prove every j in 0..draft.cuts.size {
@@ -41,6 +56,14 @@ proof fn route_meets_request(job: Job, request: Request, route: Route, draft: Se
 
   prove every at in 0..=draft.cuts.size + 1 {
     address_at(draft.cuts, at) == address_at(job.cuts, route.start_of(at))
+  }
+
+  prove every at in 0..draft.messages.size {
+    request.prefix(at, draft.messages.size).char_count()
+      <= job.number_room(at + 1, route.start_of(at), route.stops[at])
+  } by {
+    number_is_counted(at + 1, draft.messages.size)
+    digits_rise(draft.messages.size, job.count else 0)
   }
 
   prove draft.cuts.sum(cut => cut.cost) == route.stops[..draft.cuts.size].sum(it => job.toll(it))
@@ -75,6 +98,7 @@ proof fn draft_is_a_trip(job: Job, request: Request, draft: Series, count: Int) 
   spec trip = trip_for(job, draft, count)
 
   require is_job_for(job, request), request.is_met_by(draft), 0 <= count <= draft.messages.size
+  require job.weighs(request, draft)
 
   claim job.can_make(trip) and trip.arrivals.size == count
 
@@ -85,7 +109,8 @@ proof fn draft_is_a_trip(job: Job, request: Request, draft: Series, count: Int) 
     stop_is_listed(job, request, draft, count)
     prove trip.without_last() == earlier
     prove earlier.last().stop == stop_for(job, draft, count - 1) < stop_for(job, draft, count)
-    prove job.sends(earlier.last().stop, trip.last().stop, draft.messages[count - 1])
+    number_is_counted(count, draft.messages.size)
+    prove job.sends(count, earlier.last().stop, trip.last().stop, draft.messages[count - 1])
     prove trip.last().cost
       == earlier.last().cost
         + job.toll(trip.last().stop)
@@ -96,7 +121,7 @@ proof fn draft_is_a_trip(job: Job, request: Request, draft: Series, count: Int) 
 proof fn best_beats_drafts(job: Job, request: Request, found: Route?, most: Int) {
   require is_job_for(job, request), job.is_best(found, most)
   claim every draft: Series {
-    if request.is_met_by(draft) {
+    if request.is_met_by(draft) and job.weighs(request, draft) {
       found is some(route)
         and route.stops.size <= max(most, draft.messages.size)
         and if draft.messages.size <= most { route.price.cost <= series_cost(draft) }
