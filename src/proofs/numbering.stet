@@ -19,9 +19,9 @@ pub proof fn number_is_counted(place: Int, count: Int) {
   claim written_number(place, count).char_count() == number_length(place, count)
   claim is_utf8(written_number(place, count))
 
+  // The rest is the two brackets, the slash and the space.
   digits_are_counted(place)
   digits_are_counted(count)
-  utf8_ascii(written_number(place, count))
 }
 
 pub proof fn digits_rise(small: Int, large: Int) {
@@ -43,6 +43,5 @@ pub proof fn prefix_keeps_text(said: [Int], sent: Part, prefix: [u8], record: Pa
   require is_subsequence(said, protected_text(tree_of(record, false)))
   claim is_subsequence(said, protected_text(tree_of(sent, false)))
 
-  utf8_chars_join(prefix, record.text.bytes)
   subsequences_join([], utf8_chars(prefix), said, protected_text(tree_of(record, false)))
 }

@@ -161,7 +161,6 @@ proof fn round_covers(job: Job, later: [Route?], earlier: [Route?], count: Int, 
 
   if trip.arrivals.size > 0 {
     before = trip.without_last().last()
-    prove covers(earlier, before.stop, before.cost)
 
     // The route that's known has no more messages than the trip, so its next number is no longer.
     if earlier[before.stop] is some(route) { digits_rise(route.stops.size + 1, count + 1) }

@@ -77,7 +77,6 @@ proof fn messages_add_up(request: Request, series: Series, draft: Series, count:
       stretch, request.receiver, request.substitutes, message.losses, message.record,
     )
     sent = series.messages[count - 1].record
-    number_is_counted(count, draft.messages.size)
     prefix_keeps_text(
       protected_text(stretch),
       sent,
