@@ -85,3 +85,7 @@ test "it holds where the count may have one digit or two" {
   expect endings.has(:no_fit) and endings.has(:too_many) and endings.has(:fewer_messages)
   expect endings.count(it => it is :several) > 50
 }
+
+test "a chain of eight changes may be what makes room for a number" {
+  expect check_numbered(World.wordy(1788), 1788) is not :no_fit
+}

@@ -8,9 +8,9 @@ import ./worlds { World }
 // Like the brute-force model, this gives up on a part after this many changes.
 pub const longest_chain = 4
 
-// To say that a part has no place at all, it has to look further: through all three kinds, to a
-// change of text, and through them again.
-pub const patient_chain = 7
+// To say that a part has no place at all, it has to look further: through all three kinds to a
+// shortening, through them again to a flattening, and through them once more.
+pub const patient_chain = 8
 
 // The cost and then the number of changes.
 pub type Price = (Int, Int)
