@@ -67,7 +67,8 @@ fn has_own_room(target: Receiver, record: Part, reserved: Size) -> Bool {
 }
 
 fn has_total_room(target: Receiver, record: Part, reserved: Size) -> Bool {
-  is_within(record.char_count() + reserved, target.max_total_chars)
+  most = target.max_total_chars else return true
+  record.char_count() + reserved <= most
 }
 
 // Takes out each limit that the record breaks, or would with those characters.
@@ -83,7 +84,10 @@ pub fn remove_broken(edit limits: Set<Limit>, target: Receiver, record: Part, re
   }
 
   if not has_total_room(target, record, reserved) { limits.swap_remove(:total_chars) }
-  if not has_own_room(target, record, reserved) { limits.swap_remove(:chars(record.kind)) }
+  if reserved > 0 and not has_own_room(target, record, reserved) {
+    limits.swap_remove(:chars(record.kind))
+  }
+
   remove_broken_at(edit limits, target, record, 1)
 }
 

@@ -298,8 +298,8 @@ fn Search.keep(self, edit memo: Memo, node: Node, form: Form, slot: Slot) -> Fro
 }
 
 // Returns the slot that a part gives its children if it stays in `slot` in this form, or none if it
-// can't stay there.
-fn Search.slot_within(self, form: Form, slot: Slot) -> Slot? {
+// can't stay there. It's inline because it's called for every form in every slot.
+inline fn Search.slot_within(self, form: Form, slot: Slot) -> Slot? {
   claim result == slot_inside(@receiver, slot, form.kind, form.chars)
 
   match slot {
