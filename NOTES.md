@@ -17,7 +17,7 @@
 10. No piece of a part that's cut is ever dropped.
 11. Whenever the allowed cuts and substitutes can make the record fit, with any numbers that were asked for, they do, at the lowest total cost.
 12. When the user asks for numbers and gets several messages, each starts with its own place and the true count.
-13. Numbering that isn't asked for changes no answer, and takes no time.
+13. Numbering that isn't asked for changes no answer, and slows none.
 
 ## Other rules that a user would notice
 - The lowest cost matters more than time, so there's no budget on time or memory. Nor is there a limit on a record's depth.

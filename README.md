@@ -1,5 +1,5 @@
 # fallbacks
-A Stet package that rewrites a rich record into what a particular receiver supports. You declare substitutes with costs, such as a table becoming a list. It picks the cheapest chain for each part, and returns the adapted record with an account of the losses. A long record can also be sent as several messages.
+A Stet package that rewrites a rich record into what a particular receiver supports. You declare substitutes with costs, such as a table becoming a list. It picks the cheapest chain for each part, and returns the adapted record with an account of the losses. A long record can also be sent as several messages, which can be numbered.
 
 Add it to your project with `stet add PATH/TO/THIS/FOLDER local/fallbacks`, and then:
 
@@ -130,6 +130,42 @@ The result has the `messages`, each with its `record` and `losses`, the `cuts` a
 | `TooManyMessages` | The record would only fit in more messages than are allowed. `needed` is the fewest that would do. |
 | `NoFit` | No number would do. The part at fault is found as above, in what's left after the latest cut up to which the record can be sent. |
 
+## Numbered messages
+Messages can arrive out of order, or not at all. Pass `numbered: true` to `adapt_series`, and each one starts with its place and the count.
+
+```stet
+import local/fallbacks { CutCosts, Part, Receiver, Substitute, Support, adapt_series }
+
+fn main() {
+  alert = Part.of("message", [
+    Part.leaf("text", "Server is down").essential(),
+    Part.leaf("text", "See the log now").essential(),
+  ])
+
+  substitutes = [Substitute.flatten("message", to: "text", cost: 1, between: " ")]
+  costs = CutCosts.of_pairs([("message", 3)])
+  sms = Receiver { roots: ["text"], kinds: Map.of_pairs([("text", Support { max_chars: 25 })]) }
+
+  series = adapt_series(alert, sms, substitutes, costs, max_messages: 5, numbered: true)
+  for message in series.messages { Console.print(message.record.text) }
+  Console.print("total cost {series.cost()}")
+}
+```
+
+```text
+(1/2) Server is down
+(2/2) See the log now
+total cost 5
+```
+
+- An answer of one message has no number, and neither figure is ever padded.
+- The number goes at the very start of the own text of the outermost part that's delivered. It adds no part, and changes no essential mark.
+- It costs nothing and isn't a loss. No substitute changes it, and it isn't among the characters that a shortening keeps. Cuts and paths still refer to the original record.
+- It does take room, in that part's `max_chars` and in `max_total_chars`. Each message leaves just the room that its own number needs, and the cheapest answer that does so wins. So numbering may move a cut, call for another message or substitute, or raise `needed`.
+- A number is never left out to make a message fit. If there's no room for the numbers, as when the outermost part takes no text, the record goes as one message or fails with `NoFit`.
+
+To find the part at fault, the count is taken to have one digit, or the fewest with which the record can't be sent. What's left is then judged with the number that its first message would have, after the cheapest way to send that far.
+
 ## Speed
 These times are from an optimized build of test/large.stet.
 
@@ -164,12 +200,18 @@ Somewhere between 50,000 and 100,000 levels of nesting, the stack overflows, whi
 | 100 paragraphs that the chat supports | 2 | 0.02 s |
 | 100 that each have to be renamed | 2 | 0.3 s |
 | 100 that each have three children to flatten | 2 | 0.6 s |
+| The text of 1,500 characters, numbered | 10 | 0.02 s |
+| The text of 15,000 characters, numbered | 100 | 0.4 s |
+| The 100 paragraphs that have to be renamed, numbered | 2 | 0.3 s |
+
+A number's length depends on the count, so a numbered series may take one search for each digit that the count could have.
 
 Larger jobs stay exact, but soon get slow, above all if many parts may be dropped or cut between words. So only list the kinds that you need to cut. These were measured by hand.
 
 | Record | Messages | Time | Memory |
 |-|-|-|-|
 | An essential text of 150,000 characters, to SMS | 938 | 6 s | 0.5 GB |
+| One of 140,000 characters, numbered | 934 | 17 s | 0.5 GB |
 | 200 paragraphs that the chat supports | 4 | 5 s | under 0.1 GB |
 | 200 that each have to be renamed | 4 | 10 s | under 0.1 GB |
 | 300 of those | 6 | 50 s | under 0.1 GB |
@@ -189,14 +231,15 @@ For `adapt`, with every record, receiver and list of substitutes:
 - `adapt` always ends, however circular the substitutes are.
 - Every loss is a declared substitute, and the result is exactly what those losses make of the original, with each doing what its row above says. `cost()` is the sum of their costs.
 
-For `adapt_series`, with any costs of cutting and any number of messages allowed too:
-- The receiver supports every message, and there are never more than are allowed.
+For `adapt_series`, with any costs of cutting and any number of messages allowed too, with or without numbers:
+- The receiver supports every message, number and all, and there are never more than are allowed.
+- If you ask for numbers and get several messages, each starts with its own place and the true count. Otherwise none is given a number.
 - A record that's already supported comes back unchanged, as one message.
-- The cuts that are listed are allowed, in order and at their right costs. Each message is exactly what its losses make of its stretch, by declared substitutes and within the rule on wordless parts. `cost()` is the sum of the cuts and the losses.
+- The cuts that are listed are allowed, in order and at their right costs. Apart from its number, each message is exactly what its losses make of its stretch, by declared substitutes and within the rule on wordless parts. `cost()` is the sum of the cuts and the losses.
 - Cutting loses, repeats and reorders nothing: put end to end, the stretches have just the original's characters and empty parts, each as essential as it was.
 - Read in order, the messages have all the essential text, in the same order and still essential.
 - Each loss's path leads to a part of the original. None drops a part that's cut, an essential part, a part inside one or a part around one.
-- If any allowed cuts and substitutes make the record fit in the messages allowed, the call succeeds, and no other such way costs less.
+- If any allowed cuts and substitutes make the record fit in the messages allowed, with any numbers, the call succeeds, and no other such way costs less.
 - If it only fits in more, the call fails with `TooManyMessages`, and `needed` is exactly the fewest. So `NoFit` means that no number would do.
 - The call always ends.
 
@@ -205,7 +248,7 @@ For `adapt_series`, with any costs of cutting and any number of messages allowed
 **Only tested:**
 - Which part `NoFit` names. It's compared with a model on thousands of random cases, and the models check that removing other parts doesn't help, that the parts around it fit without it, and that a container isn't named when one essential child is too long by itself.
 - How ties in cost are settled. That fewer losses win is compared with a brute-force model on records of up to 5 parts, and with a table on up to 45. That the earlier of like parts are kept is tested on random whole records, with and without a limit on total text.
-- For `adapt_series`, which part `NoFit` names, how ties are settled, and that an answer of one message is `adapt`'s. On thousands of random records of up to 7 parts, the whole answer is compared with a model that tries every set of cuts.
+- For `adapt_series`, which part `NoFit` names, how ties are settled, and that an answer of one message is `adapt`'s. On thousands of random records of up to 7 parts, the whole answer is compared with a model that tries every set of cuts. That's done with and without numbers, and on hundreds of records that take about ten numbered messages.
 - That `Substitute.rename` and the other constructors build the substitute that you asked for, and how a loss, a cut or a failure is printed.
 
 Those models also check the rule on wordless parts and the lowest cost, and a knapsack table checks the cost on up to 1,000 parts. They share no code with the proofs, so they'd notice if src/meaning.stet misread this page.

@@ -18,7 +18,7 @@ cd "$work"
 stet new user tool empty
 cd user
 stet add "$package" local/fallbacks
-for example in 1 2; do
+for example in 1 2 3; do
   block stet $example > src/main.stet
   stet prove
   stet run src/main.stet > "$work/printed"
