@@ -222,28 +222,34 @@ Larger jobs stay exact, but soon get slow, above all if many parts may be droppe
 For `adapt`, with every record, receiver and list of substitutes:
 - The receiver supports the result. `supports` is true exactly when a record meets every rule in the table of receivers.
 - A record that's already supported comes back unchanged, with no losses.
-- If the declared substitutes can make the record fit within the rule on wordless parts, `adapt` doesn't fail with `NoFit`, and no other such way costs less. That's among all the ways to adapt each part's children and then give it a chain, however long.
-- Nothing essential is lost:
+- If the declared substitutes can make the record fit, `adapt` succeeds, at the lowest cost. Chains of any length count, but a way that breaks the rule on wordless parts doesn't.
+- What's essential is kept:
   - No loss drops an essential part, a part inside one or a part around one.
-  - The result has at least as many innermost essential parts, even if they have no text, where those that were flattened together count as one.
-  - Each wordless part arrives in one of the two ways above. So for each that got no text from its own chain, the result has a separate empty, essential part of the same kind.
   - All the essential text is still essential, in the same order, and as many times as it was said. Each part's text is unbroken.
+  - The result has at least as many innermost essential parts as the original, even if they have no text. Parts that were flattened together count as one.
+  - Each wordless part arrives as a separate part of its own kind, or with text that its own chain gave it.
 - `adapt` always ends, however circular the substitutes are.
-- Every loss is a declared substitute, and the result is exactly what those losses make of the original, with each doing what its row above says. `cost()` is the sum of their costs.
+- Every loss is a declared substitute, and the result is exactly what those losses make of the original, with each doing what the table of substitutes says. `cost()` is the sum of their costs.
 
-For `adapt_series`, with any costs of cutting and any number of messages allowed too, with or without numbers:
+For `adapt_series`, also with any costs of cutting and any limit on messages, numbered or not:
 - The receiver supports every message, number and all, and there are never more than are allowed.
 - If you ask for numbers and get several messages, each starts with its own place and the true count. Otherwise none is given a number.
 - A record that's already supported comes back unchanged, as one message.
-- The cuts that are listed are allowed, in order and at their right costs. Apart from its number, each message is exactly what its losses make of its stretch, by declared substitutes and within the rule on wordless parts. `cost()` is the sum of the cuts and the losses.
-- Cutting loses, repeats and reorders nothing: put end to end, the stretches have just the original's characters and empty parts, each as essential as it was.
+- The cuts that are listed are allowed, in order and at their right costs. `cost()` is the sum of the cuts and the losses.
+- Cutting itself loses, repeats and reorders nothing. Put end to end, the stretches between the cuts have just the original's characters and empty parts, each as essential as it was.
+- Apart from its number, each message is exactly what its losses make of its stretch. They're all declared substitutes, and keep to the rule on wordless parts.
 - Read in order, the messages have all the essential text, in the same order and still essential.
-- Each loss's path leads to a part of the original. None drops a part that's cut, an essential part, a part inside one or a part around one.
-- If any allowed cuts and substitutes make the record fit in the messages allowed, with any numbers, the call succeeds, and no other such way costs less.
-- If it only fits in more, the call fails with `TooManyMessages`, and `needed` is exactly the fewest. So `NoFit` means that no number would do.
+- Each loss's path leads to a part of the original. None drops an essential part, a part inside one or a part around one.
+- No piece of a part that's cut is dropped. But one that isn't essential may still be shortened, or unwrapped once it's empty.
+- If the allowed cuts and substitutes can make the record fit in the messages allowed, with room for any numbers that you asked for, the call succeeds, at the lowest cost.
+- If it only fits in more, the call fails with `TooManyMessages`, and `needed` is exactly the fewest. So `NoFit` means that allowing more messages wouldn't help, though turning numbers off might.
 - The call always ends.
 
-**Where the proofs stop.** They're about calls that don't panic. The package's two calls of `panic` are proved unreachable, but the compiler's guards on overflow, lookups and the depth of recursion remain, and are checked at run time. Deep nesting is the one way that we know to fail a guard. The proofs say nothing about time or memory. They take the table of substitutes and the rule on wordless parts as src/meaning.stet writes them, where a part inside an essential one counts as essential whether or not it's marked too. They take cuts and stretches as src/cutting.stet writes them.
+**Where the proofs stop.**
+- They don't say that a reader can see an essential part that has no text, unless it's wordless. An essential figure that holds only an unmarked image with no description may be flattened to no text at all. Mark the image itself, or describe it.
+- They say nothing about time or memory.
+- They're about calls that don't panic. The package's two calls of `panic` are proved unreachable, but overflow, lookups and the depth of recursion are only checked at run time. Deep nesting is the one way that we know to fail such a check.
+- They take this page's rules as three files write them: src/meaning.stet for substitutes and wordless parts, src/cutting.stet for cuts and stretches, and src/numbering.stet for numbers. There, a part inside an essential one counts as essential, whether or not it's marked too.
 
 **Only tested:**
 - Which part `NoFit` names. It's compared with a model on thousands of random cases, and the models check that removing other parts doesn't help, that the parts around it fit without it, and that a container isn't named when one essential child is too long by itself.
