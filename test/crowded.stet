@@ -2,6 +2,7 @@
 // total text. It's a script so that it's optimized, and can afford thousands of worlds.
 
 import fallbacks { Adapted, Part, Receiver, adapt }
+import ../tests/accounts { price_of }
 import ../tests/table_model
 import ../tests/worlds { World }
 
@@ -15,7 +16,7 @@ fn agrees_with_model(world: World, answer: Adapted?) -> Bool {
   lowest = table_model.lowest_price(world)
   adapted = answer else return lowest is none
 
-  price = (adapted.cost(), Int(adapted.losses.size))
+  price = price_of(adapted, world.record)
   chains = adapted.losses.group_by(loss => loss.path)
   if chains.all((_, chain) => chain.size <= table_model.longest_chain) { return lowest == price }
   price <= (lowest else price)

@@ -6,8 +6,10 @@ import fallbacks { Flattening, Part, Receiver, Substitute }
 // The model has to stop somewhere on a circle, so it gives up on a part after this many changes.
 pub const longest_chain = 4
 
-// The cost and then the number of changes.
-pub type Price = (Int, Int)
+// The cost, then the number of changes, and then how many of those leave nothing of their part.
+pub type Price = (Int, Int, Int)
+
+fn plus(a: Price, b: Price) -> Price { (a.0 + b.0, a.1 + b.1, a.2 + b.2) }
 
 // What stands in a part's place. It can't be flattened if it holds a wordless part that has no
 // text.
@@ -28,14 +30,14 @@ pub fn fitting(record: Part, receiver: Receiver, substitutes: [Substitute]) -> M
 
 fn rewrite(part: Part, is_in_essential: Bool, substitutes: [Substitute]) -> Results {
   var families = Results()
-  offer(edit families, Rewritten {}, (0, 0))
+  offer(edit families, Rewritten {}, (0, 0, 0))
   for child in part.children {
     var longer = Results()
     for made, price in rewrite(child, is_in_essential or part.is_essential, substitutes) {
       for family, so_far in families {
         can_flatten = family.can_flatten and made.can_flatten
         both = Rewritten { parts: family.parts + made.parts, can_flatten }
-        offer(edit longer, both, (so_far.0 + price.0, so_far.1 + price.1))
+        offer(edit longer, both, plus(so_far, price))
       }
     }
 
@@ -56,7 +58,7 @@ fn rewrite(part: Part, is_in_essential: Bool, substitutes: [Substitute]) -> Resu
         if substitute.change is :flatten(_) and not made.can_flatten { continue }
         parts = change(made.parts[0], is_in_essential, substitute) else continue
         changed = Rewritten { ..made, parts }
-        dearer = (price.0 + substitute.cost, price.1 + 1)
+        dearer = plus(price, (substitute.cost, 1, Int(parts.is_empty())))
         if substitute.change is :unwrap | :drop {
           offer(edit results, changed, dearer)
         } else {

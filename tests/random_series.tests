@@ -3,10 +3,19 @@
 import fallbacks { MessageCount, NoFit, Part, TooManyMessages, adapt, adapt_series }
 import ./model
 import ./series_model
+import ./table_model { free }
 import ./worlds { World, any_cut_costs }
 
 // How a world came out. A tie is named for what settled it.
-type Ending = no_fit | too_many | one_message | several | fewer_messages | fewer_losses | later_cut
+type Ending =
+  | no_fit
+  | too_many
+  | one_message
+  | several
+  | fewer_messages
+  | fewer_losses
+  | fewer_removals
+  | later_cut
 
 fn check_series(world: World, seed: Int, numbered: Bool = false, most_from: Int = 1) -> Ending {
   World { record, receiver, substitutes, cut_paths: _, number: _ } = world
@@ -29,19 +38,22 @@ fn check_series(world: World, seed: Int, numbered: Bool = false, most_from: Int 
 
   series = adapt_series(record, receiver, substitutes, costs, most, numbered)
   expect series.cuts == best.cuts and series.messages.size == best.stretches.size
-  expect (series.cost(), series.messages.sum(it => Int(it.losses.size))) == best.price
+  var removals = 0
   for at, message in series.messages {
-    var used = 0
-    made = best.stretches[at].after(message.losses, false, edit used)
+    var paid = free
+    made = best.stretches[at].after(message.losses, false, edit paid)
     number = if numbered { series_model.number_of(at + 1, best.stretches.size) } else { "" }
     expect made.map(it => Part { ..it, text: number + it.text }) == [message.record]
-    expect used == message.losses.size and model.fits(message.record, receiver)
+    expect paid.1 == message.losses.size and model.fits(message.record, receiver)
+    removals += paid.2
   }
 
+  expect (series.cost(), series.messages.sum(it => Int(it.losses.size)), removals) == best.price
   if series.messages is [only] { expect only == adapt(record, receiver, substitutes) }
   if allowed.get(1) is some(second) and second.price.0 == best.price.0 {
     if second.stretches.size > best.stretches.size { return :fewer_messages }
-    return if second.price == best.price { :later_cut } else { :fewer_losses }
+    if second.price.1 > best.price.1 { return :fewer_losses }
+    return if second.price == best.price { :later_cut } else { :fewer_removals }
   }
 
   if best.cuts.is_empty() { :one_message } else { :several }

@@ -1,6 +1,7 @@
 // Compares the package with the brute-force model on small random worlds.
 
 import fallbacks { Adapted, adapt }
+import ./accounts { price_of }
 import ./model
 import ./table_model
 import ./worlds { World }
@@ -16,7 +17,7 @@ fn check_world(world: World) -> Int? {
     return none
   }
 
-  price = (adapted.cost(), Int(adapted.losses.size))
+  price = price_of(adapted, record)
   expect model.fits(adapted.record, receiver)
   expect fitting.all((_, other) => price <= other)
   if is_within_model(adapted) { expect fitting.get(adapted.record) == price }

@@ -4,7 +4,7 @@
 import fallbacks { Cut, CutCosts, Loss, NoFit, Part }
 import ./faults { as_blamed, part_at }
 import ./model
-import ./table_model { Price, patient_chain }
+import ./table_model { Price, free, patient_chain, plus }
 import ./worlds { World }
 
 // A word with the spaces after it, or an innermost part that has no words.
@@ -82,16 +82,16 @@ fn Share.cut_paths(self, path: [Size]) -> List<List<Size>> {
   paths
 }
 
-// Returns what the losses make of this share, going by their original paths, and counts those used.
-pub fn Share.after(self, losses: [Loss], is_in_essential: Bool, edit used: Int) -> List<Part> {
+// Returns what the losses make of this share, going by their original paths, and prices those used.
+pub fn Share.after(self, losses: [Loss], is_in_essential: Bool, edit paid: Price) -> List<Part> {
   is_covered = is_in_essential or @own.is_essential
-  children = @children.flat_map(child => child.after(losses, is_covered, edit used))
+  children = @children.flat_map(child => child.after(losses, is_covered, edit paid))
   var parts: List<Part> = [Part { ..@own, children }]
   for loss in losses.filter(it => it.path == @path) {
     expect not (@is_cut and loss.substitute.change is :drop)
     parts =
       model.change(parts[0], is_in_essential, loss.substitute) else panic("a loss can't be used")
-    used += 1
+    paid = plus(paid, (loss.substitute.cost, 1, Int(parts.is_empty())))
   }
 
   parts
@@ -102,12 +102,12 @@ pub data Choice {
   cuts: List<Cut> = [],
   stretches: List<Share> = [],
   ends: List<Int> = [],
-  price: Price = (0, 0),
+  price: Price = free,
 }
 
 // The lowest wins. The parts of a rank after the cost settle ties.
-pub fn Choice.rank(self) -> (Int, Int, Int, List<Int>) {
-  (@price.0, @stretches.size, @price.1, @ends.map(end => -end))
+pub fn Choice.rank(self) -> (Int, Int, Int, Int, List<Int>) {
+  (@price.0, @stretches.size, @price.1, @price.2, @ends.map(end => -end))
 }
 
 fn world_of(world: World, stretch: Share, number: Str) -> World {
@@ -156,12 +156,12 @@ fn Trial.reaching(edit self, count: Int) -> List<List<Choice>> {
     for from in 0..to {
       stretch = stretch_of(@world.record, @words, from, to)
       for it in copy reaching[from] {
-        (cost, losses) = @price(from, to, number_of(it.ends.size + 1, count)) else continue
+        price = @price(from, to, number_of(it.ends.size + 1, count)) else continue
         reaching[to].push(Choice {
           cuts: it.cuts + cuts,
           stretches: it.stretches + [stretch],
           ends: it.ends + [to],
-          price: (it.price.0 + cost + cuts.sum(cut => cut.cost), it.price.1 + losses),
+          price: plus(plus(it.price, price), (cuts.sum(cut => cut.cost), 0, 0)),
         })
       }
     }

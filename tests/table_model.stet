@@ -12,8 +12,10 @@ pub const longest_chain = 4
 // shortening, through them again to a flattening, and through them once more.
 pub const patient_chain = 8
 
-// The cost and then the number of changes.
-pub type Price = (Int, Int)
+// The cost, then the number of changes, and then how many of those leave nothing of their part.
+pub type Price = (Int, Int, Int)
+
+pub const free: Price = (0, 0, 0)
 
 // The lowest price for each count of parts and of characters.
 type Table = Map<(Int, Int), Price>
@@ -154,14 +156,14 @@ fn Entry.table(edit self, world: World, place: Place) -> Table {
     }
 
     for substitute in world.substitutes.filter(it => it.from == state.kind) {
-      dearer = plus(price, (substitute.cost, 1))
+      dearer = plus(price, (substitute.cost, 1, 0))
       if substitute.change is :drop and @may_vanish and not @is_cut {
-        offer(edit found, (0, 0), dearer)
+        offer(edit found, (0, 0), plus(dearer, (0, 0, 1)))
       }
 
       if substitute.change is :unwrap and state.chars == 0 and (state.is_container or @may_vanish) {
         for size, inner in @family(world, state, place) {
-          offer(edit found, size, plus(dearer, inner))
+          offer(edit found, size, plus(plus(dearer, inner), (0, 0, Int(size.0 == 0))))
         }
       }
     }
@@ -209,7 +211,7 @@ fn own_chars(world: World, state: State, place: Place) -> Int {
 
 // Prices all that can stand for the part's children in a place.
 fn Entry.family(edit self, world: World, state: State, place: Place) -> Table {
-  var found = Table.of_pairs([((0, 0), (0, 0))])
+  var found = Table.of_pairs([((0, 0), free)])
   if not state.is_container { return found }
   if @families.get(place) is some(known) { return known }
 
@@ -235,11 +237,11 @@ fn Entry.all_states(edit self, world: World) -> Map<State, Price> {
 
   chars = @part.text.char_count()
   start = State { kind: @part.kind, chars, is_container: @children.size > 0 }
-  var found = Map<State, Price>.of_pairs([(start, (0, 0))])
+  var found = Map<State, Price>.of_pairs([(start, free)])
   for _ in 0..@most_changes {
     for state, price in copy found {
       for substitute in world.substitutes.filter(it => it.from == state.kind) {
-        dearer = plus(price, (substitute.cost, 1))
+        dearer = plus(price, (substitute.cost, 1, 0))
         for next, inner in @change(world, state, substitute.change) {
           offer(edit found, next, plus(dearer, inner))
         }
@@ -255,7 +257,7 @@ fn Entry.all_states(edit self, world: World) -> Map<State, Price> {
 fn Entry.change(edit self, world: World, state: State, change: Change) -> Map<State, Price> {
   var found = Map<State, Price>()
   match change {
-    :rename(kind) => found[State { ..state, kind }] = (0, 0)
+    :rename(kind) => found[State { ..state, kind }] = free
     :flatten(how) => for (count, chars), price in @family(world, state, :piece(how.pieces)) {
       texts = count + if state.chars > 0 { 1 } else { 0 }
       added = "{how.before}{how.between.repeat(max(texts - 1, 0))}{how.after}".char_count()
@@ -265,7 +267,7 @@ fn Entry.change(edit self, world: World, state: State, change: Change) -> Map<St
     :shorten(cut) => {
       chars = Int(cut.keep) + cut.ending.char_count()
       is_allowed = if state.is_container { @may_lose_text } else { @may_vanish }
-      if is_allowed and chars < state.chars { found[State { ..state, chars }] = (0, 0) }
+      if is_allowed and chars < state.chars { found[State { ..state, chars }] = free }
     }
     :unwrap | :drop => {}
   }
@@ -286,7 +288,7 @@ fn has_room(world: World, place: Place, size: (Int, Int)) -> Bool {
 
 fn exceeds(amount: Int, limit: Size?) -> Bool { limit is some(most) and amount > most }
 
-fn plus(a: Price, b: Price) -> Price { (a.0 + b.0, a.1 + b.1) }
+pub fn plus(a: Price, b: Price) -> Price { (a.0 + b.0, a.1 + b.1, a.2 + b.2) }
 
 fn offer<K: Key + Owned + Copy>(edit prices: Map<K, Price>, take key: K, price: Price) {
   if prices.get(key) is some(known) and known <= price { return }

@@ -1,7 +1,8 @@
 // Among parts that are alike, the earlier ones are kept.
 
-import fallbacks { Loss, Part, Receiver, Substitute, Support, adapt }
+import fallbacks { Part, Receiver, Substitute, Support, adapt }
 import random
+import ./accounts { is_gone }
 import ./worlds { World }
 
 fn letter(at: Int) -> Text { "abcdefghijklmnopqrstuvwxyz"[at..=at] }
@@ -66,17 +67,6 @@ test "the first part is the one that's kept, even where keeping it costs more th
 
   record = Part.of("list", [Part.leaf("image", "cat"), Part.leaf("image", "dog")])
   expect adapt(record, receiver, substitutes).record == Part.of("list", [Part.leaf("item", "cat")])
-}
-
-// Whether the account leaves nothing of the part at this path. A drop around it isn't looked at.
-fn is_gone(part: Part, path: [Size], losses: [Loss]) -> Bool {
-  last = losses.last_where(loss => loss.path == path) else return false
-  is_flat = losses.any(loss => loss.path == path and loss.substitute.change is :flatten(_))
-  match last.substitute.change {
-    :drop => true
-    :unwrap => is_flat or every at, child in part.children { is_gone(child, path + [at], losses) }
-    else => false
-  }
 }
 
 test "in any world, a part isn't left out while a later copy of it is kept" {
