@@ -1,8 +1,7 @@
 # Notes
 
 ## Open questions about the spec
-- What should happen where a number doesn't fit, as when the receiver's outermost part takes no text of its own? Rule 1 makes a number count toward the receiver's limits, and rule 12 forbids leaving it out. So today the record goes as one message if it can, and otherwise it's `NoFit`.
-- May a wordless part be a numbered message's outermost part? Today it may: it keeps its kind, and the number becomes its only text. The number never counts as text that stands for it.
+None.
 
 ## Rules that must always hold
 1. A receiver is never handed a kind, a nesting or a size that it doesn't support.
@@ -18,12 +17,12 @@
 11. Whenever the allowed cuts and substitutes can make the record fit, with any numbers that were asked for, they do, at the lowest total cost.
 12. When the user asks for numbers and gets several messages, each starts with its own place and the true count.
 13. Numbering that isn't asked for changes no answer, and slows none.
+14. Of the answers that tie in cost, messages and losses, the user gets one with the fewest removals.
 
 ## Other rules that a user would notice
 - The lowest cost matters more than time, so there's no budget on time or memory. Nor is there a limit on a record's depth.
 - A substitute can't run the user's own code, split a part in two or add a container. Only a cut splits a part.
-- Of two results with the same cost, the one with fewer losses wins, so a free substitute is never used for no reason.
-- If that's a tie too, the same input always gives the same result. Under a limit on text, the shorter result tends to win. Among parts that are alike, the earlier ones are kept, even where keeping one costs more than dropping it.
+- Where results tie in cost, losses and removals, the same input always gives the same result. Under a limit on text, the shorter result tends to win. Among parts that are alike, the earlier ones are kept, even where keeping one costs more than dropping it.
 - If several parts are at fault, `NoFit` names the first. If a container needs children and none of its own has a place, it names the child.
 - The result has exactly one outermost part. So the record itself is never dropped, and is only unwrapped if that leaves one part.
 - Text that an essential part was flattened into is marked essential, and so are the children of an essential part that was unwrapped. The mark still protects them if the result is adapted again, and any of them that's empty is then wordless.
@@ -36,3 +35,4 @@
 - A cut never comes between a part's own text and its first child.
 - Each piece of a text that isn't essential may be shortened, as the whole text could.
 - A piece with nothing left in it may be unwrapped. That's paid for and listed.
+- A wordless part may be a numbered message's outermost part. It keeps its kind, and the number doesn't count as text that stands for it.

@@ -83,6 +83,8 @@ Any other way isn't a fit, so `adapt` takes the cheapest that's left, or fails w
 ## Results
 `adapt` returns the `record`, its `losses` and their `cost()`. Each loss has the `substitute` that was used, and the `path` to the part in the original record, as in `[2, 0]` for the first child of the third child.
 
+**The lowest cost** wins. Ties go to fewer losses, and then to fewer *removals*. A removal is a drop, or the unwrapping of a part that has nothing left in it. So a row of "Ann", an empty cell and "40" is flattened to "Ann||40" if that costs no more than "Ann|40" and takes no more losses. But an empty cell that isn't essential still goes if that's cheaper, or if nothing else fits. To keep its column, mark the row essential.
+
 If nothing fits, `adapt` fails with `NoFit`. Its `path` and `kind` name the innermost part that has no place, though each part around it would have one, or else the container of parts that only fail together. A part has no place if it's too long for the room that the parts around it leave, whether or not they're flattened. Kinds and nesting are judged first, and limits on text and children only if the record would fit without them.
 
 ## Several messages
@@ -121,7 +123,7 @@ total cost 7
 
 **Each message** is the stretch between two cuts, or a cut and an end, adapted as a record of its own. The receiver's limits apply to each alone. A part that's cut leaves a *piece* on each side, with its kind and its essential mark. If it has children, only the first piece has its own text. Each piece pays for its own chain, which never ends in a drop, though uncut parts inside it may be dropped.
 
-**The lowest total** of cuts and substitutes wins. Ties go to fewer messages, then to fewer losses, then to the latest first cut, the latest second cut, and so on. An answer of one message is just what `adapt` returns.
+**The lowest total** of cuts and substitutes wins. Ties go to fewer messages, then to fewer losses and then fewer removals over all the messages, then to the latest first cut, the latest second cut, and so on. An answer of one message is just what `adapt` returns.
 
 The result has the `messages`, each with its `record` and `losses`, the `cuts` and the total `cost()`. Every path is a path in the original record. A cut has its `cost`, the `path` and `kind` of the innermost part that it passes through, and an `offset`, which counts what comes before it in that part, in the `unit` `:children` or `:characters`.
 
@@ -253,7 +255,7 @@ For `adapt_series`, also with any costs of cutting and any limit on messages, nu
 
 **Only tested:**
 - Which part `NoFit` names. It's compared with a model on thousands of random cases, and the models check that removing other parts doesn't help, that the parts around it fit without it, and that a container isn't named when one essential child is too long by itself.
-- How ties in cost are settled. That fewer losses win is compared with a brute-force model on records of up to 5 parts, and with a table on up to 45. That the earlier of like parts are kept is tested on random whole records, with and without a limit on total text.
+- How ties in cost are settled. That fewer losses win, and then fewer removals, is compared with a brute-force model on records of up to 5 parts, and with a table on up to 45. That the earlier of like parts are kept is tested on random whole records, with and without a limit on total text.
 - For `adapt_series`, which part `NoFit` names, how ties are settled, and that an answer of one message is `adapt`'s. On thousands of random records of up to 7 parts, the whole answer is compared with a model that tries every set of cuts. That's done with and without numbers, and on hundreds of records that take about ten numbered messages.
 - That `Substitute.rename` and the other constructors build the substitute that you asked for, and how a loss, a cut or a failure is printed.
 

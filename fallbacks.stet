@@ -9,7 +9,7 @@ import ./src/cutting { contents }
 import ./src/essentials {
   is_subsequence, protected_count, protected_text, removes_nothing_essential, separate_count,
 }
-import ./src/fitting { fit }
+import ./src/fitting { Priced, fit }
 import ./src/meaning { given_tree, is_rewriting, keeps_wordless, outcome, total_cost, tree_of }
 import ./src/numbering { written_number }
 import ./src/receiver
@@ -123,7 +123,7 @@ pub fn adapt(original: Part, target: Receiver, substitutes: [Substitute]) -> Ada
 
   proof wordless.uncut_fits_alike(original, target, substitutes)
   uncut = CutDepths {}
-  adapted = fit(original, uncut, target, substitutes)
+  Priced { adapted, price: _ } = fit(original, uncut, target, substitutes)
     else fail search.blame(original, uncut, target, substitutes)
 
   proof wordless.nothing_vanishes(original, adapted.losses)

@@ -22,9 +22,8 @@ pub fn Adapted.cost(self) -> Int {
   @losses.sum(loss => Int(loss.substitute.cost))
 }
 
-pub fn price_of(adapted: Adapted) -> Price {
-  Price { cost: adapted.cost(), changes: adapted.losses.size }
-}
+// The price is the search's, since an account alone doesn't show which unwrappings are removals.
+pub data Priced { adapted: Adapted, price: Price }
 
 // Returns the cheapest rewriting that the receiver supports, if there is one below this price. It
 // leaves room for `reserved` more characters in the outermost part's own text.
@@ -35,21 +34,22 @@ pub fn fit(
   substitutes: [Substitute],
   below: Price? = none,
   reserved: Size = 0,
-) -> Adapted? {
+) -> Priced? {
   spec given = cut_tree(original, false, cuts)
 
-  claim if result is some(adapted) {
+  claim if result is some(Priced { adapted, price }) {
     is_fitting(given, target, substitutes, adapted.losses, adapted.record)
       and target.leaves_room(adapted.record, reserved)
       and account.replay(original, adapted.losses) == adapted.record
-      and if below is some(limit) { total_cost(adapted.losses) <= limit.cost }
+      and price.cost == total_cost(adapted.losses)
+      and if below is some(limit) { price.cost <= limit.cost }
   }
 
   claim every losses: List<Loss> {
     every other: Part {
       if is_fitting(given, target, substitutes, losses, other)
           and target.leaves_room(other, reserved) {
-        (result is some(adapted) and total_cost(adapted.losses) <= total_cost(losses))
+        (result is some(found) and found.price.cost <= total_cost(losses))
           or (below is some(limit) and limit.cost <= total_cost(losses) and result is none)
       }
     }
@@ -62,15 +62,13 @@ pub fn fit(
     decreases ignored.size
 
     lenient = limits.without(target, ignored)
-    adapted = try rewrite(original, cuts, lenient, substitutes, reserved)
+    found = try rewrite(original, cuts, lenient, substitutes, reserved)
 
     // Heeding more limits can only raise the price, so this often saves the slowest searches.
-    if below is some(limit) and price_of(adapted) >= limit { return none }
-    if target.supports(adapted.record) and limits.has_room(target, adapted.record, reserved) {
-      return adapted
-    }
-
-    limits.remove_broken(edit ignored, target, adapted.record, reserved)
+    if below is some(limit) and found.price >= limit { return none }
+    record = found.adapted.record
+    if target.supports(record) and limits.has_room(target, record, reserved) { return found }
+    limits.remove_broken(edit ignored, target, record, reserved)
   }
 }
 
@@ -81,30 +79,31 @@ fn rewrite(
   target: Receiver,
   substitutes: [Substitute],
   reserved: Size,
-) -> Adapted? {
+) -> Priced? {
   spec given = cut_tree(original, false, cuts)
 
-  claim if result is some(adapted) {
+  claim if result is some(Priced { adapted, price }) {
     is_fitting(given, target, substitutes, adapted.losses, adapted.record)
       and target.leaves_room(adapted.record, reserved)
       and account.replay(original, adapted.losses) == adapted.record
+      and price.cost == total_cost(adapted.losses)
   }
 
   claim every losses: List<Loss> {
     every other: Part {
       if is_fitting(given, target, substitutes, losses, other)
           and target.leaves_room(other, reserved) {
-        result is some(adapted) and total_cost(adapted.losses) <= total_cost(losses)
+        result is some(found) and found.price.cost <= total_cost(losses)
       }
     }
   }
 
-  plan = try search.cheapest_plan(original, cuts, target, substitutes, reserved)
-  losses = plan.steps().map(step => {
+  best = try search.cheapest_plan(original, cuts, target, substitutes, reserved)
+  losses = best.how.steps().map(step => {
     Loss { path: step.path, substitute: substitutes[step.substitute] }
   })
 
-  proof moves.account_follows_moves(moves.moves_of(plan), given, substitutes, losses)
+  proof moves.account_follows_moves(moves.moves_of(best.how), given, substitutes, losses)
   proof stretch.cut_tree_is_alike(original, false, cuts)
   proof wordless.replay_is_alike(given, [], losses, 0)
   rewritten = account.replay(original, losses) else plan_is_broken()
@@ -112,7 +111,7 @@ fn rewrite(
     search.supported_is_accepted(target, rewritten, end.trees[0], reserved)
   }
 
-  Adapted { record: rewritten, losses }
+  Priced { adapted: Adapted { record: rewritten, losses }, price: best.price }
 }
 
 // Each call has to be proved unreachable. This isn't shared with budget.stet, since every program

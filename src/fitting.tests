@@ -20,7 +20,7 @@ fn substitutes() -> List<Substitute> {
 }
 
 fn sent(cuts: CutDepths, target: Receiver = sms()) -> Text? {
-  fit(clips(), cuts, target, substitutes())?.record.text
+  fit(clips(), cuts, target, substitutes())?.adapted.record.text
 }
 
 test "a part that a cut passes through isn't dropped, though its neighbors are" {
@@ -48,14 +48,14 @@ fn headed() -> Part {
 
 test "reserved room is taken from the outermost part and the total, and not from parts inside" {
   target = each(nesting(6), nesting(none, 12))
-  expect fit(headed(), CutDepths {}, target, [], reserved: 2)?.record == headed()
+  expect fit(headed(), CutDepths {}, target, [], reserved: 2)?.adapted.record == headed()
   expect fit(headed(), CutDepths {}, target, [], reserved: 3) is none
 }
 
 test "it's taken from whichever part ends up outermost" {
   boxed = Part.of("box", [headed()])
   unwrapping = [Substitute.unwrap("box", cost: 1)]
-  expect fit(boxed, CutDepths {}, nesting(6), unwrapping, reserved: 2)?.record == headed()
+  expect fit(boxed, CutDepths {}, nesting(6), unwrapping, reserved: 2)?.adapted.record == headed()
   expect fit(boxed, CutDepths {}, nesting(6), unwrapping, reserved: 3) is none
 }
 

@@ -8,17 +8,26 @@ import ./moves { moves_of }
 import ./plan { Plan }
 
 // Of two prices with the same cost, the one with fewer changes is lower. That keeps a substitute
-// that costs nothing from being used for no reason.
-pub data Price { cost: Int = 0, changes: Int = 0 }
+// that costs nothing from being used for no reason. If that's a tie too, the one with fewer
+// *removals* is lower. Those are the changes that leave nothing of their part.
+pub data Price { cost: Int = 0, changes: Int = 0, removals: Int = 0 }
 
 Price is Ordered
 
 pub fn Price.plus(self, other: Price) -> Price {
-  Price { cost: @cost + other.cost, changes: @changes + other.changes }
+  Price {
+    cost: @cost + other.cost,
+    changes: @changes + other.changes,
+    removals: @removals + other.removals,
+  }
 }
 
 pub fn Price.minus(self, other: Price) -> Price {
-  Price { cost: @cost - other.cost, changes: @changes - other.changes }
+  Price {
+    cost: @cost - other.cost,
+    changes: @changes - other.changes,
+    removals: @removals - other.removals,
+  }
 }
 
 // A count of parts or characters. It isn't a Size, since it may be just over the largest limit.

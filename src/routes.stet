@@ -6,7 +6,7 @@
 
 part of series
 
-import ./fitting { fit, price_of }
+import ./fitting { fit }
 import ./frontier { Price }
 import ./numbering { number }
 import ./room { is_overfull }
@@ -201,8 +201,8 @@ fn Job.extend(self, edit best: List<Route?>, route: Route, stop: Size) {
     fit(stretch, CutDepths.between(from, to), @receiver, @substitutes, below, reserved) else return
   best[stop] = Route {
     stops: route.stops + [stop],
-    messages: route.messages + [Frozen.of(message)],
-    price: spent.plus(price_of(message)),
+    messages: route.messages + [Frozen.of(message.adapted)],
+    price: spent.plus(message.price),
   }
 }
 

@@ -26,11 +26,11 @@ pub fn cheapest_plan(
   receiver: Receiver,
   substitutes: [Substitute],
   reserved: Size,
-) -> Plan? {
+) -> Outcome<Plan>? {
   spec given = cut_tree(record, false, cuts)
 
-  claim if result is some(plan) {
-    makes_fit(moves_of(plan), given, receiver, substitutes, reserved)
+  claim if result is some(found) {
+    makes_fit(moves_of(found.how), given, receiver, substitutes, reserved)
   }
 
   // If any account makes the record fit, a plan is found, and costs no more.
@@ -38,8 +38,8 @@ pub fn cheapest_plan(
     every rewritten: Part {
       if is_fitting(given, receiver, substitutes, losses, rewritten)
           and receiver.leaves_room(rewritten, reserved) {
-        result is some(plan)
-          and follow(moves_of(plan), given, substitutes) is some(made)
+        result is some(found)
+          and follow(moves_of(found.how), given, substitutes) is some(made)
           and made.cost <= total_cost(losses)
       }
     }
@@ -55,7 +55,7 @@ pub fn cheapest_plan(
   }
 
   proof cheapest_beats_accounts(search.rules(), given, best)
-  best?.how
+  best
 }
 
 // A part, with what the search needs to know about it.
@@ -184,7 +184,7 @@ type Search {
   // How this run treats the length of all the text that the receiver gets.
   total: Bound = :alike_from(0),
   focus: Focus? = none,
-  // Whether fewer changes win where costs are the same.
+  // Whether fewer changes and removals win where costs are the same.
   counts_changes: Bool = true,
 }
   claim is_index(@by_kind, @substitutes, @substitutes.size)
@@ -338,10 +338,10 @@ fn Search.remove(
 
   change = @substitutes[index].change
   if change is :unwrap and form.chars == 0 and not (form.is_flat and node.has_protected) {
-    unwrapped = @after(form, index)
     families = @children_of(edit memo, node, form, slot)
     outcomes = families.value.map(children => {
       proof unwrapping_is_a_way(self, node.tree, form, index, slot, moves_of(children.how))
+      unwrapped = @after(form, index, is_removal: children.extent.parts == 0)
       unwrapped.with_children(children).outcome(children.extent)
     })
 
@@ -350,7 +350,12 @@ fn Search.remove(
   }
 
   can_drop = change is :drop and not node.has_protected and not node.is_cut
-  dropped: Frontier = if can_drop { [@after(form, index).outcome(Extent {})] } else { [] }
+  dropped: Frontier = if can_drop {
+    [@after(form, index, is_removal: true).outcome(Extent {})]
+  } else {
+    []
+  }
+
   proof dropping_is_a_way(@rules(), node.tree, form, index, slot)
   proof dropping_finishes(@task(node.tree, slot), @bounds_in(slot), form, index, dropped)
   dropped
@@ -583,8 +588,10 @@ fn Search.flatten(
 }
 
 // The same form, with one more substitute in its price and its plan.
-fn Search.after(self, form: Form, index: Size) -> Form {
-  price = form.price.plus(Price { cost: @substitutes[index].cost, changes: Int(@counts_changes) })
+fn Search.after(self, form: Form, index: Size, is_removal: Bool = false) -> Form {
+  changes = Int(@counts_changes)
+  removals = if is_removal { changes } else { 0 }
+  price = form.price.plus(Price { cost: @substitutes[index].cost, changes, removals })
   Form { ..form, price, plan: form.plan.then(:use(index)) }
 }
 

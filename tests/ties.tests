@@ -11,6 +11,13 @@ fn lines_in(part: Part) -> List<Text> {
   if part.kind == "line" { [part.text] } else { part.children.flat_map(child => lines_in(child)) }
 }
 
+// Whether some section would be empty without this one of the lines that were kept.
+fn is_last_in_section(line: Str, part: Part, kept: [Text]) -> Bool {
+  left = kept.filter(it => lines_in(part).any(whole => whole.starts_with(it)))
+  (part.kind == "section" and left is [only] and only == line)
+    or part.children.any(child => is_last_in_section(line, child, kept))
+}
+
 // The lines are equally long, and are spread over sections of random sizes and depths.
 fn lines_in_sections(edit rng: random.Rng, count: Int) -> Part {
   var parts = List.filled_by(count, at => Part.leaf("line", letter(at).repeat(6)))
@@ -44,7 +51,9 @@ test "under a limit on total text, whole lines come first, then short ones, and 
 
     kept = lines_in(adapt(record, receiver, substitutes).record)
     for at, line in kept {
-      expect line.starts_with(letter(at))
+      // To empty a section that's unwrapped would be one more removal.
+      saves_removal = not receiver.kinds.has("section") and is_last_in_section(line, record, kept)
+      expect line.starts_with(letter(at)) or saves_removal
       expect at == 0 or line.size <= kept[at - 1].size
     }
   }

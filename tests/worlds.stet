@@ -142,6 +142,25 @@ pub fn World.near_ten(seed: Int) -> World {
   World { record: Part.of("a", children), receiver, substitutes }
 }
 
+// A world where essential texts take turns with extras, which cost as much to keep as to remove.
+pub fn World.with_extras(seed: Int) -> World {
+  var rng = random.new(seed)
+  children = List.filled_by(3 + rng.below(4), at => {
+    text = any_text(edit rng, 2)
+    if at % 2 == 0 { Part.leaf("b", text + "xyz").essential() } else { Part.leaf("c", text) }
+  })
+
+  support = Support { max_chars: 6 + rng.below(2) }
+  receiver = Receiver { roots: ["b"], kinds: Map.of_pairs([("b", support)]) }
+  substitutes: List<Substitute> = [
+    Substitute.flatten("a", "b", 1, between: "|"),
+    Substitute.rename("c", "b", 1),
+    if rng.chance(0.5) { Substitute.drop("c", 1) } else { Substitute.unwrap("c", 1) },
+  ]
+
+  World { record: Part.of("a", children), receiver, substitutes }
+}
+
 // The costs are low and often 0, so that ties are common.
 pub fn any_cut_costs(seed: Int) -> Map<Text, u32> {
   var rng = random.new(seed ^ 0x5555)
