@@ -162,3 +162,17 @@ test "a text is only cut if every part around it may be" {
   expect said(series) == (["Gate B12 closes at ", "14:05 today"], 2)
   expect series.messages.all(it => it.losses.is_empty())
 }
+
+test "Windows line endings stay with their word, so no message is blank" {
+  expect said(send(message([text("Gate B12 closes at 14:05\r\n\r\n").essential()]), sms(26)))
+    == (["Gate B12 closes at ", "14:05\r\n\r\n"], 7)
+
+  outage = message([text("\r\nServer down").essential()])
+  expect said(send(outage, sms(9))) == (["\r\nServer ", "down"], 7)
+  expect send(outage, sms(8)) fails NoFit { path: [0], kind: "text" }
+}
+
+test "a text may be cut after a tab" {
+  expect said(send(message([text("Tea\t2\tMilk\t3").essential()]), sms(7)))
+    == (["Tea\t2\t", "Milk\t3"], 7)
+}
