@@ -5,7 +5,7 @@ pub module
 
 import ./src/account
 import ./src/cuts
-import ./src/cutting { contents }
+import ./src/cutting { address_of, contents, leaves_words }
 import ./src/essentials {
   is_subsequence, protected_count, protected_text, removes_nothing_essential, separate_count,
 }
@@ -183,6 +183,13 @@ pub fn adapt_series(
     stretch_contents(original, result.cuts, result.messages.size) == contents(given)
   }
 
+  // A cut between words leaves a word on each side.
+  claim if succeeds {
+    every cut in result.cuts {
+      if cut.unit is :characters { leaves_words(original, address_of(cut)) }
+    }
+  }
+
   // Read in order, the messages have all the essential text, and it's still essential.
   claim if succeeds {
     is_subsequence(protected_text(given), essential_text(result.messages))
@@ -219,5 +226,6 @@ pub fn adapt_series(
   sent = series.cheapest_series(original, target, substitutes, cut_costs, max_messages, numbered)
   proof sending.all_are_supported(request, sent)
   proof sending.nothing_is_lost(request, sent)
+  proof cutting.allowed_leave_words(original, cut_costs, sent.cuts)
   sent
 }

@@ -59,6 +59,23 @@ pub spec fn has_word_before(text: [Int], at: Int) -> Bool {
 // A space or a line feed.
 spec fn is_separator(code_point: Int) -> Bool { code_point == 32 or code_point == 10 }
 
+// Whether the text that's cut at this address has a word before the cut, and one that starts right
+// after it, which no later cut can take away. This is a reader's view of what's blank, so it
+// doesn't use the rule on where to cut.
+pub spec fn leaves_words(part: Part, address: [Int]) -> Bool {
+  at = address.first() else return false
+  if address.size > 1 {
+    return 0 <= at < part.children.size and leaves_words(part.children[at], address[1..])
+  }
+
+  text = utf8_chars(part.text)
+  0 <= at < text.size and is_visible(text[at]) and any i in 0..at { is_visible(text[i]) }
+}
+
+spec fn is_visible(code_point: Int) -> Bool {
+  not [Int(' '), Int('\t'), Int('\r'), Int('\n')].has(code_point)
+}
+
 // Stop 0 is the record's start, stop n is the nth cut, and the one after the last cut is the end.
 pub spec fn address_at(cuts: [Cut], stop: Int) -> List<Int> {
   if cuts.get(stop - 1) is some(cut) { address_of(cut) } else { [] }

@@ -176,3 +176,11 @@ test "a text may be cut after a tab" {
   expect said(send(message([text("Tea\t2\tMilk\t3").essential()]), sms(7)))
     == (["Tea\t2\t", "Milk\t3"], 7)
 }
+
+test "however a text is spaced, each message has a word of it" (picks: List<u8>, room: u8) {
+  symbols = ["a", "é", " ", "\t", "\r", "\n", "\r\n"]
+  words = picks.map(pick => symbols[pick % symbols.size]).join("")
+  series = send(message([text(words).essential()]), sms(room % 12), 1000) catch NoFit(_) { return }
+  expect said(series).0.join("") == words
+  expect series.cuts.is_empty() or said(series).0.all(it => it.contains("a") or it.contains("é"))
+}

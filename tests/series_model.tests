@@ -17,8 +17,8 @@ fn words_in(part: Part, path: [Size]) -> List<Word> {
 
   var word = Word { path, text: "", chars_before: 0 }
   for at, char in part.text.char_list() {
-    spaced = word.text.replace("\n", " ")
-    if spaced.ends_with(" ") and spaced.replace(" ", "") != "" and char != ' ' and char != '\n' {
+    so_far = spaced(word.text)
+    if so_far.ends_with(" ") and so_far.replace(" ", "") != "" and spaced("{char}") != " " {
       words.push(word)
       word = Word { path, text: "", chars_before: at }
     }
@@ -27,6 +27,10 @@ fn words_in(part: Part, path: [Size]) -> List<Word> {
   }
 
   words + [word]
+}
+
+fn spaced(text: Str) -> Text {
+  text.replace("\n", " ").replace("\r", " ").replace("\t", " ")
 }
 
 // Returns the cut between two neighboring words, if it's allowed.

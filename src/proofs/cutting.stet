@@ -38,6 +38,23 @@ pub proof fn allowed_are_spans(record: Part, costs: CutCosts, cuts: [Cut]) {
   }
 }
 
+proof fn crossing_leaves_words(part: Part, costs: CutCosts, address: [Int]) {
+  claim if crossing_at(part, costs, address)?.unit == :characters { leaves_words(part, address) }
+
+  if address.size > 1 and 0 <= address[0] < part.children.size {
+    crossing_leaves_words(part.children[address[0]], costs, address[1..])
+  }
+}
+
+pub proof fn allowed_leave_words(record: Part, costs: CutCosts, cuts: [Cut]) {
+  require are_allowed_in_order(record, costs, cuts)
+  claim every cut in cuts {
+    if cut.unit is :characters { leaves_words(record, address_of(cut)) }
+  } by {
+    crossing_leaves_words(record, costs, address_of(cut))
+  }
+}
+
 proof fn pieces_add_up(tree: Tree, address: [Int]) {
   require address.size > 0, is_inside(tree, address)
   claim contents(piece_before(tree, address)) + contents(piece_after(tree, address))
