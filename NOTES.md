@@ -18,6 +18,7 @@ None.
 12. When the user asks for numbers and gets several messages, each starts with its own place and the true count.
 13. Numbering that isn't asked for changes no answer, and slows none.
 14. Of the answers that tie in cost, messages and losses, the user gets one with the fewest removals.
+15. A cut between words leaves a word on each side.
 
 ## Other rules that a user would notice
 - The lowest cost matters more than time, so there's no budget on time or memory. Nor is there a limit on a record's depth.
@@ -31,7 +32,6 @@ None.
 - A child with no text still gets its separator when it's flattened, so that an empty cell keeps its column.
 - Shortening cuts between code points, so it may split a symbol that's made of several.
 - A kind in `holds` or `roots` that isn't in `kinds` is unsupported, and isn't an error.
-- Spaces and line feeds before a text's first word stay with that word, so no piece of a text is blank.
 - A cut never comes between a part's own text and its first child.
 - Each piece of a text that isn't essential may be shortened, as the whole text could.
 - A piece with nothing left in it may be unwrapped. That's paid for and listed.

@@ -119,9 +119,9 @@ fn main() {
 total cost 7
 ```
 
-**A cut** falls between two neighboring children, or between two words of a part that has no children. Only spaces and line feeds separate words. They stay with the earlier word, and count in its message's length. A cut passes through its part and every part around it. All of those must be of kinds that may be cut, and it costs the sum of their costs.
+**A cut** falls between two neighboring children, or between two words of a part that has no children. Only spaces, tabs, carriage returns and line feeds separate words. They stay with the earlier word, or with the first word if they come before it, and count in its message's length. A cut passes through its part and every part around it. All of those must be of kinds that may be cut, and it costs the sum of their costs.
 
-**Each message** is the stretch between two cuts, or a cut and an end, adapted as a record of its own. The receiver's limits apply to each alone. A part that's cut leaves a *piece* on each side, with its kind and its essential mark. If it has children, only the first piece has its own text. Each piece pays for its own chain, which never ends in a drop, though uncut parts inside it may be dropped.
+**Each message** is the stretch between two cuts, or a cut and an end, adapted as a record of its own. The receiver's limits apply to each alone. A part that's cut leaves a *piece* on each side, with its kind and its essential mark. If it has children, only the first piece has its own text. Each piece pays for its own chain, which never ends in a drop, though uncut parts inside it may be dropped. Every piece of a text has a word in it, but a message can still be empty if its parts were empty or were dropped.
 
 **The lowest total** of cuts and substitutes wins. Ties go to fewer messages, then to fewer losses and then fewer removals over all the messages, then to the latest first cut, the latest second cut, and so on. An answer of one message is just what `adapt` returns.
 
@@ -238,6 +238,7 @@ For `adapt_series`, also with any costs of cutting and any limit on messages, nu
 - If you ask for numbers and get several messages, each starts with its own place and the true count. Otherwise none is given a number.
 - A record that's already supported comes back unchanged, as one message.
 - The cuts that are listed are allowed, in order and at their right costs. `cost()` is the sum of the cuts and the losses.
+- A cut between words leaves a word on each side.
 - Cutting itself loses, repeats and reorders nothing. Put end to end, the stretches between the cuts have just the original's characters and empty parts, each as essential as it was.
 - Apart from its number, each message is exactly what its losses make of its stretch. They're all declared substitutes, and keep to the rule on wordless parts.
 - Read in order, the messages have all the essential text, in the same order and still essential.

@@ -77,10 +77,12 @@ fn word_breaks(text: Str) -> List<Size> {
   for at, char in chars {
     invariant are_breaks_before(points, breaks, at) and has_word == has_word_before(points, at)
 
-    if char is ' ' | '\n' { continue }
-    if has_word and chars[at - 1] is ' ' | '\n' { breaks.push(at) }
+    if separates_words(char) { continue }
+    if has_word and separates_words(chars[at - 1]) { breaks.push(at) }
     has_word = true
   }
 
   breaks
 }
+
+fn separates_words(char: Char) -> Bool { char is ' ' | '\t' | '\r' | '\n' }

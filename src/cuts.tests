@@ -4,8 +4,9 @@ test "a text breaks before each word but the first, counting in characters" {
   expect word_breaks(each("", " \n ", " one ")).is_empty()
 }
 
-test "only spaces and line feeds separate words" {
-  expect word_breaks("a\tb\rc\u{a0}d\u{3000}e-f/g").is_empty()
+test "only spaces, tabs, carriage returns and line feeds separate words" {
+  expect word_breaks("a b\tc\rd\ne") == [2, 4, 6, 8]
+  expect word_breaks("a\u{b}b\u{c}c\u{85}c\u{2028}c\u{a0}d\u{3000}e-f/g").is_empty()
 }
 
 fn newsletter() -> Part {

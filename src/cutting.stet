@@ -56,8 +56,8 @@ pub spec fn has_word_before(text: [Int], at: Int) -> Bool {
   any i in 0..min(at, text.size) { not is_separator(text[i]) }
 }
 
-// A space or a line feed.
-spec fn is_separator(code_point: Int) -> Bool { code_point == 32 or code_point == 10 }
+// A space, a tab, a carriage return or a line feed.
+spec fn is_separator(code_point: Int) -> Bool { code_point is 32 | 9 | 13 | 10 }
 
 // Whether the text that's cut at this address has a word before the cut, and one that starts right
 // after it, which no later cut can take away. This is a reader's view of what's blank, so it
