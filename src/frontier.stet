@@ -144,43 +144,74 @@ fn Focus.apply<How: Owned>(self, edit outcomes: List<Outcome<How>>) {
 
   claim if @margin == 0 { weigh_the_same(outcomes, @rate) }
 
-  outcomes.sort_by(outcome => (outcome.weight(@rate), outcome.price))
+  fewest = outcomes.min_by(outcome => outcome.extent.parts)?.extent.parts else return
+  lightest = lightest_by_parts(outcomes, fewest, @rate)
 
   spec given = outcomes
-  var count: Size = 0, lightest = List<(Extent, i128)>()
+  var count: Size = 0
   for at in 0..outcomes.size {
     spec kept = outcomes[..count]
 
     invariant count <= at and outcomes.size == given.size
     invariant every i in at..given.size { identical(outcomes[i], given[i]) }
-    invariant every it in kept { is_among(it, given[..at]) }
-    invariant every (extent, least) in lightest {
-      any it in kept {
-        it.extent == extent and weight_of(@rate, it.price.cost, extent.chars) == least
+    invariant every it in kept {
+      any i in 0..at {
+        identical(it, given[i]) and is_in_focus(self, given, lightest, fewest, i)
       }
     }
 
     invariant every i in 0..at {
-      is_among(given[i], kept)
-        or any it in kept { outweighs(self, it, given[i].price.cost, given[i].extent) }
-    }
-
-    invariant if @margin == 0 {
-      weigh_the_same(kept, @rate) and every it in kept {
-        any pair in lightest { pair.0 == it.extent }
-      }
+      if is_in_focus(self, given, lightest, fewest, i) { is_among(given[i], kept) }
     }
 
     outcome = outcomes[at]
-    weight = outcome.weight(@rate)
-    rival = lightest.first_where(((extent, _)) => extent.has_parts_as_good_as(outcome.extent))
-    if rival is some((_, least)) and weight - least >= @margin { continue }
-    if rival is none { lightest.push((outcome.extent, weight)) }
+    if lightest[outcome.extent.parts - fewest] is some((least, _, position))
+        and position != at
+        and outcome.weight(@rate) - least >= @margin {
+      continue
+    }
+
     outcomes.swap(count, at)
     count += 1
   }
 
   outcomes.truncate(count)
+  proof lightest_stay(self, given, lightest, fewest, outcomes)
+}
+
+// An outcome's weight, its price and its position. The lowest is the lightest.
+type Rank = (i128, Price, Size)
+
+// For each count of parts from `fewest` up, finds the lightest outcome that could stand in for one
+// with that many.
+fn lightest_by_parts<How: Owned>(
+  outcomes: [Outcome<How>],
+  fewest: Amount,
+  rate: Rate,
+) -> List<Rank?> {
+  proved require every it in outcomes { fewest <= it.extent.parts }
+  claim are_lightest(result, outcomes, outcomes.size, fewest, rate, result.size)
+
+  var lightest = List<Rank?>()
+  for at, outcome in outcomes {
+    invariant are_lightest(lightest, outcomes, at, fewest, rate, 0)
+
+    extra = outcome.extent.parts - fewest
+    rank: Rank = (outcome.weight(rate), outcome.price, at)
+    lightest.grow_to(extra + 1, none)
+    if not (lightest[extra] is some(known) and known < rank) { lightest[extra] = rank }
+  }
+
+  for extra in 0..lightest.size {
+    invariant are_lightest(lightest, outcomes, outcomes.size, fewest, rate, extra)
+
+    // An empty outcome can't stand in for one that has parts.
+    if extra == 0 or fewest + extra == 1 { continue }
+    rank = lightest[extra - 1] else continue
+    if not (lightest[extra] is some(known) and known < rank) { lightest[extra] = rank }
+  }
+
+  lightest
 }
 
 // Returns the frontier of some parts together with the ones that follow them.

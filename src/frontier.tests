@@ -46,3 +46,20 @@ test "every pair that fits is matched or beaten" (a: List<(u8, u8)>, b: List<(u8
     }
   }
 }
+
+fn focused(take outcomes: Frontier, margin: Size) -> Frontier {
+  prune(edit outcomes, Focus { rate: Rate { per_cost: 1, per_char: 1 }, margin })
+  outcomes
+}
+
+test "a focus leaves out what's a margin heavier than one with no more parts, unless that's empty" {
+  all = [outcome(0, 0, 0), outcome(1, 4, 9), outcome(2, 4, 7), outcome(3, 2, 5), outcome(20, 1, 1)]
+  expect focused(all, 3) == all
+  expect focused(all, 2) == [all[0], all[2], all[3], all[4]]
+  expect focused(all, 0) == [all[0], all[3], all[4]]
+}
+
+test "with no margin, the cheapest of the lightest is kept, and then the earliest" {
+  tied = [outcome(3, 1, 1), outcome(2, 1, 2, :use(1)), outcome(2, 1, 2, :use(2))]
+  expect focused(tied, 0) == [tied[1]]
+}

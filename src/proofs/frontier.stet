@@ -30,3 +30,68 @@ spec fn are_pairs(
       and is_sum(pair, earlier[pair.how.0], later[pair.how.1], bounds)
   }
 }
+
+// Each entry is the rank of an outcome that could stand in there, and that's the lightest for its
+// own count of parts too. Only those before `shared` have fewer parts than their entry is for. None
+// of the first `count` outcomes is lighter than its entry.
+spec fn are_lightest<How: Owned>(
+  lightest: [Rank?],
+  outcomes: [Outcome<How>],
+  count: Int,
+  fewest: Int,
+  rate: Rate,
+  shared: Int,
+) -> Bool {
+  (every extra, entry in lightest {
+    if entry is some((weight, _, position)) {
+      outcomes.get(position) is some(it)
+        and weight == weight_of(rate, it.price.cost, it.extent.chars)
+        and has_parts_for(it.extent.parts, fewest + extra)
+        and fewest <= it.extent.parts
+        and (extra < shared or it.extent.parts == fewest + extra)
+        and lightest[it.extent.parts - fewest] == entry
+    }
+  })
+    and every at in 0..min(count, outcomes.size) {
+      it = outcomes[at]
+      0 <= it.extent.parts - fewest < lightest.size
+        and lightest[it.extent.parts - fewest] is some((weight, _, _))
+        and weight <= weight_of(rate, it.price.cost, it.extent.chars)
+    }
+}
+
+spec fn is_in_focus<How: Owned>(
+  focus: Focus,
+  outcomes: [Outcome<How>],
+  lightest: [Rank?],
+  fewest: Int,
+  at: Int,
+) -> Bool {
+  outcomes.get(at) is some(it)
+    and lightest.get(it.extent.parts - fewest) is some(some((least, _, position)))
+    and (position == at
+      or weight_of(focus.rate, it.price.cost, it.extent.chars) - least < focus.margin)
+}
+
+proof fn lightest_stay<How: Owned>(
+  focus: Focus,
+  given: [Outcome<How>],
+  lightest: [Rank?],
+  fewest: Int,
+  kept: [Outcome<How>],
+) {
+  require are_lightest(lightest, given, given.size, fewest, focus.rate, lightest.size)
+  require every i in 0..given.size {
+    if is_in_focus(focus, given, lightest, fewest, i) { is_among(given[i], kept) }
+  }
+
+  claim every at, it in given {
+    is_among(it, kept) or any rival in kept { outweighs(focus, rival, it.price.cost, it.extent) }
+  } by {
+    if lightest[it.extent.parts - fewest] is some((_, _, position))
+        and not is_in_focus(focus, given, lightest, fewest, at) {
+      prove is_in_focus(focus, given, lightest, fewest, position)
+      prove outweighs(focus, given[position], it.price.cost, it.extent)
+    }
+  }
+}
