@@ -1,6 +1,8 @@
 // Having thousands of places to cut shouldn't make a series slow, where few of them can help.
 
-import fallbacks { CutCosts, MessageCount, Part, Receiver, Substitute, Support, adapt_series }
+import fallbacks {
+  CutCosts, MessageCount, NoFit, Part, Receiver, Substitute, Support, adapt_series,
+}
 import tasks
 
 // Most jobs take a fraction of a second, and the slowest take less than 2 s.
@@ -45,6 +47,14 @@ fn mail() -> Receiver {
   }
 }
 
+fn sms(take support: Support) -> Receiver {
+  Receiver { roots: ["text"], kinds: Map.of_pairs([("text", support)]) }
+}
+
+fn flattening() -> Substitute {
+  Substitute.flatten("message", to: "text", cost: 1, between: " ")
+}
+
 fn newsletters() -> List<Case> {
   blocks =
     List.filled_by(120, at => if at % 2 == 0 { Part.leaf("heading", "News") } else { words(40) })
@@ -65,8 +75,36 @@ fn newsletters() -> List<Case> {
   ]
 }
 
+fn long_texts() -> List<Case> {
+  var chat = mail()
+  chat.kinds["message"] = Support { holds: ["text"], max_children: 1, max_chars: 0 }
+  chat.kinds["text"].max_chars = 2000
+  job = Job { record: message([words(8000).essential()]), receiver: chat, most: 1000 }
+  linking = sms(Support { max_chars: 160, holds: ["link"] })
+  [
+    Case { name: "a long text, to a chat", job, expected: :sent(List.filled(20, 2000), 95) },
+    Case {
+      name: "a long text, to SMS that lists links",
+      job: Job { ..job, receiver: linking, substitutes: [flattening()] },
+      expected: :sent(List.filled(250, 160), 1495),
+    },
+  ]
+}
+
+fn no_place(take path: List<Size>, kind: Str) -> Answer { :failed("{NoFit { path, kind }}") }
+
+fn videos() -> List<Case> {
+  half = List.filled(50, words(40))
+  job = Job { record: message(half + [Part.leaf("video", "Tour")] + half), receiver: mail() }
+  expected = no_place([50], "video")
+  [
+    Case { name: "a video", job, expected },
+    Case { name: "a video, with one message allowed", job: Job { ..job, most: 1 }, expected },
+  ]
+}
+
 fn main() -> u8 {
-  cases = newsletters()
+  cases = newsletters() + long_texts() + videos()
   var failures = 0
   for it in cases {
     start = Clock.monotonic()
