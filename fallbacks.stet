@@ -123,7 +123,7 @@ pub fn adapt(original: Part, target: Receiver, substitutes: [Substitute]) -> Ada
 
   proof wordless.uncut_fits_alike(original, target, substitutes)
   uncut = CutDepths {}
-  Priced { adapted, price: _ } = fit(original, uncut, target, substitutes)
+  :found(Priced { adapted, price: _ }) = fit(original, uncut, target, substitutes)
     else fail search.blame(original, uncut, target, substitutes)
 
   proof wordless.nothing_vanishes(original, adapted.losses)

@@ -7,7 +7,7 @@ import ./meaning { is_fitting, total_cost }
 import ./moves
 import ./receiver { Receiver }
 import ./record { Part }
-import ./search
+import ./search { bounds_fitting, reaches }
 import ./stretch { CutDepths, cut_tree }
 import ./substitute { Substitute }
 import ./wordless
@@ -25,6 +25,16 @@ pub fn Adapted.cost(self) -> Int {
 // The price is the search's, since an account alone doesn't show which unwrappings are removals.
 pub data Priced { adapted: Adapted, price: Price }
 
+// A search that fails gives a price that no rewriting is below, or none if no rewriting fits.
+pub type Attempt = found(Priced) | failed(Price?)
+
+pub spec fn Attempt.bound(self) -> Int? {
+  match self {
+    :found(found) => found.price.cost
+    :failed(price) => price?.cost
+  }
+}
+
 // Returns the cheapest rewriting that the receiver supports, if there is one below this price. It
 // leaves room for `reserved` more characters in the outermost part's own text.
 pub fn fit(
@@ -34,10 +44,10 @@ pub fn fit(
   substitutes: [Substitute],
   below: Price? = none,
   reserved: Size = 0,
-) -> Priced? {
+) -> Attempt {
   spec given = cut_tree(original, false, cuts)
 
-  claim if result is some(Priced { adapted, price }) {
+  claim if result is :found(Priced { adapted, price }) {
     is_fitting(given, target, substitutes, adapted.losses, adapted.record)
       and target.leaves_room(adapted.record, reserved)
       and account.replay(original, adapted.losses) == adapted.record
@@ -45,14 +55,17 @@ pub fn fit(
       and if below is some(limit) { price.cost <= limit.cost }
   }
 
+  claim if result is :failed(some(price)) { below is some(limit) and price >= limit }
+  claim bounds_fitting(result.bound(), given, target, substitutes, reserved)
   claim every losses: List<Loss> {
     every other: Part {
       if is_fitting(given, target, substitutes, losses, other)
           and target.leaves_room(other, reserved) {
-        (result is some(found) and found.price.cost <= total_cost(losses))
-          or (below is some(limit) and limit.cost <= total_cost(losses) and result is none)
+        reaches(total_cost(losses), result.bound())
       }
     }
+  } by {
+    search.accounts_reach_bound(result.bound(), given, target, substitutes, reserved)
   }
 
   // Weighing sizes is the slow part of the search, and a limit slows it even if it's never reached.
@@ -62,12 +75,25 @@ pub fn fit(
     decreases ignored.size
 
     lenient = limits.without(target, ignored)
-    found = try rewrite(original, cuts, lenient, substitutes, reserved)
+    best = rewrite(original, cuts, lenient, substitutes, reserved)
+    proof search.limits_keep_bound(
+      best?.price.cost,
+      given,
+      lenient,
+      target,
+      ignored,
+      substitutes,
+      reserved,
+    )
+    found = best else return :failed(none)
 
     // Heeding more limits can only raise the price, so this often saves the slowest searches.
-    if below is some(limit) and found.price >= limit { return none }
+    if below is some(limit) and found.price >= limit { return :failed(found.price) }
     record = found.adapted.record
-    if target.supports(record) and limits.has_room(target, record, reserved) { return found }
+    if target.supports(record) and limits.has_room(target, record, reserved) {
+      return :found(found)
+    }
+
     limits.remove_broken(edit ignored, target, record, reserved)
   }
 }
@@ -89,14 +115,7 @@ fn rewrite(
       and price.cost == total_cost(adapted.losses)
   }
 
-  claim every losses: List<Loss> {
-    every other: Part {
-      if is_fitting(given, target, substitutes, losses, other)
-          and target.leaves_room(other, reserved) {
-        result is some(found) and found.price.cost <= total_cost(losses)
-      }
-    }
-  }
+  claim bounds_fitting(result?.price.cost, given, target, substitutes, reserved)
 
   best = try search.cheapest_plan(original, cuts, target, substitutes, reserved)
   losses = best.how.steps().map(step => {

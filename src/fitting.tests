@@ -19,8 +19,12 @@ fn substitutes() -> List<Substitute> {
   ]
 }
 
+fn Attempt.record(self) -> Part? {
+  if self is :found(found) { found.adapted.record } else { none }
+}
+
 fn sent(cuts: CutDepths, target: Receiver = sms()) -> Text? {
-  fit(clips(), cuts, target, substitutes())?.adapted.record.text
+  fit(clips(), cuts, target, substitutes()).record()?.text
 }
 
 test "a part that a cut passes through isn't dropped, though its neighbors are" {
@@ -48,15 +52,15 @@ fn headed() -> Part {
 
 test "reserved room is taken from the outermost part and the total, and not from parts inside" {
   target = each(nesting(6), nesting(none, 12))
-  expect fit(headed(), CutDepths {}, target, [], reserved: 2)?.adapted.record == headed()
-  expect fit(headed(), CutDepths {}, target, [], reserved: 3) is none
+  expect fit(headed(), CutDepths {}, target, [], reserved: 2).record() == headed()
+  expect fit(headed(), CutDepths {}, target, [], reserved: 3) is :failed(none)
 }
 
 test "it's taken from whichever part ends up outermost" {
   boxed = Part.of("box", [headed()])
   unwrapping = [Substitute.unwrap("box", cost: 1)]
-  expect fit(boxed, CutDepths {}, nesting(6), unwrapping, reserved: 2)?.adapted.record == headed()
-  expect fit(boxed, CutDepths {}, nesting(6), unwrapping, reserved: 3) is none
+  expect fit(boxed, CutDepths {}, nesting(6), unwrapping, reserved: 2).record() == headed()
+  expect fit(boxed, CutDepths {}, nesting(6), unwrapping, reserved: 3) is :failed(none)
 }
 
 test "the part at fault is the one that the reserved room squeezes out" {

@@ -197,8 +197,8 @@ fn Job.extend(self, edit best: List<Route?>, route: Route, stop: Size) {
   (from, to) = (address(@cuts, route.last_stop()), address(@cuts, stop))
   stretch = between(@record, from, to)
   reserved = @reserved(route.stops.size + 1, route.last_stop(), stop)
-  message =
-    fit(stretch, CutDepths.between(from, to), @receiver, @substitutes, below, reserved) else return
+  attempt = fit(stretch, CutDepths.between(from, to), @receiver, @substitutes, below, reserved)
+  :found(message) = take attempt else return
   best[stop] = Route {
     stops: route.stops + [stop],
     messages: route.messages + [Frozen.of(message.adapted)],

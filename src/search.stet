@@ -31,19 +31,11 @@ pub fn cheapest_plan(
 
   claim if result is some(found) {
     makes_fit(moves_of(found.how), given, receiver, substitutes, reserved)
+      and follow(moves_of(found.how), given, substitutes)?.cost == found.price.cost
   }
 
-  // If any account makes the record fit, a plan is found, and costs no more.
-  claim every losses: List<Loss> {
-    every rewritten: Part {
-      if is_fitting(given, receiver, substitutes, losses, rewritten)
-          and receiver.leaves_room(rewritten, reserved) {
-        result is some(found)
-          and follow(moves_of(found.how), given, substitutes) is some(made)
-          and made.cost <= total_cost(losses)
-      }
-    }
-  }
+  // If any moves make the record fit, a plan is found, and costs no more.
+  claim bounds_fitting(result?.price.cost, given, receiver, substitutes, reserved)
 
   var memo = Memo {}, next_id: Size = 0
   root = Node.new(record, false, cuts, edit next_id, edit memo.trees)
@@ -54,7 +46,7 @@ pub fn cheapest_plan(
     search.run(edit memo, root)
   }
 
-  proof cheapest_beats_accounts(search.rules(), given, best)
+  proof cheapest_is_a_bound(search.rules(), given, best)
   best
 }
 

@@ -3,6 +3,7 @@
 
 part of search
 
+import ../limits { Limit, is_without }
 import ../meaning { replayed }
 import ../moves { moves_follow_account, moves_in }
 
@@ -113,33 +114,100 @@ proof fn margin_is_enough(
   }
 }
 
-// Turns a rival account into moves, for the claims about the search to speak of.
-proof fn rival_is_a_way(rules: Rules, tree: Tree, losses: [Loss], rewritten: Part) {
-  spec script = Script { moves: moves_in(losses, tree, rules.substitutes) }
+// Nothing reaches a bound of none.
+pub spec fn reaches(cost: Int, bound: Int?) -> Bool { bound is some(least) and least <= cost }
 
-  require is_fitting(tree, rules.receiver, rules.substitutes, losses, rewritten)
-  require rules.receiver.leaves_room(rewritten, rules.reserved)
-
-  claim whole_way(rules, tree, script.moves) is some(way)
-    and way.cost == total_cost(losses)
-    and is_under(way.chars, rules.receiver.max_total_chars)
-
-  moves_follow_account(losses, tree, rules.substitutes)
-  if replayed(tree, [], losses, 0) is some(end) {
-    supported_is_accepted(rules.receiver, rewritten, end.trees[0], rules.reserved)
+// Every way to make the record fit reaches this bound.
+pub spec fn bounds_fitting(
+  bound: Int?,
+  tree: Tree,
+  receiver: Receiver,
+  substitutes: [Substitute],
+  reserved: Size,
+) -> Bool {
+  opaque
+  every script: Script {
+    if makes_fit(script.moves, tree, receiver, substitutes, reserved) {
+      follow(script.moves, tree, substitutes) is some(made) and reaches(made.cost, bound)
+    }
   }
 }
 
-proof fn cheapest_beats_accounts(rules: Rules, tree: Tree, found: Outcome<Plan>?) {
+proof fn cheapest_is_a_bound(rules: Rules, tree: Tree, found: Outcome<Plan>?) {
   require is_cheapest(rules, tree, found)
+  claim bounds_fitting(found?.price.cost, tree, rules.receiver, rules.substitutes, rules.reserved)
+
+  prove every script: Script {
+    if makes_fit(script.moves, tree, rules.receiver, rules.substitutes, rules.reserved) {
+      whole_way(rules, tree, script.moves) is some(way)
+        and is_under(way.chars, rules.receiver.max_total_chars)
+    }
+  }
+}
+
+pub proof fn accounts_reach_bound(
+  bound: Int?,
+  tree: Tree,
+  receiver: Receiver,
+  substitutes: [Substitute],
+  reserved: Size,
+) {
+  require bounds_fitting(bound, tree, receiver, substitutes, reserved)
   claim every losses: List<Loss> {
     every rewritten: Part {
-      if is_fitting(tree, rules.receiver, rules.substitutes, losses, rewritten)
-          and rules.receiver.leaves_room(rewritten, rules.reserved) {
-        found is some(best) and best.price.cost <= total_cost(losses)
+      if is_fitting(tree, receiver, substitutes, losses, rewritten)
+          and receiver.leaves_room(rewritten, reserved) {
+        reaches(total_cost(losses), bound)
       }
     }
   } by {
-    rival_is_a_way(rules, tree, losses, rewritten)
+    script = Script { moves: moves_in(losses, tree, substitutes) }
+    moves_follow_account(losses, tree, substitutes)
+    if replayed(tree, [], losses, 0) is some(end) {
+      supported_is_accepted(receiver, rewritten, end.trees[0], reserved)
+    }
+
+    prove makes_fit(script.moves, tree, receiver, substitutes, reserved)
+  }
+}
+
+pub proof fn limits_keep_bound(
+  bound: Int?,
+  tree: Tree,
+  lenient: Receiver,
+  target: Receiver,
+  ignored: Set<Limit>,
+  substitutes: [Substitute],
+  reserved: Size,
+) {
+  require is_without(lenient, target, ignored),
+    bounds_fitting(bound, tree, lenient, substitutes, reserved)
+  claim bounds_fitting(bound, tree, target, substitutes, reserved)
+
+  prove every script: Script {
+    if makes_fit(script.moves, tree, target, substitutes, reserved) {
+      makes_fit(script.moves, tree, lenient, substitutes, reserved)
+    }
+  } by {
+    if follow(script.moves, tree, substitutes) is some(made) {
+      lenient_takes(lenient, target, ignored, made.trees[0], target.max_depth, lenient.max_depth)
+    }
+  }
+}
+
+proof fn lenient_takes(
+  lenient: Receiver,
+  target: Receiver,
+  ignored: Set<Limit>,
+  tree: Tree,
+  levels: Size?,
+  more_levels: Size?,
+) {
+  require is_without(lenient, target, ignored), takes(target, tree, levels)
+  require more_levels is none or more_levels == levels
+  claim takes(lenient, tree, more_levels)
+
+  prove every child in tree.children { takes(lenient, child, one_less(more_levels)) } by {
+    lenient_takes(lenient, target, ignored, child, one_less(levels), one_less(more_levels))
   }
 }
