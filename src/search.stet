@@ -8,7 +8,8 @@
 // real, and that none is overlooked. ways.stet defines their words, and `stet doc src/search.stet
 // --code` prints this file without them.
 
-part blame, budget, ways, proofs/real, proofs/forms, proofs/complete, proofs/cheapest
+part blame, budget, erasing, ways, proofs/real, proofs/forms, proofs/complete, proofs/cheapest
+part proofs/erasing
 
 import ./account { Loss }
 import ./frontier { Amount, Bound, Bounds, Extent, Focus, Frontier, Outcome, Price, is_in_order }
@@ -17,7 +18,7 @@ import ./plan { Plan }
 import ./receiver { Receiver, is_within }
 import ./record { Part }
 import ./stretch { CutDepths, cut_tree }
-import ./substitute { Flattening, Substitute }
+import ./substitute { Change, Flattening, Substitute }
 
 // The plan leaves room for `reserved` more characters in the outermost part's own text.
 pub fn cheapest_plan(
