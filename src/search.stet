@@ -9,7 +9,7 @@
 // --code` prints this file without them.
 
 part blame, budget, erasing, ways, proofs/real, proofs/forms, proofs/complete, proofs/cheapest
-part proofs/erasing
+part proofs/erasing, proofs/trimming
 
 import ./account { Loss }
 import ./frontier { Amount, Bound, Bounds, Extent, Focus, Frontier, Outcome, Price, is_in_order }
