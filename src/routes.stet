@@ -6,7 +6,7 @@
 
 part of series
 
-import ./fitting { fit }
+import ./fitting { Priced, fit }
 import ./frontier { Price }
 import ./numbering { number }
 import ./room { is_overfull }
@@ -17,6 +17,7 @@ data Job {
   receiver: read Receiver,
   substitutes: [Substitute],
   cuts: [Cut],
+  erasing_costs: read ErasingCosts,
   // If messages are numbered, each leaves room for a number that shows this count.
   count: Size? = none,
 }
@@ -50,7 +51,7 @@ data Route { stops: List<Size> = [], messages: List<Frozen<Adapted>> = [], price
 fn Job.routes(self, most: Int) -> List<Route?> {
   spec end = @cuts.size + 1
 
-  proved require @is_in_order() and most >= 1
+  proved require @is_ready() and most >= 1
   claim result.size == end + 1 and @is_best(result[end], most)
   claim @are_routes(result, end)
   claim is_near_limit(result, most) or every more: Int {
@@ -59,12 +60,13 @@ fn Job.routes(self, most: Int) -> List<Route?> {
 
   var best = List<Route?>.filled(@end() + 1, none)
   best[0] = Route {}
-  var sent: Size = 0
+  var floors = Floors.filled(@end() + 1, none), sent: Size = 0
   loop {
     invariant @are_routes(best, sent)
       and @covers_all(best, sent)
       and @has_tried_all(best, best, sent)
     invariant sent <= end and (best[end] is none or sent < most)
+    invariant @are_floors(floors, sent + 1)
     decreases end - sent
 
     spec earlier = best
@@ -83,9 +85,10 @@ fn Job.routes(self, most: Int) -> List<Route?> {
     for at, route in newest {
       invariant @are_routes(best, sent + 1) and improves(best, earlier, sent + 1)
       invariant every it in newest[..at] { @has_tried(best, it, end) }
+      invariant @are_floors(floors, sent + 1)
 
       spec before = best
-      @extend(edit best, route, @end())
+      @extend(edit best, edit floors, route, @end())
       proof stays_tried(self, best, before, sent + 1)
     }
 
@@ -97,9 +100,10 @@ fn Job.routes(self, most: Int) -> List<Route?> {
     spec finished = best
     for at, route in newest {
       invariant every it in newest[..at] { @has_tried_cuts(best, it) }
+      invariant @are_floors(floors, sent + 1)
 
       spec before = best
-      @extend_to_cuts(edit best, route)
+      @extend_to_cuts(edit best, edit floors, route)
       proof stays_tried(self, best, before, sent + 1)
     }
 
@@ -107,6 +111,7 @@ fn Job.routes(self, most: Int) -> List<Route?> {
       stays_tried(self, best, finished, sent + 1)
       stays_tried(self, best, earlier, sent + 1)
       round_covers_all(self, best, earlier, sent)
+      floors_last(self, floors, sent + 1)
     }
 
     sent += 1
@@ -136,73 +141,71 @@ fn latest_first(routes: [Route?], count: Size) -> List<Route> {
   found
 }
 
-fn Job.extend_to_cuts(self, edit best: List<Route?>, route: Route) {
+fn Job.extend_to_cuts(self, edit best: List<Route?>, edit floors: Floors, route: Route) {
   spec count = route.stops.size + 1
 
   proved require @can_extend(best, route)
+  proved require @are_floors(floors, count)
+  claim @are_floors(floors, count)
   claim @are_routes(best, count) and improves(best, old best, count)
   claim @has_tried_cuts(best, route) and identical(best[@end()], (old best)[@end()])
 
-  start = route.last_stop()
-  for stop in start + 1..@out_of_reach(start) {
+  var stop = route.last_stop() + 1
+  while stop < @end() {
+    invariant route.last_stop() < stop and @are_floors(floors, count)
+    invariant @are_routes(best, count) and improves(best, old best, count)
+    invariant identical(best[@end()], (old best)[@end()])
     invariant every tried in 0..stop { @has_tried(best, route, tried) }
+    decreases max(@cuts.size + 1 - stop, 0)
 
-    @extend(edit best, route, stop)
+    spec before = best
+    @extend(edit best, edit floors, route, stop)
+    proof stays_tried(self, best, before, count)
+
+    // This skips every stop that's now known to be out of reach.
+    if floors[stop] is some(floor) and floor.price is none {
+      proof floor_applies(self, floor, count, route.last_stop())
+      stop = floor.latest
+    }
+
+    stop += 1
   }
 }
 
 fn Route.last_stop(self) -> Size { @stops.last() else 0 }
 
-// Returns the first cut that's too far for a message from this stop to hold the essential text, or
-// else the end. Every later cut is too far as well.
-fn Job.out_of_reach(self, start: Size) -> Size {
-  proved require @is_in_order() and start <= @cuts.size
-  claim start < result <= @cuts.size + 1
-  claim every stop in result..=@cuts.size {
-    every message: Adapted { not @fits(start, stop, message) }
-  }
-
-  within_reach =
-    (@cuts.size - start).partition_point(skipped => not @is_too_far(start, start + 1 + skipped))
-  first = start + 1 + within_reach
-  proof if first <= @cuts.size { overfull_stays_overfull(self, start, first) }
-  first
-}
-
-fn Job.is_too_far(self, start: Size, stop: Size) -> Bool {
-  claim if result and @is_in_order() and start < stop <= @cuts.size {
-    cannot_hold(@receiver, protected_text(@stretch(start, stop)).size)
-  }
-
-  (from, to) = (address(@cuts, start), address(@cuts, stop))
-  stretch = between(@record, from, to)
-  proof cut_tree_is_alike(stretch, false, CutDepths.between(from, to))
-  proof plain_keeps_text(@stretch(start, stop))
-  is_overfull(stretch, @receiver)
-}
-
 // Adds a message that ends at this stop, and keeps the longer route if it's the best so far.
-fn Job.extend(self, edit best: List<Route?>, route: Route, stop: Size) {
+fn Job.extend(self, edit best: List<Route?>, edit floors: Floors, route: Route, stop: Size) {
   spec count = route.stops.size + 1
 
   proved require @can_extend(best, route) and route.last_stop() < stop <= @cuts.size + 1
+  proved require @are_floors(floors, count)
+  claim @are_floors(floors, count)
   claim @are_routes(best, count) and improves(best, old best, count)
   claim @has_tried(best, route, stop)
   claim stop == @end() or identical(best[@end()], (old best)[@end()])
+  claim if floors[stop] is some(floor) { floor.holds_for(route.last_stop(), stop) }
 
+  floors[stop] = known_floor(floors, route.last_stop(), stop)
   spent = route.price.plus(Price { cost: @cost_at(stop) })
   below = price_to_beat(best, stop, route.stops.size + 1).map(rival => rival.minus(spent))
   if below is some(left) and left <= Price {} { return }
 
-  (from, to) = (address(@cuts, route.last_stop()), address(@cuts, stop))
-  stretch = between(@record, from, to)
-  reserved = @reserved(route.stops.size + 1, route.last_stop(), stop)
-  attempt = fit(stretch, CutDepths.between(from, to), @receiver, @substitutes, below, reserved)
-  :found(message) = take attempt else return
-  best[stop] = Route {
-    stops: route.stops + [stop],
-    messages: route.messages + [Frozen.of(message.adapted)],
-    price: spent.plus(message.price),
+  if floors[stop] is some(floor) and floor.is_at_least(below) {
+    proof floor_applies(self, floor, count, route.last_stop())
+    return
+  }
+
+  match take @try_message(route.stops.size + 1, route.last_stop(), stop, below) {
+    :refused(floor) => {
+      proof floor_applies(self, floor, count, route.last_stop())
+      floors[stop] = floor
+    }
+    :sent(message) => best[stop] = Route {
+      stops: route.stops + [stop],
+      messages: route.messages + [Frozen.of(message.adapted)],
+      price: spent.plus(message.price),
+    }
   }
 }
 

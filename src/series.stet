@@ -1,6 +1,6 @@
 // A record that's sent as several messages.
 
-part routes, proofs/routes, proofs/series
+part floors, routes, proofs/floors, proofs/routes, proofs/series
 
 import ./account { Loss }
 import ./cuts { Cut, CutCosts, cuts_in }
@@ -73,7 +73,8 @@ pub fn cheapest_series(
   }
 
   cuts = cuts_in(record, costs)
-  job = Job { record, receiver, substitutes, cuts }
+  erasing_costs = search.erasing_costs(substitutes)
+  job = Job { record, receiver, substitutes, cuts, erasing_costs }
   proof allowed_are_spans(record, costs, cuts)
   asked: ProofOnly<Request> = proof_only(request)
   draft = if is_numbered { numbered_draft(job, most, asked) } else { plain_draft(job, most, asked) }
@@ -82,7 +83,7 @@ pub fn cheapest_series(
 }
 
 fn plain_draft(job: Job, most: MessageCount, request: ProofOnly<Request>) -> Series fails NoFit {
-  proved require is_job_for(job, request) and job.is_in_order()
+  proved require is_job_for(job, request) and job.is_ready()
   proved require job.count is none and not request.is_numbered
   claim if succeeds { request.is_met_by(result) }
   claim every other: Series {
@@ -102,7 +103,7 @@ fn plain_draft(job: Job, most: MessageCount, request: ProofOnly<Request>) -> Ser
 // less room, so a later search can only be cheaper by using more messages than the last one could.
 fn numbered_draft(plain: Job, most: MessageCount, request: ProofOnly<Request>) -> Series
     fails NoFit {
-  proved require is_job_for(plain, request) and plain.is_in_order() and request.is_numbered
+  proved require is_job_for(plain, request) and plain.is_ready() and request.is_numbered
   claim if succeeds { request.is_met_by(result) }
   claim every other: Series {
     if request.is_met_by(other) { succeeds and is_as_good_as(result, other, most) }

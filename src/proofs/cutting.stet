@@ -130,17 +130,26 @@ proof fn children_have_text(tree: Tree, count: Int) {
   }
 }
 
-pub proof fn stretch_grows(record: Part, cuts: [Cut], from: Int, near: Int, far: Int) {
-  spec short = stretch_at(record, cuts, from, near)
-  spec long = stretch_at(record, cuts, from, far)
+pub proof fn stretch_grows(
+  record: Part,
+  cuts: [Cut],
+  earlier: Int,
+  from: Int,
+  to: Int,
+  later: Int,
+) {
+  spec short = stretch_at(record, cuts, from, to)
+  spec long = stretch_at(record, cuts, earlier, later)
 
-  require are_spans(given_tree(record, false), cuts), 0 <= from < near <= far <= cuts.size + 1
+  require are_spans(given_tree(record, false), cuts),
+    0 <= earlier <= from < to <= later <= cuts.size + 1
 
   claim protected_text(short).size <= protected_text(long).size
 
-  if near < far {
-    stretch_adds_up(record, cuts, near, far)
-    contents_have_text(short)
-    contents_have_text(long)
-  }
+  if earlier < from { stretch_adds_up(record, cuts, earlier, from) }
+  if to < later { stretch_adds_up(record, cuts, to, later) }
+  stretch_adds_up(record, cuts, from, to)
+  stretch_adds_up(record, cuts, earlier, later)
+  contents_have_text(short)
+  contents_have_text(long)
 }

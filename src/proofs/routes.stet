@@ -12,7 +12,10 @@ import ../stretch { cut_tree_is_alike }
 
 spec fn Job.stretch(self, from: Int, to: Int) -> Tree { stretch_at(@record, @cuts, from, to) }
 
-spec fn Job.is_in_order(self) -> Bool { are_spans(given_tree(@record, false), @cuts) }
+// The cuts are in order, and the costs of erasing are those of these substitutes.
+spec fn Job.is_ready(self) -> Bool {
+  are_spans(given_tree(@record, false), @cuts) and are_erasing_costs(@erasing_costs, @substitutes)
+}
 
 spec fn Job.toll(self, stop: Int) -> Int {
   if @cuts.get(stop - 1) is some(cut) { cut.cost } else { 0 }
@@ -55,7 +58,7 @@ spec fn Job.are_routes(self, best: [Route?], count: Int) -> Bool {
 
 spec fn Job.can_extend(self, best: [Route?], route: Route) -> Bool {
   stop = route.start_of(route.stops.size)
-  @is_in_order()
+  @is_ready()
     and @are_routes(best, route.stops.size + 1)
     and @is_route(route, stop)
     and stop <= @cuts.size
@@ -148,10 +151,7 @@ proof fn stays_tried(job: Job, later: [Route?], earlier: [Route?], count: Int) {
 
 // A trip is covered once every route from the round before has been tried to its stop.
 proof fn round_covers(job: Job, later: [Route?], earlier: [Route?], count: Int, trip: Trip) {
-  require job.is_in_order(),
-    job.are_routes(earlier, count),
-    job.covers_all(earlier, count),
-    count >= 0
+  require job.is_ready(), job.are_routes(earlier, count), job.covers_all(earlier, count), count >= 0
   require improves(later, earlier, count + 1), job.can_make(trip), trip.arrivals.size <= count + 1
   require every known in earlier {
     if known is some(route) { job.has_tried(later, route, trip.last().stop) }
@@ -168,10 +168,7 @@ proof fn round_covers(job: Job, later: [Route?], earlier: [Route?], count: Int, 
 }
 
 proof fn round_covers_all(job: Job, later: [Route?], earlier: [Route?], count: Int) {
-  require job.is_in_order(),
-    job.are_routes(earlier, count),
-    job.covers_all(earlier, count),
-    count >= 0
+  require job.is_ready(), job.are_routes(earlier, count), job.covers_all(earlier, count), count >= 0
   require improves(later, earlier, count + 1), job.has_tried_all(later, earlier, count + 1)
   claim job.covers_all(later, count + 1)
 
@@ -186,7 +183,7 @@ proof fn round_covers_all(job: Job, later: [Route?], earlier: [Route?], count: I
 
 // Once a round has nothing new to try, nor would any later one.
 proof fn stays_covered(job: Job, best: [Route?], count: Int, more: Int) {
-  require job.is_in_order(), job.are_routes(best, count), job.covers_all(best, count), count >= 0
+  require job.is_ready(), job.are_routes(best, count), job.covers_all(best, count), count >= 0
   require job.has_tried_all(best, best, count + 1)
   decreases max(more - count, 0)
   claim job.covers_all(best, more)
@@ -212,7 +209,7 @@ spec fn beats(found: Route?, trip: Trip, most: Int) -> Bool {
 }
 
 proof fn exhausted_is_best(job: Job, best: [Route?], count: Int, most: Int) {
-  require job.is_in_order(), job.are_routes(best, count), job.covers_all(best, count), count >= 0
+  require job.is_ready(), job.are_routes(best, count), job.covers_all(best, count), count >= 0
   require job.has_tried_all(best, best, count + 1), best[best.size - 1] is none or count <= most
   claim job.is_best(best[best.size - 1], most)
 
@@ -228,10 +225,7 @@ proof fn exhausted_is_best(job: Job, best: [Route?], count: Int, most: Int) {
 proof fn last_round_is_best(job: Job, later: [Route?], earlier: [Route?], count: Int, most: Int) {
   spec end = job.cuts.size + 1
 
-  require job.is_in_order(),
-    job.are_routes(earlier, count),
-    job.covers_all(earlier, count),
-    count >= 0
+  require job.is_ready(), job.are_routes(earlier, count), job.covers_all(earlier, count), count >= 0
   require improves(later, earlier, count + 1), later[end] is not none, count + 1 >= most
   require earlier[end] is none or count < most
   require every known in earlier {
@@ -244,23 +238,5 @@ proof fn last_round_is_best(job: Job, later: [Route?], earlier: [Route?], count:
     if job.can_make(trip) and trip.last().stop == end { beats(later[end], trip, most) }
   } by {
     if trip.arrivals.size <= count + 1 { round_covers(job, later, earlier, count, trip) }
-  }
-}
-
-// A stretch with too much essential text can't be sent, and nor can a longer one.
-proof fn overfull_stays_overfull(job: Job, start: Int, first: Int) {
-  require job.is_in_order(), 0 <= start < first <= job.cuts.size
-  require cannot_hold(job.receiver, protected_text(job.stretch(start, first)).size)
-  claim every stop in first..=job.cuts.size {
-    every message: Adapted { not job.fits(start, stop, message) }
-  } by {
-    stretch_grows(job.record, job.cuts, start, first, stop)
-    overfull_never_fits(
-      job.stretch(start, stop),
-      job.receiver,
-      job.substitutes,
-      message.losses,
-      message.record,
-    )
   }
 }
