@@ -47,20 +47,22 @@ data Route { stops: List<Size> = [], messages: List<Frozen<Adapted>> = [], price
 
 // Returns a route to each stop that was reached. The one to the end is the best of those that have
 // at most `most` messages, or else it has the fewest that will do. If there's none, every stop that
-// can be reached has a route.
-fn Job.routes(self, most: Int) -> List<Route?> {
+// can be reached has a route, unless this fails on finding that out early.
+fn Job.routes(self, most: Int) -> List<Route?> fails NoFit {
   spec end = @cuts.size + 1
 
   proved require @is_ready() and most >= 1
-  claim result.size == end + 1 and @is_best(result[end], most)
-  claim @are_routes(result, end)
-  claim is_near_limit(result, most) or every more: Int {
-    if more >= most { @is_best(result[end], more) }
+  claim if fails { @is_hopeless() }
+  claim if succeeds { @are_routes(result, end) and @is_best(result[end], most) }
+  claim if succeeds and not is_near_limit(result, most) {
+    every more: Int {
+      if more >= most { @is_best(result[end], more) }
+    }
   }
 
   var best = List<Route?>.filled(@end() + 1, none)
   best[0] = Route {}
-  var floors = Floors.filled(@end() + 1, none), sent: Size = 0
+  var floors = Floors.filled(@end() + 1, none), sent: Size = 0, tried = 0
   loop {
     invariant @are_routes(best, sent)
       and @covers_all(best, sent)
@@ -96,6 +98,12 @@ fn Job.routes(self, most: Int) -> List<Route?> {
       proof last_round_is_best(self, best, earlier, sent, most)
       return best
     }
+
+    // To try more routes than there are stops, the search must be finding cheaper ways to stops
+    // that it has already reached. That's wasted if the end can't be reached, so it checks, once.
+    is_time_to_check = best[@end()] is none and tried <= @end() < tried + newest.size
+    if is_time_to_check and @dead_end() is some(fault) { fail fault }
+    tried += newest.size
 
     spec finished = best
     for at, route in newest {

@@ -1,6 +1,6 @@
 // A record that's sent as several messages.
 
-part floors, routes, proofs/floors, proofs/routes, proofs/series
+part dead_ends, floors, routes, proofs/dead_ends, proofs/floors, proofs/routes, proofs/series
 
 import ./account { Loss }
 import ./cuts { Cut, CutCosts, cuts_in }
@@ -90,6 +90,7 @@ fn plain_draft(job: Job, most: MessageCount, request: ProofOnly<Request>) -> Ser
     if request.is_met_by(other) { succeeds and is_as_good_as(result, other, most) }
   }
 
+  proof if job.is_hopeless() { best_beats_drafts(job, request, none, most) }
   routes = job.routes(most)
   proof best_beats_drafts(job, request, routes[job.end()], most)
   route = routes[job.end()] else fail blame_rest(job, routes)
@@ -128,16 +129,17 @@ fn numbered_draft(plain: Job, most: MessageCount, request: ProofOnly<Request>) -
     decreases max(plain.cuts.size + 3 - count, 0)
 
     job = Job { ..plain, count }
-    routes = job.routes(min(most, count))
-    proof best_beats_drafts(job, request, routes[job.end()], min(most, count))
-    proof if not is_near_limit(routes, min(most, count)) {
-      best_beats_drafts(job, request, routes[job.end()], most)
-    }
-
     prove every other: Series {
       if other.messages.size > searched { job.weighs(request, other) }
     } by {
       digits_rise(searched + 1, other.messages.size)
+    }
+
+    proof if job.is_hopeless() { best_beats_drafts(job, request, none, most) }
+    routes = job.routes(min(most, count)) catch fault { return best else fail fault }
+    proof best_beats_drafts(job, request, routes[job.end()], min(most, count))
+    proof if not is_near_limit(routes, min(most, count)) {
+      best_beats_drafts(job, request, routes[job.end()], most)
     }
 
     route = routes[job.end()] else return best else fail blame_rest(job, routes)
@@ -187,16 +189,4 @@ fn relocated(message: Adapted, from: [Size]) -> Adapted {
 
   losses = message.losses.map(loss => Loss { ..loss, path: original_path(from, loss.path) })
   Adapted { ..message, losses }
-}
-
-// Finds the part at fault in what's left after the latest stop that can be reached. It's judged
-// with the number that a message from there to the next stop would have.
-fn blame_rest(job: Job, routes: [Route?]) -> NoFit {
-  stop = routes.find_last_where(route => route is not none) else 0
-  sent = routes[stop]?.stops.size else 0
-  reserved = job.reserved(sent + 1, stop, stop + 1)
-  from = address(job.cuts, stop)
-  rest = between(job.record, from, [])
-  fault = search.blame(rest, CutDepths.between(from, []), job.receiver, job.substitutes, reserved)
-  NoFit { ..fault, path: original_path(from, fault.path) }
 }

@@ -182,3 +182,11 @@ test "a number isn't text that stands for a wordless part" {
   mms.kinds["image"] = Support {}
   expect records(send(record, mms, more: more))[1] == Part { ..code, text: "(2/2) " }
 }
+
+test "the fault is judged after the cheapest way there, though drops would give a shorter number" {
+  texts: List<Part> = [text("Hello"), text("Good morning")]
+  more = [Substitute.drop("text", cost: 9), Substitute.unwrap("section", cost: 1)]
+  (count, culprit) = each((8, 1), (9, 0))
+  record = message(List.filled(count, text("Hey!")) + [Part.of("section", texts).essential()])
+  expect send(record, sms(11), more: more) fails NoFit { path, .. } and path == [count, culprit]
+}
