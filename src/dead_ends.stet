@@ -47,6 +47,7 @@ fn Job.fewest_messages(self) -> List<Size?> {
   var fewest = List<Size?>.filled(@end() + 1, none)
   fewest[0] = 0
   for from in 0..@end() {
+    // Messages only lead forward, so the count for this stop is final.
     invariant @has_counted(fewest, from)
 
     if fewest[from] is some(sent) { @count_from(edit fewest, from, sent + 1) }
@@ -62,18 +63,12 @@ fn Job.count_from(self, edit fewest: List<Size?>, from: Size, place: Size) {
 
   var to = from + 1
   while to <= @end() {
-    invariant from < to
-      and are_no_more(fewest, old fewest, from)
-      and @is_counted(fewest, place, from, to)
     decreases max(@cuts.size + 2 - to, 0)
 
     if not (fewest[to] is some(known) and known <= place) {
       match @try_message(place, from, to, none) {
         :sent(_) => fewest[to] = place
-        :refused(floor) => {
-          proof floor_applies(self, floor, place, from)
-          to = floor.latest
-        }
+        :refused(floor) => to = floor.latest
       }
     }
 

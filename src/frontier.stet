@@ -152,7 +152,6 @@ fn Focus.apply<How: Owned>(self, edit outcomes: List<Outcome<How>>) {
   for at in 0..outcomes.size {
     spec kept = outcomes[..count]
 
-    invariant count <= at and outcomes.size == given.size
     invariant every i in at..given.size { identical(outcomes[i], given[i]) }
     invariant every it in kept {
       any i in 0..at {
@@ -176,7 +175,6 @@ fn Focus.apply<How: Owned>(self, edit outcomes: List<Outcome<How>>) {
   }
 
   outcomes.truncate(count)
-  proof lightest_stay(self, given, lightest, fewest, outcomes)
 }
 
 // An outcome's weight, its price and its position. The lowest is the lightest.

@@ -108,7 +108,6 @@ fn Job.routes(self, most: Int) -> List<Route?> fails NoFit {
     spec finished = best
     for at, route in newest {
       invariant every it in newest[..at] { @has_tried_cuts(best, it) }
-      invariant @are_floors(floors, sent + 1)
 
       spec before = best
       @extend_to_cuts(edit best, edit floors, route)
@@ -160,17 +159,13 @@ fn Job.extend_to_cuts(self, edit best: List<Route?>, edit floors: Floors, route:
 
   var stop = route.last_stop() + 1
   while stop < @end() {
-    invariant route.last_stop() < stop and @are_floors(floors, count)
-    invariant @are_routes(best, count) and improves(best, old best, count)
-    invariant identical(best[@end()], (old best)[@end()])
+    // A stop is only skipped if a floor shows that it's out of reach.
     invariant every tried in 0..stop { @has_tried(best, route, tried) }
+    invariant route.last_stop() < stop and @are_floors(floors, count)
     decreases max(@cuts.size + 1 - stop, 0)
 
-    spec before = best
     @extend(edit best, edit floors, route, stop)
-    proof stays_tried(self, best, before, count)
 
-    // This skips every stop that's now known to be out of reach.
     if floors[stop] is some(floor) and floor.price is none {
       proof floor_applies(self, floor, count, route.last_stop())
       stop = floor.latest

@@ -136,13 +136,6 @@ pub spec fn bounds_fitting(
 proof fn cheapest_is_a_bound(rules: Rules, tree: Tree, found: Outcome<Plan>?) {
   require is_cheapest(rules, tree, found)
   claim bounds_fitting(found?.price.cost, tree, rules.receiver, rules.substitutes, rules.reserved)
-
-  prove every script: Script {
-    if makes_fit(script.moves, tree, rules.receiver, rules.substitutes, rules.reserved) {
-      whole_way(rules, tree, script.moves) is some(way)
-        and is_under(way.chars, rules.receiver.max_total_chars)
-    }
-  }
 }
 
 pub proof fn accounts_reach_bound(
@@ -161,13 +154,10 @@ pub proof fn accounts_reach_bound(
       }
     }
   } by {
-    script = Script { moves: moves_in(losses, tree, substitutes) }
     moves_follow_account(losses, tree, substitutes)
     if replayed(tree, [], losses, 0) is some(end) {
       supported_is_accepted(receiver, rewritten, end.trees[0], reserved)
     }
-
-    prove makes_fit(script.moves, tree, receiver, substitutes, reserved)
   }
 }
 

@@ -149,7 +149,6 @@ pub proof fn stretch_grows(
   if earlier < from { stretch_adds_up(record, cuts, earlier, from) }
   if to < later { stretch_adds_up(record, cuts, to, later) }
   stretch_adds_up(record, cuts, from, to)
-  stretch_adds_up(record, cuts, earlier, later)
   contents_have_text(short)
   contents_have_text(long)
 }

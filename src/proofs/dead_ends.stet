@@ -43,10 +43,7 @@ proof fn trip_is_counted(job: Job, fewest: [Size?], trip: Trip) {
   if trip.arrivals.size > 0 {
     from = trip.without_last().last().stop
     trip_is_counted(job, fewest, trip.without_last())
-    if fewest[from] is some(sent) {
-      digits_rise(sent + 1, trip.arrivals.size)
-      prove not job.bounds_sending(none, sent + 1, from, trip.last().stop)
-    }
+    if fewest[from] is some(sent) { digits_rise(sent + 1, trip.arrivals.size) }
   }
 }
 

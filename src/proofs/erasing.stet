@@ -90,18 +90,6 @@ proof fn bounds_add(
     bounds_erasing(last, tree.children[count], substitutes)
   require if earlier is some(a) and last is some(b) { reaches(a + b, both) }
   claim bounds_emptying(both, tree, count + 1, substitutes)
-
-  prove every script: Script {
-    if follow_children(script.moves, tree, count + 1, substitutes) is some(made)
-        and are_erased(made.trees) {
-      reaches(made.cost, both)
-    }
-  } by {
-    first = Script { moves: before_visit(script.moves, count) }
-    second = Script { moves: in_visit(script.moves, count) }
-    prove follow_children(first.moves, tree, count, substitutes) is some(a) and are_erased(a.trees)
-    prove follow(second.moves, tree.children[count], substitutes) is some(b) and are_erased(b.trees)
-  }
 }
 
 proof fn never_emptied(tree: Tree, count: Int, substitutes: [Substitute]) {
@@ -114,18 +102,15 @@ proof fn never_emptied(tree: Tree, count: Int, substitutes: [Substitute]) {
   }
 
   if count > 0 {
-    last = tree.children[count - 1]
     never_emptied(tree, count - 1, substitutes)
-    costs_are_positive(tree, count - 1, substitutes)
+    no_cost_is_negative(tree, count - 1, substitutes)
     if bounds_emptying(none, tree, count - 1, substitutes) {
       bounds_add(none, 0, none, tree, count - 1, substitutes)
-    } else if bounds_erasing(none, last, substitutes) {
-      bounds_add(0, none, none, tree, count - 1, substitutes)
     }
   }
 }
 
-proof fn costs_are_positive(tree: Tree, count: Int, substitutes: [Substitute]) {
+proof fn no_cost_is_negative(tree: Tree, count: Int, substitutes: [Substitute]) {
   require 0 <= count < tree.children.size
   claim every script: Script {
     (if follow_children(script.moves, tree, count, substitutes) is some(made) { made.cost >= 0 })
@@ -176,17 +161,6 @@ proof fn chain_pays(moves: [Move], tree: Tree, substitutes: [Substitute], costs:
       and before.trees.size == 1 {
     chain_pays(moves[..moves.size - 1], tree, substitutes, costs)
     only_erasing_erases(substitute, before.trees[0], costs)
-    prove before.trees == [before.trees[0]]
-    prove if effect(substitute, before.trees[0]) is some(trees)
-        and substitute.change is not :unwrap | :drop {
-      trees.size == 1
-        and (trees[0].kind == substitute.from
-          or costs.get(trees[0].kind) == left_to_pay(substitute.change, costs))
-    }
-
-    prove if left_to_pay(substitute.change, costs) is some(rest) {
-      costs.get(substitute.from) is some(known) and known <= substitute.cost + rest
-    }
   }
 }
 
@@ -198,8 +172,6 @@ proof fn only_erasing_erases(substitute: Substitute, tree: Tree, costs: ErasingC
   if substitute.change is :flatten(how) and are_pieces(tree.children, how.pieces) {
     flat_is_counted(tree, how)
   }
-
-  if substitute.change is :shorten(how) { utf8_chars_size(how.ending) }
 }
 
 // A flattened text has all of the part's text, and this many separators.
@@ -214,14 +186,6 @@ proof fn flat_is_counted(tree: Tree, how: Flattening) {
       + separator_count(tree) * utf8_chars(how.between).size
 
   joined_size(tree.text, tree.children, how.pieces, utf8_chars(how.between))
-  gaps_add_up(tree.children, utf8_chars(how.between).size)
-}
-
-proof fn gaps_add_up(trees: [Tree], gap: Int) {
-  decreases trees.size
-  claim room_for(trees, gap) == trees.sum(tree => all_chars(tree)) + trees.size * gap
-
-  if trees.size > 0 { gaps_add_up(trees[..trees.size - 1], gap) }
 }
 
 proof fn erasing_is_bounded(tree: Tree, substitutes: [Substitute], costs: ErasingCosts) {

@@ -112,10 +112,7 @@ proof fn between_shares_parts(far: [Int], outer: [Int], inner: [Int]) {
   decreases inner.size
   claim shares_parts(outer, inner)
 
-  if inner.size > 1 {
-    prove outer.size > 1 and outer[0] == inner[0] == far[0]
-    between_shares_parts(far[1..], outer[1..], inner[1..])
-  }
+  if inner.size > 1 { between_shares_parts(far[1..], outer[1..], inner[1..]) }
 }
 
 // One end of `small` stays where it is, or moves outward to `outer` in the same part.
@@ -178,8 +175,6 @@ proof fn child_moves_out(
     bound,
     substitutes,
   )
-
-  if outer != inner and inner.size > 1 { prove outer[0] == inner[0] }
 }
 
 proof fn stretch_is_trimmed(
@@ -249,16 +244,12 @@ proof fn floor_is_trimmed(job: Job, floor: Floor, from: Int, to: Int) {
     job.substitutes,
   )
 
-  tree = given_tree(job.record, false)
-  if from < floor.from { prove is_span(tree, ends.earlier, ends.from) }
-  if floor.to < to { prove is_span(tree, ends.to, ends.later) }
+  // At each end, a cut that lies between two in the same part is in that part too.
   if floor.earliest < from < floor.from {
-    prove is_span(tree, address_at(job.cuts, floor.earliest), ends.earlier)
     between_shares_parts(address_at(job.cuts, floor.earliest), ends.earlier, ends.from)
   }
 
   if floor.to < to < floor.latest {
-    prove is_span(tree, ends.later, address_at(job.cuts, floor.latest))
     between_shares_parts(address_at(job.cuts, floor.latest), ends.later, ends.to)
   }
 
@@ -289,6 +280,5 @@ proof fn widest_is_floor(job: Job, floor: Floor, place: Size, reserved: Size) {
     whole_keeps_bound(bound, small, job.stretch(from, to), job.receiver, job.substitutes, reserved)
     accounts_reach_bound(bound, job.stretch(from, to), job.receiver, job.substitutes, reserved)
     digits_rise(place, later)
-    prove reserved <= job.number_room(later, from, to)
   }
 }

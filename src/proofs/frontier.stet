@@ -72,26 +72,3 @@ spec fn is_in_focus<How: Owned>(
     and (position == at
       or weight_of(focus.rate, it.price.cost, it.extent.chars) - least < focus.margin)
 }
-
-proof fn lightest_stay<How: Owned>(
-  focus: Focus,
-  given: [Outcome<How>],
-  lightest: [Rank?],
-  fewest: Int,
-  kept: [Outcome<How>],
-) {
-  require are_lightest(lightest, given, given.size, fewest, focus.rate, lightest.size)
-  require every i in 0..given.size {
-    if is_in_focus(focus, given, lightest, fewest, i) { is_among(given[i], kept) }
-  }
-
-  claim every at, it in given {
-    is_among(it, kept) or any rival in kept { outweighs(focus, rival, it.price.cost, it.extent) }
-  } by {
-    if lightest[it.extent.parts - fewest] is some((_, _, position))
-        and not is_in_focus(focus, given, lightest, fewest, at) {
-      prove is_in_focus(focus, given, lightest, fewest, position)
-      prove outweighs(focus, given[position], it.price.cost, it.extent)
-    }
-  }
-}

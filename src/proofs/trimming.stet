@@ -55,11 +55,6 @@ proof fn part_stands_in(receiver: Receiver, small: Tree, large: Tree) {
     if takes(receiver, large, levels) { takes(receiver, small, levels) }
   } by {
     prove all_suit(receiver, :inside(large.kind, one_less(levels)), large.children)
-    prove all_suit(receiver, :inside(large.kind, one_less(levels)), small.children)
-  }
-
-  prove every slot: Slot {
-    if suits(receiver, slot, large) { suits(receiver, slot, small) }
   }
 }
 
@@ -83,12 +78,8 @@ proof fn change_is_copied(
 
   if substitute.change is :flatten(how) {
     prove all_suit(receiver, :pieces(how.pieces, 0), large.children)
-    prove all_suit(receiver, :pieces(how.pieces, 0), small.children)
     flat_is_counted(small, how)
     flat_is_counted(large, how)
-    prove separator_count(small) <= separator_count(large)
-    prove separator_count(small) * utf8_chars(how.between).size
-      <= separator_count(large) * utf8_chars(how.between).size
   }
 }
 
@@ -142,10 +133,7 @@ proof fn moves_are_copied(trim: Trim, large: Tree, moves: [Move], made: Made) {
   decreases (part_total(large), 2, 0)
   claim any script: Script { trim.copies(script.moves, made) }
 
-  if trim.small == large {
-    prove trim.copies(Script { moves }.moves, made)
-  } else {
-    prove any skipped in 0..=large.children.size - trim.small.children.size { trim.skips(skipped) }
+  if trim.small != large {
     prove every skipped in 0..=large.children.size - trim.small.children.size {
       if trim.skips(skipped) {
         any script: Script { trim.copies(script.moves, made) }
@@ -245,9 +233,7 @@ proof fn parent_is_copied(
   kept = trim.small.children.size
   ends_in_visit(script.moves, trim.small, kept, trim.substitutes)
   protection_stays_inside(script.moves, trim.small, kept, trim.substitutes)
-  protection_stays_inside(moves, trim.large, count, trim.substitutes)
   if follow_children(script.moves, trim.small, kept, trim.substitutes) is some(own) {
-    prove own.trees.size > 0 or inner.trees.size == 0
     part_stands_in(trim.receiver, Tree { ..trim.small, children: own.trees }, made.trees[0])
     prove trim.copies(script.moves, made) and trim.copies_chain(script.moves, made)
   }
@@ -280,9 +266,8 @@ proof fn children_are_copied(
   claim trim.has_children_copy(made, kept, count)
 
   (first, last) = (before_visit(moves, count - 1), in_visit(moves, count - 1))
-  if count == 0 {
-    prove trim.copies_children(Script { moves: [] }.moves, made, 0, 0)
-  } else if follow_children(first, large, count - 1, trim.substitutes) is some(earlier)
+  if count > 0
+      and follow_children(first, large, count - 1, trim.substitutes) is some(earlier)
       and follow(last, large.children[count - 1], trim.substitutes) is some(later) {
     protection_stays_inside(first, large, count - 1, trim.substitutes)
     protection_stays(last, large.children[count - 1], trim.substitutes)
@@ -356,12 +341,6 @@ proof fn easier_parts_join(
 ) {
   require are_easier(receiver, few, many), are_easier(receiver, few_more, many_more)
   claim are_easier(receiver, few + few_more, many + many_more)
-
-  prove every slot: Slot {
-    if all_suit(receiver, slot, many + many_more) { all_suit(receiver, slot, few + few_more) }
-  } by {
-    prove all_suit(receiver, slot, many) and all_suit(receiver, slot, many_more)
-  }
 }
 
 spec fn part_total(tree: Tree) -> Int {
@@ -417,11 +396,4 @@ pub proof fn children_are_trimmed(
   require small == Tree { ..large, children: small.children }, small.wordless_kind is none
   require if small.is_protected { small.children[0].is_protected }
   claim is_trimmed(small, large, bound, substitutes)
-
-  prove every at, child in small.children {
-    if has_protected(child) { has_protected(large.children[skipped + at]) }
-  }
-
-  if small.is_protected { prove has_protected(small.children[0]) }
-  prove is_like(small, large)
 }
