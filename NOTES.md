@@ -1,7 +1,7 @@
 # Notes
 
 ## Open questions about the spec
-None.
+- Should a result that ties in cost, losses and removals be the same one in every version? Today it's whichever the search meets first, so a change to the search can swap it for another that's just as good. To fix the choice would take a rule that ranks all such results.
 
 ## Rules that must always hold
 1. A receiver is never handed a kind, a nesting or a size that it doesn't support.

@@ -176,7 +176,7 @@ These times are from an optimized build of test/large.stet.
 | 100,000 parts, where no limit on size gets in the way | 0.15 s |
 | 100,000 wordless parts, each given text and then flattened together | 0.3 s |
 | 10,000 parts, cut down to 4,000 characters | 0.2 s |
-| 1,000 parts of varied lengths and costs, cut down to 100 parts and 1,200 characters | 0.2 s |
+| 1,000 parts of varied lengths and costs, cut down to 100 parts and 1,200 characters | 0.05 s |
 
 The search ignores each limit until an answer breaks it, and then starts again. So a limit that's never reached doesn't slow it, which test/generous.stet checks, and each limit that's only broken by meeting another costs one more search.
 
@@ -184,7 +184,7 @@ Meeting a limit exactly is a knapsack problem, so a large limit that is in the w
 
 | Record | Time | Memory |
 |-|-|-|
-| The same 1,000 varied parts, cut down to 250 parts and 3,000 characters | 50 s | under 0.1 GB |
+| The same 1,000 varied parts, cut down to 250 parts and 3,000 characters | 6 s | under 0.1 GB |
 | 10,000 parts, cut down to 9,999 | 12 s | 2.3 GB |
 | 10,000 varied parts that could also be flattened, cut down to 4,000 characters | 3 s | 0.2 GB |
 | 3,000 of those, cut down to 90,000 characters | 9 s | 1.3 GB |
@@ -192,33 +192,44 @@ Meeting a limit exactly is a knapsack problem, so a large limit that is in the w
 
 Somewhere between 50,000 and 100,000 levels of nesting, the stack overflows, which panics. So for a record from outside, limit its size and depth where you parse it, or call `adapt` inside `tasks.isolated` with limits on time and memory.
 
-`adapt_series` may adapt the stretch between every two allowed cuts, and do so again for each further message. It skips a stretch that's already too dear to win, or has more essential text than a message can hold. These times are from test/long.stet. The SMS takes 160 characters, and the chat takes 50 paragraphs, which stay whole and may be dropped.
+`adapt_series` may adapt the stretch between every two allowed cuts, and do so again for each further message. But once a stretch is too dear to win, or doesn't fit, it skips the longer ones that can do no better. These times are from test/long.stet and test/many_cuts.stet. The SMS takes 160 characters, and the mail has no limits. Unless a row says otherwise, the chat takes 50 paragraphs, which stay whole and may be dropped.
 
 | Record | Messages | Time |
 |-|-|-|
-| An essential text of 1,500 characters, to SMS | 10 | 0.01 s |
-| The same, in words of one letter | 10 | 0.1 s |
-| An essential text of 15,000 characters, to SMS | 94 | 0.15 s |
+| An essential text of 15,000 characters, to SMS | 94 | 0.02 s |
+| The same, numbered | 100 | 0.03 s |
+| One of 40,000 characters, to SMS | 250 | 0.06 s |
+| The same, to a chat that takes one text of 2,000 | 20 | 0.06 s |
+| 60 headings to rename and 60 paragraphs that may be cut between their 40 words, to mail | 1 | 0.15 s |
+| An unsupported video among 100 such paragraphs, to mail | `NoFit` | 0.04 s |
+| 100 mixed blocks, such as lists, sections and images, to mail | 1 | 0.2 to 0.8 s |
+| A video among those, to mail, or where limits call for cuts or drops too | `NoFit` | up to 3 s |
 | 100 paragraphs that the chat supports | 2 | 0.02 s |
-| 100 that each have to be renamed | 2 | 0.3 s |
-| 100 that each have three children to flatten | 2 | 0.6 s |
-| The text of 1,500 characters, numbered | 10 | 0.02 s |
-| The text of 15,000 characters, numbered | 100 | 0.4 s |
-| The 100 paragraphs that have to be renamed, numbered | 2 | 0.3 s |
+| 100 that each have to be renamed, numbered or not | 2 | 0.2 s |
+| 100 that each have three children to flatten | 2 | 0.5 s |
 
 A number's length depends on the count, so a numbered series may take one search for each digit that the count could have.
 
-Larger jobs stay exact, but soon get slow, above all if many parts may be dropped or cut between words. So only list the kinds that you need to cut. These were measured by hand.
+**Some series are still slow,** though they stay exact:
+- Those where a limit is in the way, and many parts could be either dropped or sent in a further message. Allowing fewer messages helps.
+- Those with many hundreds of parts that each need a substitute, even if no cut helps. The time grows with about the cube of their number. It helps to list only the kinds that you need to cut.
+- Those with tens of thousands of places to cut, which take memory too.
+
+These were measured by hand.
 
 | Record | Messages | Time | Memory |
 |-|-|-|-|
-| An essential text of 150,000 characters, to SMS | 938 | 6 s | 0.5 GB |
-| One of 140,000 characters, numbered | 934 | 17 s | 0.5 GB |
 | 200 paragraphs that the chat supports | 4 | 5 s | under 0.1 GB |
-| 200 that each have to be renamed | 4 | 10 s | under 0.1 GB |
+| 200 that each have to be renamed | 4 | 7 s | under 0.1 GB |
 | 300 of those | 6 | 50 s | under 0.1 GB |
-| 100 of those, of varied lengths, where the chat also takes only 2,000 characters | 5 | 6 s | under 0.1 GB |
-| 100 of those, which may also be cut between their 16 words | 2 | 56 s | under 0.1 GB |
+| 100 of those, of varied lengths, where the chat also takes only 2,000 characters | 6 | 3 s | under 0.1 GB |
+| 100 of those, which may also be cut between their 16 words | 2 | 1 s | under 0.1 GB |
+| 100 paragraphs of 40 words that may be cut or dropped, to SMS | 133 | 70 s | under 0.1 GB |
+| The same, with five messages allowed | 4 | 5 s | under 0.1 GB |
+| 60 headings and 60 paragraphs of five runs that may be cut or dropped, to mail | 1 | 3 s | 0.1 GB |
+| 300 headings and 300 paragraphs of 40 words, to mail | 1 | 6 s | 1.2 GB |
+| An essential text of 150,000 characters, to SMS | 938 | 1 s | 0.5 GB |
+| One of 140,000 characters, numbered | 934 | 2 s | 0.5 GB |
 
 ## What's proved
 For `adapt`, with every record, receiver and list of substitutes:
