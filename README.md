@@ -64,12 +64,14 @@ A part's children are adapted first, and then the part itself goes through a cha
 | `Substitute.` | What happens to a part of the kind `from` |
 |-|-|
 | `rename(from, to, cost)` | It becomes another kind, and keeps its text and children. |
-| `flatten(from, to, cost, before, between, after, pieces)` | It becomes another kind with only text: its own, if any, and then each child's, separated by `between` and enclosed in `before` and `after`. Each child first has to become a childless part of the kind `pieces`, which is `to` by default. |
+| `flatten(from, to, cost, before, between, after, pieces)` | It becomes another kind with only text: its own, if any, and then each child's, separated by `between` and enclosed in `before` and `after`. A child with no text still gets its separator. Each child first has to become a childless part of the kind `pieces`, which is `to` by default. |
 | `unwrap(from, cost)` | Its children take its place. It must have no text of its own. |
 | `shorten(from, keep, cost, ending)` | Its text is cut to `keep` characters and then `ending` ("…" by default), if that's shorter. |
 | `drop(from, cost)` | It's left out with all that's inside it, for this one cost. |
 
 Chains can end in a drop: if a table can become text and text can be dropped, then so can a table.
+
+A part that isn't essential may have its own text shortened even if it has an essential child, and that can change the child's sense. A message that says "Whatever you do, never" before the essential text "open the valve" may arrive as "Whatever… open the valve". Mark the message essential to prevent that.
 
 ## Wordless parts
 A part is *wordless* if, in the record that's given, it's marked essential itself, and has no text and no children, like a QR code with no description. Its kind is all that it says, so it has to reach the result in one of two ways:
