@@ -123,6 +123,8 @@ total cost 7
 
 **A cut** falls between two neighboring children, or between two words of a part that has no children. Only spaces, tabs, carriage returns and line feeds separate words. They stay with the earlier word, or with the first word if they come before it, and count in its message's length. A cut passes through its part and every part around it. All of those must be of kinds that may be cut, and it costs the sum of their costs.
 
+So some text can't be cut. That's true of text with no separators, such as a web address or a sentence in Chinese, and of the own text of a part that has children. A word also needs room for the separators after it: "Unacknowledged alarm" can go in messages of 15 characters, but not of 14.
+
 **Each message** is the stretch between two cuts, or a cut and an end, adapted as a record of its own. The receiver's limits apply to each alone. A part that's cut leaves a *piece* on each side, with its kind and its essential mark. If it has children, only the first piece has its own text. Each piece pays for its own chain, which never ends in a drop, though uncut parts inside it may be dropped. Every piece of a text has a word in it, but a message can still be empty if its parts were empty or were dropped.
 
 **The lowest total** of cuts and substitutes wins. Ties go to fewer messages, then to fewer losses and then fewer removals over all the messages, then to the latest first cut, the latest second cut, and so on. An answer of one message is just what `adapt` returns.
@@ -133,6 +135,8 @@ The result has the `messages`, each with its `record` and `losses`, the `cuts` a
 |-|-|
 | `TooManyMessages` | The record would only fit in more messages than are allowed. `needed` is the fewest that would do. |
 | `NoFit` | No number would do. The part at fault is found as above, in what's left after the latest cut up to which the record can be sent. |
+
+What's left is judged as a single message, so in a series, `NoFit` may not name the part that you need to change. It can name a container that a cut would deal with, or a part that would have been dropped if the part around it weren't cut.
 
 ## Numbered messages
 Messages can arrive out of order, or not at all. Pass `numbered: true` to `adapt_series`, and each one starts with its place and the count.
