@@ -1,6 +1,4 @@
-fn text(words: Str) -> Part { Part.leaf("text", words) }
-
-fn message(take children: List<Part>) -> Part { Part.of("message", children) }
+import ./tests/samples { mail, message, sms, text }
 
 fn row(cells: [Str]) -> Part { Part.of("row", cells.map(cell => Part.leaf("cell", cell))) }
 
@@ -8,10 +6,6 @@ fn scores() -> Part { Part.of("table", [row(["Ann", "3"]), row(["Bo", "5"])]) }
 
 fn receiver_of(take kinds: List<(Text, Support)>) -> Receiver {
   Receiver { roots: ["message"], kinds: Map.of_pairs(kinds) }
-}
-
-fn plain() -> Receiver {
-  receiver_of([("message", Support { holds: ["text"] }), ("text", Support {})])
 }
 
 fn with_lists() -> Receiver {
@@ -37,7 +31,7 @@ fn account_of(adapted: Adapted) -> List<Text> { adapted.losses.map(loss => "{los
 test "a supported record is unchanged, even if substitutes are free" {
   original = message([text("hi").essential()])
   free = [Substitute.drop("text", cost: 0), Substitute.flatten("text", "text", 0, before: ">")]
-  expect adapt(original, plain(), free) == Adapted { record: original, losses: [] }
+  expect adapt(original, mail(), free) == Adapted { record: original, losses: [] }
 }
 
 test "a table becomes a list where lists are supported" {
@@ -48,7 +42,7 @@ test "a table becomes a list where lists are supported" {
 }
 
 test "a chain takes it on to plain text, and the account goes from the inside out" {
-  adapted = adapt(message([scores()]), plain(), table_substitutes())
+  adapted = adapt(message([scores()]), mail(), table_substitutes())
   expect adapted.record == message([text("- Ann: 3\n- Bo: 5")])
   expect account_of(adapted) == [
     "/0/0: row flattened to item (cost 1)",
@@ -70,10 +64,10 @@ test "a long cheap chain beats a short dear one, and circles do no harm" {
     Substitute.rename("c", to: "text", cost: 1),
   ]
 
-  adapted = adapt(message([Part.leaf("a", "hi")]), plain(), substitutes)
+  adapted = adapt(message([Part.leaf("a", "hi")]), mail(), substitutes)
   expect adapted.record == message([text("hi")])
   expect adapted.cost() == 2 and adapted.losses.size == 3
-  expect adapt(message([Part.leaf("a", "hi")]), plain(), substitutes[1..5]) fails NoFit { .. }
+  expect adapt(message([Part.leaf("a", "hi")]), mail(), substitutes[1..5]) fails NoFit { .. }
 }
 
 test "a container's substitute is chosen by what it does to the children too" {
@@ -98,8 +92,8 @@ test "a container that needs children isn't left empty" {
 test "an essential part takes a dear substitute in place of a cheap drop, or nothing fits" {
   substitutes = [Substitute.drop("image", cost: 1), Substitute.rename("image", "text", cost: 50)]
   original = message([Part.leaf("image", "logo"), Part.leaf("image", "map").essential()])
-  expect adapt(original, plain(), substitutes).record == message([text("map").essential()])
-  expect adapt(original, plain(), substitutes[..1]) fails NoFit { .. }
+  expect adapt(original, mail(), substitutes).record == message([text("map").essential()])
+  expect adapt(original, mail(), substitutes[..1]) fails NoFit { .. }
 }
 
 test "the last parts are dropped from a container that's too full, unless they're essential" {
@@ -122,7 +116,7 @@ test "a limit on the total is met by the cheapest set of losses, and not greedil
   ]
 
   costs = [14, 13, 9, 6, 4, 3].map(most => {
-    adapt(original, Receiver { ..plain(), max_total_chars: most }, substitutes).cost()
+    adapt(original, Receiver { ..mail(), max_total_chars: most }, substitutes).cost()
   })
 
   expect costs == [0, 3, 4, 6, 7, 10]
@@ -135,7 +129,7 @@ test "flattened text is shortened, unless some of it is essential" {
     Substitute.drop("text", cost: 5),
   ]
 
-  short = Receiver { ..plain(), max_total_chars: 6 }
+  short = Receiver { ..mail(), max_total_chars: 6 }
   loose = message([Part.of("box", [text("one"), text("four")])])
   expect adapt(loose, short, substitutes).record == message([text("one f…")])
   strict = message([Part.of("box", [text("one"), text("four").essential()])])
@@ -144,7 +138,7 @@ test "flattened text is shortened, unless some of it is essential" {
 
 test "a part's own text may be shortened, even though it has an essential child" {
   original = Part { ..message([text("keep").essential()]), text: "heading" }
-  short = Receiver { ..plain(), max_total_chars: 7 }
+  short = Receiver { ..mail(), max_total_chars: 7 }
   adapted = adapt(original, short, [Substitute.shorten("message", keep: 2, cost: 1)])
   expect adapted.record == Part { ..original, text: "he…" }
 }
@@ -170,7 +164,7 @@ test "a limit is met even if it's only broken by meeting another" {
 }
 
 test "the whole record is never dropped" {
-  expect adapt(Part.leaf("image", ""), plain(), [Substitute.drop("image", 0)]) fails NoFit { .. }
+  expect adapt(Part.leaf("image", ""), mail(), [Substitute.drop("image", 0)]) fails NoFit { .. }
 }
 
 test "a failure points to the innermost part that has no place" {
@@ -186,7 +180,7 @@ test "a failure doesn't blame a part that could be left out with its container" 
 
 test "a failure points to the container of parts that are only too large together" {
   original = message([text("abc"), text("def")]).essential()
-  short = Receiver { ..plain(), max_total_chars: 5 }
+  short = Receiver { ..mail(), max_total_chars: 5 }
   expect adapt(original, short, [Substitute.drop("text", 1)]) fails NoFit {
     path: [],
     kind: "message",
@@ -215,7 +209,7 @@ test "a failure doesn't blame a child for a substitute that couldn't have helped
 }
 
 test "a failure points to the one part that's too long, even if its container could be flattened" {
-  phone = Receiver { roots: ["text"], kinds: Map.of_pairs([("text", Support { max_chars: 8 })]) }
+  phone = sms(8)
   substitutes = [Substitute.flatten("message", to: "text", cost: 1, before: ">", between: ", ")]
   alone = message([text("hi"), text("12345678")])
   expect adapt(alone, phone, substitutes) fails NoFit { path: [1], kind: "text" }

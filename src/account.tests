@@ -1,4 +1,4 @@
-fn text(words: Str) -> Part { Part.leaf("text", words) }
+import ../tests/samples { text }
 
 fn list() -> Part {
   Part.of("list", [Part.leaf("image", "x"), text("a"), Part.leaf("bold", "b")])

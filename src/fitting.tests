@@ -1,13 +1,10 @@
 import ./receiver { Support }
+import ../tests/samples { sms }
 
 fn section(words: Str) -> Part { Part.of("section", [Part.leaf("video", words)]) }
 
 fn clips() -> Part {
   Part.of("message", [section("a"), section("b"), section("c")])
-}
-
-fn sms() -> Receiver {
-  Receiver { roots: ["text"], kinds: Map.of_pairs([("text", Support {})]) }
 }
 
 fn substitutes() -> List<Substitute> {
@@ -23,7 +20,7 @@ fn Attempt.record(self) -> Part? {
   if self is :found(found) { found.adapted.record } else { none }
 }
 
-fn sent(cuts: CutDepths, target: Receiver = sms()) -> Text? {
+fn sent(cuts: CutDepths, target: Receiver = sms(none)) -> Text? {
   fit(clips(), cuts, target, substitutes()).record()?.text
 }
 
@@ -35,7 +32,7 @@ test "a part that a cut passes through isn't dropped, though its neighbors are" 
 }
 
 test "nor is it dropped at the end of a chain, so it's at fault if it has no other place" {
-  tiny = Receiver { ..sms(), max_total_chars: 1 }
+  tiny = Receiver { ..sms(none), max_total_chars: 1 }
   expect sent(CutDepths { at_end: 2 }, tiny) is none
   expect search.blame(clips(), CutDepths { at_end: 2 }, tiny, substitutes()).path == [2]
 }

@@ -1,10 +1,8 @@
-fn text(words: Str) -> Part { Part.leaf("text", words) }
+import ../tests/samples { message, text }
 
 fn list(title: Str, take items: List<Part>) -> Part {
   Part { kind: "list", text: title, children: items, is_essential: true }
 }
-
-fn message(take children: List<Part>) -> Part { Part.of("message", children) }
 
 fn menu() -> Part {
   message([text("Café au lait"), list("Also", [text("Tea"), text("Oat milk")]), text("Bye")])

@@ -1,4 +1,4 @@
-fn text(words: Str) -> Part { Part.leaf("text", words) }
+import ../tests/samples { text }
 
 fn row() -> Part { Part.of("row", [text("a"), text(""), text("c")]) }
 

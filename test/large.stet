@@ -1,7 +1,8 @@
 // Adapts and times a large record of each shape, for which the lowest cost or the fault is known.
 
-import fallbacks { Part, Receiver, Substitute, Support, adapt }
+import fallbacks { Part, Receiver, Substitute, adapt }
 import ../tests/knapsack { Knapsack }
+import ../tests/samples { mail }
 
 type Shape = unlimited | roomy | tight | flattened | deep | wordless
 
@@ -19,16 +20,10 @@ fn substitutes() -> List<Substitute> {
   ]
 }
 
-fn receiver(max_total_chars: Size?) -> Receiver {
-  Receiver {
-    roots: ["message"],
-    kinds: Map.of_pairs([("message", Support { holds: ["text"] }), ("text", Support {})]),
-    max_total_chars,
-  }
-}
-
 // A record, a limit on its text, and the lowest cost of making it fit.
 data Job { record: Part, limit: Size? = none, cost: Int }
+
+fn Job.receiver(self) -> Receiver { Receiver { ..mail(), max_total_chars: @limit } }
 
 // There are `size` lines, in sections of a hundred. The first is essential, or the cheapest way to
 // fit would be to drop a whole flattened page.
@@ -61,7 +56,7 @@ fn job(shape: Shape, size: Size) -> Job {
 fn is_cheapest(shape: Shape, size: Size) -> Bool {
   work = job(shape, size)
   start = Clock.monotonic()
-  cost = adapt(work.record, receiver(work.limit), substitutes()).cost()
+  cost = adapt(work.record, work.receiver(), substitutes()).cost()
   elapsed = Clock.monotonic() - start
   Console.print("{shape.name} {size}: cost {cost}, expected {work.cost}, in {elapsed}")
   cost == work.cost
@@ -81,7 +76,7 @@ fn blames_last_part(shape: Shape, size: Size) -> Bool {
   work = job(shape, size)
   (record, path) = with_video_last(work.record)
   start = Clock.monotonic()
-  _ = adapt(record, receiver(work.limit), substitutes()) catch e {
+  _ = adapt(record, work.receiver(), substitutes()) catch e {
     Console.print("{shape.name} {size}: no fit, in {Clock.monotonic() - start}")
     return e.path == path
   }

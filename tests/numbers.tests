@@ -4,33 +4,13 @@ import fallbacks {
   CutCosts, MessageCount, NoFit, Part, Receiver, Series, Substitute, Support, TooManyMessages,
   adapt_series,
 }
-
-fn text(words: Str) -> Part { Part.leaf("text", words) }
-
-fn message(take children: List<Part>) -> Part { Part.of("message", children) }
+import ./samples { chat, flattening, message, sms, text }
 
 fn alert() -> Part {
   message([text("Server is down").essential(), text("See the log now").essential()])
 }
 
 fn greetings(count: Size) -> List<Part> { List.filled(count, text("Hi")) }
-
-fn sms(max_chars: Size) -> Receiver {
-  Receiver { roots: ["text"], kinds: Map.of_pairs([("text", Support { max_chars })]) }
-}
-
-// `max_chars` limits the message's own text.
-fn chat(max_children: Size, max_chars: Size? = none) -> Receiver {
-  outermost = Support { holds: ["text"], max_children, max_chars }
-  Receiver {
-    roots: ["message"],
-    kinds: Map.of_pairs([("message", outermost), ("text", Support {})]),
-  }
-}
-
-fn flattening() -> Substitute {
-  Substitute.flatten("message", to: "text", cost: 1, between: " ")
-}
 
 // Uses these substitutes and costs of cutting, on top of the usual ones.
 fn send(
@@ -44,6 +24,13 @@ fn send(
   var costs = CutCosts.of_pairs([("message", 3)])
   for (kind, cost) in cutting { costs[kind] = cost }
   adapt_series(record, receiver, more + [flattening()], costs, most, numbered)
+}
+
+// A chat of one text at a time, with a limit on the message's own text.
+fn with_own_text(max_chars: Size) -> Receiver {
+  var receiver = chat(1)
+  receiver.kinds["message"].max_chars = max_chars
+  receiver
 }
 
 fn records(series: Series) -> List<Part> { series.messages.map(it => it.record) }
@@ -131,9 +118,9 @@ test "a number counts in the total text too" {
 
 test "an outermost part that has no room for a number can only go as one message" {
   record = message(greetings(2))
-  expect said(send(record, chat(1, max_chars: 6))) == (["(1/2) ", "(2/2) "], 3)
-  expect send(record, chat(1, max_chars: 5)) fails NoFit { path: [], kind: "message" }
-  expect said(send(record, chat(1, max_chars: 5), more: [Substitute.drop("text", 9)])) == ([""], 9)
+  expect said(send(record, with_own_text(6))) == (["(1/2) ", "(2/2) "], 3)
+  expect send(record, with_own_text(5)) fails NoFit { path: [], kind: "message" }
+  expect said(send(record, with_own_text(5), more: [Substitute.drop("text", 9)])) == ([""], 9)
 }
 
 fn single(max_total_chars: Size) -> Receiver { Receiver { ..chat(1), max_total_chars } }
@@ -167,8 +154,7 @@ test "ten messages win over nine only by costing less" {
   expect send(record, chat(1), most: 20, more: [Substitute.drop("text", 4)]).messages.size == 10
   expect send(record, chat(1), most: 9, more: [Substitute.drop("text", 4)]).messages.size == 9
   expect send(record, chat(1), most: 20, more: [Substitute.drop("text", 3)]).messages.size == 1
-  expect send(record, chat(1, max_chars: 7), most: 20, more: [Substitute.drop("text", 4)]).cost()
-    == 28
+  expect send(record, with_own_text(7), most: 20, more: [Substitute.drop("text", 4)]).cost() == 28
 }
 
 test "a number isn't text that stands for a wordless part" {

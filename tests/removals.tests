@@ -1,10 +1,7 @@
 // Of two answers with the same cost and as many losses, the one that removes fewer parts wins.
 
 import fallbacks { CutCosts, Part, Receiver, Substitute, Support, adapt, adapt_series }
-
-fn sms(max_chars: Size) -> Receiver {
-  Receiver { roots: ["text"], kinds: Map.of_pairs([("text", Support { max_chars })]) }
-}
+import ./samples { flattening, sms }
 
 // Returns the text that a row of these cells arrives as, and its cost.
 fn sent_row(cells: [Str], removal: Substitute, max_chars: Size) -> (Text, Int) {
@@ -40,7 +37,7 @@ test "a part isn't dropped just to allow a later cut" {
   ])
 
   substitutes = [
-    Substitute.flatten("message", to: "text", cost: 1, between: " "),
+    flattening(),
     Substitute.rename("image", to: "text", cost: 1),
     Substitute.drop("image", cost: 1),
   ]

@@ -4,25 +4,13 @@ import fallbacks {
   Cut, CutCosts, MessageCount, NoFit, Part, Receiver, Series, Substitute, Support, TooManyMessages,
   adapt_series,
 }
-
-fn text(words: Str) -> Part { Part.leaf("text", words) }
-
-fn message(take children: List<Part>) -> Part { Part.of("message", children) }
+import ./samples { flattening, mail, message, sms, text }
 
 fn gate() -> Part { text("Gate B12 closes at 14:05 today").essential() }
 
 fn alert() -> Part { message([gate()]) }
 
-fn sms(max_chars: Size) -> Receiver {
-  Receiver { roots: ["text"], kinds: Map.of_pairs([("text", Support { max_chars })]) }
-}
-
-fn substitutes() -> List<Substitute> {
-  [
-    Substitute.flatten("message", to: "text", cost: 1, between: " "),
-    Substitute.drop("text", cost: 9),
-  ]
-}
+fn substitutes() -> List<Substitute> { [flattening(), Substitute.drop("text", cost: 9)] }
 
 // Uses these substitutes and costs of cutting, on top of the usual ones.
 fn send(
@@ -59,10 +47,7 @@ test "an alert that's too long is cut between words, as late as it can be" {
 }
 
 test "a supported record is unchanged, even if cuts are free" {
-  kinds =
-    Map<Text, Support>.of_pairs([("message", Support { holds: ["text"] }), ("text", Support {})])
-  series =
-    send(alert(), Receiver { roots: ["message"], kinds }, cutting: [("message", 0), ("text", 0)])
+  series = send(alert(), mail(), cutting: [("message", 0), ("text", 0)])
   expect series.messages.map(it => it.record) == [alert()]
   expect series.messages[0].losses.is_empty() and series.cuts.is_empty()
 }
