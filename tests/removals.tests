@@ -1,6 +1,6 @@
 // Of two answers with the same cost and as many losses, the one that removes fewer parts wins.
 
-import fallbacks { CutCosts, Part, Receiver, Substitute, Support, adapt, adapt_series }
+import fallbacks { CutCosts, Part, Substitute, adapt, adapt_series }
 import ./samples { flattening, sms }
 
 // Returns the text that a row of these cells arrives as, and its cost.
