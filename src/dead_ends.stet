@@ -66,7 +66,7 @@ fn Job.count_from(self, edit fewest: List<Size?>, from: Size, place: Size) {
     decreases max(@cuts.size + 2 - to, 0)
 
     if not (fewest[to] is some(known) and known <= place) {
-      match @try_message(place, from, to, none) {
+      match @try_message(place, from, to, :any_price) {
         :sent(_) => fewest[to] = place
         :refused(floor) => to = floor.latest
       }

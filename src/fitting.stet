@@ -25,24 +25,50 @@ pub fn Adapted.cost(self) -> Int {
 // The price is the search's, since an account alone doesn't show which unwrappings are removals.
 pub data Priced { adapted: Adapted, price: Price }
 
-// A search that fails gives a price that no rewriting is below, or none if no rewriting fits.
-pub type Attempt = found(Priced) | failed(Price?)
+// Which rewritings the caller has a use for. One that can't beat a rival isn't worth finding.
+pub type Goal = any_price | below(Price)
+
+// What a search that misses its goal has shown about every rewriting.
+pub type Minimum = at_least(Price) | nothing_fits
+
+// Whether this shows that the goal can't be met.
+pub fn Minimum.rules_out(self, goal: Goal) -> Bool {
+  match self {
+    :at_least(price) => goal is :below(rival) and price >= rival
+    :nothing_fits => true
+  }
+}
+
+// Whether this rules out every goal that the other does.
+pub fn Minimum.is_as_high_as(self, other: Minimum) -> Bool {
+  match other {
+    :at_least(price) => @rules_out(:below(price))
+    :nothing_fits => self is :nothing_fits
+  }
+}
+
+// The same, in the form that `reaches` takes.
+pub spec fn Minimum.bound(self) -> Int? {
+  if self is :at_least(price) { price.cost } else { none }
+}
+
+pub type Attempt = found(Priced) | failed(Minimum)
 
 pub spec fn Attempt.bound(self) -> Int? {
   match self {
     :found(found) => found.price.cost
-    :failed(price) => price?.cost
+    :failed(minimum) => minimum.bound()
   }
 }
 
-// Returns the cheapest rewriting that the receiver supports, if there is one below this price. It
-// leaves room for `reserved` more characters in the outermost part's own text.
+// Returns the cheapest rewriting that the receiver supports, if there is one that meets the goal.
+// It leaves room for `reserved` more characters in the outermost part's own text.
 pub fn fit(
   original: Part,
   cuts: CutDepths,
   target: Receiver,
   substitutes: [Substitute],
-  below: Price? = none,
+  goal: Goal = :any_price,
   reserved: Size = 0,
 ) -> Attempt {
   spec given = cut_tree(original, false, cuts)
@@ -52,10 +78,10 @@ pub fn fit(
       and target.leaves_room(adapted.record, reserved)
       and account.replay(original, adapted.losses) == adapted.record
       and price.cost == total_cost(adapted.losses)
-      and if below is some(limit) { price.cost <= limit.cost }
+      and if goal is :below(rival) { price.cost <= rival.cost }
   }
 
-  claim if result is :failed(some(price)) { below is some(limit) and price >= limit }
+  claim if result is :failed(:at_least(price)) { goal is :below(rival) and price >= rival }
   claim bounds_fitting(result.bound(), given, target, substitutes, reserved)
   claim every losses: List<Loss> {
     every other: Part {
@@ -85,10 +111,11 @@ pub fn fit(
       substitutes,
       reserved,
     )
-    found = best else return :failed(none)
+    found = best else return :failed(:nothing_fits)
 
     // Heeding more limits can only raise the price, so this often saves the slowest searches.
-    if below is some(limit) and found.price >= limit { return :failed(found.price) }
+    minimum = Minimum.at_least(found.price)
+    if minimum.rules_out(goal) { return :failed(minimum) }
     record = found.adapted.record
     if target.supports(record) and limits.has_room(target, record, reserved) {
       return :found(found)

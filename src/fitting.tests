@@ -50,14 +50,14 @@ fn headed() -> Part {
 test "reserved room is taken from the outermost part and the total, and not from parts inside" {
   target = each(nesting(6), nesting(none, 12))
   expect fit(headed(), CutDepths {}, target, [], reserved: 2).record() == headed()
-  expect fit(headed(), CutDepths {}, target, [], reserved: 3) is :failed(none)
+  expect fit(headed(), CutDepths {}, target, [], reserved: 3) is :failed(:nothing_fits)
 }
 
 test "it's taken from whichever part ends up outermost" {
   boxed = Part.of("box", [headed()])
   unwrapping = [Substitute.unwrap("box", cost: 1)]
   expect fit(boxed, CutDepths {}, nesting(6), unwrapping, reserved: 2).record() == headed()
-  expect fit(boxed, CutDepths {}, nesting(6), unwrapping, reserved: 3) is :failed(none)
+  expect fit(boxed, CutDepths {}, nesting(6), unwrapping, reserved: 3) is :failed(:nothing_fits)
 }
 
 test "the part at fault is the one that the reserved room squeezes out" {

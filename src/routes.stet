@@ -6,7 +6,7 @@
 
 part of series
 
-import ./fitting { Priced, fit }
+import ./fitting { Goal, Minimum, Priced, fit }
 import ./frontier { Price }
 import ./numbering { number }
 import ./room { is_overfull }
@@ -166,7 +166,7 @@ fn Job.extend_to_cuts(self, edit best: List<Route?>, edit floors: Floors, route:
 
     @extend(edit best, edit floors, route, stop)
 
-    if floors[stop] is some(floor) and floor.price is none {
+    if floors[stop] is some(floor) and floor.minimum is :nothing_fits {
       proof floor_applies(self, floor, count, route.last_stop())
       stop = floor.latest
     }
@@ -191,15 +191,16 @@ fn Job.extend(self, edit best: List<Route?>, edit floors: Floors, route: Route, 
 
   floors[stop] = known_floor(floors, route.last_stop(), stop)
   spent = route.price.plus(Price { cost: @cost_at(stop) })
-  below = price_to_beat(best, stop, route.stops.size + 1).map(rival => rival.minus(spent))
-  if below is some(left) and left <= Price {} { return }
+  rival = price_to_beat(best, stop, route.stops.size + 1)
+  goal: Goal = if rival is some(price) { :below(price.minus(spent)) } else { :any_price }
+  if goal is :below(left) and left <= Price {} { return }
 
-  if floors[stop] is some(floor) and floor.is_at_least(below) {
+  if floors[stop] is some(floor) and floor.minimum.rules_out(goal) {
     proof floor_applies(self, floor, count, route.last_stop())
     return
   }
 
-  match take @try_message(route.stops.size + 1, route.last_stop(), stop, below) {
+  match take @try_message(route.stops.size + 1, route.last_stop(), stop, goal) {
     :refused(floor) => {
       proof floor_applies(self, floor, count, route.last_stop())
       floors[stop] = floor
@@ -212,8 +213,9 @@ fn Job.extend(self, edit best: List<Route?>, edit floors: Floors, route: Route, 
   }
 }
 
-// A route of this many messages is only worth having below this price. Fewer losses don't make up
-// for more messages, so against a route that has fewer of those, only the cost counts.
+// A route of this many messages is only worth having below this price, if it has a rival. Fewer
+// losses don't make up for more messages, so against a route that has fewer of those, only the cost
+// counts.
 fn price_to_beat(best: [Route?], stop: Size, messages: Int) -> Price? {
   here = best[stop].map(rival => {
     if rival.stops.size == messages { rival.price } else { Price { cost: rival.price.cost } }

@@ -13,9 +13,13 @@ fn check_floors(world: World, costs: CutCosts) -> Int {
   for from in 0..job.end() {
     for to in from + 1..=job.end() {
       // Every search fails if it has to beat its own answer.
-      price: Price? = if job.try_message(1, from, to, none) is :sent(it) { it.price } else { none }
-      :refused(floor) = job.try_message(1, from, to, price) else panic("a search beat itself")
-      expect floor.price == price
+      (goal, minimum) = match job.try_message(1, from, to, :any_price) {
+        :sent(it) => (Goal.below(it.price), Minimum.at_least(it.price))
+        :refused(_) => (Goal.any_price, Minimum.nothing_fits)
+      }
+
+      :refused(floor) = job.try_message(1, from, to, goal) else panic("a search beat itself")
+      expect floor.minimum == minimum
       floors.push(floor)
     }
   }
@@ -23,8 +27,8 @@ fn check_floors(world: World, costs: CutCosts) -> Int {
   for floor in floors {
     for other in floors {
       if floor == other or not floor.holds_for(other.from, other.to) { continue }
-      expect other.is_at_least(floor.price)
-      if other.price is not none { longer += 1 }
+      expect other.minimum.is_as_high_as(floor.minimum)
+      if other.minimum is :at_least(_) { longer += 1 }
     }
   }
 

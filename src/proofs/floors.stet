@@ -22,7 +22,7 @@ spec fn Job.is_floor(self, floor: Floor, place: Int) -> Bool {
   every later: Size {
     every from in floor.earliest..=floor.from {
       every to in floor.to..=floor.latest {
-        if later >= place { @bounds_sending(floor.price?.cost, later, from, to) }
+        if later >= place { @bounds_sending(floor.minimum.bound(), later, from, to) }
       }
     }
   }
@@ -37,7 +37,7 @@ spec fn Job.are_floors(self, floors: [Floor?], place: Int) -> Bool {
 proof fn floor_applies(job: Job, floor: Floor, place: Size, from: Size) {
   require job.is_floor(floor, place), floor.earliest <= from <= floor.from
   claim every to in floor.to..=floor.latest {
-    job.bounds_sending(floor.price?.cost, place, from, to)
+    job.bounds_sending(floor.minimum.bound(), place, from, to)
   }
 }
 
@@ -102,7 +102,7 @@ spec fn Job.can_move(self, floor: Floor, is_at_end: Bool) -> Bool {
         @stretch(floor.from, floor.to),
         inner.size - 1,
         is_at_end,
-        floor.price?.cost,
+        floor.minimum.bound(),
         @substitutes,
       ))
 }
@@ -240,7 +240,7 @@ proof fn floor_is_trimmed(job: Job, floor: Floor, from: Int, to: Int) {
   claim is_trimmed(
     job.stretch(floor.from, floor.to),
     job.stretch(from, to),
-    floor.price?.cost,
+    floor.minimum.bound(),
     job.substitutes,
   )
 
@@ -253,11 +253,11 @@ proof fn floor_is_trimmed(job: Job, floor: Floor, from: Int, to: Int) {
     between_shares_parts(address_at(job.cuts, floor.latest), ends.later, ends.to)
   }
 
-  stretch_is_trimmed(job.record, false, ends, floor.price?.cost, job.substitutes)
+  stretch_is_trimmed(job.record, false, ends, floor.minimum.bound(), job.substitutes)
 }
 
 proof fn widest_is_floor(job: Job, floor: Floor, place: Size, reserved: Size) {
-  spec bound = floor.price?.cost
+  spec bound = floor.minimum.bound()
   spec small = job.stretch(floor.from, floor.to)
 
   require job.is_ready(),
