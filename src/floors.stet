@@ -8,6 +8,7 @@
 
 part of series
 
+import ./fitting { Minimum }
 import ./search { ErasingCosts, cost_to_empty }
 
 // The minimum holds for every message that starts at a stop in `earliest..=from` and ends at one in
@@ -17,6 +18,11 @@ data Floor { earliest: Size, from: Size, to: Size, latest: Size, minimum: Minimu
 
 fn Floor.holds_for(self, from: Size, to: Size) -> Bool {
   @earliest <= from <= @from and @to <= to <= @latest
+}
+
+// Returns the next stop that a message might reach, after this floor has ruled out one to `stop`.
+fn Floor.next_stop(self, stop: Size) -> Int {
+  if @minimum is :nothing_fits { @latest + 1 } else { stop + 1 }
 }
 
 // For each stop, the floor under the last message that was tried to it.
@@ -29,44 +35,6 @@ fn known_floor(floors: Floors, from: Size, to: Size) -> Floor? {
   shorter = floors[to - 1] else return own
   is_higher = not (own is some(rival) and rival.minimum.is_as_high_as(shorter.minimum))
   if is_higher and shorter.holds_for(from, to) { shorter } else { own }
-}
-
-type Trial = sent(Priced) | refused(Floor)
-
-// Looks for the cheapest message that meets the goal, has this place and lies between these stops.
-fn Job.try_message(self, place: Size, from: Size, to: Size, goal: Goal) -> Trial {
-  proved require @is_ready() and from < to <= @cuts.size + 1
-  claim if result is :sent(message) {
-    @sends(place, from, to, message.adapted)
-      and message.price.cost == total_cost(message.adapted.losses)
-      and @bounds_sending(message.price.cost, place, from, to)
-      and if goal is :below(rival) { message.price.cost <= rival.cost }
-  }
-
-  claim if result is :refused(floor) {
-    @is_floor(floor, place) and floor.holds_for(from, to) and floor.minimum.rules_out(goal)
-  }
-
-  (start, end) = (address(@cuts, from), address(@cuts, to))
-  (stretch, depths) = (between(@record, start, end), CutDepths.between(start, end))
-  proof cut_tree_is_alike(stretch, false, depths)
-  prove cut_tree(stretch, false, depths) == @stretch(from, to)
-  if is_overfull(stretch, @receiver) {
-    floor = Floor { earliest: 0, from, to, latest: @end(), minimum: :nothing_fits }
-    proof plain_keeps_text(@stretch(from, to))
-    proof overfull_is_floor(self, floor, place)
-    return :refused(floor)
-  }
-
-  reserved = @reserved(place, from, to)
-  match take fit(stretch, depths, @receiver, @substitutes, goal, reserved) {
-    :found(message) => :sent(message)
-    :failed(minimum) => {
-      floor = @widest_floor(stretch, from, to, minimum)
-      proof widest_is_floor(self, floor, place, reserved)
-      :refused(floor)
-    }
-  }
 }
 
 // Each end can move as far as the last cut in the same part, if that part keeps some children.

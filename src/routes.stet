@@ -6,10 +6,8 @@
 
 part of series
 
-import ./fitting { Goal, Minimum, Priced, fit }
 import ./frontier { Price }
 import ./numbering { number }
-import ./room { is_overfull }
 
 // Stop 0 is the record's start, stop n is the nth of the cuts, and the last is the record's end.
 data Job {
@@ -44,6 +42,8 @@ fn Job.reserved(self, place: Size, from: Size, to: Size) -> Size {
 // A way to send the record as far as some stop. Each message has paths of its own, and ends at its
 // entry in `stops`. The price includes the cut after the last message.
 data Route { stops: List<Size> = [], messages: List<Frozen<Adapted>> = [], price: Price = Price {} }
+
+fn Route.last_stop(self) -> Size { @stops.last() else 0 }
 
 // Returns a route to each stop that was reached. The one to the end is the best of those that have
 // at most `most` messages, or else it has the fewest that will do. If there's none, every stop that
@@ -90,7 +90,7 @@ fn Job.routes(self, most: Int) -> List<Route?> fails NoFit {
       invariant @are_floors(floors, sent + 1)
 
       spec before = best
-      @extend(edit best, edit floors, route, @end())
+      _ = @extend(edit best, edit floors, route, @end())
       proof stays_tried(self, best, before, sent + 1)
     }
 
@@ -146,83 +146,4 @@ fn latest_first(routes: [Route?], count: Size) -> List<Route> {
   var found = routes.filter_map(it => if it?.stops.size == count { it } else { none })
   found.sort_with((a, b) => a.stops > b.stops)
   found
-}
-
-fn Job.extend_to_cuts(self, edit best: List<Route?>, edit floors: Floors, route: Route) {
-  spec count = route.stops.size + 1
-
-  proved require @can_extend(best, route)
-  proved require @are_floors(floors, count)
-  claim @are_floors(floors, count)
-  claim @are_routes(best, count) and improves(best, old best, count)
-  claim @has_tried_cuts(best, route) and identical(best[@end()], (old best)[@end()])
-
-  var stop = route.last_stop() + 1
-  while stop < @end() {
-    // A stop is only skipped if a floor shows that it's out of reach.
-    invariant every tried in 0..stop { @has_tried(best, route, tried) }
-    invariant route.last_stop() < stop and @are_floors(floors, count)
-    decreases max(@cuts.size + 1 - stop, 0)
-
-    @extend(edit best, edit floors, route, stop)
-
-    if floors[stop] is some(floor) and floor.minimum is :nothing_fits {
-      proof floor_applies(self, floor, count, route.last_stop())
-      stop = floor.latest
-    }
-
-    stop += 1
-  }
-}
-
-fn Route.last_stop(self) -> Size { @stops.last() else 0 }
-
-// Adds a message that ends at this stop, and keeps the longer route if it's the best so far.
-fn Job.extend(self, edit best: List<Route?>, edit floors: Floors, route: Route, stop: Size) {
-  spec count = route.stops.size + 1
-
-  proved require @can_extend(best, route) and route.last_stop() < stop <= @cuts.size + 1
-  proved require @are_floors(floors, count)
-  claim @are_floors(floors, count)
-  claim @are_routes(best, count) and improves(best, old best, count)
-  claim @has_tried(best, route, stop)
-  claim stop == @end() or identical(best[@end()], (old best)[@end()])
-  claim if floors[stop] is some(floor) { floor.holds_for(route.last_stop(), stop) }
-
-  floors[stop] = known_floor(floors, route.last_stop(), stop)
-  spent = route.price.plus(Price { cost: @cost_at(stop) })
-  rival = price_to_beat(best, stop, route.stops.size + 1)
-  goal: Goal = if rival is some(price) { :below(price.minus(spent)) } else { :any_price }
-  if goal is :below(left) and left <= Price {} { return }
-
-  if floors[stop] is some(floor) and floor.minimum.rules_out(goal) {
-    proof floor_applies(self, floor, count, route.last_stop())
-    return
-  }
-
-  match take @try_message(route.stops.size + 1, route.last_stop(), stop, goal) {
-    :refused(floor) => {
-      proof floor_applies(self, floor, count, route.last_stop())
-      floors[stop] = floor
-    }
-    :sent(message) => best[stop] = Route {
-      stops: route.stops + [stop],
-      messages: route.messages + [Frozen.of(message.adapted)],
-      price: spent.plus(message.price),
-    }
-  }
-}
-
-// A route of this many messages is only worth having below this price, if it has a rival. Fewer
-// losses don't make up for more messages, so against a route that has fewer of those, only the cost
-// counts.
-fn price_to_beat(best: [Route?], stop: Size, messages: Int) -> Price? {
-  here = best[stop].map(rival => {
-    if rival.stops.size == messages { rival.price } else { Price { cost: rival.price.cost } }
-  })
-
-  if stop == best.size - 1 { return here }
-  finished = best[best.size - 1] else return here
-  whole = Price { cost: finished.price.cost }
-  if here is some(price) and price < whole { price } else { whole }
 }

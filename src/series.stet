@@ -1,6 +1,7 @@
 // A record that's sent as several messages.
 
-part dead_ends, floors, routes, proofs/dead_ends, proofs/floors, proofs/routes, proofs/series
+part dead_ends, extending, floors, routes
+part proofs/dead_ends, proofs/floors, proofs/routes, proofs/series
 
 import ./account { Loss }
 import ./cuts { Cut, CutCosts, cuts_in }
