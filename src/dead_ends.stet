@@ -2,11 +2,20 @@
 
 part of series
 
-// Finds the part at fault in what's left after the latest stop that can be reached.
-fn blame_rest(job: Job, routes: [Route?]) -> NoFit {
-  stop = routes.find_last_where(route => route is not none) else 0
-  sent = routes[stop]?.stops.size else 0
-  job.blame_after(stop, job.reserved_after(stop, sent))
+// The record can only be sent as far as this stop, which takes `sent` messages. Finding the part at
+// fault takes a search of its own, so that's put off in case the caller has no use for it.
+data DeadEnd { stop: Size, sent: Size, known_fault: NoFit? = none }
+
+// This is for a search that has run out of routes to extend.
+fn dead_end_of(best: [Route?]) -> DeadEnd {
+  stop = best.find_last_where(route => route is not none) else 0
+  DeadEnd { stop, sent: best[stop]?.stops.size else 0 }
+}
+
+// Finds the part at fault in what's left after a dead end.
+fn Job.fault_at(self, dead_end: DeadEnd) -> NoFit {
+  if dead_end.known_fault is some(fault) { return fault }
+  @blame_after(dead_end.stop, @reserved_after(dead_end.stop, dead_end.sent))
 }
 
 // What's left is judged with the number that a message from there to the next stop would have.
@@ -19,22 +28,22 @@ fn Job.blame_after(self, stop: Size, reserved: Size) -> NoFit {
   NoFit { ..fault, path: original_path(from, fault.path) }
 }
 
-// Finds the same fault without the cheapest routes, which can take far longer to find than how far
-// they lead. Returns none if the record can be sent, or if the fault depends on how many messages
-// the cheapest route has.
-fn Job.dead_end(self) -> NoFit? {
+// Looks for a dead end without the cheapest routes, which can take far longer to find than how far
+// they lead. It lets one pass if the fault depends on how many messages the cheapest route has.
+fn Job.check_for_dead_end(self) fails DeadEnd {
   proved require @is_ready()
-  claim if result is not none { @is_hopeless() }
+  claim if fails { @is_hopeless() }
 
   fewest = @fewest_messages()
-  if fewest[@end()] is not none { return none }
+  if fewest[@end()] is not none { return }
   proof unreached_is_hopeless(self, fewest)
 
   stop = fewest.find_last_where(count => count is not none) else 0
+  sent = fewest[stop] else 0
   var lengths = Set<Size>()
-  for sent in (fewest[stop] else 0)..=stop { lengths.add(@reserved_after(stop, sent)) }
+  for count in sent..=stop { lengths.add(@reserved_after(stop, count)) }
   faults = Set.of(lengths.map(reserved => @blame_after(stop, reserved)))
-  if faults.keys() is [only] { only } else { none }
+  if faults.keys() is [only] { fail DeadEnd { stop, sent, known_fault: only } }
 }
 
 // Returns the fewest messages that lead to each stop, whatever they cost.

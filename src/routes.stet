@@ -45,89 +45,141 @@ data Route { stops: List<Size> = [], messages: List<Frozen<Adapted>> = [], price
 
 fn Route.last_stop(self) -> Size { @stops.last() else 0 }
 
-// Returns a route to each stop that was reached. The one to the end is the best of those that have
-// at most `most` messages, or else it has the fewest that will do. If there's none, every stop that
-// can be reached has a route, unless this fails on finding that out early.
-fn Job.routes(self, most: Int) -> List<Route?> fails NoFit {
+// A route to the end. If it's final, then allowing more messages wouldn't lead to a cheaper one.
+data Finish { route: Route, is_final: Bool }
+
+// Returns the best route that has at most `most` messages, or else one with the fewest that will
+// do.
+fn Job.best_route(self, most: Int) -> Finish fails DeadEnd {
   spec end = @cuts.size + 1
 
   proved require @is_ready() and most >= 1
   claim if fails { @is_hopeless() }
-  claim if succeeds { @are_routes(result, end) and @is_best(result[end], most) }
-  claim if succeeds and not is_near_limit(result, most) {
+  claim if succeeds {
+    @is_route(result.route, end) and @is_best(result.route, most)
+  }
+
+  claim if succeeds and result.is_final {
     every more: Int {
-      if more >= most { @is_best(result[end], more) }
+      if more >= most { @is_best(result.route, more) }
     }
   }
+
+  // Only the limit on messages stops it sooner, and no route has more messages than stops.
+  claim if succeeds and not result.is_final { most <= end }
+
+  var round = @first_round()
+  while not round.is_last(most) and not round.is_retracing() {
+    invariant @is_round(round) and round.is_within(most)
+    decreases end - round.sent
+
+    round = @next_round(round)
+  }
+
+  // Finding cheaper ways to the same stops is wasted work if the end can't be reached.
+  if round.is_retracing() and round.to_end() is none { @check_for_dead_end() }
+
+  while not round.is_last(most) {
+    invariant @is_round(round) and round.is_within(most)
+    decreases end - round.sent
+
+    round = @next_round(round)
+  }
+
+  proof last_round_is_best(self, round, most)
+  route = round.to_end() else fail dead_end_of(round.best)
+  Finish { route, is_final: round.starts.is_empty() }
+}
+
+// Where the search stands once a round has tried to finish each of its routes. Finishing comes
+// before going on to the other stops, since a whole route rules out every dearer beginning.
+data Round {
+  // The best route so far to each stop.
+  best: List<Route?>,
+  floors: Floors,
+  // The routes that this round extends, which each have `sent` messages.
+  starts: List<Route>,
+  sent: Size,
+  // How many routes this round and the earlier ones have started from.
+  start_count: Int,
+  // What `best` was when the round began.
+  earlier: ProofOnly<List<Route?>>,
+}
+
+fn Round.to_end(self) -> read Route? { @best[@best.size - 1] }
+
+// Either no route is left to extend, or the record can be sent and no more messages are allowed.
+// This round's routes have `sent` messages and then the one that it adds.
+fn Round.is_last(self, most: Int) -> Bool {
+  @starts.is_empty() or (@to_end() is not none and @sent + 1 >= most)
+}
+
+// Whether there have been more routes than stops to start from, so that the search must be finding
+// cheaper ways to stops that it had already reached.
+fn Round.is_retracing(self) -> Bool { @start_count > @best.size - 1 }
+
+fn Job.first_round(self) -> Round {
+  proved require @is_ready()
+  claim @is_round(result) and result.sent == 0 and result.earlier[@cuts.size + 1] is none
 
   var best = List<Route?>.filled(@end() + 1, none)
   best[0] = Route {}
-  var floors = Floors.filled(@end() + 1, none), sent: Size = 0, tried = 0
-  loop {
-    invariant @are_routes(best, sent)
-      and @covers_all(best, sent)
-      and @has_tried_all(best, best, sent)
-    invariant sent <= end and (best[end] is none or sent < most)
-    invariant @are_floors(floors, sent + 1)
-    decreases end - sent
-
-    spec earlier = best
-    newest = latest_first(best[..@end()], sent)
-    if newest.is_empty() {
-      prove every more: Int {
-        if more >= most { @is_best(best[end], more) }
-      } by {
-        exhausted_is_best(self, best, sent, more)
-      }
-
-      return best
-    }
-
-    // Finishing comes first, since a whole route rules out every dearer beginning.
-    for at, route in newest {
-      invariant @are_routes(best, sent + 1) and improves(best, earlier, sent + 1)
-      invariant every it in newest[..at] { @has_tried(best, it, end) }
-      invariant @are_floors(floors, sent + 1)
-
-      spec before = best
-      _ = @extend(edit best, edit floors, route, @end())
-      proof stays_tried(self, best, before, sent + 1)
-    }
-
-    if best[@end()] is not none and sent + 1 >= most {
-      proof last_round_is_best(self, best, earlier, sent, most)
-      return best
-    }
-
-    // To try more routes than there are stops, the search must be finding cheaper ways to stops
-    // that it has already reached. That's wasted if the end can't be reached, so it checks, once.
-    is_time_to_check = best[@end()] is none and tried <= @end() < tried + newest.size
-    if is_time_to_check and @dead_end() is some(fault) { fail fault }
-    tried += newest.size
-
-    spec finished = best
-    for at, route in newest {
-      invariant every it in newest[..at] { @has_tried_cuts(best, it) }
-
-      spec before = best
-      @extend_to_cuts(edit best, edit floors, route)
-      proof stays_tried(self, best, before, sent + 1)
-    }
-
-    proof {
-      stays_tried(self, best, finished, sent + 1)
-      stays_tried(self, best, earlier, sent + 1)
-      round_covers_all(self, best, earlier, sent)
-      floors_last(self, floors, sent + 1)
-    }
-
-    sent += 1
-  }
+  @begin_round(best, Floors.filled(@end() + 1, none), 0, 0)
 }
 
-// Unless this is true, the search ran out of routes to try before it ran out of messages.
-fn is_near_limit(routes: [Route?], most: Int) -> Bool {
-  routes.any(known => known is some(route) and route.stops.size + 1 >= most)
+// Extends the round's routes to every cut, which gives the next round its own.
+fn Job.next_round(self, take round: Round) -> Round {
+  proved require @is_round(round) and not round.starts.is_empty()
+  claim @is_round(result) and result.sent == old round.sent + 1
+  claim identical(result.earlier[@cuts.size + 1], (old round).best[@cuts.size + 1])
+
+  spec finished = round.best
+  sent = round.sent + 1
+  for at, route in round.starts {
+    invariant every it in round.starts[..at] { @has_tried_cuts(round.best, it) }
+
+    spec before = round.best
+    @extend_to_cuts(edit round.best, edit round.floors, route)
+    proof stays_tried(self, round.best, before, sent)
+  }
+
+  proof {
+    stays_tried(self, round.best, finished, sent)
+    stays_tried(self, round.best, round.earlier, sent)
+    round_covers_all(self, round.best, round.earlier, round.sent)
+    floors_last(self, round.floors, sent)
+  }
+
+  @begin_round(take round.best, take round.floors, sent, round.start_count)
+}
+
+// Tries to finish each route that has `sent` messages, with one more.
+fn Job.begin_round(
+  self,
+  take best: List<Route?>,
+  take floors: Floors,
+  sent: Size,
+  started: Int,
+) -> Round {
+  spec end = @cuts.size + 1
+
+  proved require @has_searched(best, sent) and @are_floors(floors, sent + 1)
+  claim @is_round(result) and result.sent == sent and identical(result.earlier, old best)
+
+  earlier: ProofOnly<List<Route?>> = proof_only(best)
+  starts = latest_first(best[..@end()], sent)
+  for at, route in starts {
+    invariant @are_routes(best, sent + 1) and improves(best, earlier, sent + 1)
+    invariant every it in starts[..at] { @has_tried(best, it, end) }
+    invariant @are_floors(floors, sent + 1)
+
+    spec before = best
+    _ = @extend(edit best, edit floors, route, @end())
+    proof stays_tried(self, best, before, sent + 1)
+  }
+
+  start_count = started + starts.size
+  Round { best, floors, starts, sent, start_count, earlier }
 }
 
 // Returns the routes that have this many messages. A tie goes to the route that's tried first, so

@@ -91,12 +91,14 @@ fn plain_draft(job: Job, most: MessageCount, request: ProofOnly<Request>) -> Ser
     if request.is_met_by(other) { succeeds and is_as_good_as(result, other, most) }
   }
 
-  proof if job.is_hopeless() { best_beats_drafts(job, request, none, most) }
-  routes = job.routes(most)
-  proof best_beats_drafts(job, request, routes[job.end()], most)
-  route = routes[job.end()] else fail blame_rest(job, routes)
-  draft = draft_of(job, route)
-  proof route_meets_request(job, request, route, draft)
+  finish = job.best_route(most) catch dead_end {
+    proof best_beats_drafts(job, request, none, most)
+    fail job.fault_at(dead_end)
+  }
+
+  proof best_beats_drafts(job, request, finish.route, most)
+  draft = draft_of(job, finish.route)
+  proof route_meets_request(job, request, finish.route, draft)
   draft
 }
 
@@ -136,21 +138,20 @@ fn numbered_draft(plain: Job, most: MessageCount, request: ProofOnly<Request>) -
       digits_rise(searched + 1, other.messages.size)
     }
 
-    proof if job.is_hopeless() { best_beats_drafts(job, request, none, most) }
-    routes = job.routes(min(most, count)) catch fault { return best else fail fault }
-    proof best_beats_drafts(job, request, routes[job.end()], min(most, count))
-    proof if not is_near_limit(routes, min(most, count)) {
-      best_beats_drafts(job, request, routes[job.end()], most)
+    finish = job.best_route(min(most, count)) catch dead_end {
+      proof best_beats_drafts(job, request, none, min(most, count))
+      return best else fail job.fault_at(dead_end)
     }
 
-    route = routes[job.end()] else return best else fail blame_rest(job, routes)
-    if route.stops.size <= count {
-      draft = draft_of(job, route)
-      proof route_meets_request(job, request, route, draft)
+    proof best_beats_drafts(job, request, finish.route, min(most, count))
+    proof if finish.is_final { best_beats_drafts(job, request, finish.route, most) }
+    if finish.route.stops.size <= count {
+      draft = draft_of(job, finish.route)
+      proof route_meets_request(job, request, finish.route, draft)
       if improves_on(draft, best, most) { best = draft }
     }
 
-    can_use_more = count < most and is_near_limit(routes, count)
+    can_use_more = count < most and not finish.is_final
     if best is some(found) and not can_use_more { return found }
     count = 10 * count + 9
   }

@@ -140,6 +140,40 @@ spec fn improves(later: [Route?], earlier: [Route?], count: Int) -> Bool {
   }
 }
 
+// Every route that has at most `sent` messages has been weighed.
+spec fn Job.has_searched(self, best: [Route?], sent: Int) -> Bool {
+  @is_ready()
+    and 0 <= sent <= @cuts.size + 1
+    and @are_routes(best, sent)
+    and @covers_all(best, sent)
+    and @has_tried_all(best, best, sent)
+}
+
+// The round starts from just the routes that have `sent` messages, and has tried to finish each.
+spec fn Job.is_round(self, round: Round) -> Bool {
+  end = @cuts.size + 1
+  @has_searched(round.earlier, round.sent)
+    and @are_routes(round.best, round.sent + 1)
+    and @are_floors(round.floors, round.sent + 1)
+    and improves(round.best, round.earlier, round.sent + 1)
+    and (if round.starts.size == 0 { identical(round.best, round.earlier) })
+    and (every route in round.starts {
+      route.stops.size == round.sent
+        and @has_tried(round.best, route, end)
+        and any known in round.earlier[..end] { identical(known, some(route)) }
+    })
+    and every known in round.earlier[..end] {
+      if known is some(route) and route.stops.size == round.sent {
+        any it in round.starts { identical(it, route) }
+      }
+    }
+}
+
+// The search only goes past `most` messages while it has no route to the end.
+spec fn Round.is_within(self, most: Int) -> Bool {
+  @earlier.last() is not some(some(_)) or @sent < most
+}
+
 proof fn stays_tried(job: Job, later: [Route?], earlier: [Route?], count: Int) {
   require improves(later, earlier, count)
   claim every route: Route {
@@ -222,7 +256,7 @@ proof fn exhausted_is_best(job: Job, best: [Route?], count: Int, most: Int) {
   }
 }
 
-proof fn last_round_is_best(job: Job, later: [Route?], earlier: [Route?], count: Int, most: Int) {
+proof fn full_is_best(job: Job, later: [Route?], earlier: [Route?], count: Int, most: Int) {
   spec end = job.cuts.size + 1
 
   require job.is_ready(), job.are_routes(earlier, count), job.covers_all(earlier, count), count >= 0
@@ -238,5 +272,27 @@ proof fn last_round_is_best(job: Job, later: [Route?], earlier: [Route?], count:
     if job.can_make(trip) and trip.last().stop == end { beats(later[end], trip, most) }
   } by {
     if trip.arrivals.size <= count + 1 { round_covers(job, later, earlier, count, trip) }
+  }
+}
+
+proof fn last_round_is_best(job: Job, round: Round, most: Int) {
+  spec found = round.best[job.cuts.size + 1]
+
+  require job.is_round(round), round.is_within(most), round.is_last(most)
+
+  claim job.is_best(found, most)
+  claim every more: Int {
+    if round.starts.size == 0 and more >= most { job.is_best(found, more) }
+  } by {
+    if round.starts.size == 0 and more >= most {
+      exhausted_is_best(job, round.best, round.sent, more)
+    }
+  }
+
+  if round.starts.size == 0 {
+    exhausted_is_best(job, round.best, round.sent, most)
+  } else {
+    stays_tried(job, round.best, round.earlier, round.sent + 1)
+    full_is_best(job, round.best, round.earlier, round.sent, most)
   }
 }
