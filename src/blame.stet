@@ -19,8 +19,8 @@ NoFit is Shown {
   }
 }
 
-// The slots that a part could be given, and how much text each has room for. A piece's text is
-// counted with the gap before it, as it is in the search.
+// The slots that a part could be given, and how much text each has room for. A joined child's text
+// is counted with the gap before it, as it is in the search.
 type Rooms = Map<Slot, Int>
 
 const unlimited = Int.max_value()
@@ -134,15 +134,15 @@ fn Search.rooms_for_children(
     if form.is_flat { continue }
     for slot, room in rooms {
       left = room - form.chars - slot.gap()
-      has_room = left >= 0 and @bounds(slot).measure(Extent { parts: 1 }) is not none
-      if has_room and @slot_within(form, slot) is some(inner) { offer(edit offered, inner, left) }
+      can_stay = left >= 0 and @bounds(slot).measure(Extent { parts: 1 }) is not none
+      if can_stay and @slot_within(form, slot) is some(inner) { offer(edit offered, inner, left) }
     }
 
     for index in @substitutes_for(form.kind) {
       match @substitutes[index].change {
         :unwrap if form.chars == 0 => for slot, room in rooms { offer(edit offered, slot, room) }
-        :flatten(how) if @room_for_pieces(node, form, how, rooms, is_root) is some(room) => {
-          offer(edit offered, :pieces(how.pieces, how.between.char_count()), room)
+        :flatten(how) if @room_for_joined(node, form, how, rooms, is_root) is some(room) => {
+          offer(edit offered, :joined(how.pieces, how.between.char_count()), room)
         }
         else => {}
       }
@@ -152,8 +152,8 @@ fn Search.rooms_for_children(
   offered
 }
 
-// Returns none if the part would have no place after it's flattened, even with no pieces.
-fn Search.room_for_pieces(
+// Returns none if the part would have no place after it's flattened, even with no children.
+fn Search.room_for_joined(
   self,
   node: Node,
   form: Form,
@@ -170,7 +170,7 @@ fn Search.room_for_pieces(
   left = refused - 1 - how.before.char_count() - form.chars - how.after.char_count()
   if left < 0 { return none }
 
-  // No gap comes before the first piece, if the part has no text of its own.
+  // No gap comes before the first child, if the part has no text of its own.
   if form.chars == 0 { left + how.between.char_count() } else { left }
 }
 

@@ -3,8 +3,8 @@
 //
 // This is Lagrangian relaxation. At any rate of exchange between cost and text, the lightest record
 // is quick to find if the limit is ignored. A record that weighs less than some margin more than
-// that can't contain a piece that's a whole margin too heavy, or swapping the piece would beat the
-// lightest. So a search that leaves such pieces out is still exact, once its margin covers every
+// that can't contain an outcome that's a whole margin too heavy, or swapping that would beat the
+// lightest. So a search that leaves such outcomes out is still exact, once its margin covers every
 // record that's within the limit and as cheap as its answer. The rate only affects the speed.
 
 part of search
@@ -67,7 +67,7 @@ fn Search.lightest(self, edit memo: Memo, root: Node, rate: Rate) -> Outcome<Pla
   }
 
   claim if result is some(best) {
-    is_floor(@rules(), root.tree, rate, weight_of(rate, best.price.cost, best.extent.chars))
+    bounds_weight(@rules(), root.tree, rate, weight_of(rate, best.price.cost, best.extent.chars))
   } else {
     is_hopeless(@rules(), root.tree)
   }
@@ -76,17 +76,17 @@ fn Search.lightest(self, edit memo: Memo, root: Node, rate: Rate) -> Outcome<Pla
 }
 
 // Searches with wider and wider margins until the answer is certain. No record weighs less than
-// `floor`, and `known` is within the limit.
+// `least_weight`, and `known` is within the limit.
 fn Search.widen(
   self,
   edit memo: Memo,
   root: Node,
   rate: Rate,
-  floor: i128,
+  least_weight: i128,
   known: Outcome<Plan>,
   limit: Size,
 ) -> Outcome<Plan>? {
-  proved require is_floor(@rules(), root.tree, rate, floor)
+  proved require bounds_weight(@rules(), root.tree, rate, least_weight)
   proved require is_answer(@rules(), root.tree, moves_of(known.how), known.price.cost)
   proved require knows_forms(@rules(), memo, root) and @receiver.max_total_chars == limit
   claim knows_forms(@rules(), memo, root)
@@ -97,26 +97,34 @@ fn Search.widen(
   claim is_cheapest(@rules(), root.tree, result)
 
   spec var cheapest = known
-  var enough = rate.weigh(known.price.cost, limit) - floor + 1
+  var enough = rate.weigh(known.price.cost, limit) - least_weight + 1
   var margin = rate.weigh(1, 0) + 1
   loop {
     // The margin is enough once it covers the cheapest record that's known to fit.
     invariant is_answer(@rules(), root.tree, moves_of(cheapest.how), cheapest.price.cost)
-    invariant enough == weight_of(rate, cheapest.price.cost, limit) - floor + 1
+    invariant enough == weight_of(rate, cheapest.price.cost, limit) - least_weight + 1
     decreases max(enough - margin, 0)
 
     found = @focused(:at_most(limit), Focus { rate, margin }).run(edit memo, root)
     if found is some(best) {
-      spec cheapest = if weight_of(rate, best.price.cost, limit) - floor + 1 < enough {
+      spec cheapest = if weight_of(rate, best.price.cost, limit) - least_weight + 1 < enough {
         best
       } else {
         cheapest
       }
 
-      enough = min(enough, rate.weigh(best.price.cost, limit) - floor + 1)
+      enough = min(enough, rate.weigh(best.price.cost, limit) - least_weight + 1)
     }
 
-    proof margin_is_enough(self, root.tree, limit, Focus { rate, margin }, floor, cheapest, found)
+    proof margin_is_enough(
+      self,
+      root.tree,
+      limit,
+      Focus { rate, margin },
+      least_weight,
+      cheapest,
+      found,
+    )
     if margin >= enough { return found }
     margin = min(2 * margin, enough)
   }

@@ -3,7 +3,7 @@
 part of series
 
 import ./fitting { Goal, Priced, fit }
-import ./room { is_overfull }
+import ./overfull { is_overfull }
 
 // Tries a message from the route's last stop to each later cut.
 fn Job.extend_to_cuts(self, edit best: List<Route?>, edit floors: Floors, route: Route) {

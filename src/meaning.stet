@@ -71,7 +71,7 @@ pub spec fn effect(substitute: Substitute, tree: Tree) -> List<Tree>? {
   match substitute.change {
     :rename(kind) => [Tree { ..tree, kind }]
     :flatten(how) => {
-      if not are_pieces(tree.children, how.pieces) { return none }
+      if not can_be_joined(tree.children, how.pieces) { return none }
       [
         Tree {
           kind: how.to,
@@ -99,8 +99,8 @@ pub spec fn effect(substitute: Substitute, tree: Tree) -> List<Tree>? {
   }
 }
 
-// Flattening would leave nothing of a blank part, so it can't be a piece.
-pub spec fn are_pieces(trees: [Tree], kind: Text) -> Bool {
+// Flattening would leave nothing of a blank part, so it can't be joined with others.
+pub spec fn can_be_joined(trees: [Tree], kind: Text) -> Bool {
   every tree in trees {
     tree.kind == kind and tree.children.size == 0 and not is_blank(tree)
   }
@@ -111,11 +111,11 @@ pub spec fn flat_text(tree: Tree, how: Flattening) -> List<Int> {
   utf8_chars(how.before) + middle + utf8_chars(how.after)
 }
 
-// A part's own text, if it has any, and then each piece's, with `between` separating them.
-pub spec fn joined(own: [Int], pieces: [Tree], between: [Int]) -> List<Int> {
-  last = pieces.last() else return own
-  if own.size == 0 and pieces.size == 1 { return last.text }
-  joined(own, pieces[..pieces.size - 1], between) + between + last.text
+// A part's own text, if it has any, and then each child's, with `between` separating them.
+pub spec fn joined(own: [Int], children: [Tree], between: [Int]) -> List<Int> {
+  last = children.last() else return own
+  if own.size == 0 and children.size == 1 { return last.text }
+  joined(own, children[..children.size - 1], between) + between + last.text
 }
 
 pub spec fn are_declared(losses: [Loss], substitutes: [Substitute]) -> Bool {
@@ -158,7 +158,7 @@ pub spec fn blanks_keep_their_kinds(tree: Tree) -> Bool {
 }
 
 // Whether these losses are all declared, and turn a record or a stretch of one into `rewritten`,
-// which the receiver supports, within the rules on wordless parts and on pieces.
+// which the receiver supports, within the rules on wordless parts and on children.
 pub spec fn is_fitting(
   given: Tree,
   receiver: Receiver,

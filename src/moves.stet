@@ -30,7 +30,7 @@ pub spec fn follow(moves: [Move], tree: Tree, substitutes: [Substitute]) -> Made
     earlier = moves[..moves.size - 1]
     before = try follow(earlier, tree, substitutes)
     substitute = try substitutes.get(index)
-    if before.trees.size != 1 or ends_in_removal(earlier, substitutes) { return none }
+    if before.trees.size != 1 or ends_by_taking_out(earlier, substitutes) { return none }
     return Made {
       trees: try effect(substitute, before.trees[0]),
       cost: before.cost + substitute.cost,
@@ -70,7 +70,8 @@ pub spec fn in_visit(moves: [Move], position: Int) -> List<Move> {
   if moves.last() is some(:visit(at, inner)) and at == position { inner } else { [] }
 }
 
-pub spec fn ends_in_removal(moves: [Move], substitutes: [Substitute]) -> Bool {
+// Whether the last move takes the part out of its place, whether or not its children stay.
+pub spec fn ends_by_taking_out(moves: [Move], substitutes: [Substitute]) -> Bool {
   moves.last() is some(:use(index))
     and substitutes.get(index) is some(substitute)
     and substitute.change is :unwrap | :drop

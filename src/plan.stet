@@ -1,5 +1,5 @@
 // A plan says which substitutes to use, and where. The search holds thousands that differ only a
-// little, so plans share their pieces, and joining two takes constant time.
+// little, so plans share what they have in common, and joining two takes constant time.
 
 import ./moves { Use, moves_of, uses_in }
 

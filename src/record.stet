@@ -2,7 +2,7 @@
 
 import ./meaning { has_protected, tree_of }
 
-// One piece of content, such as a table, a row or a run of text. The names of the kinds are up to
+// One unit of content, such as a table, a row or a run of text. The names of the kinds are up to
 // the user. A part's own text comes before its children.
 //
 // A detail such as a link's address is a child too, so that it can have substitutes of its own.

@@ -127,7 +127,7 @@ fn Node.is_blank_as(self, form: Form) -> Bool { @is_wordless and form.chars == 0
 
 // A blank part's kind is all that it says, so it's lost if that changes, or if it's flattened.
 fn Node.is_lost_as(self, form: Form, slot: Slot) -> Bool {
-  @is_blank_as(form) and (form.kind != @kind or slot is :pieces(_, _))
+  @is_blank_as(form) and (form.kind != @kind or slot is :joined(_, _))
 }
 
 type Slot =
@@ -135,15 +135,15 @@ type Slot =
   | top(Size)
   // Among the children of a part of this kind, with this many levels left if depth is limited.
   | inside(Text, Size?)
-  // Among the pieces of a flattening: their kind, and the length of what goes between them.
-  | pieces(Text, Size)
-  // Among the children of a piece, where nothing may stay.
+  // Among the children that a flattening joins: their kind, and the length of their separator.
+  | joined(Text, Size)
+  // Among the children of a part that's joined, where nothing may stay.
   | nowhere
 
 // The length of what goes before each part in this slot.
 fn Slot.gap(self) -> Size {
   match self {
-    :top(chars) | :pieces(_, chars) => chars
+    :top(chars) | :joined(_, chars) => chars
     :inside(_, _) | :nowhere => 0
   }
 }
@@ -253,9 +253,9 @@ fn Search.place(self, edit memo: Memo, node: Node, slot: Slot) -> Frontier {
       invariant finishes(task, bounds, found, form, [])
       invariant every it in indexes[..at] { finishes_with(task, bounds, found, form, it) }
 
-      removed = @remove(edit memo, node, form, index, slot)
-      proof more_are_found(task, bounds, found, removed, forms.value[..done], form)
-      found.append(removed)
+      taken_out = @take_out(edit memo, node, form, index, slot)
+      proof more_are_found(task, bounds, found, taken_out, forms.value[..done], form)
+      found.append(taken_out)
     }
   }
 
@@ -298,7 +298,7 @@ inline fn Search.slot_within(self, form: Form, slot: Slot) -> Slot? {
   match slot {
     :top(reserved) => @deliver(form, @receiver.roots, @receiver.max_depth, reserved)
     :inside(kind, levels) => @deliver(form, @receiver.kinds[kind].holds, levels)
-    :pieces(kind, _) => if form.kind == kind { :nowhere } else { none }
+    :joined(kind, _) => if form.kind == kind { :nowhere } else { none }
     :nowhere => none
   }
 }
@@ -314,7 +314,8 @@ fn Search.deliver(self, form: Form, kinds: [Text], levels: Size?, reserved: Size
 }
 
 // Returns the outcomes in which this substitute ends the chain by taking the part out of the slot.
-fn Search.remove(
+// That's only a removal if none of its children take its place.
+fn Search.take_out(
   self,
   edit memo: Memo,
   node: Node,
@@ -412,8 +413,8 @@ fn Search.bounds(self, slot: Slot) -> Bounds {
       parts = if limit is some(most) { Bound.at_most(most) } else { any_number }
       Bounds { parts, chars: @total, focus: @focus }
     }
-    // Pieces may add up to any length, since the text that they make can still be shortened.
-    :pieces(_, gap) => Bounds { parts: any_number, chars: :alike_from(@too_long + gap) }
+    // These may add up to any length, since the text that they make can still be shortened.
+    :joined(_, gap) => Bounds { parts: any_number, chars: :alike_from(@too_long + gap) }
     :nowhere => Bounds { parts: :at_most(0), chars: :at_most(0) }
   }
 }
@@ -566,13 +567,13 @@ fn Search.flatten(
     utf8_chars_size(flattening.after)
   }
 
-  families = @children_of(edit memo, node, form, :pieces(flattening.pieces, gap))
-  flats = families.value.map(pieces => {
-    // Each piece was counted with a gap before it, which the first doesn't have if it comes first.
-    spare = if form.chars == 0 and pieces.extent.parts > 0 { gap } else { 0 }
-    chars = min(frame + form.chars + pieces.extent.chars - spare, @too_long)
-    flat = Form { ..next.with_children(pieces), kind: flattening.to, is_flat: true, chars }
-    proof flattened_is_real(self, node.tree, form, index, gap, pieces, flat)
+  families = @children_of(edit memo, node, form, :joined(flattening.pieces, gap))
+  flats = families.value.map(children => {
+    // Each child was counted with a gap before it, which the first doesn't have if it comes first.
+    spare = if form.chars == 0 and children.extent.parts > 0 { gap } else { 0 }
+    chars = min(frame + form.chars + children.extent.chars - spare, @too_long)
+    flat = Form { ..next.with_children(children), kind: flattening.to, is_flat: true, chars }
+    proof flattened_is_real(self, node.tree, form, index, gap, children, flat)
     flat
   })
 

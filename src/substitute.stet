@@ -1,6 +1,6 @@
 // The substitutes that a user declares, and what each does to one part.
 
-import ./meaning { effect, flat_text, has_protected, are_pieces, joined, tree_of, trees_of }
+import ./meaning { effect, flat_text, has_protected, can_be_joined, joined, tree_of, trees_of }
 import ./record { Part, says_essentially }
 
 // Permission to change any part of the kind `from`. The cost is paid each time that it's used.
@@ -8,6 +8,8 @@ pub data Substitute { from: Text, change: Change, cost: u32 }
 
 pub type Change = rename(Text) | flatten(Flattening) | unwrap | shorten(Shortening) | drop
 
+// `pieces` is the kind that each child has to have when it's *joined*. Everywhere else, a piece is
+// what a cut leaves of a part.
 pub data Flattening { to: Text, pieces: Text, before: Text, between: Text, after: Text }
 pub data Shortening { keep: u32, ending: Text }
 
@@ -111,7 +113,7 @@ fn Flattening.apply(self, part: Part) -> Part? {
 
   claim every is_covered: Bool {
     tree = tree_of(part, is_covered)
-    (result is not none) == are_pieces(tree.children, @pieces)
+    (result is not none) == can_be_joined(tree.children, @pieces)
       and if result is some(flat) { utf8_chars(flat.text) == flat_text(tree, self) }
   }
 
@@ -131,9 +133,9 @@ fn Flattening.apply(self, part: Part) -> Part? {
     invariant holds_whole(text, part.text)
     invariant every i in 0..at { holds_whole(text, part.children[i].text) }
     invariant every is_covered: Bool {
-      pieces = tree_of(part, is_covered).children[..at]
+      earlier = tree_of(part, is_covered).children[..at]
       utf8_chars(text)
-        == utf8_chars(@before) + joined(utf8_chars(part.text), pieces, utf8_chars(@between))
+        == utf8_chars(@before) + joined(utf8_chars(part.text), earlier, utf8_chars(@between))
     }
 
     if at > 0 or not part.text.is_empty() { text.add(@between) }
@@ -144,10 +146,10 @@ fn Flattening.apply(self, part: Part) -> Part? {
   Part { kind: @to, text, is_essential: part.has_essential() }
 }
 
-// Whatever words `piece` has, `text` has too.
-spec fn holds_whole(text: [u8], piece: [u8]) -> Bool {
+// Whatever words `phrase` has, `text` has too.
+spec fn holds_whole(text: [u8], phrase: [u8]) -> Bool {
   every words: Text {
-    if piece.contains(words) { text.contains(words) }
+    if phrase.contains(words) { text.contains(words) }
   }
 }
 

@@ -18,7 +18,7 @@ test "flattening joins the part's own text and its children's, even the empty on
   expect flatten.apply(Part.leaf("row", "own"), false) == [text("<own>")]
 }
 
-test "flattening needs children that are already plain pieces" {
+test "flattening needs children that are already plain, and of the right kind" {
   expect Substitute.flatten("row", to: "item", cost: 1).apply(row(), false) is none
 
   flatten = Substitute.flatten("row", to: "item", cost: 1, pieces: "text")

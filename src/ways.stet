@@ -5,7 +5,7 @@ part of search
 
 import ./frontier { counted, has_parts_for, weight_of }
 import ./meaning { Tree, given_tree, has_protected, is_blank, tree_of }
-import ./moves { Made, Move, ends_in_removal, follow, follow_children, moves_of }
+import ./moves { Made, Move, ends_by_taking_out, follow, follow_children, moves_of }
 
 // What stays the same through every run of a search.
 spec data Rules { receiver: Receiver, substitutes: List<Substitute>, reserved: Size, too_long: Int }
@@ -45,7 +45,7 @@ spec fn suits(receiver: Receiver, slot: Slot, tree: Tree) -> Bool {
     :inside(kind, levels) => receiver.kinds.get(kind) is some(support)
       and support.holds.has(tree.kind)
       and takes(receiver, tree, levels)
-    :pieces(kind, _) => tree.kind == kind and tree.children.size == 0 and not is_blank(tree)
+    :joined(kind, _) => tree.kind == kind and tree.children.size == 0 and not is_blank(tree)
     :nowhere => false
   }
 }
@@ -75,7 +75,7 @@ spec fn is_under(amount: Int, limit: Size?) -> Bool {
 }
 
 spec fn gap_in(slot: Slot) -> Int {
-  if slot is :top(gap) | :pieces(_, gap) { gap } else { 0 }
+  if slot is :top(gap) | :joined(_, gap) { gap } else { 0 }
 }
 
 spec fn room_for(trees: [Tree], gap: Int) -> Int {
@@ -125,7 +125,7 @@ spec fn is_blank_in(tree: Tree, form: Form) -> Bool {
 }
 
 spec fn is_lost_in(tree: Tree, form: Form, slot: Slot) -> Bool {
-  is_blank_in(tree, form) and (tree.wordless_kind != form.kind or slot is :pieces(_, _))
+  is_blank_in(tree, form) and (tree.wordless_kind != form.kind or slot is :joined(_, _))
 }
 
 // However the children are adapted first, the form's plan then makes just what the form says.
@@ -140,7 +140,7 @@ spec fn is_real_after(rules: Rules, tree: Tree, form: Form, first: [Move]) -> Bo
   inner = follow_children(first, tree, child_count(tree, form), rules.substitutes) else return true
   moves = first + moves_of(form.plan)
   follow(moves, tree, rules.substitutes) is some(made)
-    and not ends_in_removal(moves, rules.substitutes)
+    and not ends_by_taking_out(moves, rules.substitutes)
     and made.cost == form.price.cost + inner.cost
     and made.trees.size == 1
     and made.trees[0].kind == form.kind
@@ -190,7 +190,7 @@ spec fn Search.bounds_in(self, slot: Slot) -> Bounds {
 
       Bounds { parts, chars: @total, focus: @focus }
     }
-    :pieces(_, gap) => Bounds { parts: :alike_from(1), chars: :alike_from(@too_long + gap) }
+    :joined(_, gap) => Bounds { parts: :alike_from(1), chars: :alike_from(@too_long + gap) }
     :nowhere => Bounds { parts: :at_most(0), chars: :at_most(0) }
   }
 }
@@ -307,7 +307,7 @@ spec fn is_complete(task: Task, bounds: Bounds, outcomes: [Outcome<Plan>]) -> Bo
 // The moves can be followed, and they leave the part in its slot.
 spec fn is_chain(rules: Rules, tree: Tree, moves: [Move]) -> Bool {
   follow(moves, tree, rules.substitutes) is not none
-    and not ends_in_removal(moves, rules.substitutes)
+    and not ends_by_taking_out(moves, rules.substitutes)
 }
 
 // The moves that adapt the children which the part still has in this form.
@@ -327,7 +327,7 @@ spec fn stands_for(rules: Rules, tree: Tree, form: Form, moves: [Move]) -> Bool 
       child_count(tree, form),
       rules.substitutes,
     ) is some(inner)
-    and not ends_in_removal(moves, rules.substitutes)
+    and not ends_by_taking_out(moves, rules.substitutes)
     and form.price.cost + inner.cost <= made.cost
     and made.trees.size == 1
     and made.trees[0].kind == form.kind

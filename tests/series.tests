@@ -96,11 +96,11 @@ test "each piece of a table pays for its own chain, and only the first has its t
 test "a piece isn't dropped to leave an empty message" {
   record =
     message([Part.of("section", [text("Code 4711").essential(), Part.leaf("video", "Tour")])])
-  removals: List<Substitute> = [Substitute.drop("section", 1), Substitute.unwrap("section", 1)]
-  more = removals + [Substitute.rename("video", "text", 6)]
+  taking_out: List<Substitute> = [Substitute.drop("section", 1), Substitute.unwrap("section", 1)]
+  more = taking_out + [Substitute.rename("video", "text", 6)]
   expect said(plain.send(record, sms(9), more: more, cutting: [("section", 1)]))
     == (["Code 4711", "Tour"], 14)
-  expect plain.send(record, sms(9), more: removals, cutting: [("section", 1)]) fails NoFit {
+  expect plain.send(record, sms(9), more: taking_out, cutting: [("section", 1)]) fails NoFit {
     path: [0, 1],
     kind: "video",
   }

@@ -21,8 +21,8 @@ pub const free: Price = (0, 0, 0)
 type Table = Map<(Int, Int), Price>
 
 // Where a part ends up: in a container of this kind, or in none, and at this depth; in a flattening
-// whose pieces are of this kind; or inside one of those pieces, which has to be childless.
-type Place = delivered(Text?, Int) | piece(Text) | in_piece
+// that joins children of this kind; or inside one of those, which has to be childless.
+type Place = delivered(Text?, Int) | joined(Text) | in_joined
 
 // What a part has become. If it's still a container, its children are yet to be priced.
 data State { kind: Text, chars: Int, is_container: Bool }
@@ -93,7 +93,7 @@ fn Entry.offers(self, world: World, given: Offer, is_root: Bool) -> List<Offer> 
     if is_small and not alone.stay(lenient, state, given.place).is_empty() {
       place: Place = match given.place {
         :delivered(_, depth) => :delivered(state.kind, depth + 1)
-        else => :in_piece
+        else => :in_joined
       }
 
       offers.push(Offer { place, gap: 0, room })
@@ -107,7 +107,7 @@ fn Entry.offers(self, world: World, given: Offer, is_root: Bool) -> List<Offer> 
       gap = how.between.char_count()
       if left >= 0 {
         offers.push(Offer {
-          place: :piece(how.pieces),
+          place: :joined(how.pieces),
           gap,
           room: left + if state.chars == 0 { gap } else { 0 },
         })
@@ -195,10 +195,10 @@ fn Entry.stay(edit self, world: World, state: State, place: Place) -> Map<Int, P
         if count > 0 or not support.needs_children { offer(edit found, own + chars, price) }
       }
     }
-    :piece(kind) => if kind == state.kind {
-      for _, price in @family(world, state, :in_piece) { offer(edit found, state.chars, price) }
+    :joined(kind) => if kind == state.kind {
+      for _, price in @family(world, state, :in_joined) { offer(edit found, state.chars, price) }
     }
-    :in_piece => {}
+    :in_joined => {}
   }
 
   found
@@ -253,12 +253,12 @@ fn Entry.all_states(edit self, world: World) -> Map<State, Price> {
   found
 }
 
-// Returns the states that one change leads to, each with the price of the pieces that it took.
+// Returns the states that one change leads to, each with the price of the children that it joined.
 fn Entry.change(edit self, world: World, state: State, change: Change) -> Map<State, Price> {
   var found = Map<State, Price>()
   match change {
     :rename(kind) => found[State { ..state, kind }] = free
-    :flatten(how) => for (count, chars), price in @family(world, state, :piece(how.pieces)) {
+    :flatten(how) => for (count, chars), price in @family(world, state, :joined(how.pieces)) {
       texts = count + if state.chars > 0 { 1 } else { 0 }
       added = "{how.before}{how.between.repeat(max(texts - 1, 0))}{how.after}".char_count()
       flat = State { kind: how.to, chars: state.chars + chars + added, is_container: false }

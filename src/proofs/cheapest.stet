@@ -54,10 +54,10 @@ spec fn is_cheapest(rules: Rules, tree: Tree, found: Outcome<Plan>?) -> Bool {
 }
 
 // No way to adapt the whole record weighs less than this, whatever its total text.
-spec fn is_floor(rules: Rules, tree: Tree, rate: Rate, floor: Int) -> Bool {
+spec fn bounds_weight(rules: Rules, tree: Tree, rate: Rate, least_weight: Int) -> Bool {
   every script: Script {
     if whole_way(rules, tree, script.moves) is some(way) {
-      floor <= weight_of(rate, way.cost, way.chars)
+      least_weight <= weight_of(rate, way.cost, way.chars)
     }
   }
 }
@@ -67,13 +67,13 @@ spec fn is_hopeless(rules: Rules, tree: Tree) -> Bool {
 }
 
 // The margin covers every way that's within the limit and as cheap as `known`. None of those can be
-// beaten, since its rival would weigh less than the floor.
+// beaten, since its rival would weigh less than the least weight.
 proof fn margin_is_enough(
   search: Search,
   tree: Tree,
   limit: Size,
   focus: Focus,
-  floor: Int,
+  least_weight: Int,
   known: Outcome<Plan>,
   found: Outcome<Plan>?,
 ) {
@@ -81,15 +81,16 @@ proof fn margin_is_enough(
   spec task = search.task(tree, :top(search.reserved))
   spec bounds = Bounds { parts: :at_most(1), chars: :at_most(limit), focus }
 
-  require search.receiver.max_total_chars == limit, is_floor(rules, tree, focus.rate, floor)
+  require search.receiver.max_total_chars == limit,
+    bounds_weight(rules, tree, focus.rate, least_weight)
   require is_answer(rules, tree, moves_of(known.how), known.price.cost),
     is_best_of_run(task, bounds, found)
 
-  claim if focus.margin > weight_of(focus.rate, known.price.cost, limit) - floor {
+  claim if focus.margin > weight_of(focus.rate, known.price.cost, limit) - least_weight {
     is_cheapest(rules, tree, found)
   }
 
-  if focus.margin > weight_of(focus.rate, known.price.cost, limit) - floor {
+  if focus.margin > weight_of(focus.rate, known.price.cost, limit) - least_weight {
     prove every script: Script {
       if whole_way(rules, tree, script.moves) is some(way)
           and way.chars <= limit

@@ -143,7 +143,7 @@ proof fn chain_pays(moves: [Move], tree: Tree, substitutes: [Substitute], costs:
   require are_erasing_costs(costs, substitutes)
   decreases moves.size
   claim if follow(moves, tree, substitutes) is some(made)
-      and not ends_in_removal(moves, substitutes) {
+      and not ends_by_taking_out(moves, substitutes) {
     made.trees.size == 1
       and if costs.get(made.trees[0].kind) is some(rest) {
         costs.get(tree.kind) is some(least) and least <= made.cost + rest
@@ -169,7 +169,7 @@ proof fn only_erasing_erases(substitute: Substitute, tree: Tree, costs: ErasingC
     are_erased([tree]) or left_to_pay(substitute.change, costs) == 0
   }
 
-  if substitute.change is :flatten(how) and are_pieces(tree.children, how.pieces) {
+  if substitute.change is :flatten(how) and can_be_joined(tree.children, how.pieces) {
     flat_is_counted(tree, how)
   }
 }
@@ -178,7 +178,7 @@ proof fn only_erasing_erases(substitute: Substitute, tree: Tree, costs: ErasingC
 spec fn separator_count(tree: Tree) -> Int { max(tree.children.size - Int(tree.text.size == 0), 0) }
 
 proof fn flat_is_counted(tree: Tree, how: Flattening) {
-  require are_pieces(tree.children, how.pieces)
+  require can_be_joined(tree.children, how.pieces)
   claim flat_text(tree, how).size
     == utf8_chars(how.before).size
       + utf8_chars(how.after).size

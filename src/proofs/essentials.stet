@@ -3,8 +3,8 @@
 part of essentials
 
 import ../meaning {
-  any_protected, are_pieces, effect, is_fitting, joined, outcome, plain, replayed, replayed_chain,
-  replayed_children, tree_of,
+  any_protected, can_be_joined, effect, is_fitting, joined, outcome, plain, replayed,
+  replayed_chain, replayed_children, tree_of,
 }
 import ../receiver { Receiver }
 import ../record { Part }
@@ -180,13 +180,19 @@ proof fn unprotected_has_no_text(tree: Tree) {
   }
 }
 
-proof fn joining_keeps_text(start: [Int], own: [Int], pieces: [Tree], kind: Text, between: [Int]) {
-  require are_pieces(pieces, kind), start == own or start.size == 0
-  decreases pieces.size
-  claim is_subsequence(start + total_text(pieces), joined(own, pieces, between))
+proof fn joining_keeps_text(
+  start: [Int],
+  own: [Int],
+  children: [Tree],
+  kind: Text,
+  between: [Int],
+) {
+  require can_be_joined(children, kind), start == own or start.size == 0
+  decreases children.size
+  claim is_subsequence(start + total_text(children), joined(own, children, between))
 
-  if pieces.last() is some(last) {
-    rest = pieces[..pieces.size - 1]
+  if children.last() is some(last) {
+    rest = children[..children.size - 1]
     joining_keeps_text(start, own, rest, kind, between)
     subsequence_of_itself(last.text)
     subsequences_join(start + total_text(rest), joined(own, rest, between), [], between)
@@ -206,7 +212,7 @@ proof fn effect_keeps_text(substitute: Substitute, tree: Tree) {
 
   unprotected_has_no_text(tree)
   subsequence_of_itself(protected_text(tree))
-  if substitute.change is :flatten(how) and are_pieces(tree.children, how.pieces) {
+  if substitute.change is :flatten(how) and can_be_joined(tree.children, how.pieces) {
     middle = joined(tree.text, tree.children, utf8_chars(how.between))
     joining_keeps_text(
       if tree.is_protected { tree.text } else { [] },

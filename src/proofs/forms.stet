@@ -64,19 +64,19 @@ proof fn flattening_leads_on(
   index: Int,
   how: Flattening,
   gap: Size,
-  pieces: [Outcome<Plan>],
+  children: [Outcome<Plan>],
   next: [Form],
 ) {
   spec rules = search.rules()
-  spec task = search.children_task(tree, child_count(tree, form), :pieces(how.pieces, gap))
-  spec bounds = search.bounds_in(:pieces(how.pieces, gap))
+  spec task = search.children_task(tree, child_count(tree, form), :joined(how.pieces, gap))
+  spec bounds = search.bounds_in(:joined(how.pieces, gap))
 
   require 0 <= index < rules.substitutes.size,
     rules.substitutes[index].change == :flatten(how),
     gap == utf8_chars(how.between).size
-  require is_complete(task, bounds, pieces), tree.wordless_kind is none or tree.children.size == 0
-  require next.size == pieces.size,
-    every at, it in pieces { is_flattened(rules, form, index, it, next[at]) }
+  require is_complete(task, bounds, children), tree.wordless_kind is none or tree.children.size == 0
+  require next.size == children.size,
+    every at, it in children { is_flattened(rules, form, index, it, next[at]) }
 
   claim leads_on(rules, tree, form, index, next)
 
@@ -89,7 +89,7 @@ proof fn flattening_leads_on(
       first = child_moves(script.moves, form.is_flat)
       joined_size(made.trees[0].text, made.trees[0].children, how.pieces, utf8_chars(how.between))
       if task.way(first) is some(way)
-          and pieces.find_where(
+          and children.find_where(
             it => matches(bounds, it.price.cost, it.extent.parts, it.extent.chars, way)
           ) is some(at) {
         prove stands_for(rules, tree, next[at], longer)

@@ -244,7 +244,7 @@ proof fn uses_replay(
 ) {
   require are_declared(losses, substitutes), 0 <= from <= at <= losses.size
   require follow(moves, tree, substitutes) == Made { trees, cost: total_cost(losses[from..at]) }
-  require trees.size != 1 or not ends_in_removal(moves, substitutes)
+  require trees.size != 1 or not ends_by_taking_out(moves, substitutes)
   decreases losses.size - at
   claim if replayed_chain(trees, path, losses, at) is some(end) {
     at <= end.done <= losses.size

@@ -5,7 +5,7 @@ part of search
 
 import ../frontier { is_sum }
 import ../meaning {
-  any_protected, are_pieces, blanks_keep_their_kinds, effect, flat_text, joined, plain,
+  any_protected, can_be_joined, blanks_keep_their_kinds, effect, flat_text, joined, plain,
 }
 import ../moves { before_visit, in_visit }
 import ../record { total_chars }
@@ -240,12 +240,12 @@ proof fn restyled_is_real(rules: Rules, tree: Tree, form: Form, index: Int, next
 
 proof fn one_more_move(moves: [Move], index: Int, tree: Tree, substitutes: [Substitute]) {
   require 0 <= index < substitutes.size
-  claim ends_in_removal(moves + [:use(index)], substitutes)
+  claim ends_by_taking_out(moves + [:use(index)], substitutes)
     == (substitutes[index].change is :unwrap | :drop)
   claim follow(moves + [:use(index)], tree, substitutes)
     == if follow(moves, tree, substitutes) is some(before)
         and before.trees.size == 1
-        and not ends_in_removal(moves, substitutes)
+        and not ends_by_taking_out(moves, substitutes)
         and effect(substitutes[index], before.trees[0]) is some(trees) {
           some(Made { trees, cost: before.cost + substitutes[index].cost })
         } else {
@@ -253,29 +253,31 @@ proof fn one_more_move(moves: [Move], index: Int, tree: Tree, substitutes: [Subs
         }
 }
 
-proof fn joined_size(own: [Int], pieces: [Tree], kind: Text, between: [Int]) {
-  require are_pieces(pieces, kind)
-  decreases pieces.size
-  claim joined(own, pieces, between).size
+proof fn joined_size(own: [Int], children: [Tree], kind: Text, between: [Int]) {
+  require can_be_joined(children, kind)
+  decreases children.size
+  claim joined(own, children, between).size
     == own.size
-      + room_for(pieces, between.size)
-      - if own.size == 0 and pieces.size > 0 { between.size } else { 0 }
+      + room_for(children, between.size)
+      - if own.size == 0 and children.size > 0 { between.size } else { 0 }
 
-  if pieces.size > 0 { joined_size(own, pieces[..pieces.size - 1], kind, between) }
+  if children.size > 0 {
+    joined_size(own, children[..children.size - 1], kind, between)
+  }
 }
 
-// How long a flattened text is, if its own text and its pieces take this much room.
+// How long a flattened text is, if its own text and its children take this much room.
 spec fn flat_size(how: Flattening, own: Int, parts: Int, chars: Int) -> Int {
   spare = if own == 0 and parts > 0 { utf8_chars(how.between).size } else { 0 }
   utf8_chars(how.before).size + utf8_chars(how.after).size + own + chars - spare
 }
 
-// The form is what flattening makes of `form` and these pieces.
+// The form is what flattening makes of `form` and these children.
 spec fn is_flattened(
   rules: Rules,
   form: Form,
   index: Int,
-  pieces: Outcome<Plan>,
+  children: Outcome<Plan>,
   flat: Form,
 ) -> Bool {
   rules.substitutes.get(index) is some(substitute)
@@ -283,10 +285,12 @@ spec fn is_flattened(
     and substitute.change is :flatten(how)
     and flat.is_flat
     and flat.kind == how.to
-    and flat.price.cost == form.price.cost + substitute.cost + pieces.price.cost
-    and moves_of(flat.plan) == moves_of(pieces.how) + moves_of(form.plan) + [:use(index)]
-    and flat.chars
-      == min(flat_size(how, form.chars, pieces.extent.parts, pieces.extent.chars), rules.too_long)
+    and flat.price.cost == form.price.cost + substitute.cost + children.price.cost
+    and moves_of(flat.plan) == moves_of(children.how) + moves_of(form.plan) + [:use(index)]
+    and flat.chars == min(
+      flat_size(how, form.chars, children.extent.parts, children.extent.chars),
+      rules.too_long,
+    )
 }
 
 proof fn flattened_is_real(
@@ -295,26 +299,26 @@ proof fn flattened_is_real(
   form: Form,
   index: Int,
   gap: Size,
-  pieces: Outcome<Plan>,
+  children: Outcome<Plan>,
   flat: Form,
 ) {
   spec rules = search.rules()
 
-  require is_real_form(rules, tree, form), is_flattened(rules, form, index, pieces, flat)
+  require is_real_form(rules, tree, form), is_flattened(rules, form, index, children, flat)
   require rules.substitutes[index].change is :flatten(how)
     and gap == utf8_chars(how.between).size
     and is_real(
-      search.children_task(tree, child_count(tree, form), :pieces(how.pieces, gap)),
-      search.bounds_in(:pieces(how.pieces, gap)),
-      pieces,
+      search.children_task(tree, child_count(tree, form), :joined(how.pieces, gap)),
+      search.bounds_in(:joined(how.pieces, gap)),
+      children,
     )
 
-  claim is_real_form(rules, tree, flat) and pieces.price.cost >= 0
+  claim is_real_form(rules, tree, flat) and children.price.cost >= 0
 
-  moves = moves_of(pieces.how) + moves_of(form.plan)
-  form_is_real_after(rules, tree, form, moves_of(pieces.how))
+  moves = moves_of(children.how) + moves_of(form.plan)
+  form_is_real_after(rules, tree, form, moves_of(children.how))
   one_more_move(moves, index, tree, rules.substitutes)
-  protection_stays_inside(moves_of(pieces.how), tree, child_count(tree, form), rules.substitutes)
+  protection_stays_inside(moves_of(children.how), tree, child_count(tree, form), rules.substitutes)
   protection_stays(moves, tree, rules.substitutes)
   if rules.substitutes[index].change is :flatten(how)
       and follow(moves, tree, rules.substitutes) is some(made) {
@@ -336,7 +340,7 @@ spec fn slot_inside(receiver: Receiver, slot: Slot, kind: Text, chars: Int) -> S
     } else {
       return none
     }
-    :pieces(wanted, _) => return if kind == wanted { :nowhere } else { none }
+    :joined(wanted, _) => return if kind == wanted { :nowhere } else { none }
     :nowhere => return none
   }
 
@@ -355,12 +359,12 @@ spec fn needs_children_in(receiver: Receiver, slot: Slot) -> Bool {
 }
 
 // A part suits a slot exactly when it can stay there, and its children suit the slot that it gives.
-// A blank one also has to be of its own kind, and not a piece.
+// A blank one also has to be of its own kind, and not joined with others.
 proof fn suits_by_children(search: Search, slot: Slot, tree: Tree) {
   claim suits(search.receiver, slot, tree)
     == (slot_inside(search.receiver, slot, tree.kind, tree.text.size) is some(inner)
       and (if is_blank(tree) {
-        tree.wordless_kind == tree.kind and slot is not :pieces(_, _)
+        tree.wordless_kind == tree.kind and slot is not :joined(_, _)
       })
       and all_suit(search.receiver, inner, tree.children)
       and counted(search.bounds_in(inner).parts, tree.children.size) is not none

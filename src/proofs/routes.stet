@@ -7,7 +7,7 @@ import ../cutting { address_at, are_spans, stretch_at, stretch_grows }
 import ../essentials { plain_keeps_text, protected_text }
 import ../meaning { Tree, given_tree, is_fitting, total_cost }
 import ../numbering { number_length }
-import ../room { cannot_hold, overfull_never_fits }
+import ../overfull { cannot_hold, overfull_never_fits }
 import ../stretch { cut_tree_is_alike }
 
 spec fn Job.stretch(self, from: Int, to: Int) -> Tree { stretch_at(@record, @cuts, from, to) }

@@ -77,7 +77,7 @@ proof fn change_is_copied(
   }
 
   if substitute.change is :flatten(how) {
-    prove all_suit(receiver, :pieces(how.pieces, 0), large.children)
+    prove all_suit(receiver, :joined(how.pieces, 0), large.children)
     flat_is_counted(small, how)
     flat_is_counted(large, how)
   }
@@ -113,7 +113,7 @@ spec fn Trim.copies(self, moves: [Move], made: Made) -> Bool {
 spec fn Trim.copies_chain(self, moves: [Move], made: Made) -> Bool {
   follow(moves, @small, @substitutes) is some(own)
     and own.cost <= made.cost
-    and not ends_in_removal(moves, @substitutes)
+    and not ends_by_taking_out(moves, @substitutes)
     and own.trees.size == 1
     and made.trees.size == 1
     and keeps_up(@receiver, own.trees[0], made.trees[0])
@@ -147,7 +147,7 @@ proof fn moves_are_copied(trim: Trim, large: Tree, moves: [Move], made: Made) {
 spec fn Trim.has_copy(self, moves: [Move], made: Made) -> Bool {
   any script: Script {
     @copies(script.moves, made)
-      and (ends_in_removal(moves, @substitutes) or @copies_chain(script.moves, made))
+      and (ends_by_taking_out(moves, @substitutes) or @copies_chain(script.moves, made))
   }
 }
 

@@ -59,11 +59,13 @@ proof fn protection_is_alike(tree: Tree) {
   }
 }
 
-proof fn joining_is_alike(own: [Int], pieces: [Tree], between: [Int]) {
-  decreases pieces.size
-  claim joined(own, all_plain(pieces), between) == joined(own, pieces, between)
+proof fn joining_is_alike(own: [Int], children: [Tree], between: [Int]) {
+  decreases children.size
+  claim joined(own, all_plain(children), between) == joined(own, children, between)
 
-  if pieces.size > 0 { joining_is_alike(own, pieces[..pieces.size - 1], between) }
+  if children.size > 0 {
+    joining_is_alike(own, children[..children.size - 1], between)
+  }
 }
 
 proof fn effect_is_alike(substitute: Substitute, tree: Tree) {

@@ -1,6 +1,6 @@
 // A quick test that rules out a message, without a search, for having too much essential text.
 
-part proofs/room
+part proofs/overfull
 
 import ./receiver { Receiver, is_within }
 import ./record { Part }

@@ -1,6 +1,6 @@
 // Essential text is never lost, so a message has at least as much text as its stretch has of that.
 
-part of room
+part of overfull
 
 import ../account { Loss }
 import ../essentials { fitting_keeps_text, is_subsequence, protected_text }
