@@ -66,8 +66,7 @@ fn find_fault(
 
   search = Search { ..Search.new(receiver, free, reserved), total, counts_changes: false }
 
-  var memo = Memo {}, next_id: Size = 0
-  root = Node.new(record, false, cuts, edit next_id, edit memo.trees)
+  var (root, memo) = root_and_memo(record, cuts)
   rooms = Rooms.of_pairs([(:top(reserved), receiver.max_total_chars else unlimited)])
   search.blame_within(edit memo, root, rooms, [])
 }

@@ -1,4 +1,4 @@
-// The record as the search sees it.
+// The record as the search sees it, and what the search remembers about each of its parts.
 
 part of search
 
@@ -30,6 +30,24 @@ type Node {
   } else {
     @tree.wordless_kind is none
   }
+
+// What has been worked out so far, by each node's id.
+type Memo {
+  forms: Map<Size, Frozen<List<Form>>> = Map(),
+  children: Map<(Size, Slot), Frozen<Frontier>> = Map(),
+  // The part that each id stands for.
+  trees: ProofOnly<List<Tree>> = proof_only([]),
+}
+
+// Returns the node for a whole record, and an empty memo that goes with its ids.
+fn root_and_memo(record: Part, cuts: CutDepths) -> (Node, Memo) {
+  claim result.0.tree == cut_tree(record, false, cuts) and is_listed(result.0, result.1.trees)
+  claim result.1.forms.is_empty() and result.1.children.is_empty()
+
+  var memo = Memo {}, next_id: Size = 0
+  root = Node.new(record, false, cuts, edit next_id, edit memo.trees)
+  (root, memo)
+}
 
 fn Node.new(
   part: Part,

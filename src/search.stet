@@ -38,8 +38,7 @@ pub fn cheapest_plan(
   // If any moves make the record fit, a plan is found, and costs no more.
   claim bounds_fitting(result?.price.cost, given, receiver, substitutes, reserved)
 
-  var memo = Memo {}, next_id: Size = 0
-  root = Node.new(record, false, cuts, edit next_id, edit memo.trees)
+  var (root, memo) = root_and_memo(record, cuts)
   search = Search.new(receiver, substitutes, reserved)
   best = if receiver.max_total_chars is some(limit) {
     search.cheapest_within(edit memo, root, limit)
@@ -78,14 +77,6 @@ type Search {
   claim every _, support in @receiver.kinds {
     if support.max_chars is some(most) { most < @too_long }
   }
-
-// What has been worked out so far, by each node's id.
-type Memo {
-  forms: Map<Size, Frozen<List<Form>>> = Map(),
-  children: Map<(Size, Slot), Frozen<Frontier>> = Map(),
-  // The part that each id stands for.
-  trees: ProofOnly<List<Tree>> = proof_only([]),
-}
 
 fn Search.new(receiver: Receiver, substitutes: [Substitute], reserved: Size) -> Search {
   var by_kind = Map<Text, List<Size>>()
