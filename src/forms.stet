@@ -19,10 +19,29 @@ fn Form.outcome(self, extent: Extent) -> Outcome<Plan> {
 // Whether this is a wordless part to which its chain has given no text.
 fn Node.is_blank_as(self, form: Form) -> Bool { @is_wordless and form.chars == 0 }
 
+// A shorter form only stands in for a longer one at the same stage. One that has children can't do
+// what a flat one can, and a blank one may need the longer text.
+type Stage = has_children | blank | flat
+
+fn Node.stage_as(self, form: Form) -> Stage {
+  if not form.is_flat { :has_children } else if @is_blank_as(form) { :blank } else { :flat }
+}
+
+// For each stage, the length of the shortest form so far of each kind that has substitutes. A list
+// is only filled once its stage is reached, since there may be many kinds.
+type Shortest { has_children: List<Amount> = [], blank: List<Amount> = [], flat: List<Amount> = [] }
+
+fn Shortest.at(self, stage: Stage) -> edit List<Amount> {
+  match stage {
+    :has_children => @has_children
+    :blank => @blank
+    :flat => @flat
+  }
+}
+
 // Returns the forms of a part that are worth having, by Dijkstra's algorithm. They're met cheapest
-// first, so a chain that comes back to a kind only goes on if its text is shorter than before, or
-// if it has since been flattened or stopped being blank. That can't happen forever, which is why
-// circular substitutes can't cause a loop.
+// first, so a chain that comes back to a kind only goes on if its text is shorter than before at
+// that stage. That can't happen forever, which is why circular substitutes can't cause a loop.
 fn Search.forms(self, edit memo: Memo, node: Node) -> Frozen<List<Form>> {
   proved require @can_use(memo, node)
   claim @can_use(memo, node) and memo.trees == old memo.trees
@@ -40,10 +59,7 @@ fn Search.forms(self, edit memo: Memo, node: Node) -> Frozen<List<Form>> {
 
   proof original_is_real(@rules(), node.tree, original)
 
-  // Each kind that has substitutes has two entries: before flattening, and after. A wordless part
-  // is flat from the start, and uses the first while it's blank, since it may need the longer text.
-  var shortest: List<Amount> = List.filled(2 * @by_kind.size, @too_long + 1)
-  var pending = Heap<Form>(), forms = List<Form>()
+  var shortest = Shortest {}, pending = Heap<Form>(), forms = List<Form>()
 
   // Every form that has been pending.
   spec var met: List<Form> = [original]
@@ -61,12 +77,13 @@ fn Search.forms(self, edit memo: Memo, node: Node) -> Frozen<List<Form>> {
     }
 
     invariant records_lengths(self, node.tree, shortest, forms)
-    decreases (shortest.sum(), pending.size)
+    decreases (shortest.unfilled(@by_kind.size), shortest.total(), pending.size)
 
     if @by_kind.position(form.kind) is some(position) {
-      entry = 2 * position + if form.is_flat and not node.is_blank_as(form) { 1 } else { 0 }
-      if form.chars >= shortest[entry] { continue }
-      shortest[entry] = form.chars
+      edit lengths = shortest.at(node.stage_as(form))
+      lengths.grow_to(@by_kind.size, @too_long + 1)
+      if form.chars >= lengths[position] { continue }
+      lengths[position] = form.chars
       indexes = @substitutes_for(form.kind)
       for at, index in indexes {
         invariant @can_use(memo, node) and memo.trees == old memo.trees

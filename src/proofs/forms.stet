@@ -28,16 +28,29 @@ spec fn is_queue(rules: Rules, tree: Tree, pending: [Form], done: [Form]) -> Boo
   }
 }
 
+spec fn stage_in(tree: Tree, form: Form) -> Stage {
+  if not form.is_flat { :has_children } else if is_blank_in(tree, form) { :blank } else { :flat }
+}
+
 // Each entry that has been set is the length of a form that was kept, of that kind and stage.
-spec fn records_lengths(search: Search, tree: Tree, shortest: [Int], forms: [Form]) -> Bool {
-  every entry, chars in shortest {
-    chars > search.too_long or any form in forms {
-      form.chars == chars
-        and search.by_kind.position(form.kind) is some(position)
-        and entry == 2 * position + Int(form.is_flat and not is_blank_in(tree, form))
+spec fn records_lengths(search: Search, tree: Tree, shortest: Shortest, forms: [Form]) -> Bool {
+  every stage: Stage {
+    every position, chars in shortest.at(stage) {
+      chars > search.too_long or any form in forms {
+        form.chars == chars
+          and search.by_kind.position(form.kind) == position
+          and stage_in(tree, form) == stage
+      }
     }
   }
 }
+
+// These two show that the search ends, since each form that it expands lowers one of them.
+spec fn Shortest.unfilled(self, kinds: Int) -> Int {
+  max(kinds - @has_children.size, 0) + max(kinds - @blank.size, 0) + max(kinds - @flat.size, 0)
+}
+
+spec fn Shortest.total(self) -> Int { @has_children.sum() + @blank.sum() + @flat.sum() }
 
 proof fn more_are_met(
   rules: Rules,
