@@ -6,7 +6,7 @@ import ../tests/worlds { World, any_cut_costs }
 
 // Returns how many times a floor held for a longer stretch that could be sent.
 fn check_floors(world: World, costs: CutCosts) -> Int {
-  World { record, receiver, substitutes, cut_paths: _, number: _ } = world
+  World { record, receiver, substitutes } = world
   (cuts, erasing_costs) = (cuts_in(record, costs), search.erasing_costs(substitutes))
   job = Job { record, receiver, substitutes, cuts, erasing_costs }
   var floors = List<Floor>(), longer = 0

@@ -1,34 +1,14 @@
 // Checks which part NoFit names: exactly, against the table model, and then against what a user
 // would make of it, by asking the models what fits once some parts are taken out.
 
-import fallbacks { NoFit, Part, Receiver, adapt }
-import ./model
-import ./table_model
+import fallbacks { NoFit, Part, adapt }
+import ./model { part_at }
+import ./table_model { as_blamed, has_price }
 import ./worlds { World }
 
 fn failure(world: World) -> NoFit? {
   _ = adapt(world.record, world.receiver, world.substitutes) catch e { return e }
   none
-}
-
-fn without_sizes(world: World) -> World {
-  var receiver = Receiver { ..world.receiver, max_total_chars: none }
-  for _, edit support in receiver.kinds { (support.max_children, support.max_chars) = (none, none) }
-  World { ..world, receiver }
-}
-
-// Listing every rewriting is too slow where there are many substitutes.
-fn has_price(world: World) -> Bool {
-  table_model.lowest_price(world, table_model.patient_chain) is not none
-}
-
-// A limit on size is only blamed if the record would fit without those.
-pub fn as_blamed(world: World) -> World {
-  if has_price(without_sizes(world)) { world } else { without_sizes(world) }
-}
-
-pub fn part_at(part: Part, path: [Size]) -> Part {
-  if path.is_empty() { part } else { part_at(part.children[path[0]], path[1..]) }
 }
 
 // A world that has few ways to drop a part, so that it often fails somewhere deep.
@@ -65,7 +45,7 @@ test "NoFit names the part that the model does" {
     }
 
     named = failure(world) else continue
-    expect named.path == table_model.fault(as_blamed(world))
+    expect named.path == table_model.fault(world)
     expect named.kind == part_at(world.record, named.path).kind
     depths.push(named.path.size)
   }
@@ -79,7 +59,7 @@ test "it names the same part as the model where many are wordless" {
   for seed in 0..1000 {
     world = unforgiving(seed).with_wordless(seed, 0.5)
     path = (failure(world) else continue).path
-    expect path == table_model.fault(as_blamed(world))
+    expect path == table_model.fault(world)
     named = part_at(world.record, path)
     if named == Part.leaf(named.kind, "").essential() { wordless_named += 1 }
   }
@@ -131,7 +111,7 @@ test "the parts around the named one fit without it" {
   set_time_limit(120s)
   has_sizes = each(false, true)
   for seed in 0..2000 {
-    var world = if has_sizes { cramped(seed) } else { without_sizes(World.small(seed)) }
+    var world = if has_sizes { cramped(seed) } else { World.small(seed).without_sizes() }
     for _, edit support in world.receiver.kinds { support.needs_children = false }
     world.substitutes.retain(substitute => substitute.change is not :unwrap)
     path = (failure(world) else continue).path

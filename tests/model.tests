@@ -145,3 +145,7 @@ pub fn all_parts(part: Part) -> List<Part> {
   for child in part.children { parts.append(all_parts(child)) }
   parts
 }
+
+pub fn part_at(part: Part, path: [Size]) -> Part {
+  if path.is_empty() { part } else { part_at(part.children[path[0]], path[1..]) }
+}

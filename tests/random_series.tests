@@ -18,7 +18,7 @@ type Ending =
   | later_cut
 
 fn check_series(world: World, seed: Int, numbered: Bool = false, most_from: Int = 1) -> Ending {
-  World { record, receiver, substitutes, cut_paths: _, number: _ } = world
+  World { record, receiver, substitutes } = world
   costs = any_cut_costs(seed)
   most = MessageCount(most_from + seed.floor_mod(5))
   choices = series_model.choices(world, costs, numbered) catch fault {

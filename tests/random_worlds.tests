@@ -8,7 +8,7 @@ import ./worlds { World }
 
 // Checks one world, and returns how many losses it took, or none if nothing fit.
 fn check_world(world: World) -> Int? {
-  World { record, receiver, substitutes, cut_paths: _, number: _ } = world
+  World { record, receiver, substitutes } = world
   expect receiver.supports(record) == model.fits(record, receiver)
 
   fitting = model.fitting(record, receiver, substitutes)

@@ -2,9 +2,8 @@
 // a stretch by the paths of its cuts, this numbers the record's words and takes a range of them.
 
 import fallbacks { Cut, CutCosts, Loss, NoFit, Part }
-import ./faults { as_blamed, part_at }
-import ./model
-import ./table_model { Price, free, patient_chain, plus }
+import ./model { part_at }
+import ./table_model { InSeries, Price, free, patient_chain, plus }
 import ./worlds { World }
 
 // A word with the spaces after it, or an innermost part that has no words.
@@ -114,9 +113,9 @@ pub fn Choice.rank(self) -> (Int, Int, Int, Int, List<Int>) {
   (@price.0, @stretches.size, @price.1, @price.2, @ends.map(end => -end))
 }
 
-fn world_of(world: World, stretch: Share, number: Str) -> World {
-  World { ..world, record: stretch.record(), cut_paths: stretch.cut_paths([]), number }
-}
+fn Share.world(self, whole: World) -> World { World { ..whole, record: @record() } }
+
+fn Share.in_series(self, number: Str) -> InSeries { InSeries { cut_paths: @cut_paths([]), number } }
 
 pub fn number_of(place: Int, count: Int) -> Text {
   if count == 1 { "" } else { "({place}/{count}) " }
@@ -181,7 +180,7 @@ fn Trial.cut_before(self, word: Size) -> Cut? {
 fn Trial.price(edit self, from: Size, to: Size, number: Str) -> Price? {
   @prices.get_or_insert_by((from, to, number.size), () => {
     stretch = stretch_of(@world.record, @words, from, to)
-    table_model.lowest_price(world_of(@world, stretch, number), patient_chain)
+    table_model.lowest_price(stretch.world(@world), patient_chain, stretch.in_series(number))
   })
 }
 
@@ -200,7 +199,7 @@ fn Trial.fault(edit self, count: Int) -> NoFit? {
   number = if can_cut { number_of(best.ends.size + 1, count) } else { "" }
   rest = stretch_of(@world.record, @words, sent, @words.size)
   var named = copy rest
-  for position in table_model.fault(as_blamed(world_of(@world, rest, number))) {
+  for position in table_model.fault(rest.world(@world), rest.in_series(number)) {
     named = copy named.children[position]
   }
 

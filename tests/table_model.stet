@@ -17,6 +17,14 @@ pub type Price = (Int, Int, Int)
 
 pub const free: Price = (0, 0, 0)
 
+// What's different if the record is one message of a series.
+pub data InSeries {
+  // The paths of its pieces.
+  cut_paths: List<List<Size>> = [],
+  // What will be put before the text of the outermost part that's delivered.
+  number: Text = "",
+}
+
 // The lowest price for each count of parts and of characters.
 type Table = Map<(Int, Int), Price>
 
@@ -34,17 +42,32 @@ type Entry {
   may_vanish: Bool,
   children: List<Entry>,
   most_changes: Int,
+  // The room that a number takes, if this part ends up outermost.
+  number_chars: Int,
   is_cut: Bool = false,
   states: Map<State, Price>? = none,
   families: Map<Place, Table> = Map(),
 }
 
 // Returns the lowest price of making the record fit, or none if it can't be done.
-pub fn lowest_price(world: World, most_changes: Int = longest_chain) -> Price? {
-  var root = Entry.of_world(world, most_changes)
+pub fn lowest_price(
+  world: World,
+  most_changes: Int = longest_chain,
+  in_series: InSeries = InSeries {},
+) -> Price? {
+  var root = Entry.of_record(world.record, most_changes, in_series)
   root.table(world, :delivered(none, 1))
     .filter_map(((count, _), price) => if count == 1 { price } else { none })
     .min()
+}
+
+pub fn has_price(world: World, in_series: InSeries = InSeries {}) -> Bool {
+  lowest_price(world, patient_chain, in_series) is not none
+}
+
+// A limit on size is only blamed if the record would fit without those.
+pub fn as_blamed(world: World, in_series: InSeries = InSeries {}) -> World {
+  if has_price(world.without_sizes(), in_series) { world } else { world.without_sizes() }
 }
 
 // A place, and how much text may be put there, counting `gap` characters more for each part.
@@ -54,8 +77,9 @@ data Offer { place: Place, gap: Int, room: Int }
 const endless = 1000
 
 // Returns the path of the part that's at fault in a record that can't be made to fit.
-pub fn fault(world: World) -> List<Size> {
-  var entry = Entry.of_world(world, patient_chain), path = List<Size>()
+pub fn fault(given_world: World, in_series: InSeries = InSeries {}) -> List<Size> {
+  world = as_blamed(given_world, in_series)
+  var entry = Entry.of_record(world.record, patient_chain, in_series), path = List<Size>()
   room = world.receiver.max_total_chars else endless
   var offers: List<Offer> = [Offer { place: :delivered(none, 1), gap: 0, room }]
   loop {
@@ -88,7 +112,7 @@ fn Entry.offers(self, world: World, given: Offer, is_root: Bool) -> List<Offer> 
   alone.may_vanish = @may_lose_text
   var offers = List<Offer>()
   for state, _ in alone.all_states(unflattened) {
-    room = given.room - given.gap - own_chars(world, state, given.place)
+    room = given.room - given.gap - @own_chars(state, given.place)
     is_small = room >= 0 and has_room(world, given.place, (1, state.chars))
     if is_small and not alone.stay(lenient, state, given.place).is_empty() {
       place: Place = match given.place {
@@ -121,7 +145,8 @@ fn Entry.offers(self, world: World, given: Offer, is_root: Bool) -> List<Offer> 
 // Returns the length of the longest text that this part could be flattened to.
 fn Entry.longest_flat(self, world: World, kind: Str, given: Offer, is_root: Bool) -> Int? {
   refused = endless.partition_point(chars => {
-    var flat = Entry.new(Part.leaf(kind, "x".repeat(chars)), not @may_vanish, @most_changes)
+    text = Part.leaf(kind, "x".repeat(chars))
+    var flat = Entry.new(text, not @may_vanish, @most_changes, @number_chars)
     flat.is_cut = @is_cut
     flat.can_take(world, given, is_root)
   })
@@ -129,9 +154,9 @@ fn Entry.longest_flat(self, world: World, kind: Str, given: Offer, is_root: Bool
   if refused > 0 { refused - 1 } else { none }
 }
 
-fn Entry.of_world(world: World, most_changes: Int) -> Entry {
-  var root = Entry.new(world.record, false, most_changes)
-  for path in world.cut_paths { root.mark_cut(path) }
+fn Entry.of_record(record: Part, most_changes: Int, in_series: InSeries) -> Entry {
+  var root = Entry.new(record, false, most_changes, in_series.number.char_count())
+  for path in in_series.cut_paths { root.mark_cut(path) }
   root
 }
 
@@ -139,11 +164,12 @@ fn Entry.mark_cut(edit self, path: [Size]) {
   if path.is_empty() { @is_cut = true } else { @children[path[0]].mark_cut(path[1..]) }
 }
 
-fn Entry.new(part: Part, is_in_essential: Bool, most_changes: Int) -> Entry {
+fn Entry.new(part: Part, is_in_essential: Bool, most_changes: Int, number_chars: Int) -> Entry {
   may_lose_text = not is_in_essential and not part.is_essential
-  children = part.children.map(child => Entry.new(child, not may_lose_text, most_changes))
+  children =
+    part.children.map(child => Entry.new(child, not may_lose_text, most_changes, number_chars))
   may_vanish = may_lose_text and children.all(child => child.may_vanish)
-  Entry { part, may_lose_text, may_vanish, children, most_changes }
+  Entry { part, may_lose_text, may_vanish, children, most_changes, number_chars }
 }
 
 // Prices all that can stand for this part in a place.
@@ -188,7 +214,7 @@ fn Entry.stay(edit self, world: World, state: State, place: Place) -> Map<Int, P
       support = receiver.kinds.get(state.kind) else return found
       allowed = if container is some(kind) { receiver.kinds[kind].holds } else { receiver.roots }
       if not allowed.has(state.kind) or exceeds(depth, receiver.max_depth) { return found }
-      own = own_chars(world, state, place)
+      own = @own_chars(state, place)
       if exceeds(own, support.max_chars) { return found }
 
       for (count, chars), price in @family(world, state, :delivered(state.kind, depth + 1)) {
@@ -205,8 +231,8 @@ fn Entry.stay(edit self, world: World, state: State, place: Place) -> Map<Int, P
 }
 
 // Only the outermost part's text has the number.
-fn own_chars(world: World, state: State, place: Place) -> Int {
-  state.chars + if place is :delivered(none, _) { world.number.char_count() } else { 0 }
+fn Entry.own_chars(self, state: State, place: Place) -> Int {
+  state.chars + if place is :delivered(none, _) { @number_chars } else { 0 }
 }
 
 // Prices all that can stand for the part's children in a place.

@@ -4,15 +4,7 @@
 import fallbacks { Part, Receiver, Substitute, Support }
 import random { Rng }
 
-pub data World {
-  record: Part,
-  receiver: Receiver,
-  substitutes: List<Substitute>,
-  // If the record is a stretch of a longer one, these are the paths of its pieces.
-  cut_paths: List<List<Size>> = [],
-  // What will be put before the text of the outermost part that's delivered.
-  number: Text = "",
-}
+pub data World { record: Part, receiver: Receiver, substitutes: List<Substitute> }
 
 // A world that's small enough to list everything that its substitutes can make.
 pub fn World.small(seed: Int) -> World {
@@ -65,6 +57,13 @@ pub fn World.with_wordless(take self, seed: Int, share: F64) -> World {
 fn with_wordless(edit rng: Rng, part: Part, share: F64) -> Part {
   if part.children.is_empty() and rng.chance(share) { return Part.leaf(part.kind, "").essential() }
   Part { ..part, children: part.children.map(child => with_wordless(edit rng, child, share)) }
+}
+
+// The same world, but with no limits on text or on children.
+pub fn World.without_sizes(self) -> World {
+  var receiver = Receiver { ..@receiver, max_total_chars: none }
+  for _, edit support in receiver.kinds { (support.max_children, support.max_chars) = (none, none) }
+  World { ..self, receiver }
 }
 
 // A world whose texts have several words, and whose receiver takes only some of them at a time.
