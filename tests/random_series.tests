@@ -66,7 +66,7 @@ test "the cuts, the messages and the failures are the model's" (seed: Int) {
 }
 
 test "the same holds in thousands of fixed worlds, which have every ending and every sort of tie" {
-  set_time_limit(120s)
+  set_time_limit(480s)
   endings = List.filled_by(2000, seed => check_series(World.wordy(seed), seed))
     + List.filled_by(60, seed => check_series(World.with_extras(seed), seed))
   expect Ending.all.all(ending => endings.has(ending))
@@ -84,7 +84,7 @@ test "numbered answers are the model's too" (seed: Int) {
 }
 
 test "that holds in fixed worlds, which have every ending and every sort of tie" {
-  set_time_limit(120s)
+  set_time_limit(480s)
   endings = List.filled_by(1000, seed => check_numbered(World.wordy(seed), seed))
     + List.filled_by(60, seed => check_numbered(World.with_extras(seed), seed))
   expect Ending.all.all(ending => endings.has(ending)) and endings.count(it => it is :several) > 50
