@@ -3,7 +3,7 @@
 
 import fallbacks { Part, Receiver, Substitute, Support, adapt }
 import random
-import tasks
+import ../tests/timing { answer_within, passes }
 
 // Most jobs take half a second, and the slowest take less than 2 s.
 const patience = 10s
@@ -78,14 +78,9 @@ fn with_plenty(take receiver: Receiver, limit: Limit) -> Receiver {
   receiver
 }
 
-// Returns none if it takes too long.
-fn answer(obstacle: Obstacle, receiver: Receiver) -> Text? {
-  tasks.isolated(tasks.Limits { cpu: :total(patience) }, () => {
-    adapted = adapt(report(obstacle), receiver, substitutes(obstacle)) catch e { return "{e}" }
-    "cost {adapted.cost()}"
-  }) catch _ {
-    none
-  }
+fn answer(obstacle: Obstacle, receiver: Receiver) -> Text {
+  adapted = adapt(report(obstacle), receiver, substitutes(obstacle)) catch e { return "{e}" }
+  "cost {adapted.cost()}"
 }
 
 fn main() -> u8 {
@@ -97,22 +92,13 @@ fn main() -> u8 {
   }
 
   for obstacle in obstacles {
-    expected = answer(obstacle, strict(obstacle))
+    expected = answer_within(patience, () => answer(obstacle, strict(obstacle)))
+      else panic("{obstacle} is too slow by itself")
     for limits in choices {
       var receiver = strict(obstacle)
       for limit in limits { receiver = with_plenty(receiver, limit) }
-      start = Clock.monotonic()
-      found = answer(obstacle, receiver)
-      verdict = if found is none {
-        "too slow"
-      } else if found != expected {
-        "differs"
-      } else {
-        "ok"
-      }
-
-      Console.print("{obstacle}, with plenty of {limits}: {verdict} in {Clock.monotonic() - start}")
-      if found is none or found != expected { failures += 1 }
+      name = "{obstacle}, with plenty of {limits}"
+      if not passes(name, patience, expected, () => answer(obstacle, receiver)) { failures += 1 }
     }
   }
 
