@@ -1,7 +1,18 @@
 # fallbacks
-A Stet package that rewrites a rich record into what a particular receiver supports. You declare substitutes with costs, such as a table becoming a list. It picks the cheapest chain for each part, and returns the adapted record with an account of the losses. A long record can also be sent as several messages, which can be numbered.
+This Stet package is for programs that send one rich message to receivers that accept different things, such as a chat room, a mail client and a phone. You describe what a receiver supports, and declare substitutes with costs, such as a table becoming a list. The package picks the cheapest substitutes that make the record fit, and returns the adapted record with an account of the losses. It can also send a long record as several messages, which can be numbered.
 
-Add it to your project with `stet add PATH/TO/THIS/FOLDER local/fallbacks`, and then:
+It's proved that the receiver supports the result, that a supported record is unchanged, that essential parts are never dropped, that circular substitutes can't cause a loop, and that the lowest cost wins. Which part a failure names, and how ties are settled, are only tested. [What's proved](#whats-proved) has the details, and [Speed](#speed) says which jobs are slow.
+
+## Adapting a record
+Create a program, and add this package to it:
+
+```sh
+stet new user tool empty
+cd user
+stet add PATH/TO/THIS/FOLDER local/fallbacks
+```
+
+Then put this in src/main.stet, and run it with `stet run src/main.stet`.
 
 ```stet
 import local/fallbacks { Part, Receiver, Substitute, Support, adapt }
@@ -31,7 +42,7 @@ fn main() {
 }
 ```
 
-The image's text would be cheaper than dropping it, but there's no room for that beside the essential list:
+The image's text would be cheaper than dropping it, but there's no room for that beside the essential list. So the program prints:
 
 ```text
 Eggs, Milk
@@ -40,7 +51,7 @@ Eggs, Milk
 total cost 7
 ```
 
-demo/main.stet sends a longer message to four different receivers.
+For a longer example, run `stet run demo/main.stet` in this folder. It sends one message to four different receivers.
 
 ## Records
 A record is a tree of `Part`s. Each has a `kind`, whose name is up to you, its own `text`, and `children`. Make a detail such as a link's address a child. `essential()` marks a part, and covers everything inside it: it may change its form, but it's never dropped or shortened, and nor is a part around it dropped.
@@ -174,71 +185,8 @@ total cost 5
 
 To find the part at fault, the count is taken to have one digit, or the fewest with which the record can't be sent. What's left is then judged with the number that its first message would have, after the cheapest way to send that far.
 
-## Speed
-These times are from an optimized build of test/large.stet.
-
-| Record | Time |
-|-|-|
-| 100,000 parts, where no limit on size gets in the way | 0.15 s |
-| 100,000 wordless parts, each given text and then flattened together | 0.3 s |
-| 10,000 parts, cut down to 4,000 characters | 0.2 s |
-| 1,000 parts of varied lengths and costs, cut down to 100 parts and 1,200 characters | 0.05 s |
-
-The search ignores each limit until an answer breaks it, and then starts again. So a limit that's never reached doesn't slow it, which test/generous.stet checks, and each limit that's only broken by meeting another costs one more search.
-
-Meeting a limit exactly is a knapsack problem, so a large limit that is in the way can take far longer. These were measured by hand.
-
-| Record | Time | Memory |
-|-|-|-|
-| The same 1,000 varied parts, cut down to 250 parts and 3,000 characters | 6 s | under 0.1 GB |
-| 10,000 parts, cut down to 9,999 | 12 s | 2.3 GB |
-| 10,000 varied parts that could also be flattened, cut down to 4,000 characters | 3 s | 0.2 GB |
-| 3,000 of those, cut down to 90,000 characters | 9 s | 1.3 GB |
-| 10,000 levels of nesting, all unwrapped, where each loss holds its whole path | 1 s | 0.8 GB |
-
-Somewhere between 50,000 and 100,000 levels of nesting, the stack overflows, which panics. So for a record from outside, limit its size and depth where you parse it, or call `adapt` inside `tasks.isolated` with limits on time and memory.
-
-`adapt_series` may adapt the stretch between every two allowed cuts, and do so again for each further message. But once a stretch is too dear to win, or doesn't fit, it skips the longer ones that can do no better. These times are from test/long.stet and test/many_cuts.stet. The SMS takes 160 characters, and the mail has no limits. Unless a row says otherwise, the chat takes 50 paragraphs, which stay whole and may be dropped.
-
-| Record | Messages | Time |
-|-|-|-|
-| An essential text of 15,000 characters, to SMS | 94 | 0.02 s |
-| The same, numbered | 100 | 0.03 s |
-| One of 40,000 characters, to SMS | 250 | 0.06 s |
-| The same, to a chat that takes one text of 2,000 | 20 | 0.06 s |
-| 60 headings to rename and 60 paragraphs that may be cut between their 40 words, to mail | 1 | 0.15 s |
-| An unsupported video among 100 such paragraphs, to mail | `NoFit` | 0.04 s |
-| 100 mixed blocks, such as lists, sections and images, to mail | 1 | 0.2 to 0.8 s |
-| A video among those, to mail, or where limits call for cuts or drops too | `NoFit` | up to 3 s |
-| 100 paragraphs that the chat supports | 2 | 0.02 s |
-| 100 that each have to be renamed, numbered or not | 2 | 0.2 s |
-| 100 that each have three children to flatten | 2 | 0.5 s |
-
-A number's length depends on the count, so a numbered series may take one search for each digit that the count could have.
-
-**Some series are still slow,** though they stay exact:
-- Those where a limit is in the way, and many parts could be either dropped or sent in a further message. Allowing fewer messages helps.
-- Those with many hundreds of parts that each need a substitute, even if no cut helps. The time grows with about the cube of their number. It helps to list only the kinds that you need to cut.
-- Those with tens of thousands of places to cut, which take memory too.
-
-These were measured by hand.
-
-| Record | Messages | Time | Memory |
-|-|-|-|-|
-| 200 paragraphs that the chat supports | 4 | 5 s | under 0.1 GB |
-| 200 that each have to be renamed | 4 | 7 s | under 0.1 GB |
-| 300 of those | 6 | 50 s | under 0.1 GB |
-| 100 of those, of varied lengths, where the chat also takes only 2,000 characters | 6 | 3 s | under 0.1 GB |
-| 100 of those, which may also be cut between their 16 words | 2 | 1 s | under 0.1 GB |
-| 100 paragraphs of 40 words that may be cut or dropped, to SMS | 133 | 70 s | under 0.1 GB |
-| The same, with five messages allowed | 4 | 5 s | under 0.1 GB |
-| 60 headings and 60 paragraphs of five runs that may be cut or dropped, to mail | 1 | 3 s | 0.1 GB |
-| 300 headings and 300 paragraphs of 40 words, to mail | 1 | 6 s | 1.2 GB |
-| An essential text of 150,000 characters, to SMS | 938 | 1 s | 0.5 GB |
-| One of 140,000 characters, numbered | 934 | 2 s | 0.5 GB |
-
 ## What's proved
-For `adapt`, with every record, receiver and list of substitutes:
+These are proved for `adapt`, with every record, receiver and list of substitutes:
 - The receiver supports the result. `supports` is true exactly when a record meets every rule in the table of receivers.
 - A record that's already supported comes back unchanged, with no losses.
 - If the declared substitutes can make the record fit, `adapt` succeeds, at the lowest cost. Chains of any length count, but a way that breaks the rule on wordless parts doesn't.
@@ -250,7 +198,7 @@ For `adapt`, with every record, receiver and list of substitutes:
 - `adapt` always ends, however circular the substitutes are.
 - Every loss is a declared substitute, and the result is exactly what those losses make of the original, with each doing what the table of substitutes says. `cost()` is the sum of their costs.
 
-For `adapt_series`, also with any costs of cutting and any limit on messages, numbered or not:
+These are proved for `adapt_series`, also with any costs of cutting and any limit on messages, numbered or not:
 - The receiver supports every message, number and all, and there are never more than are allowed.
 - If you ask for numbers and get several messages, each starts with its own place and the true count. Otherwise none is given a number.
 - A record that's already supported comes back unchanged, as one message.
@@ -271,10 +219,41 @@ For `adapt_series`, also with any costs of cutting and any limit on messages, nu
 - They're about calls that don't panic. The package's two calls of `panic` are proved unreachable, but overflow, lookups and the depth of recursion are only checked at run time. Deep nesting is the one way that we know to fail such a check.
 - They take this page's rules as three files write them: src/meaning.stet for substitutes and wordless parts, src/cutting.stet for cuts and stretches, and src/numbering.stet for numbers. There, a part inside an essential one counts as essential, whether or not it's marked too.
 
-**Only tested:**
-- Which part `NoFit` names. It's compared with a model on thousands of random cases, and the models check that removing other parts doesn't help, that the parts around it fit without it, and that a container isn't named when one essential child is too long by itself.
-- How ties in cost are settled. That fewer losses win, and then fewer removals, is compared with a brute-force model on records of up to 5 parts, and with a table on up to 45. That the earlier of like parts are kept is tested on random whole records, with and without a limit on total text.
-- For `adapt_series`, which part `NoFit` names, how ties are settled, and that an answer of one message is `adapt`'s. On thousands of random records of up to 7 parts, the whole answer is compared with a model that tries every set of cuts. That's done with and without numbers, and on hundreds of records that take about ten numbered messages.
-- That `Substitute.rename` and the other constructors build the substitute that you asked for, and how a loss, a cut or a failure is printed.
+## What's only tested
+- The part that `NoFit` names is compared with a model on thousands of random cases. The models also check that removing other parts doesn't help, that the parts around it fit without it, and that a container isn't named when one essential child is too long by itself.
+- The rule that ties in cost go to fewer losses, and then to fewer removals, is compared with a brute-force model on records of up to 5 parts, and with a table on up to 45. Random whole records, with and without a limit on total text, test that the earlier of like parts are kept.
+- For `adapt_series`, the whole answer is compared with a model that tries every set of cuts, on thousands of random records of up to 7 parts. That covers which part `NoFit` names, how ties are settled, and that an answer of one message is `adapt`'s. It's done with and without numbers, and on hundreds of records that take about ten numbered messages.
+- Examples test that `Substitute.rename` and the other constructors build the substitute that you asked for, and how a loss, a cut or a failure is printed.
 
 Those models also check the rule on wordless parts and the lowest cost, and a knapsack table checks the cost on up to 1,000 parts. They share no code with the proofs, so they'd notice if src/meaning.stet misread this page.
+
+To run the proofs and the tests, use `stet prove --thorough` and then `stet test --thorough --scripts`.
+
+## Speed
+The times here are rough, and are for an optimized build. test/large.stet and test/long.stet time the quick jobs, and the slow ones were measured by hand.
+
+**`adapt` is quick unless a large limit is in the way.** A limit that's never reached doesn't slow it, though each limit that's only broken by meeting another costs one more search. Meeting a limit exactly is a knapsack problem, which can take a lot of time and memory.
+
+| Job | Time | Memory, if it's large |
+|-|-|-|
+| 100,000 parts, with no limit in the way | 0.2 s | |
+| 10,000 like parts, reduced to 4,000 characters | 0.3 s | |
+| 1,000 parts of varied lengths and costs, reduced to 100 parts and 1,200 characters | 0.1 s | |
+| 1,000 parts of varied lengths and costs, reduced to 250 parts and 3,000 characters | 6 s | |
+| 10,000 parts, reduced to 9,999 | 12 s | 2.3 GB |
+
+**Deep nesting is dangerous.** Each loss holds its whole path, so unwrapping 10,000 levels takes 0.8 GB. Somewhere between 50,000 and 100,000 levels, the stack overflows, which panics. So for a record from outside, limit its size and depth where you parse it, or call `adapt` inside `tasks.isolated` with limits on time and memory.
+
+**`adapt_series` is quick for a long essential text, or for about a hundred parts.** A `NoFit` among a hundred mixed parts may take a few seconds, and a numbered series may take one search for each digit that its count could have. Three sorts of series are slow, though their answers stay exact:
+- A series is slow if a limit is in the way, and many parts could be either dropped or sent in a further message. Allowing fewer messages helps.
+- It's slow if many hundreds of parts each need a substitute, even if no cut helps. The time grows with about the cube of their number. It helps to list only the kinds that you need to cut.
+- Tens of thousands of places to cut take memory as well as time.
+
+| Job | Messages | Time | Memory, if it's large |
+|-|-|-|-|
+| An essential text of 15,000 characters, in messages of 160 | 94 | 0.02 s | |
+| An essential text of 150,000 characters, in messages of 160 | 938 | 1 s | 0.5 GB |
+| 100 paragraphs that may be renamed or dropped, in messages of 50 paragraphs | 2 | 0.2 s | |
+| 300 paragraphs that may be renamed or dropped, in messages of 50 paragraphs | 6 | 50 s | |
+| 100 paragraphs of 40 words that may be cut or dropped, in messages of 160 characters | 133 | 70 s | |
+| 300 headings to rename and 300 paragraphs of 40 words that may be cut, with no limits | 1 | 6 s | 1.2 GB |
