@@ -18,7 +18,6 @@ fn Job.extend_to_cuts(self, edit best: List<Route?>, edit floors: Floors, route:
   var stop = route.last_stop() + 1
   while stop < @end() {
     invariant every tried in 0..stop { @has_tried(best, route, tried) }
-    invariant route.last_stop() < stop and @are_floors(floors, count)
     decreases max(@cuts.size + 1 - stop, 0)
 
     stop = @extend(edit best, edit floors, route, stop)

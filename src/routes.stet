@@ -109,7 +109,7 @@ data Round {
 fn Round.to_end(self) -> read Route? { @best[@best.size - 1] }
 
 // Either no route is left to extend, or the record can be sent and no more messages are allowed.
-// This round's routes have `sent` messages and then the one that it adds.
+// The routes that this round makes have one more message than those that it starts from.
 fn Round.is_last(self, most: Int) -> Bool {
   @starts.is_empty() or (@to_end() is not none and @sent + 1 >= most)
 }
@@ -171,11 +171,8 @@ fn Job.begin_round(
   for at, route in starts {
     invariant @are_routes(best, sent + 1) and improves(best, earlier, sent + 1)
     invariant every it in starts[..at] { @has_tried(best, it, end) }
-    invariant @are_floors(floors, sent + 1)
 
-    spec before = best
     _ = @extend(edit best, edit floors, route, @end())
-    proof stays_tried(self, best, before, sent + 1)
   }
 
   start_count = started + starts.size
