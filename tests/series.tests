@@ -150,10 +150,14 @@ test "a text may be cut after a tab" {
 test "however a text is spaced, each message has a word of it" (picks: List<u8>, room: u8) {
   symbols = ["a", "é", " ", "\t", "\r", "\n", "\r\n"]
   words = picks.map(pick => symbols[pick % symbols.size]).join("")
-  series = plain.send(message([text(words).essential()]), sms(room % 12), 1000) catch NoFit(_) {
-    return
-  }
-
+  record = message([text(words).essential()])
+  series = plain.send(record, sms(room % 12), Int.max_value()) catch NoFit(_) { return }
   expect said(series).0.join("") == words
   expect series.cuts.is_empty() or said(series).0.all(it => it.contains("a") or it.contains("é"))
+}
+
+test "a thousand and one words that each fill a message need as many messages" {
+  record = message([text("\r\n" + "é\r\n".repeat(1001)).essential()])
+  expect plain.send(record, sms(5), most: 1000) fails TooManyMessages { needed: 1001 }
+  expect plain.send(record, sms(5), most: 1001).messages.size == 1001
 }
